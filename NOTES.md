@@ -1,0 +1,21 @@
+# Notes
+
+## Open questions
+- **May a root trade places with any other that's interchangeable?** SPEC.md doesn't say whether
+  there's one such set or several. Here each interchangeable root names a group, and trades places
+  only within it, so that red pegs can be kept apart from blue ones.
+- **What does an ignored field hold after a restore?** Its contents aren't in the bytes, so here it
+  holds 0 or no link. An object that only ignored links lead to counts as garbage.
+
+## Rules that must always hold
+1. A position is always recognized. Addresses, garbage, ignored fields and the order of
+   interchangeable roots never change its bytes.
+2. Two different positions never get the same bytes, so a search never skips one that it hasn't seen.
+3. One shared object is never confused with two equal copies.
+4. Restoring a result gives the same position, and collecting that gives identical bytes.
+5. Bytes that can't be read are refused. They never crash the caller or change its heap.
+6. Collecting is quick enough to run after every move, even if the interchangeable roots all look alike.
+
+## Other rules
+- Objects of different kinds never match, even if their kinds have the same fields.
+- A root or a link may be empty, and several may lead to the same object.
