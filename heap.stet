@@ -1,0 +1,117 @@
+// The heap that a caller builds its positions in, and the schema that describes it.
+part of heapname
+
+// A value is an Int, and a link leads to an object or to nothing. An ignored field works like any
+// other, but is left out of the heap's name.
+pub type Field = value | link | ignored_value | ignored_link
+
+pub fn Field.is_link(self) -> Bool { self is :link | :ignored_link }
+
+// Interchangeable roots may trade places if they have the same group, which can be any number.
+pub type Root = fixed | interchangeable(Int)
+
+// A kind lists the fields of its objects. Kinds, fields and roots are all known by their positions
+// in these lists.
+pub data Schema { kinds: List<List<Field>>, roots: List<Root> }
+
+// The address of an object. It means something only in the heap that it came from, and in copies of
+// that heap.
+pub type Ref { index: Size }
+
+pub Ref is Equal
+
+// How a link or a root that leads to nothing is stored. Any other is an index in `objects`.
+const no_object = -1
+
+// An object's fields are consecutive words, beginning at `start`.
+type Object { kind: Size, start: Size }
+
+// A schema, with the tables that are worked out from it.
+type Layout { kinds: List<KindLayout> }
+
+// `blank` is the words of a new object.
+type KindLayout { fields: List<Field>, blank: List<Int> }
+
+fn Layout.new(schema: Schema) -> Layout {
+  Layout { kinds: schema.kinds.map(fields => KindLayout.new(fields)) }
+}
+
+fn KindLayout.new(fields: [Field]) -> KindLayout {
+  KindLayout { fields, blank: fields.map(field => if field.is_link() { no_object } else { 0 }) }
+}
+
+// Objects, and the roots that lead to them. A copy is independent of the original.
+//
+// It's a bug in the caller, and a panic, to name a kind, field or root that the schema doesn't
+// have, or to use a value as a link or a link as a value.
+pub type ObjectHeap {
+  layout: Frozen<Layout>,
+  objects: List<Object>,
+  words: List<Int>,
+  roots: List<Int>,
+}
+
+// Makes a heap with no objects, and with every root empty.
+pub fn ObjectHeap.new(schema: Schema) -> ObjectHeap {
+  ObjectHeap {
+    layout: Frozen.of(Layout.new(schema)),
+    objects: [],
+    words: [],
+    roots: List.filled(schema.roots.size, no_object),
+  }
+}
+
+// The number of objects, including garbage.
+pub fn ObjectHeap.object_count(self) -> Size { @objects.size }
+
+// Adds an object whose values are 0, and whose links are empty.
+pub fn ObjectHeap.add(edit self, kind: Int) -> Ref {
+  require 0 <= kind < @layout.kinds.size
+
+  @objects.push(Object { kind, start: @words.size })
+  @words.extend(@layout.kinds[kind].blank)
+  Ref { index: @objects.size - 1 }
+}
+
+pub fn ObjectHeap.kind(self, object: Ref) -> Size { @objects[object.index].kind }
+
+pub fn ObjectHeap.value(self, object: Ref, field: Int) -> Int {
+  @words[@word_index(object, field, is_link: false)]
+}
+
+pub fn ObjectHeap.set_value(edit self, object: Ref, field: Int, value: Int) {
+  at = @word_index(object, field, is_link: false)
+  @words[at] = value
+}
+
+pub fn ObjectHeap.link(self, object: Ref, field: Int) -> Ref? {
+  to_ref(@words[@word_index(object, field, is_link: true)])
+}
+
+pub fn ObjectHeap.set_link(edit self, object: Ref, field: Int, target: Ref?) {
+  at = @word_index(object, field, is_link: true)
+  @words[at] = @to_word(target)
+}
+
+pub fn ObjectHeap.root(self, root: Int) -> Ref? { to_ref(@roots[root]) }
+
+pub fn ObjectHeap.set_root(edit self, root: Int, target: Ref?) { @roots[root] = @to_word(target) }
+
+fn ObjectHeap.word_index(self, object: Ref, field: Int, is_link: Bool) -> Int {
+  Object { kind, start } = @objects[object.index]
+  if @layout.kinds[kind].fields[field].is_link() != is_link {
+    panic("a value was used as a link, or a link as a value")
+  }
+
+  start + field
+}
+
+fn ObjectHeap.to_word(self, target: Ref?) -> Int {
+  object = target else return no_object
+  if object.index >= @objects.size { panic("the target isn't an object of this heap") }
+  object.index
+}
+
+fn to_ref(word: Int) -> Ref? {
+  if word == no_object { none } else { Ref { index: word } }
+}
