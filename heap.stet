@@ -29,15 +29,33 @@ type Object { kind: Size, start: Size }
 // A schema, with the tables that are worked out from it.
 type Layout { kinds: List<KindLayout> }
 
-// `blank` is the words of a new object.
-type KindLayout { fields: List<Field>, blank: List<Int> }
+type KindLayout {
+  fields: List<Field>,
+  values: List<Size>,  // The positions of the values that aren't ignored.
+  links: List<Size>,   // The positions of the links that aren't ignored.
+  blank: List<Int>,    // The words of a new object.
+}
 
 fn Layout.new(schema: Schema) -> Layout {
   Layout { kinds: schema.kinds.map(fields => KindLayout.new(fields)) }
 }
 
 fn KindLayout.new(fields: [Field]) -> KindLayout {
-  KindLayout { fields, blank: fields.map(field => if field.is_link() { no_object } else { 0 }) }
+  KindLayout {
+    fields,
+    values: positions_of(fields, Field.value),
+    links: positions_of(fields, Field.link),
+    blank: fields.map(field => if field.is_link() { no_object } else { 0 }),
+  }
+}
+
+fn positions_of<T: Equal>(items: [T], wanted: T) -> List<Size> {
+  var positions = List<Size>()
+  for position, item in items {
+    if item == wanted { positions.push(position) }
+  }
+
+  positions
 }
 
 // Objects, and the roots that lead to them. A copy is independent of the original.

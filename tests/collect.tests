@@ -1,0 +1,71 @@
+import heapname { Collector, Root, Schema }
+import random
+import ./model { Node, Position, describe, nothing }
+import ./positions { disguise, mutate, name_of, random_position, to_heap }
+
+// Kind 0 is a leaf with a value, and kind 1 is a pair with an ignored field of each sort.
+fn with_one_root(nodes: [Node]) -> Position {
+  schema = Schema {
+    kinds: [[:value], [:link, :ignored_value, :link, :ignored_link]],
+    roots: [:fixed],
+  }
+
+  Position { schema, nodes, roots: [0] }
+}
+
+fn leaf(value: Int) -> Node { Node { kind: 0, fields: [value] } }
+fn pair(left: Int, right: Int) -> Node { Node { kind: 1, fields: [left, 0, right, nothing] } }
+
+test "the format, worked by hand" {
+  // The root mentions a pair. That has a leaf and a second pair, which leads back to the first.
+  position = with_one_root([pair(2, 1), pair(nothing, 0), leaf(-65)])
+  expect name_of(position) == [2, 1, 2, 0x81, 0x01, 0, 3]
+}
+
+test "a heap with no roots has an empty name" {
+  expect name_of(Position { schema: Schema { kinds: [], roots: [] }, nodes: [], roots: [] }) == []
+}
+
+test "one shared object isn't confused with two equal copies" {
+  shared = with_one_root([pair(1, 1), leaf(5)])
+  copies = with_one_root([pair(1, 2), leaf(5), leaf(5)])
+  expect name_of(shared) != name_of(copies)
+}
+
+test "a cycle isn't confused with a longer one that unrolls the same way" {
+  short = with_one_root([pair(0, nothing)])
+  long = with_one_root([pair(1, nothing), pair(0, nothing)])
+  expect name_of(short) != name_of(long)
+}
+
+test "an object that only an ignored link leads to is garbage" {
+  noted = with_one_root([Node { kind: 1, fields: [nothing, 99, nothing, 1] }, leaf(5)])
+  expect name_of(noted) == name_of(with_one_root([pair(nothing, nothing)]))
+}
+
+test "a long chain doesn't overflow the stack" {
+  size = 100_000
+  chain = List.filled_by(size, i => pair(if i + 1 < size { i + 1 } else { nothing }, 0))
+  expect name_of(with_one_root(chain)).size == 1 + 2 * size
+}
+
+type RootCount = Int where 0 <= it <= 4
+type NodeCount = Int where 0 <= it <= 12
+
+test "names match exactly when the model says so" (seed: u64, roots: RootCount, size: NodeCount) {
+  var rng = random.new(seed)
+  position = random_position(edit rng, List.filled(roots, Root.fixed), size)
+  expect name_of(disguise(edit rng, position)) == name_of(position)
+  for _ in 0..5 {
+    other = disguise(edit rng, mutate(edit rng, position))
+    expect (name_of(other) == name_of(position)) == (describe(other) == describe(position))
+  }
+}
+
+test "what a collector did before doesn't affect a name" (seed: u64, sizes: List<NodeCount>) {
+  var rng = random.new(seed), collector = Collector()
+  for size in sizes {
+    position = random_position(edit rng, [:fixed, :fixed], size)
+    expect collector.collect(to_heap(position)) == name_of(position)
+  }
+}

@@ -1,0 +1,109 @@
+// Makes the model's positions, and turns them into real heaps.
+import heapname { Collector, Field, ObjectHeap, Ref, Root, Schema }
+import random { Rng }
+import ./model { Node, Position, nothing }
+
+pub fn to_heap(position: Position) -> ObjectHeap {
+  var heap = ObjectHeap(position.schema), refs = List<Ref>()
+  for node in position.nodes { refs.push(heap.add(node.kind)) }
+  for at, node in position.nodes {
+    for i, field in position.schema.kinds[node.kind] {
+      if field.is_link() {
+        heap.set_link(refs[at], i, ref_at(refs, node.fields[i]))
+      } else {
+        heap.set_value(refs[at], i, node.fields[i])
+      }
+    }
+  }
+
+  for i, root in position.roots { heap.set_root(i, ref_at(refs, root)) }
+  heap
+}
+
+fn ref_at(refs: [Ref], index: Int) -> Ref? {
+  if index == nothing { none } else { refs[index] }
+}
+
+pub fn name_of(position: Position) -> List<u8> {
+  var collector = Collector()
+  copy collector.collect(to_heap(position))
+}
+
+// The first two kinds differ only in their number.
+const mixed_kinds: List<List<Field>> = [
+  [],
+  [],
+  [:link],
+  [:link, :link],
+  [:link, :value, :ignored_link, :link, :ignored_value],
+  [:value, :value, :value, :value, :value, :value, :value, :value, :link],
+]
+
+// Each position draws from just a few kinds and values, so that its objects often look alike.
+pub fn random_position(edit rng: Rng, roots: [Root], size: Size) -> Position {
+  kinds = [rng.below(mixed_kinds.size), rng.below(mixed_kinds.size), 3]
+  values = rng.sample([0, 1, -1, 64, Int.min_value(), Int.max_value()], rng.between(1, 2))
+  var nodes = List<Node>()
+  for _ in 0..size {
+    kind = kinds[rng.below(kinds.size)]
+    fields = mixed_kinds[kind].map(field => {
+      if field.is_link() { random_link(edit rng, size) } else { values[rng.below(values.size)] }
+    })
+
+    nodes.push(Node { kind, fields })
+  }
+
+  Position {
+    schema: Schema { kinds: mixed_kinds, roots },
+    nodes,
+    roots: roots.map(_ => rng.below(size + 1) - 1),
+  }
+}
+
+fn random_link(edit rng: Rng, size: Size) -> Int {
+  if rng.chance(0.3) { nothing } else { rng.below(size) }
+}
+
+// Changes all that shouldn't matter: addresses, garbage and ignored fields.
+pub fn disguise(edit rng: Rng, position: Position) -> Position {
+  size = position.nodes.size + rng.below(4)
+  var addresses = List.filled_by(size, i => i)
+  rng.shuffle(edit addresses)
+
+  garbage = Node { kind: 0, fields: position.schema.kinds[0].map(_ => 0) }
+  var nodes = List.filled(size, garbage)
+  for at, node in position.nodes {
+    var fields = List<Int>()
+    for i, field in position.schema.kinds[node.kind] {
+      fields.push(match field {
+        :value => node.fields[i]
+        :link => moved(addresses, node.fields[i])
+        :ignored_value => rng.below(1000)
+        :ignored_link => random_link(edit rng, size)
+      })
+    }
+
+    nodes[addresses[at]] = Node { kind: node.kind, fields }
+  }
+
+  Position { ..position, nodes, roots: position.roots.map(root => moved(addresses, root)) }
+}
+
+fn moved(addresses: [Int], link: Int) -> Int {
+  if link == nothing { nothing } else { addresses[link] }
+}
+
+// Changes one root or field, which may or may not matter.
+pub fn mutate(edit rng: Rng, take position: Position) -> Position {
+  size = position.nodes.size
+  if size == 0 { return position }
+
+  edit node = position.nodes[rng.below(size)]
+  if not node.fields.is_empty() and rng.chance(0.7) {
+    node.fields[rng.below(node.fields.size)] = random_link(edit rng, size)
+  } else if not position.roots.is_empty() {
+    position.roots[rng.below(position.roots.size)] = random_link(edit rng, size)
+  }
+
+  position
+}
