@@ -27,7 +27,11 @@ const no_object = -1
 type Object { kind: Size, start: Size }
 
 // A schema, with the tables that are worked out from it.
-type Layout { kinds: List<KindLayout> }
+type Layout {
+  kinds: List<KindLayout>,
+  fixed_roots: List<Size>,
+  groups: List<List<Size>>,  // The roots of each group. Groups are numbered as they first appear.
+}
 
 type KindLayout {
   fields: List<Field>,
@@ -37,7 +41,16 @@ type KindLayout {
 }
 
 fn Layout.new(schema: Schema) -> Layout {
-  Layout { kinds: schema.kinds.map(fields => KindLayout.new(fields)) }
+  var groups = Map<Int, List<Size>>()
+  for position, root in schema.roots {
+    if root is :interchangeable(group) { groups.get_or_insert(group, []).push(position) }
+  }
+
+  Layout {
+    kinds: schema.kinds.map(fields => KindLayout.new(fields)),
+    fixed_roots: positions_of(schema.roots, Root.fixed),
+    groups: groups.values(),
+  }
 }
 
 fn KindLayout.new(fields: [Field]) -> KindLayout {

@@ -1,29 +1,51 @@
 // Gives a heap of linked objects one canonical name, so that a state search can recognize positions
 // that differ only in addresses, garbage, ignored fields or the order of interchangeable roots.
 //
-// A name is a series of LEB128 numbers. It has a link for each root, and then the objects that they
-// reach, breadth first. Objects are numbered from 0, in the order that links first mention them.
+// A name is a series of LEB128 numbers:
 //
-//   object  its values, zigzag encoded, and then its links. Ignored fields are left out
-//   link    0 for none, 1 + kind for an object's first mention, or else 1 + kinds + its number
+//   name     a link for each fixed root, their objects, and a section for each interchangeable root
+//   section  a header, the root's link, and its objects
+//   header   the root's group + groups * kept
+//   objects  each object that has been mentioned but not written yet, breadth first
+//   object   its values, zigzag encoded, and then its links. Ignored fields are left out
+//   link     0 for none, 1 + kind for an object's first mention, or else 1 + kinds + its number
+//
+// Objects are numbered from 0, as they're first mentioned. A section keeps the numbers of the fixed
+// roots' objects and the next `kept` numbers, and gives out the later ones again. So roots that
+// share nothing have the same sections in any order. root_order.stet chooses that order.
 
 pub module
 
 import leb128
 
-part heap, copier
+part heap, copier, root_order
 
 // Works out the names of heaps. It keeps its working memory from one call to the next, so make one
 // for a whole search. What it has collected before never affects a name.
-pub type Collector { copier: Copier }
+pub type Collector {
+  copier: Copier = Copier {},
 
-pub fn Collector.new() -> Collector { Collector { copier: Copier {} } }
+  // The interchangeable roots that are still to be written. Each level of the search has its own
+  // copies, on top of its caller's.
+  pending: List<PendingRoot> = [],
+
+  // Holds sections while they're put in order.
+  spare: List<u8> = [],
+}
+
+pub fn Collector.new() -> Collector { Collector {} }
 
 // Returns the heap's name, which is borrowed until the collector's next call. Names can be compared
 // only if their heaps have the same schema.
 pub fn Collector.collect(edit self, heap: ObjectHeap) -> edit [u8] {
-  @copier.reset(heap)
-  for root in heap.roots { @copier.write_link(heap, root) }
-  @copier.write_objects(heap, 0)
+  @copier.start_name(heap)
+  @pending.clear()
+  for group, roots in heap.layout.groups {
+    for root in roots {
+      @pending.push(PendingRoot { group, target: heap.roots[root] })
+    }
+  }
+
+  @write_roots(heap, 0)
   @copier.out
 }

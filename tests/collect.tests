@@ -1,7 +1,7 @@
-import heapname { Collector, Root, Schema }
+import heapname { Collector, Schema }
 import random
 import ./model { Node, Position, describe, nothing }
-import ./positions { disguise, mutate, name_of, random_position, to_heap }
+import ./positions { disguise, mutate, name_of, random_position, random_roles, to_heap }
 
 // Kind 0 is a leaf with a value, and kind 1 is a pair with an ignored field of each sort.
 fn with_one_root(nodes: [Node]) -> Position {
@@ -49,12 +49,12 @@ test "a long chain doesn't overflow the stack" {
   expect name_of(with_one_root(chain)).size == 1 + 2 * size
 }
 
-type RootCount = Int where 0 <= it <= 4
+type RootCount = Int where 0 <= it <= 5
 type NodeCount = Int where 0 <= it <= 12
 
 test "names match exactly when the model says so" (seed: u64, roots: RootCount, size: NodeCount) {
   var rng = random.new(seed)
-  position = random_position(edit rng, List.filled(roots, Root.fixed), size)
+  position = random_position(edit rng, random_roles(edit rng, roots), size)
   expect name_of(disguise(edit rng, position)) == name_of(position)
   for _ in 0..5 {
     other = disguise(edit rng, mutate(edit rng, position))
@@ -65,7 +65,7 @@ test "names match exactly when the model says so" (seed: u64, roots: RootCount, 
 test "what a collector did before doesn't affect a name" (seed: u64, sizes: List<NodeCount>) {
   var rng = random.new(seed), collector = Collector()
   for size in sizes {
-    position = random_position(edit rng, [:fixed, :fixed], size)
+    position = random_position(edit rng, random_roles(edit rng, 4), size)
     expect collector.collect(to_heap(position)) == name_of(position)
   }
 }

@@ -10,8 +10,30 @@ pub data Position { schema: Schema, nodes: List<Node>, roots: List<Int> }
 
 // Two positions match exactly when they have the same description.
 pub fn describe(position: Position) -> Text {
+  var roots = copy position.roots
+  least_description(position, edit roots, 0)
+}
+
+// Tries every allowed order of the roots from `first` on.
+fn least_description(position: Position, edit roots: List<Int>, first: Int) -> Text {
+  if first == roots.size { return describe_in_order(position, roots) }
+
+  var least = least_description(position, edit roots, first + 1)
+  role = position.schema.roots[first]
+  for other in first + 1..roots.size {
+    if role is :fixed or position.schema.roots[other] != role { continue }
+    roots.swap(first, other)
+    text = least_description(position, edit roots, first + 1)
+    if text < least { least = text }
+    roots.swap(first, other)
+  }
+
+  least
+}
+
+fn describe_in_order(position: Position, roots: [Int]) -> Text {
   var text = "", seen = List<Int>()
-  for root in position.roots { describe_link(position, root, edit seen, edit text) }
+  for root in roots { describe_link(position, root, edit seen, edit text) }
   text
 }
 

@@ -39,6 +39,12 @@ const mixed_kinds: List<List<Field>> = [
   [:value, :value, :value, :value, :value, :value, :value, :value, :link],
 ]
 
+pub fn random_roles(edit rng: Rng, count: Size) -> List<Root> {
+  roles: List<Root> = [:interchangeable(7), :interchangeable(-1), :fixed]
+  variety = rng.between(1, roles.size)
+  List.filled_by(count, _ => roles[rng.below(variety)])
+}
+
 // Each position draws from just a few kinds and values, so that its objects often look alike.
 pub fn random_position(edit rng: Rng, roots: [Root], size: Size) -> Position {
   kinds = [rng.below(mixed_kinds.size), rng.below(mixed_kinds.size), 3]
@@ -64,7 +70,7 @@ fn random_link(edit rng: Rng, size: Size) -> Int {
   if rng.chance(0.3) { nothing } else { rng.below(size) }
 }
 
-// Changes all that shouldn't matter: addresses, garbage and ignored fields.
+// Changes all that shouldn't matter: addresses, garbage, ignored fields and the order of roots.
 pub fn disguise(edit rng: Rng, position: Position) -> Position {
   size = position.nodes.size + rng.below(4)
   var addresses = List.filled_by(size, i => i)
@@ -86,7 +92,14 @@ pub fn disguise(edit rng: Rng, position: Position) -> Position {
     nodes[addresses[at]] = Node { kind: node.kind, fields }
   }
 
-  Position { ..position, nodes, roots: position.roots.map(root => moved(addresses, root)) }
+  var roots = position.roots.map(root => moved(addresses, root))
+  for i, role in position.schema.roots {
+    if role is :fixed { continue }
+    peers = List.filled_by(i + 1, j => j).filter(j => position.schema.roots[j] == role)
+    roots.swap(i, peers[rng.below(peers.size)])
+  }
+
+  Position { ..position, nodes, roots }
 }
 
 fn moved(addresses: [Int], link: Int) -> Int {
