@@ -15,7 +15,7 @@ pub type Root = fixed | interchangeable(Int)
 pub data Schema { kinds: List<List<Field>>, roots: List<Root> }
 
 // The address of an object. It means something only in the heap that it came from, and in copies of
-// that heap.
+// that heap, until a name is restored into it.
 pub type Ref { index: Size }
 
 pub Ref is Equal
@@ -29,6 +29,7 @@ type Object { kind: Size, start: Size }
 // A schema, with the tables that are worked out from it.
 type Layout {
   kinds: List<KindLayout>,
+  root_count: Size,
   fixed_roots: List<Size>,
   groups: List<List<Size>>,  // The roots of each group. Groups are numbered as they first appear.
 }
@@ -48,6 +49,7 @@ fn Layout.new(schema: Schema) -> Layout {
 
   Layout {
     kinds: schema.kinds.map(fields => KindLayout.new(fields)),
+    root_count: schema.roots.size,
     fixed_roots: positions_of(schema.roots, Root.fixed),
     groups: groups.values(),
   }

@@ -18,12 +18,13 @@ pub module
 
 import leb128
 
-part heap, copier, root_order
+part heap, copier, root_order, reader
 
 // Works out the names of heaps. It keeps its working memory from one call to the next, so make one
 // for a whole search. What it has collected before never affects a name.
 pub type Collector {
   copier: Copier = Copier {},
+  reader: Reader = Reader {},
 
   // The interchangeable roots that are still to be written. Each level of the search has its own
   // copies, on top of its caller's.
@@ -48,4 +49,16 @@ pub fn Collector.collect(edit self, heap: ObjectHeap) -> edit [u8] {
 
   @write_roots(heap, 0)
   @copier.out
+}
+
+// Replaces the heap's contents with the position that a name describes, using the heap's schema.
+// There's no garbage, ignored fields are blank, and each group's roots are in canonical order.
+pub fn Collector.restore(edit self, name: [u8], edit heap: ObjectHeap) fails Damaged {
+  // A name that's refused leaves the heap as it was.
+  claim if fails { identical(heap, old heap) }
+
+  @reader.read_name(heap.layout, name)
+  swap(edit heap.objects, edit @reader.objects)
+  swap(edit heap.words, edit @reader.words)
+  swap(edit heap.roots, edit @reader.roots)
 }

@@ -24,6 +24,34 @@ fn ref_at(refs: [Ref], index: Int) -> Ref? {
   if index == nothing { none } else { refs[index] }
 }
 
+// Reads back the part of a heap that its roots lead to.
+pub fn from_heap(schema: Schema, heap: ObjectHeap) -> Position {
+  var refs = List<Ref>(), nodes = List<Node>()
+  roots = List.filled_by(schema.roots.size, i => index_of(edit refs, heap.root(i)))
+  while nodes.size < refs.size {
+    object = refs[nodes.size]
+    kind = heap.kind(object)
+    fields = List.filled_by(schema.kinds[kind].size, i => {
+      if schema.kinds[kind][i].is_link() {
+        index_of(edit refs, heap.link(object, i))
+      } else {
+        heap.value(object, i)
+      }
+    })
+
+    nodes.push(Node { kind, fields })
+  }
+
+  Position { schema, nodes, roots }
+}
+
+fn index_of(edit refs: List<Ref>, link: Ref?) -> Int {
+  object = link else return nothing
+  if refs.find(object) is some(index) { return index }
+  refs.push(object)
+  refs.size - 1
+}
+
 pub fn name_of(position: Position) -> List<u8> {
   var collector = Collector()
   copy collector.collect(to_heap(position))
