@@ -18,12 +18,13 @@ pub module
 
 import leb128
 
-part heap, copier, root_order, reader
+part heap, copier, root_order, twins, reader
 
 // Works out the names of heaps. It keeps its working memory from one call to the next, so make one
 // for a whole search. What it has collected before never affects a name.
 pub type Collector {
   copier: Copier = Copier {},
+  twins: TwinFinder = TwinFinder {},
   reader: Reader = Reader {},
 
   // The interchangeable roots that are still to be written. Each level of the search has its own

@@ -21,8 +21,8 @@ type PendingRoot {
   // Where its latest bytes are in the output.
   bytes: Span = Span {},
 
-  // The end of its objects in the copier's queue.
-  queue_end: Size = 0,
+  // Where that section's objects are, in the copier's queue or in the twin finder.
+  objects: Span = Span {},
 
   // Indexes in `pending`. A cluster's roots have the same leader, and are linked in a ring.
   leader: Size = 0,
@@ -63,14 +63,15 @@ fn Collector.find_clusters(edit self, heap: ObjectHeap, first: Size) {
   for i in first..@pending.size {
     edit root = @pending[i]
     start = @copier.out.size
+    queue_start = @copier.queue.size
     @copier.write_section(heap, root, visible)
     root.bytes = Span { start, end: @copier.out.size }
-    root.queue_end = @copier.queue.size
+    root.objects = Span { start: queue_start, end: @copier.queue.size }
     root.leader = i
     root.next = i
 
     for place in @copier.collisions {
-      owner = first + @pending[first..i].partition_point(other => other.queue_end <= place)
+      owner = first + @pending[first..i].partition_point(other => other.objects.end <= place)
       join_clusters(edit @pending, i, owner)
     }
   }
@@ -132,26 +133,45 @@ fn keep_lesser(edit out: List<u8>, start: Size, middle: Size) {
 }
 
 // Sorts the pending roots from `first` on by how their sections begin, and returns the shortest run
-// that are alike. It writes no more of each than it takes for one root to stand out.
+// that are alike, less any twins. It writes no more of each than it takes for one root to stand
+// out.
 fn Collector.rarest_roots(edit self, heap: ObjectHeap, first: Size) -> Span {
   start = @copier.out.size
   visible = @copier.queue.size
   var limit = first_probe_limit
   loop {
     var are_complete = true
+    @twins.clear()
     for edit root in @pending[first..] {
       section_start = @copier.out.size
       if not @copier.write_section(heap, root, visible, limit) { are_complete = false }
       root.bytes = Span { start: section_start, end: @copier.out.size }
+      root.objects = @twins.record(@copier.queue[visible..])
       @copier.queue.truncate(visible)
     }
 
     @sort_by_bytes(first)
     rarest = @shortest_run(first)
     @copier.out.truncate(start)
-    if rarest.size() == 1 or are_complete { return rarest }
+    if rarest.size() == 1 { return rarest }
+    if are_complete { return @without_twins(heap, rarest) }
     limit *= probe_growth
   }
+}
+
+// Moves one of each set of twins to the front of a run of roots, and returns those.
+fn Collector.without_twins(edit self, heap: ObjectHeap, run: Span) -> Span {
+  @twins.count_visits(heap)
+  var end = run.start
+  for i in run.start..run.end {
+    objects = @pending[i].objects
+    if not @pending[run.start..end].any(other => @twins.are_twins(objects, other.objects)) {
+      @pending.swap(i, end)
+      end += 1
+    }
+  }
+
+  Span { start: run.start, end }
 }
 
 // Returns the first of the shortest runs of pending roots that have equal bytes.

@@ -81,3 +81,38 @@ test "roots that differ only far from their start are still put in order" (seed:
   chains = position(one_group(3), roots, nodes)
   expect name_of(disguise(edit rng, chains)) == name_of(chains)
 }
+
+// Joins each vertex to the next by `width` edges, so that the edges have twins.
+fn ring(vertices: [Int], width: Size) -> List<(Int, Int)> {
+  size = vertices.size
+  List.filled_by(size * width, i => (vertices[i % size], vertices[(i + 1) % size]))
+}
+
+// Trying every order of these roots would take 40! steps, and trying every twin would take
+// millions.
+test "many identical roots are named quickly" {
+  var rng = random.new(1)
+  edges = each(
+    List.filled_by(40, i => (i, i + 40)),
+    List.filled_by(40, i => (0, i + 1)),
+    ring(List.filled_by(40, i => i), 1),
+    ring(List.filled_by(10, i => i), 4),
+  )
+
+  expect name_of(disguise(edit rng, graph(80, edges))) == name_of(graph(80, edges))
+}
+
+type VertexCount = Int where 1 <= it <= 7
+
+// Each vertex has as many edges in and out as any other, so only the search can tell them apart.
+test "edges that look alike needn't be twins" (seed: u64, vertices: VertexCount) {
+  var rng = random.new(seed), edges = List<(Int, Int)>()
+  for _ in 0..rng.between(1, 3) {
+    var targets = List.filled_by(vertices, i => i)
+    rng.shuffle(edit targets)
+    for from, to in targets { edges.push((from, to)) }
+  }
+
+  regular = graph(vertices, edges)
+  expect name_of(disguise(edit rng, regular)) == name_of(regular)
+}
