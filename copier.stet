@@ -4,13 +4,15 @@ part of heapname
 const no_limit = Int.max_value()
 
 type Copier {
-  out: List<u8> = [],
+  out: Buffer = Buffer {},
 
-  // The objects that have been reached, in order. Truncating it forgets the later ones.
+  // The first `queued` items are the objects that have been reached, in order. Lowering that count
+  // forgets the later ones. There's room for the whole heap.
   queue: List<Size> = [],
+  queued: Size = 0,
 
   // Each object's place in the queue, which counts only if the queue has that object there. So this
-  // never has to be cleared, and garbage costs no time.
+  // never has to be cleared, and garbage is never visited.
   places: List<Size> = [],
 
   // How many objects the fixed roots reach.
@@ -21,20 +23,18 @@ type Copier {
   collisions: List<Size> = [],
 }
 
-// Divides the queue for one section. The places before `visible` keep their numbers, those from
-// `own` on are the section's, and any in between belong to its siblings.
-type Scope { visible: Size, own: Size }
-
 // Begins a new name, with the fixed roots and all that they reach.
 fn Copier.start_name(edit self, heap: ObjectHeap) {
-  @out.clear()
-  @queue.clear()
-  @places.grow_to(heap.objects.size, 0)
+  @out.truncate(0)
+  @queued = 0
+  if @queue.size < heap.objects.size {
+    @queue.grow_to(heap.objects.size, 0)
+    @places.grow_to(heap.objects.size, 0)
+  }
 
-  scope = Scope { visible: 0, own: 0 }
-  for root in heap.layout.fixed_roots { @write_link(heap, scope, heap.roots[root]) }
-  _ = @write_objects(heap, scope, no_limit)
-  @fixed_count = @queue.size
+  @out.make_room(most_bytes(heap))
+  _ = @copy_from(heap, heap.layout.fixed_roots, 0, no_limit)
+  @fixed_count = @queued
 }
 
 // Writes an interchangeable root's section, which may refer to the first `visible` objects in the
@@ -47,43 +47,68 @@ fn Copier.write_section(
   limit: Int = no_limit,
 ) -> ignorable Bool {
   stop_at = @out.size.saturating_add(limit)
-  scope = Scope { visible, own: @queue.size }
+  header = root.group + heap.layout.groups.size * (visible - @fixed_count)
   @collisions.clear()
-  leb128.put(edit @out, u64(root.group + heap.layout.groups.size * (visible - @fixed_count)))
-  @write_link(heap, scope, root.target)
-  @write_objects(heap, scope, stop_at)
+  @out.make_room(most_bytes(heap))
+  store_number(edit @out.bytes, edit @out.size, u64(header))
+  @copy_from(heap, [root.index], visible, stop_at)
 }
 
-// Writes the scope's own objects, and all the new ones that they lead to. Returns false if it
-// stopped early because the output had `stop_at` bytes.
-fn Copier.write_objects(edit self, heap: ObjectHeap, scope: Scope, stop_at: Int) -> Bool {
-  var next = scope.own
-  while next < @queue.size {
-    if @out.size >= stop_at { return false }
+// No section is longer than a header, and a number for each root and each field in the heap.
+fn most_bytes(heap: ObjectHeap) -> Size {
+  leb128.max_size * (1 + heap.roots.size + heap.words.size)
+}
 
-    Object { kind, start } = heap.objects[@queue[next]]
-    layout = heap.layout.kinds[kind]
-    for field in layout.values { leb128.put_zigzag(edit @out, heap.words[start + field]) }
-    for field in layout.links { @write_link(heap, scope, heap.words[start + field]) }
+// Writes the roots' links, and all the new objects that they lead to. Returns false if it stopped
+// early because the output had `stop_at` bytes.
+//
+// The queue's places before `visible` keep their numbers, and this call's objects are numbered
+// next. Any places in between belong to its siblings.
+fn Copier.copy_from(
+  edit self,
+  heap: ObjectHeap,
+  roots: [Size],
+  visible: Size,
+  stop_at: Int,
+) -> Bool {
+  // These are locals so that they stay in registers, which saves about a quarter of the time.
+  edit out = @out.bytes[..]
+  edit queue = @queue[..heap.objects.size]
+  edit places = @places[..heap.objects.size]
+  kinds = heap.layout.kinds[..]
+  own = @queued
+  var at: Size = @out.size, queued = own, next = own
+  var words = heap.roots[..], links = roots
+  loop {
+    for field in links {
+      target = words[field]
+      if target == no_object {
+        store_number(edit out, edit at, 0)
+      } else if places[target] >= queued or queue[places[target]] != target {
+        places[target] = queued
+        queue[queued] = target
+        queued += 1
+        store_number(edit out, edit at, u64(1 + heap.objects[target].kind))
+      } else if visible <= places[target] < own {
+        hint.cold_path()
+        @collisions.push(places[target])
+      } else {
+        place = places[target]
+        number = if place < visible { place } else { place - own + visible }
+        store_number(edit out, edit at, u64(1 + kinds.size + number))
+      }
+    }
+
+    if next == queued or at >= stop_at { break }
+
+    Object { kind, start } = heap.objects[queue[next]]
     next += 1
+    words = heap.words[start..]
+    links = kinds[kind].links
+    for field in kinds[kind].values { store_number(edit out, edit at, leb128.zigzag(words[field])) }
   }
 
-  true
-}
-
-// Writes a link, and adds its target to the queue if this is the first mention of it.
-inline fn Copier.write_link(edit self, heap: ObjectHeap, scope: Scope, target: Int) {
-  if target == no_object { return @out.push(0) }
-
-  place = @places[target]
-  if place >= @queue.size or @queue[place] != target {
-    @places[target] = @queue.size
-    @queue.push(target)
-    leb128.put(edit @out, u64(1 + heap.objects[target].kind))
-  } else if scope.visible <= place < scope.own {
-    @collisions.push(place)
-  } else {
-    number = if place < scope.visible { place } else { place - scope.own + scope.visible }
-    leb128.put(edit @out, u64(1 + heap.layout.kinds.size + number))
-  }
+  @out.size = at
+  @queued = queued
+  next == queued
 }

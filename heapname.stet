@@ -16,9 +16,10 @@
 
 pub module
 
+import hint
 import leb128
 
-part heap, copier, root_order, twins, reader
+part heap, buffer, copier, root_order, twins, reader
 
 // Works out the names of heaps. It keeps its working memory from one call to the next, so make one
 // for a whole search. What it has collected before never affects a name.
@@ -30,9 +31,6 @@ pub type Collector {
   // The interchangeable roots that are still to be written. Each level of the search has its own
   // copies, on top of its caller's.
   pending: List<PendingRoot> = [],
-
-  // Holds sections while they're put in order.
-  spare: List<u8> = [],
 }
 
 pub fn Collector.new() -> Collector { Collector {} }
@@ -43,13 +41,11 @@ pub fn Collector.collect(edit self, heap: ObjectHeap) -> edit [u8] {
   @copier.start_name(heap)
   @pending.clear()
   for group, roots in heap.layout.groups {
-    for root in roots {
-      @pending.push(PendingRoot { group, target: heap.roots[root] })
-    }
+    for index in roots { @pending.push(PendingRoot { index, group }) }
   }
 
   @write_roots(heap, 0)
-  @copier.out
+  @copier.out.bytes[..@copier.out.size]
 }
 
 // Replaces the heap's contents with the position that a name describes, using the heap's schema.

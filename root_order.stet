@@ -15,8 +15,8 @@ const first_probe_limit = 16
 const probe_growth = 8
 
 type PendingRoot {
+  index: Size,  // Its place among the heap's roots.
   group: Size,
-  target: Int,
 
   // Where its latest bytes are in the output.
   bytes: Span = Span {},
@@ -28,8 +28,6 @@ type PendingRoot {
   leader: Size = 0,
   next: Size = 0,
 }
-
-type Span { start: Size = 0, end: Size = 0 }
 
 // Writes the pending roots from `first` on in their canonical order, and removes them.
 fn Collector.write_roots(edit self, heap: ObjectHeap, first: Size) {
@@ -50,23 +48,22 @@ fn Collector.write_roots(edit self, heap: ObjectHeap, first: Size) {
   }
 
   @sort_by_bytes(first)
-  @spare.clear()
-  for root in @pending[first..] { @spare.extend(root.bytes.within(@copier.out)) }
-  @copier.out.truncate(start)
-  @copier.out.extend(@spare)
+  unsorted = Span { start, end: @copier.out.size }
+  for root in @pending[first..] { @copier.out.repeat(root.bytes) }
+  @copier.out.remove(unsorted)
   @pending.truncate(first)
 }
 
 // Writes each root's section as if it were alone, and joins the roots that turn out not to be.
 fn Collector.find_clusters(edit self, heap: ObjectHeap, first: Size) {
-  visible = @copier.queue.size
+  visible = @copier.queued
   for i in first..@pending.size {
     edit root = @pending[i]
     start = @copier.out.size
-    queue_start = @copier.queue.size
+    queue_start = @copier.queued
     @copier.write_section(heap, root, visible)
     root.bytes = Span { start, end: @copier.out.size }
-    root.objects = Span { start: queue_start, end: @copier.queue.size }
+    root.objects = Span { start: queue_start, end: @copier.queued }
     root.leader = i
     root.next = i
 
@@ -76,7 +73,7 @@ fn Collector.find_clusters(edit self, heap: ObjectHeap, first: Size) {
     }
   }
 
-  @copier.queue.truncate(visible)
+  @copier.queued = visible
 }
 
 fn join_clusters(edit roots: [PendingRoot], a: Size, b: Size) {
@@ -106,7 +103,7 @@ fn Collector.push_cluster(edit self, leader: Size) {
 fn Collector.write_cluster(edit self, heap: ObjectHeap, first: Size) {
   end = @pending.size
   start = @copier.out.size
-  visible = @copier.queue.size
+  visible = @copier.queued
   candidates = @rarest_roots(heap, first)
   for candidate in candidates.start..candidates.end {
     best_end = @copier.out.size
@@ -116,7 +113,7 @@ fn Collector.write_cluster(edit self, heap: ObjectHeap, first: Size) {
     }
 
     @write_roots(heap, end)
-    @copier.queue.truncate(visible)
+    @copier.queued = visible
     if candidate != candidates.start { keep_lesser(edit @copier.out, start, best_end) }
   }
 
@@ -124,9 +121,9 @@ fn Collector.write_cluster(edit self, heap: ObjectHeap, first: Size) {
 }
 
 // The output ends with two results, which meet at `middle`. This removes the greater.
-fn keep_lesser(edit out: List<u8>, start: Size, middle: Size) {
-  if out[middle..].less(out[start..middle]) {
-    out.remove_range(start, middle)
+fn keep_lesser(edit out: Buffer, start: Size, middle: Size) {
+  if out.bytes[middle..out.size].less(out.bytes[start..middle]) {
+    out.remove(Span { start, end: middle })
   } else {
     out.truncate(middle)
   }
@@ -137,7 +134,7 @@ fn keep_lesser(edit out: List<u8>, start: Size, middle: Size) {
 // out.
 fn Collector.rarest_roots(edit self, heap: ObjectHeap, first: Size) -> Span {
   start = @copier.out.size
-  visible = @copier.queue.size
+  visible = @copier.queued
   var limit = first_probe_limit
   loop {
     var are_complete = true
@@ -146,8 +143,8 @@ fn Collector.rarest_roots(edit self, heap: ObjectHeap, first: Size) -> Span {
       section_start = @copier.out.size
       if not @copier.write_section(heap, root, visible, limit) { are_complete = false }
       root.bytes = Span { start: section_start, end: @copier.out.size }
-      root.objects = @twins.record(@copier.queue[visible..])
-      @copier.queue.truncate(visible)
+      root.objects = @twins.record(@copier.queue[visible..@copier.queued])
+      @copier.queued = visible
     }
 
     @sort_by_bytes(first)
@@ -187,16 +184,8 @@ fn Collector.shortest_run(self, first: Size) -> Span {
 }
 
 fn Collector.sort_by_bytes(edit self, first: Size) {
-  out = @copier.out[..]
+  out = @copier.out.bytes[..]
   @pending[first..].sort_with((a, b) => a.bytes.within(out).less(b.bytes.within(out)))
 }
 
-fn Collector.bytes_of(self, root: Size) -> [u8] { @pending[root].bytes.within(@copier.out) }
-
-fn Span.size(self) -> Int { @end - @start }
-
-fn Span.within<T>(self, items: [T]) -> [T] {
-  from items
-
-  items[@start..@end]
-}
+fn Collector.bytes_of(self, root: Size) -> [u8] { @pending[root].bytes.within(@copier.out.bytes) }

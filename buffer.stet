@@ -1,0 +1,53 @@
+// A list of bytes whose room is made in advance, so that the copying loop never has to allocate.
+part of heapname
+
+// Part of a list.
+type Span { start: Size = 0, end: Size = 0 }
+
+fn Span.size(self) -> Int { @end - @start }
+
+fn Span.within<T>(self, items: [T]) -> [T] {
+  from items
+
+  items[@start..@end]
+}
+
+// Only the first `size` bytes are in use.
+type Buffer { bytes: List<u8> = [], size: Size = 0 }
+
+fn Buffer.make_room(edit self, count: Size) {
+  if @size + count > @bytes.size { @bytes.grow_to(@size + count, 0) }
+}
+
+fn Buffer.truncate(edit self, size: Size) {
+  require size <= @size
+
+  @size = size
+}
+
+// Appends a copy of some of its own bytes.
+fn Buffer.repeat(edit self, span: Span) {
+  @make_room(span.size())
+  @bytes.copy_items(span.start, @size, span.size())
+  @size += span.size()
+}
+
+// Removes some bytes, and moves the later ones down.
+fn Buffer.remove(edit self, span: Span) {
+  @bytes.copy_items(span.end, span.start, @size - span.end)
+  @size -= span.size()
+}
+
+// Stores a LEB128 number, and moves `at` past it.
+inline fn store_number(edit bytes: [u8], edit at: Size, number: u64) {
+  var rest = number
+  while rest >= 0x80 {
+    hint.cold_path()
+    bytes[at] = u8.wrap(rest) | 0x80
+    at += 1
+    rest >>= 7
+  }
+
+  bytes[at] = u8(rest)
+  at += 1
+}
