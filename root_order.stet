@@ -42,6 +42,8 @@ fn Collector.write_roots(edit self, heap: ObjectHeap, first: Size) {
     } else if @pending[i].next != i {
       cluster_start = @copier.out.size
       @push_cluster(i)
+
+      // allow(may-not-terminate): each level writes one root, and passes on only the others.
       @write_cluster(heap, end)
       @pending[i].bytes = Span { start: cluster_start, end: @copier.out.size }
     }

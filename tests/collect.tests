@@ -1,4 +1,4 @@
-import heapname { Collector, Schema }
+import heapname { Collector, Root, Schema }
 import random
 import ./model { Node, Position, describe, nothing }
 import ./positions { disguise, mutate, name_of, random_position, random_roles, to_heap }
@@ -24,6 +24,12 @@ test "the format, worked by hand" {
 
 test "a heap with no roots has an empty name" {
   expect name_of(Position { schema: Schema { kinds: [], roots: [] }, nodes: [], roots: [] }) == []
+}
+
+test "roots take room in a name, even if the heap has no objects" {
+  schema = Schema { kinds: [], roots: List.filled(100, Root.fixed) }
+  empty = Position { schema, nodes: [], roots: List.filled(100, nothing) }
+  expect name_of(empty) == List.filled(100, u8(0))
 }
 
 test "one shared object isn't confused with two equal copies" {

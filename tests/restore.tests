@@ -84,6 +84,9 @@ test "a failure says where the problem is" {
   expect collector.restore([1, 6, 2, 0], edit heap) fails :bad_header(2)
   expect collector.restore([u8(0)] + largest, edit heap) fails :bad_header(1)
   expect collector.restore([0, 1, 0, 1, 0], edit heap) fails :bad_header(3)
+
+  // A header that keeps a number which the section before it had dropped.
+  expect collector.restore([0, 0, 1, 6, 0, 0, 3, 0], edit heap) fails :bad_header(6)
 }
 
 type SmallByte = u8 where it <= 7
