@@ -19,3 +19,6 @@
 ## Other rules
 - Objects of different kinds never match, even if their kinds have the same fields.
 - A root or a link may be empty, and several may lead to the same object.
+- `restore` accepts readable bytes that `collect` wouldn't have written, such as roots in another
+  order. Collecting that heap gives its canonical name.
+- The order in which a restore fills a group's roots is always the same, but has no meaning.
