@@ -42,7 +42,6 @@ fn Buffer.remove(edit self, span: Span) {
 inline fn store_number(edit bytes: [u8], edit at: Size, number: u64) {
   var rest = number
   while rest >= 0x80 {
-    hint.cold_path()
     bytes[at] = u8.wrap(rest) | 0x80
     at += 1
     rest >>= 7

@@ -90,7 +90,6 @@ fn Copier.copy_from(
         queued += 1
         store_number(edit out, edit at, u64(1 + heap.objects[target].kind))
       } else if visible <= places[target] < own {
-        hint.cold_path()
         @collisions.push(places[target])
       } else {
         place = places[target]

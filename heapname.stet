@@ -16,7 +16,6 @@
 
 pub module
 
-import hint
 import leb128
 
 part heap, buffer, copier, root_order, twins, reader
