@@ -26,7 +26,19 @@ fn ref_at(refs: [Ref], index: Int) -> Ref? {
 
 // Reads back the part of a heap that its roots lead to.
 pub fn from_heap(schema: Schema, heap: ObjectHeap) -> Position {
-  var refs = List<Ref>(), nodes = List<Node>()
+  var refs = List<Ref>()
+  read_back(schema, heap, edit refs)
+}
+
+// The objects that a heap's roots lead to, even through ignored links.
+pub fn reachable(schema: Schema, heap: ObjectHeap) -> List<Ref> {
+  var refs = List<Ref>()
+  _ = read_back(schema, heap, edit refs)
+  refs
+}
+
+fn read_back(schema: Schema, heap: ObjectHeap, edit refs: List<Ref>) -> Position {
+  var nodes = List<Node>()
   roots = List.filled_by(schema.roots.size, i => index_of(edit refs, heap.root(i)))
   while nodes.size < refs.size {
     object = refs[nodes.size]
