@@ -20,8 +20,10 @@ pub type Ref { index: Size }
 
 pub Ref is Equal
 
-// How a link or a root that leads to nothing is stored. Any other is an index in `objects`.
-const no_object = -1
+// How a link or a root that leads to nothing is stored. Any other is an index in `objects`,
+// whose first item is only a placeholder. So a blank object is all zeros.
+const no_object = 0
+const placeholder = Object { kind: 0, start: 0 }
 
 // An object's fields are consecutive words, beginning at `start`.
 type Object { kind: Size, start: Size }
@@ -32,13 +34,13 @@ type Layout {
   root_count: Size,
   fixed_roots: List<Size>,
   groups: List<List<Size>>,  // The roots of each group. Groups are numbered as they first appear.
+  sketch: SketchLayout?,
 }
 
 type KindLayout {
   fields: List<Field>,
   values: List<Size>,  // The positions of the values that aren't ignored.
   links: List<Size>,   // The positions of the links that aren't ignored.
-  blank: List<Int>,    // The words of a new object.
 }
 
 fn Layout.new(schema: Schema) -> Layout {
@@ -47,8 +49,10 @@ fn Layout.new(schema: Schema) -> Layout {
     if root is :interchangeable(group) { groups.get_or_insert(group, []).push(position) }
   }
 
+  kinds = schema.kinds.map(fields => KindLayout.new(fields))
   Layout {
-    kinds: schema.kinds.map(fields => KindLayout.new(fields)),
+    sketch: SketchLayout.of(kinds, schema.roots.size),
+    kinds,
     root_count: schema.roots.size,
     fixed_roots: positions_of(schema.roots, Root.fixed),
     groups: groups.values(),
@@ -60,7 +64,6 @@ fn KindLayout.new(fields: [Field]) -> KindLayout {
     fields,
     values: positions_of(fields, Field.value),
     links: positions_of(fields, Field.link),
-    blank: fields.map(field => if field.is_link() { no_object } else { 0 }),
   }
 }
 
@@ -88,21 +91,21 @@ pub type ObjectHeap {
 pub fn ObjectHeap.new(schema: Schema) -> ObjectHeap {
   ObjectHeap {
     layout: Frozen.of(Layout.new(schema)),
-    objects: [],
+    objects: [placeholder],
     words: [],
     roots: List.filled(schema.roots.size, no_object),
   }
 }
 
 // The number of objects, including garbage.
-pub fn ObjectHeap.object_count(self) -> Size { @objects.size }
+pub fn ObjectHeap.object_count(self) -> Size { @objects.size - 1 }
 
 // Adds an object whose values are 0, and whose links are empty.
 pub fn ObjectHeap.add(edit self, kind: Int) -> Ref {
   require 0 <= kind < @layout.kinds.size
 
   @objects.push(Object { kind, start: @words.size })
-  @words.extend(@layout.kinds[kind].blank)
+  @words.grow_by(@layout.kinds[kind].fields.size, 0)
   Ref { index: @objects.size - 1 }
 }
 

@@ -18,14 +18,18 @@ pub module
 
 import leb128
 
-part heap, buffer, copier, root_order, twins, reader
+part heap, buffer, copier, root_order, twins, reader, sketch, sketch_reader
 
 // Works out the names of heaps. It keeps its working memory from one call to the next, so make one
 // for a whole search. What it has collected before never affects a name.
 pub type Collector {
+  sketch: Sketch = Sketch {},
   copier: Copier = Copier {},
   twins: TwinFinder = TwinFinder {},
   reader: Reader = Reader {},
+
+  // Whether the last name had too many objects to sketch, so that the next isn't worth trying.
+  was_large: Bool = false,
 
   // The interchangeable roots that are still to be written. Each level of the search has its own
   // copies, on top of its caller's.
@@ -53,7 +57,10 @@ pub fn Collector.restore(edit self, name: [u8], edit heap: ObjectHeap) fails Dam
   // A name that's refused leaves the heap as it was.
   claim if fails { identical(heap, old heap) }
 
+  if not @was_large and @sketch.read_name(heap.layout, name) { return @sketch.fill_heap(edit heap) }
+
   @reader.read_name(heap.layout, name)
+  @was_large = @reader.objects.size > one_byte
   swap(edit heap.objects, edit @reader.objects)
   swap(edit heap.words, edit @reader.words)
   swap(edit heap.roots, edit @reader.roots)

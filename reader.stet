@@ -34,6 +34,7 @@ type Reader {
 
 fn Reader.read_name(edit self, layout: Layout, name: [u8]) fails Damaged {
   @objects.clear()
+  @objects.push(placeholder)
   @words.clear()
   @numbered.clear()
   @filled.clear()
@@ -47,8 +48,8 @@ fn Reader.read_name(edit self, layout: Layout, name: [u8]) fails Damaged {
     @roots[root] = target
   }
 
-  @read_objects(layout, name, edit at, 0)
-  fixed_count = @objects.size
+  @read_objects(layout, name, edit at, 1)
+  fixed_count = @numbered.size
 
   for _ in layout.fixed_roots.size..layout.root_count {
     root = @read_header(layout, name, edit at, fixed_count)
@@ -113,7 +114,7 @@ inline fn Reader.read_link(edit self, layout: Layout, name: [u8], edit at: Int) 
   kind = code - 1
   @numbered.push(@objects.size)
   @objects.push(Object { kind, start: @words.size })
-  @words.extend(layout.kinds[kind].blank)
+  @words.grow_by(layout.kinds[kind].fields.size, 0)
   @objects.size - 1
 }
 
