@@ -51,7 +51,7 @@ fn Layout.new(schema: Schema) -> Layout {
 
   kinds = schema.kinds.map(fields => KindLayout.new(fields))
   Layout {
-    sketch: SketchLayout.of(kinds, schema.roots.size),
+    sketch: SketchLayout.of(kinds, groups.values(), schema.roots.size),
     kinds,
     root_count: schema.roots.size,
     fixed_roots: positions_of(schema.roots, Root.fixed),
@@ -85,6 +85,12 @@ pub type ObjectHeap {
   objects: List<Object>,
   words: List<Int>,
   roots: List<Int>,
+
+  // If the heap was restored from a sketch, the index of the last object that was, or else 0. For
+  // each of those objects, `differences` counts the fields that matter and aren't as they were.
+  last_restored: Id = 0,
+  origin: Frozen<Origin>,
+  differences: [u8; one_byte] = [0; one_byte],
 }
 
 // Makes a heap with no objects, and with every root empty.
@@ -94,6 +100,7 @@ pub fn ObjectHeap.new(schema: Schema) -> ObjectHeap {
     objects: [placeholder],
     words: [],
     roots: List.filled(schema.roots.size, no_object),
+    origin: Frozen.of(Origin {}),
   }
 }
 
@@ -116,8 +123,7 @@ pub fn ObjectHeap.value(self, object: Ref, field: Int) -> Int {
 }
 
 pub fn ObjectHeap.set_value(edit self, object: Ref, field: Int, value: Int) {
-  at = @word_index(object, field, is_link: false)
-  @words[at] = value
+  @store(object, field, value, is_link: false)
 }
 
 pub fn ObjectHeap.link(self, object: Ref, field: Int) -> Ref? {
@@ -125,13 +131,18 @@ pub fn ObjectHeap.link(self, object: Ref, field: Int) -> Ref? {
 }
 
 pub fn ObjectHeap.set_link(edit self, object: Ref, field: Int, target: Ref?) {
-  at = @word_index(object, field, is_link: true)
-  @words[at] = @to_word(target)
+  @store(object, field, @to_word(target), is_link: true)
 }
 
 pub fn ObjectHeap.root(self, root: Int) -> Ref? { to_ref(@roots[root]) }
 
 pub fn ObjectHeap.set_root(edit self, root: Int, target: Ref?) { @roots[root] = @to_word(target) }
+
+inline fn ObjectHeap.store(edit self, object: Ref, field: Int, word: Int, is_link: Bool) {
+  at = @word_index(object, field, is_link)
+  if @layout.kinds[@kind(object)].fields[field] is :value | :link { @note_change(object, at, word) }
+  @words[at] = word
+}
 
 fn ObjectHeap.word_index(self, object: Ref, field: Int, is_link: Bool) -> Int {
   Object { kind, start } = @objects[object.index]

@@ -17,13 +17,25 @@
 pub module
 
 import leb128
+import masks
 
-part heap, buffer, copier, root_order, twins, reader, sketch, sketch_reader
+part heap
+part buffer
+part copier
+part root_order
+part twins
+part reader
+part sketch
+part sketch_reader
+part changes
+part quick
+part apart
+part parts
 
 // Works out the names of heaps. It keeps its working memory from one call to the next, so make one
 // for a whole search. What it has collected before never affects a name.
 pub type Collector {
-  sketch: Sketch = Sketch {},
+  quick: QuickNamer = QuickNamer {},
   copier: Copier = Copier {},
   twins: TwinFinder = TwinFinder {},
   reader: Reader = Reader {},
@@ -41,6 +53,8 @@ pub fn Collector.new() -> Collector { Collector {} }
 // Returns the heap's name, which is borrowed until the collector's next call. Names can be compared
 // only if their heaps have the same schema.
 pub fn Collector.collect(edit self, heap: ObjectHeap) -> edit [u8] {
+  if @quick.write_name(heap) is some(size) { return @quick.out[..size] }
+
   @copier.start_name(heap)
   @pending.clear()
   for group, roots in heap.layout.groups {
@@ -57,10 +71,13 @@ pub fn Collector.restore(edit self, name: [u8], edit heap: ObjectHeap) fails Dam
   // A name that's refused leaves the heap as it was.
   claim if fails { identical(heap, old heap) }
 
-  if not @was_large and @sketch.read_name(heap.layout, name) { return @sketch.fill_heap(edit heap) }
+  if not @was_large and @quick.sketch.read_name(heap.layout, name) {
+    return @quick.sketch.fill_heap(edit heap)
+  }
 
   @reader.read_name(heap.layout, name)
   @was_large = @reader.objects.size > one_byte
+  heap.last_restored = 0
   swap(edit heap.objects, edit @reader.objects)
   swap(edit heap.words, edit @reader.words)
   swap(edit heap.roots, edit @reader.roots)

@@ -17,6 +17,9 @@ const max_name_size = one_byte * max_node_bytes + 2 * max_roots
 // An object's place in a sketch, or 0 for none. A restored object's id is its index in the heap.
 type Id = u8 where it < one_byte
 
+// One bit for each root.
+type RootSet = u32
+
 type LinkCount = u8 where it <= max_links
 type ValueSize = u8 where it <= max_value_bytes
 
@@ -27,7 +30,8 @@ type Node {
   size: u8 = 0,  // The values' bytes, and one for each link.
 }
 
-inline fn Node.link(self, i: Int) -> Id { u8.wrap(@links >> (8 * i)) & 0x7f }
+inline fn Node.link(self, i: Int) -> Id { first_link(@links >> (8 * i)) }
+inline fn first_link(links: u64) -> Id { u8(links & 0x7f) }
 
 // For each id, the byte that stands for it in a link. An object that hasn't been mentioned yet has
 // the byte for its first mention, with the `unmentioned` bit set.
@@ -38,14 +42,28 @@ const unmentioned: u8 = 0x80
 fn kind_of(first_code: u8) -> Int { Int(first_code & ~unmentioned) - 1 }
 
 type Sketch {
-  // The name that was read.
+  // The name that was read, and its schema. If there's none, `last_restored` is 0.
+  signature: List<u8> = [],
   name: [u8; max_name_size] = [0; max_name_size],
   name_size: Size = 0,
+  restored_roots: [Id; max_roots] = [0; max_roots],
+  last_restored: Id = 0,
 
+  // The heap as it was last seen.
   nodes: [Node; one_byte] = [Node {}; one_byte],
   first_codes: Codes = [0; one_byte],
   roots: [Id; max_roots] = [0; max_roots],
   last_id: Id = 0,
+
+  // The restored objects that have changed, and their nodes as they were read.
+  changed: [Id; one_byte] = [0; one_byte],
+  saved_nodes: [Node; one_byte] = [Node {}; one_byte],
+  changed_count: Int where 0 <= it <= one_byte = 0,
+
+  // The index in the heap of each new object's id, and the id of each index. An id counts only if
+  // the two agree, so neither has to be cleared.
+  sources: [Size; one_byte] = [0; one_byte],
+  ids: List<Id> = [],
 
   // What a restore puts in the heap. The words after `word_count` are all 0.
   objects: [Object; one_byte] = [placeholder; one_byte],
@@ -81,6 +99,10 @@ table width_for(most_links: LinkCount) -> Width {
 
 // What a sketch needs to know about a schema.
 type SketchLayout {
+  signature: List<u8>,  // Two schemas have the same one only if they read every name alike.
+  root_count: Int where 0 <= it <= max_roots,
+  loose_roots: RootSet,  // Those that are interchangeable.
+  groups: [u8; max_roots],
   shapes: List<Shape>,
   room: Id,  // How many objects can have numbers of one byte.
   width: Width,
@@ -89,12 +111,31 @@ type SketchLayout {
 }
 
 // Returns none if no heap of this schema can be sketched.
-fn SketchLayout.of(kinds: [KindLayout], root_count: Size) -> SketchLayout? {
+fn SketchLayout.of(kinds: [KindLayout], groups: [List<Size>], root_count: Size) -> SketchLayout? {
   if kinds.size >= one_byte or root_count > max_roots { return none }
 
   var shapes = List<Shape>()
   for kind in kinds { shapes.push(try Shape.of(kind)) }
+
+  var loose_roots: RootSet = 0, root_groups = [u8(0); max_roots]
+  for group, roots in groups {
+    for root in roots {
+      loose_roots |= u32(1) << root
+      root_groups[root] = u8(group)
+    }
+  }
+
+  var signature = concat([[u8(root_count)], loose_roots.le_bytes(), root_groups[..root_count]])
+  for kind in kinds {
+    signature.push(u8(kind.fields.size))
+    for field in kind.fields { signature.push(u8(Int(field))) }
+  }
+
   SketchLayout {
+    signature,
+    root_count,
+    loose_roots,
+    groups: root_groups,
     shapes,
     room: u8(one_byte - 1 - kinds.size),
     width: width_for(shapes.map(shape => shape.link_count).max() else 0),
@@ -126,13 +167,4 @@ fn Shape.of(kind: KindLayout) -> Shape? {
 
 fn low_bytes(count: Int) -> u64 {
   if count == 8 { u64.max_value() } else { (u64(1) << (8 * count)) - 1 }
-}
-
-// Replaces the heap's contents with the position that was read.
-fn Sketch.fill_heap(self, edit heap: ObjectHeap) {
-  heap.objects.clear()
-  heap.objects.extend(@objects[..Int(@last_id) + 1])
-  heap.words.clear()
-  heap.words.extend(@words[..@word_count])
-  for root in 0..heap.roots.size { heap.roots[root] = @roots[root] }
 }

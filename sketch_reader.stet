@@ -18,6 +18,10 @@ simd fn Sketch.read_name(edit self, layout: Layout, name: [u8]) -> Bool {
   small = layout.sketch else return false
   if name.size > max_name_size { return false }
 
+  @last_restored = 0
+  @changed_count = 0
+  if @signature != small.signature { @signature = small.signature }
+
   // The reading may run on into older bytes, which is caught at the end.
   @name[..name.size].copy_from(name)
   @name_size = name.size
@@ -57,7 +61,7 @@ inline fn Sketch.read_sections<width>(edit self, layout: Layout, small: SketchLa
   }
 
   if cursor.at != @name_size { return false }
-  @last_id = u8(cursor.last_id)
+  @last_restored = u8(cursor.last_id)
   @expand<width>(small)
   true
 }
@@ -84,7 +88,7 @@ inline fn Sketch.read_root(
   if code >= cursor.end or cursor.last_id + max_links > small.room { return false }
 
   cursor.at += 1
-  @roots[root] = follow(edit @first_codes, numbered, edit cursor, code)
+  @restored_roots[root] = follow(edit @first_codes, numbered, edit cursor, code)
   true
 }
 
@@ -162,7 +166,7 @@ inline fn Sketch.expand<width>(edit self, small: SketchLayout) {
   if @words.size < word_room { @words.grow_to(word_room, 0) }
 
   var start: Size = 0
-  for id in 1..=Int(@last_id) {
+  for id in 1..=Int(@last_restored) {
     kind = kind_of(@first_codes[id])
     shape = small.shapes[kind]
     node = @nodes[id]

@@ -1,0 +1,145 @@
+// Keeps a sketch in step with the heap that was restored from it, by redrawing only what a move has
+// changed. A change that has been undone doesn't count.
+part of heapname
+
+// What a small heap was restored from. Copies of the heap share it.
+type Origin { name: List<u8> = [], words: List<Int> = [] }
+
+// Call this before a word that isn't ignored is stored.
+inline fn ObjectHeap.note_change(edit self, object: Ref, at: Int, word: Int) {
+  if object.index > @last_restored { return }
+
+  original = @origin.words[at]
+  count = Int(@differences[object.index]) + Int(word != original) - Int(@words[at] != original)
+  @differences[object.index] = u8(count)
+}
+
+// Replaces the heap's contents with the position that was read.
+fn Sketch.fill_heap(self, edit heap: ObjectHeap) {
+  replace_items(edit heap.objects, @objects[..Int(@last_restored) + 1])
+  replace_items(edit heap.words, @words[..@word_count])
+  for root in 0..heap.roots.size { heap.roots[root] = @restored_roots[root] }
+  heap.last_restored = @last_restored
+  heap.differences = [0; one_byte]
+  heap.origin.edit_value(origin => {
+    replace_items(edit origin.name, @name[..@name_size])
+    replace_items(edit origin.words, @words[..@word_count])
+  })
+}
+
+inline fn replace_items<T: Copy>(edit list: List<T>, items: [T]) {
+  from items
+
+  list.clear()
+  list.extend(items)
+}
+
+// The collector may have read another name since, or the heap may come from another collector.
+inline fn Sketch.is_origin_of(self, heap: ObjectHeap, small: SketchLayout) -> Bool {
+  @last_restored > 0
+    and heap.last_restored == @last_restored
+    and heap.origin.name == @name[..@name_size]
+    and small.signature == @signature
+}
+
+// Makes the sketch show the heap as it is now. Returns false if that doesn't fit.
+inline fn Sketch.update<width>(edit self, heap: ObjectHeap, small: SketchLayout) -> Bool {
+  for i in 0..@changed_count { @nodes[@changed[i]] = @saved_nodes[i] }
+  @changed_count = 0
+  @last_id = @last_restored
+  if @ids.size < heap.objects.size { @ids.grow_to(heap.objects.size, 0) }
+
+  var changed_roots = u64(0)
+  for root, target in heap.roots[..small.root_count] {
+    changed_roots |= u64(target != @restored_roots[root]) << root
+  }
+
+  @roots = @restored_roots
+  for root in set_bits(changed_roots) {
+    id = @id_of(small, heap.roots[root]) else return false
+    @roots[root] = id
+  }
+
+  for first in 0..one_byte by 64 {
+    for i in set_bits(masks.bitmask_x64(i => heap.differences[first + i] != 0)) {
+      id: Id = u8(first + i)
+      @changed[@changed_count] = id
+      @saved_nodes[@changed_count] = @nodes[id]
+      @changed_count += 1
+      if not @draw<width>(heap, small, id, id) { return false }
+    }
+  }
+
+  var id = @last_restored
+  while id < @last_id {
+    id += 1
+    if not @draw<width>(heap, small, id, @sources[id]) { return false }
+  }
+
+  true
+}
+
+// A new object gets the next id when it's first reached, so garbage takes no room. Returns none if
+// there's no room left.
+inline fn Sketch.id_of(edit self, small: SketchLayout, target: Int) -> Id? {
+  if target <= @last_restored { return u8(target) }
+  id = @ids[target]
+  if @last_restored < id <= @last_id and @sources[id] == target { return id }
+  if @last_id >= small.room { return none }
+
+  @last_id += 1
+  @ids[target] = @last_id
+  @sources[@last_id] = target
+  @last_id
+}
+
+// Returns false if the object doesn't fit.
+inline fn Sketch.draw<width>(
+  edit self,
+  heap: ObjectHeap,
+  small: SketchLayout,
+  id: Id,
+  index: Size,
+) -> Bool {
+  Object { kind, start } = heap.objects[index]
+  shape = small.shapes[kind]
+  words = heap.words[start..]
+  var values = u64(0), size = 0, links = u64(0)
+  for field in shape.value_fields[..shape.value_count] {
+    var rest = leb128.zigzag(words[field])
+    loop {
+      if size >= max_value_bytes { return false }
+      if rest < one_byte { break }
+      values |= ((rest & 0x7f) | 0x80) << (8 * size)
+      size += 1
+      rest >>= 7
+    }
+
+    values |= rest << (8 * size)
+    size += 1
+  }
+
+  for i in 0..width {
+    if i == shape.link_count { break }
+    link = @id_of(small, words[shape.link_fields[i]]) else return false
+    links |= u64(link) << (8 * i)
+  }
+
+  @first_codes[id] = unmentioned | u8(1 + kind)
+  @nodes[id] = Node { values, links, value_size: u8(size), size: u8(size + shape.link_count) }
+  true
+}
+
+// The positions of a mask's set bits, from the lowest.
+type SetBits { rest: u64 }
+
+fn set_bits(mask: u64) -> SetBits { SetBits { rest: mask } }
+
+SetBits is Iterator {
+  inline fn next(edit self) -> masks.Lane64? {
+    if @rest == 0 { return none }
+    position = @rest.trailing_zeros()
+    @rest &= @rest - 1
+    position
+  }
+}
