@@ -14,7 +14,7 @@ inline fn QuickNamer.write_apart(edit self, small: SketchLayout, fixed: Walk) ->
   }
 
   @parts.make_keys(small.loose_roots, @out)
-  @parts.join(small.loose_roots, edit @out, fixed.at)
+  @parts.join(small.loose_roots, small.root_count, edit @out, fixed.at)
 }
 
 // Writes a root's section and returns where it ends, or none if another has taken one of its

@@ -104,7 +104,7 @@ inline fn Sketch.draw<width>(
   Object { kind, start } = heap.objects[index]
   shape = small.shapes[kind]
   words = heap.words[start..]
-  var values = u64(0), size = 0, links = u64(0)
+  var values = u64(0), size = 0, links = u64(0), targets: IdSet = 0
   for field in shape.value_fields[..shape.value_count] {
     var rest = leb128.zigzag(words[field])
     loop {
@@ -123,10 +123,18 @@ inline fn Sketch.draw<width>(
     if i == shape.link_count { break }
     link = @id_of(small, words[shape.link_fields[i]]) else return false
     links |= u64(link) << (8 * i)
+    targets |= id_bit(link)
   }
 
   @first_codes[id] = unmentioned | u8(1 + kind)
-  @nodes[id] = Node { values, links, value_size: u8(size), size: u8(size + shape.link_count) }
+  @nodes[id] = Node {
+    values,
+    links,
+    targets,
+    value_size: u8(size),
+    size: u8(size + shape.link_count),
+  }
+
   true
 }
 

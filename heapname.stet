@@ -19,18 +19,8 @@ pub module
 import leb128
 import masks
 
-part heap
-part buffer
-part copier
-part root_order
-part twins
-part reader
-part sketch
-part sketch_reader
-part changes
-part quick
-part apart
-part parts
+part heap, buffer, copier, root_order, twins, reader
+part sketch, sketch_reader, changes, quick, apart, tangle, parts
 
 // Works out the names of heaps. It keeps its working memory from one call to the next, so make one
 // for a whole search. What it has collected before never affects a name.

@@ -36,14 +36,17 @@ inline fn Parts.make_keys(edit self, slots: RootSet, bytes: [u8]) {
 }
 
 // Copies the parts in some slots to `to` in order, and returns where they end.
-inline fn Parts.join(self, slots: RootSet, edit bytes: [u8], to: Offset) -> Offset {
+inline fn Parts.join(
+  self,
+  slots: RootSet,
+  root_count: Int,
+  edit bytes: [u8],
+  to: Offset,
+) -> Offset {
   var sorted = [PartKey(0); max_roots + 1]
-  if slots < 1 << 8 {
-    sort_keys<8>(@keys, slots, edit sorted)
-  } else if slots < 1 << 16 {
-    sort_keys<16>(@keys, slots, edit sorted)
-  } else {
-    sort_keys<max_roots>(@keys, slots, edit sorted)
+  for slot in set_bits(slots) {
+    key = @keys[slot]
+    sorted[(roots_where(root_count, other => @keys[other] < key) & slots).count_ones()] = key
   }
 
   count = slots.count_ones()
@@ -61,17 +64,50 @@ inline fn Parts.join(self, slots: RootSet, edit bytes: [u8], to: Offset) -> Offs
   at
 }
 
-// Puts each key after as many as are less than it, which vectors can count in a few steps.
-inline fn sort_keys<lanes>(keys: [PartKey; max_roots], slots: RootSet, edit sorted: [PartKey]) {
-  for slot in set_bits(slots) {
-    key = keys[slot]
-    var less: RootSet = 0
-    for k in 0..lanes {
-      less |= if keys[k] < key { u32(1) << k } else { 0 }
+// Tests at least `count` roots, in a few vector steps.
+inline fn roots_where(count: Int, test: fn(Slot) -> Bool) -> RootSet {
+  var roots: RootSet = 0
+  if count <= 8 {
+    for k in 0..8 {
+      roots |= if test(k) { u32(1) << k } else { 0 }
     }
-
-    sorted[(less & slots).count_ones()] = key
+  } else if count <= 16 {
+    for k in 0..16 {
+      roots |= if test(k) { u32(1) << k } else { 0 }
+    }
+  } else {
+    for k in 0..max_roots {
+      roots |= if test(k) { u32(1) << k } else { 0 }
+    }
   }
+
+  roots
+}
+
+// Returns the slots whose parts are least. No part may be a prefix of another.
+inline fn Parts.least_run(self, slots: RootSet, bytes: [u8]) -> RootSet {
+  var least = slots.trailing_zeros(), run = u32(1) << least
+  for slot in set_bits(slots & ~run) {
+    order = compare_parts(bytes, @starts[slot], @starts[least], @ends[slot] - @starts[slot])
+    run = (if order < 0 { 0 } else { run }) | (u32(order <= 0) << slot)
+    least = if order < 0 { slot } else { least }
+  }
+
+  run
+}
+
+// Returns the difference between the first bytes that differ, or 0 if `size` bytes are the same.
+inline fn compare_parts(bytes: [u8], a: Offset, b: Offset, size: Int) -> Int {
+  var done = 0
+  while done < size {
+    left = bytes[a + done..a + done + block_size]
+    right = bytes[b + done..b + done + block_size]
+    same = masks.bitmask_x32(i => left[i] != right[i]).trailing_zeros()
+    if same < min(size - done, block_size) { return Int(left[same]) - Int(right[same]) }
+    done += block_size
+  }
+
+  0
 }
 
 inline fn may_be_misplaced(key: PartKey, next: PartKey) -> Bool {

@@ -9,13 +9,14 @@ type QuickNamer {
   queue: Queue = [0; one_byte + max_links],
 
   parts: Parts = Parts {},
+  tangle: Tangle = Tangle {},
 
   // The name is at the start, and unsorted parts come after it.
   out: [u8; buffer_size] = [0; buffer_size],
 }
 
 const region_size = max_name_size + block_size
-const buffer_size = 2 * region_size
+const buffer_size = 4 * region_size
 
 type Queue = [Id; one_byte + max_links]
 
@@ -50,7 +51,8 @@ inline fn QuickNamer.write_sketch<width>(
   var walk = Walk { at: 0, next: first_code, end: first_code }
   for root in layout.fixed_roots { @write_link(edit walk, @sketch.roots[root]) }
   @write_nodes<width>(edit walk)
-  @write_apart(small, walk)
+  if @sketch.was_apart and @write_apart(small, walk) is some(size) { return size }
+  @write_tangle<width>(small, walk)
 }
 
 inline fn QuickNamer.write_link(edit self, edit walk: Walk, id: Id) {

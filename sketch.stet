@@ -26,6 +26,7 @@ type ValueSize = u8 where it <= max_value_bytes
 type Node {
   values: u64 = 0,  // Their bytes, with the first one lowest.
   links: u64 = 0,   // The same for their ids.
+  targets: IdSet = 0,
   value_size: ValueSize = 0,
   size: u8 = 0,  // The values' bytes, and one for each link.
 }
@@ -48,6 +49,7 @@ type Sketch {
   name_size: Size = 0,
   restored_roots: [Id; max_roots] = [0; max_roots],
   last_restored: Id = 0,
+  was_apart: Bool = true,  // Whether no section kept another's objects.
 
   // The heap as it was last seen.
   nodes: [Node; one_byte] = [Node {}; one_byte],
@@ -103,6 +105,7 @@ type SketchLayout {
   root_count: Int where 0 <= it <= max_roots,
   loose_roots: RootSet,  // Those that are interchangeable.
   groups: [u8; max_roots],
+  group_count: u8,
   shapes: List<Shape>,
   room: Id,  // How many objects can have numbers of one byte.
   width: Width,
@@ -136,6 +139,7 @@ fn SketchLayout.of(kinds: [KindLayout], groups: [List<Size>], root_count: Size) 
     root_count,
     loose_roots,
     groups: root_groups,
+    group_count: u8(groups.size),
     shapes,
     room: u8(one_byte - 1 - kinds.size),
     width: width_for(shapes.map(shape => shape.link_count).max() else 0),

@@ -20,6 +20,7 @@ simd fn Sketch.read_name(edit self, layout: Layout, name: [u8]) -> Bool {
 
   @last_restored = 0
   @changed_count = 0
+  @was_apart = true
   if @signature != small.signature { @signature = small.signature }
 
   // The reading may run on into older bytes, which is caught at the end.
@@ -55,6 +56,7 @@ inline fn Sketch.read_sections<width>(edit self, layout: Layout, small: SketchLa
     roots_read[group] += 1
     cursor.at += 1
     cursor.end = fixed_end + kept
+    @was_apart &= kept == 0
     number_ahead(edit numbered, cursor)
     if not @read_root(small, numbered, edit cursor, root) { return false }
     if not @read_nodes<width>(small, numbered, edit cursor) { return false }
@@ -119,14 +121,16 @@ inline fn Sketch.read_nodes<width>(
       (node.values, node.value_size, node.size) =
         (values, value_size, value_size + shape.link_count)
       cursor.at += value_size + shape.link_count
-      var links = u64(0)
+      var links = u64(0), targets: IdSet = 0
       for i in 0..width {
         code = u8.wrap(codes >> (8 * i))
         if code >= cursor.end { return false }
-        links |= u64(follow(edit @first_codes, numbered, edit cursor, code)) << (8 * i)
+        id = follow(edit @first_codes, numbered, edit cursor, code)
+        links |= u64(id) << (8 * i)
+        targets |= id_bit(id)
       }
 
-      node.links = links
+      (node.links, node.targets) = (links, targets)
       if cursor.filled == cursor.last_id or @first_codes[cursor.filled + 1] != first_code { break }
     }
   }
