@@ -13,8 +13,8 @@ inline fn QuickNamer.write_apart(edit self, small: SketchLayout, fixed: Walk) ->
     at = end
   }
 
-  @parts.make_keys(small.loose_roots, @out)
-  @parts.join(small.loose_roots, small.root_count, edit @out, fixed.at)
+  @parts.make_keys(small.loose_roots, @writer.out)
+  @parts.join(small.loose_roots, small.root_count, edit @writer.out, fixed.at)
 }
 
 // Writes a root's section and returns where it ends, or none if another has taken one of its
@@ -30,7 +30,7 @@ inline fn QuickNamer.write_alone(
   start: Offset,
   first_code: Int,
 ) -> Offset? {
-  @out[start] = group
+  @writer.out[start] = group
   var at = start + 1, next = first_code, end = first_code
   var links = u64(@sketch.roots[root]), links_end = at + 1
   loop {
@@ -41,7 +41,7 @@ inline fn QuickNamer.write_alone(
         if taken.by[id] == 0 {
           taken.by[id] = u8(root + 1)
           taken.codes[id] = u8(end)
-          @queue[end] = id
+          @writer.queue[end] = id
           end += 1
           code &= ~unmentioned
         } else if taken.by[id] == root + 1 {
@@ -51,17 +51,17 @@ inline fn QuickNamer.write_alone(
         }
       }
 
-      @out[at] = code
+      @writer.out[at] = code
       at += 1
       links >>= 8
     }
 
     if next == end { return at }
 
-    node = @sketch.nodes[@queue[next]]
+    node = @sketch.nodes[@writer.queue[next]]
     next += 1
-    @out.store_le64(at, node.values)
-    (links, links_end) = (node.links, at + node.size)
+    @writer.out.store_le64(at, node.values)
     at += node.value_size
+    (links, links_end) = (node.links, at + node.link_count)
   }
 }

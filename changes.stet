@@ -43,7 +43,7 @@ inline fn Sketch.is_origin_of(self, heap: ObjectHeap, small: SketchLayout) -> Bo
 }
 
 // Makes the sketch show the heap as it is now. Returns false if that doesn't fit.
-inline fn Sketch.update<width>(edit self, heap: ObjectHeap, small: SketchLayout) -> Bool {
+inline fn Sketch.update(edit self, heap: ObjectHeap, small: SketchLayout) -> Bool {
   for i in 0..@changed_count { @nodes[@changed[i]] = @saved_nodes[i] }
   @changed_count = 0
   @last_id = @last_restored
@@ -66,14 +66,14 @@ inline fn Sketch.update<width>(edit self, heap: ObjectHeap, small: SketchLayout)
       @changed[@changed_count] = id
       @saved_nodes[@changed_count] = @nodes[id]
       @changed_count += 1
-      if not @draw<width>(heap, small, id, id) { return false }
+      if not @draw(heap, small, id, id) { return false }
     }
   }
 
   var id = @last_restored
   while id < @last_id {
     id += 1
-    if not @draw<width>(heap, small, id, @sources[id]) { return false }
+    if not @draw(heap, small, id, @sources[id]) { return false }
   }
 
   true
@@ -94,7 +94,7 @@ inline fn Sketch.id_of(edit self, small: SketchLayout, target: Int) -> Id? {
 }
 
 // Returns false if the object doesn't fit.
-inline fn Sketch.draw<width>(
+inline fn Sketch.draw(
   edit self,
   heap: ObjectHeap,
   small: SketchLayout,
@@ -119,7 +119,7 @@ inline fn Sketch.draw<width>(
     size += 1
   }
 
-  for i in 0..width {
+  for i in 0..max_links {
     if i == shape.link_count { break }
     link = @id_of(small, words[shape.link_fields[i]]) else return false
     links |= u64(link) << (8 * i)
@@ -127,13 +127,7 @@ inline fn Sketch.draw<width>(
   }
 
   @first_codes[id] = unmentioned | u8(1 + kind)
-  @nodes[id] = Node {
-    values,
-    links,
-    targets,
-    value_size: u8(size),
-    size: u8(size + shape.link_count),
-  }
+  @nodes[id] = Node { values, links, targets, value_size: u8(size), link_count: shape.link_count }
 
   true
 }

@@ -20,7 +20,7 @@ import leb128
 import masks
 
 part heap, buffer, copier, root_order, twins, reader
-part sketch, sketch_reader, changes, quick, apart, tangle, parts
+part sketch, sketch_reader, changes, quick, walk, apart, tangle, parts
 
 // Works out the names of heaps. It keeps its working memory from one call to the next, so make one
 // for a whole search. What it has collected before never affects a name.
@@ -43,7 +43,7 @@ pub fn Collector.new() -> Collector { Collector {} }
 // Returns the heap's name, which is borrowed until the collector's next call. Names can be compared
 // only if their heaps have the same schema.
 pub fn Collector.collect(edit self, heap: ObjectHeap) -> edit [u8] {
-  if @quick.write_name(heap) is some(size) { return @quick.out[..size] }
+  if @quick.write_name(heap) is some(size) { return @quick.writer.out[..size] }
 
   @copier.start_name(heap)
   @pending.clear()

@@ -12,7 +12,6 @@ const slot_bits = 5
 const block_size = 32
 
 type Slot = Int where 0 <= it < max_roots
-type Offset = Int where 0 <= it <= buffer_size
 
 type Parts {
   keys: [PartKey; max_roots] = [0; max_roots],

@@ -28,7 +28,7 @@ type Node {
   links: u64 = 0,   // The same for their ids.
   targets: IdSet = 0,
   value_size: ValueSize = 0,
-  size: u8 = 0,  // The values' bytes, and one for each link.
+  link_count: LinkCount = 0,
 }
 
 inline fn Node.link(self, i: Int) -> Id { first_link(@links >> (8 * i)) }
@@ -103,6 +103,7 @@ table width_for(most_links: LinkCount) -> Width {
 type SketchLayout {
   signature: List<u8>,  // Two schemas have the same one only if they read every name alike.
   root_count: Int where 0 <= it <= max_roots,
+  fixed_roots: RootSet,
   loose_roots: RootSet,  // Those that are interchangeable.
   groups: [u8; max_roots],
   group_count: u8,
@@ -137,6 +138,7 @@ fn SketchLayout.of(kinds: [KindLayout], groups: [List<Size>], root_count: Size) 
   SketchLayout {
     signature,
     root_count,
+    fixed_roots: u32((1 << root_count) - 1) & ~loose_roots,
     loose_roots,
     groups: root_groups,
     group_count: u8(groups.size),

@@ -118,8 +118,7 @@ inline fn Sketch.read_nodes<width>(
 
       codes = bytes.load_le64(value_size) & shape.link_mask
       edit node = @nodes[cursor.filled]
-      (node.values, node.value_size, node.size) =
-        (values, value_size, value_size + shape.link_count)
+      (node.values, node.value_size, node.link_count) = (values, value_size, shape.link_count)
       cursor.at += value_size + shape.link_count
       var links = u64(0), targets: IdSet = 0
       for i in 0..width {

@@ -7,17 +7,12 @@ const tangle_room = 64
 // One bit for each id.
 type IdSet = u64
 
-// The code that `mention_once` stores or loads for an id is in one of three planes.
-const number_plane = tangle_room
-const mention_plane = 2 * tangle_room
-
 type Tangle {
   // For each root, all that it reaches, and its group, kind and first few bytes of values.
   reach: [IdSet; max_roots] = [0; max_roots],
   leads: [Int; max_roots] = [0; max_roots],
 
-  // Each id's code if it has been written, and the code of its first mention.
-  planes: [u8; 3 * tangle_room] = [0; 3 * tangle_room],
+  probe_codes: Codes = [0; one_byte],
 
   groups: [u8; max_roots] = [0; max_roots],
   group_count: u8 = 0,
@@ -32,18 +27,14 @@ type Tangle {
 type Written { unwritten: IdSet, end: Int }
 
 // Returns the name's size, or none if the heap has too many objects or its search is too deep.
-inline fn QuickNamer.write_tangle<width>(edit self, small: SketchLayout, fixed: Walk) -> Size? {
+inline fn QuickNamer.write_tangle(edit self, small: SketchLayout, fixed: Walk) -> Size? {
   count = Int(@sketch.last_id) + 1
   if count > tangle_room or count * small.group_count > one_byte { return none }
 
   edit tangle = @tangle
   (tangle.groups, tangle.group_count) = (small.groups, small.group_count)
   (tangle.root_count, tangle.fixed_end) = (small.root_count, fixed.end)
-  tangle.region_size = count * (max_value_bytes + width) + 2 * small.root_count + block_size
-  for id in 0..tangle_room { tangle.planes[number_plane + id] = @codes[id] }
-  for id in 0..tangle_room {
-    tangle.planes[mention_plane + id] = @codes[id] & ~unmentioned
-  }
+  tangle.region_size = count * max_node_bytes + 2 * small.root_count + block_size
 
   for root in set_bits(small.loose_roots) {
     id = @sketch.roots[root]
@@ -55,7 +46,7 @@ inline fn QuickNamer.write_tangle<width>(edit self, small: SketchLayout, fixed: 
 
   unwritten = masks.bitmask_x64(id => @codes[id] >= unmentioned)
   written = Written { unwritten, end: fixed.end }
-  try @write_roots<width>(small.loose_roots, written, fixed.at, fixed.at + tangle.region_size)
+  try @write_roots(small.loose_roots, written, fixed.at, fixed.at + tangle.region_size)
 }
 
 // Works out what four roots reach. They take turns, since each step waits for the one before.
@@ -79,8 +70,10 @@ inline fn Flood.new(id: Id) -> Flood { Flood { waiting: id_bit(id), visited: 0 }
 
 // Visits the first object that's waiting. If there's none, nothing changes.
 inline fn Flood.step(edit self, nodes: [Node; one_byte]) {
-  targets = nodes[@waiting.trailing_zeros() % tangle_room].targets
-  @visited |= @waiting & (0 -% @waiting)
+  first = @waiting.trailing_zeros() % tangle_room
+  last = (@waiting | 1).bit_width() - 1
+  targets = nodes[first].targets | nodes[last].targets
+  @visited |= (u64(1) << first) | (u64(1) << last)
   @waiting = (@waiting | targets) & ~@visited
 }
 
@@ -91,7 +84,7 @@ inline fn Tangle.roots_reaching(self, objects: IdSet) -> RootSet {
 
 // Writes some roots at `to` in their canonical order, and returns where they end. The buffer is
 // free from `free` on. Returns none if that isn't enough.
-simd fn QuickNamer.write_roots<width>(
+simd fn QuickNamer.write_roots(
   edit self,
   roots: RootSet,
   written: Written,
@@ -110,15 +103,15 @@ simd fn QuickNamer.write_roots<width>(
   var at = free, sharing = @tangle.roots_reaching(shared) & roots, slots = roots & ~sharing
   unfinished = @tangle.roots_reaching(written.unwritten)
   for root in set_bits(slots & ~unfinished) {
-    @out[at] = @tangle.header(root, written)
-    @out[at + 1] = @tangle.planes[number_plane + @sketch.roots[root]]
+    @writer.out[at] = @tangle.header(root, written)
+    @writer.out[at + 1] = @codes[@sketch.roots[root]]
     @parts.put(root, at, at + 2)
     at += 2
   }
 
   for root in set_bits(slots & unfinished) {
     var own = written
-    end = @write_section<width>(root, edit own, at, buffer_size)
+    end = @write_section(root, edit own, at)
     @parts.put(root, at, end)
     at = end
   }
@@ -126,19 +119,17 @@ simd fn QuickNamer.write_roots<width>(
   while sharing != 0 {
     leader = sharing.trailing_zeros()
     cluster = @tangle.cluster_of(leader, sharing, shared)
-    if cluster == roots {
-      return @write_cluster<width>(cluster, shared, written, to, free)
-    }
+    if cluster == roots { return @write_cluster(cluster, shared, written, to, free) }
 
-    end = try @write_cluster<width>(cluster, shared, written, at, free + @tangle.region_size)
+    end = try @write_cluster(cluster, shared, written, at, free + @tangle.region_size)
     @parts.put(leader, at, end)
     at = end
     sharing &= ~cluster
     slots |= u32(1) << leader
   }
 
-  @parts.make_keys(slots, @out)
-  @parts.join(slots, @tangle.root_count, edit @out, to)
+  @parts.make_keys(slots, @writer.out)
+  @parts.join(slots, @tangle.root_count, edit @writer.out, to)
 }
 
 inline fn Tangle.cluster_of(self, leader: Slot, roots: RootSet, shared: IdSet) -> RootSet {
@@ -151,7 +142,7 @@ inline fn Tangle.cluster_of(self, leader: Slot, roots: RootSet, shared: IdSet) -
   }
 }
 
-inline fn QuickNamer.write_cluster<width>(
+inline fn QuickNamer.write_cluster(
   edit self,
   cluster: RootSet,
   shared: IdSet,
@@ -159,20 +150,22 @@ inline fn QuickNamer.write_cluster<width>(
   to: Offset,
   free: Int,
 ) -> Offset? {
-  candidates = try @rarest_roots<width>(cluster, written, free)
+  candidates = try @rarest_roots(cluster, written, free)
   if not candidates.is_power_of_two() {
-    return @write_least<width>(cluster, candidates, shared, written, to, free)
+    return @write_least(cluster, candidates, shared, written, to, free)
   }
 
   var own = written
-  end = @write_section<width>(candidates.trailing_zeros(), edit own, to, buffer_size)
+  end = @write_section(candidates.trailing_zeros(), edit own, to)
 
   // allow(may-not-terminate): each level writes one root, and passes on only the others.
-  @write_roots<width>(cluster & ~candidates, own, end, free)
+  rest = cluster & ~candidates
+  if rest.is_power_of_two() { return @write_section(rest.trailing_zeros(), edit own, end) }
+  @write_roots(rest, own, end, free)
 }
 
 // Tries each candidate in first place, apart from twins, and keeps the least result.
-simd fn QuickNamer.write_least<width>(
+simd fn QuickNamer.write_least(
   edit self,
   cluster: RootSet,
   candidates: RootSet,
@@ -185,22 +178,28 @@ simd fn QuickNamer.write_least<width>(
   // the same places. Those of each that's tried are listed after the space for its result.
   listed = free + @tangle.region_size
   var listed_end = listed, best_end = to
+  codes = copy @codes
   for root in set_bits(candidates) {
     if listed_end + tangle_room > buffer_size { return none }
 
+    @codes = codes
     var own = written
-    section_end = @write_section<width>(root, edit own, free, buffer_size)
+    section_end = @write_section(root, edit own, free)
     count = own.end - written.end
-    for i, id in @queue[written.end..own.end] {
-      @out[listed_end + i] = if shared & id_bit(id) != 0 { id } else { 0 }
+    for i, id in @writer.queue[written.end..own.end] {
+      @writer.out[listed_end + i] = if shared & id_bit(id) != 0 { id } else { 0 }
     }
 
-    if @out[listed..listed_end].chunks(count).has(@out[listed_end..listed_end + count]) { continue }
+    if @writer.out[listed..listed_end].chunks(count)
+        .has(@writer.out[listed_end..listed_end + count]) {
+      continue
+    }
+
     listed_end += count
 
-    end = try @write_roots<width>(cluster & ~(u32(1) << root), own, section_end, listed_end)
-    if best_end == to or @out[free..end].less(@out[to..best_end]) {
-      copy_blocks(edit @out, free, end, to)
+    end = try @write_roots(cluster & ~(u32(1) << root), own, section_end, listed_end)
+    if best_end == to or @writer.out[free..end].less(@writer.out[to..best_end]) {
+      copy_blocks(edit @writer.out, free, end, to)
       best_end = to + (end - free)
     }
   }
@@ -210,7 +209,7 @@ simd fn QuickNamer.write_least<width>(
 
 // Returns the first of the shortest runs of roots whose sections begin alike. It stops at the first
 // root that stands out, so it compares leads first, and often writes nothing.
-inline fn QuickNamer.rarest_roots<width>(
+inline fn QuickNamer.rarest_roots(
   edit self,
   cluster: RootSet,
   written: Written,
@@ -227,15 +226,14 @@ inline fn QuickNamer.rarest_roots<width>(
       for root in set_bits(alike) {
         if at + @tangle.region_size > buffer_size { return none }
 
-        var own = written
-        end = @write_section<width>(root, edit own, at, at + limit)
+        end = @probe(root, written, at, limit)
         are_complete &= end < at + limit
         @parts.put(root, at, end)
         at = end
       }
 
       while alike != 0 {
-        run = @parts.least_run(alike, @out)
+        run = @parts.least_run(alike, @writer.out)
         if run.is_power_of_two() { return run }
         if run.count_ones() < rarest.count_ones() { rarest = run }
         alike &= ~run
@@ -257,44 +255,39 @@ inline fn Tangle.header(self, root: Slot, written: Written) -> u8 {
   u8(@groups[root] + @group_count * (written.end - @fixed_end))
 }
 
-// Writes a root's section and returns where it ends. It begins no object at or after `stop_at`.
-inline fn QuickNamer.write_section<width>(
+// Writes a root's section and returns where it ends.
+inline fn QuickNamer.write_section(
   edit self,
   root: Slot,
   edit written: Written,
-  start: Int,
-  stop_at: Int,
+  start: Offset,
 ) -> Offset {
-  var at = start + 2, next = written.end
-  @out[start] = @tangle.header(root, written)
-  @out[start + 1] =
-    mention_once(edit @tangle.planes, edit @queue, edit written, @sketch.roots[root])
-  while (next < written.end) & (at < stop_at) {
-    node = @sketch.nodes[@queue[next]]
-    edit bytes = @out[at..at + max_node_bytes]
-    bytes.store_le64(0, node.values)
-    if written.end > one_byte { panic("a code needs more than one byte") }
-    for i in 0..width {
-      bytes[Int(node.value_size) + i] =
-        mention_once(edit @tangle.planes, edit @queue, edit written, node.link(i))
-    }
-
-    at += node.size
-    next += 1
-  }
-
-  at
+  @writer.out[start] = @tangle.header(root, written)
+  var walk = Walk { at: start + 1, next: written.end, end: written.end }
+  @writer.write_root(edit @codes, edit walk, @sketch.roots[root])
+  while walk.next < walk.end { @writer.write_node(@sketch.nodes, edit @codes, edit walk) }
+  written = Written { unwritten: written.unwritten & ~@tangle.reach[root], end: walk.end }
+  walk.at
 }
 
-inline fn mention_once(edit planes: [u8], edit queue: Queue, edit written: Written, id: Id) -> u8 {
-  slot = Int(id) % tangle_room
-  is_new = Int((written.unwritten >> slot) & 1)
-  place = slot + tangle_room * is_new
-  written.unwritten &= ~id_bit(id)
-  queue[written.end] = id
-  planes[place] = u8(written.end)
-  written.end += is_new
-  planes[number_plane + place]
+// Writes a section as far as the first object to begin `limit` or more bytes in, and numbers
+// nothing.
+inline fn QuickNamer.probe(
+  edit self,
+  root: Slot,
+  written: Written,
+  start: Offset,
+  limit: Int,
+) -> Offset {
+  @writer.out[start] = @tangle.header(root, written)
+  var walk = Walk { at: start + 1, next: written.end, end: written.end }
+  for id in 0..tangle_room { @tangle.probe_codes[id] = @codes[id] }
+  @writer.write_root(edit @tangle.probe_codes, edit walk, @sketch.roots[root])
+  while walk.next < walk.end and walk.at < start + limit {
+    @writer.write_node(@sketch.nodes, edit @tangle.probe_codes, edit walk)
+  }
+
+  walk.at
 }
 
 inline fn id_bit(id: Id) -> IdSet { u64(1) << (id % tangle_room) }
