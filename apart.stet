@@ -1,27 +1,54 @@
 // Writes a small heap's interchangeable roots when they share nothing but the fixed roots' objects.
+// A section that no change has touched is copied from the name that was restored.
 part of heapname
 
+// Where the output buffer keeps that name.
+const restored_name_at = scratch_end
+
 // For each object that a section has taken, the section's root plus one, and the object's code.
-type Taken { by: [u8; one_byte] = [0; one_byte], codes: Codes = [0; one_byte] }
+// `sections` has the restored sections that any of those objects came from.
+type Taken {
+  by: [u8; one_byte] = [0; one_byte],
+  codes: Codes = [0; one_byte],
+  sections: RootSet = 0,
+}
+
+// Call this when the sketch has read a name.
+fn QuickNamer.keep_sections(edit self) {
+  @reusable = 0
+  if @sketch.was_apart {
+    size = @sketch.name_size
+    @writer.out[restored_name_at..restored_name_at + size].copy_from(@sketch.name[..size])
+  }
+}
 
 // Returns the name's size, or none if two of the roots share an object.
 inline fn QuickNamer.write_apart(edit self, small: SketchLayout, fixed: Walk) -> Size? {
+  untouched = small.loose_roots & ~@sketch.touched_roots
+  stale = small.loose_roots & ~(untouched & @reusable)
+  @reusable = 0
+
   var taken = Taken {}, at = region_size
-  for root in set_bits(small.loose_roots) {
+  for root in set_bits(small.loose_roots & ~untouched) {
     end = try @write_alone(edit taken, root, small.groups[root], at, fixed.end)
     @parts.put(root, at, end)
     at = end
   }
 
-  @parts.make_keys(small.loose_roots, @writer.out)
+  if taken.sections & untouched != 0 { return none }
+
+  for root in set_bits(stale & untouched) {
+    Span { start, end } = @sketch.sections[root]
+    @parts.put(root, restored_name_at + start, restored_name_at + end)
+  }
+
+  @parts.make_keys(stale, @writer.out)
+  @reusable = untouched
   @parts.join(small.loose_roots, small.root_count, edit @writer.out, fixed.at)
 }
 
 // Writes a root's section and returns where it ends, or none if another has taken one of its
 // objects.
-//
-// Unlike `write_nodes`, this branches on each link. Such sections are usually chains, where
-// guessing is faster than waiting for each link to be looked up.
 inline fn QuickNamer.write_alone(
   edit self,
   edit taken: Taken,
@@ -43,7 +70,7 @@ inline fn QuickNamer.write_alone(
           taken.codes[id] = u8(end)
           @writer.queue[end] = id
           end += 1
-          code &= ~unmentioned
+          code -= unmentioned
         } else if taken.by[id] == root + 1 {
           code = taken.codes[id]
         } else {
@@ -60,6 +87,7 @@ inline fn QuickNamer.write_alone(
 
     node = @sketch.nodes[@writer.queue[next]]
     next += 1
+    taken.sections |= node.sections
     @writer.out.store_le64(at, node.values)
     at += node.value_size
     (links, links_end) = (node.links, at + node.link_count)

@@ -49,12 +49,18 @@ inline fn Sketch.update(edit self, heap: ObjectHeap, small: SketchLayout) -> Boo
   @last_id = @last_restored
   if @ids.size < heap.objects.size { @ids.grow_to(heap.objects.size, 0) }
 
-  var changed_roots = u64(0)
+  var changed_roots: RootSet = 0
   for root, target in heap.roots[..small.root_count] {
-    changed_roots |= u64(target != @restored_roots[root]) << root
+    changed_roots |= u32(target != @restored_roots[root]) << root
   }
 
   @roots = @restored_roots
+  @touched_roots = if changed_roots & small.fixed_roots == 0 {
+    changed_roots
+  } else {
+    small.loose_roots
+  }
+
   for root in set_bits(changed_roots) {
     id = @id_of(small, heap.roots[root]) else return false
     @roots[root] = id
@@ -66,6 +72,7 @@ inline fn Sketch.update(edit self, heap: ObjectHeap, small: SketchLayout) -> Boo
       @changed[@changed_count] = id
       @saved_nodes[@changed_count] = @nodes[id]
       @changed_count += 1
+      @touched_roots |= @nodes[id].sections
       if not @draw(heap, small, id, id) { return false }
     }
   }

@@ -61,9 +61,7 @@ pub fn Collector.restore(edit self, name: [u8], edit heap: ObjectHeap) fails Dam
   // A name that's refused leaves the heap as it was.
   claim if fails { identical(heap, old heap) }
 
-  if not @was_large and @quick.sketch.read_name(heap.layout, name) {
-    return @quick.sketch.fill_heap(edit heap)
-  }
+  if not @was_large and @quick.restore(name, edit heap) { return }
 
   @reader.read_name(heap.layout, name)
   @was_large = @reader.objects.size > one_byte

@@ -5,8 +5,20 @@ type QuickNamer {
   sketch: Sketch = Sketch {},
   codes: Codes = [0; one_byte],
   writer: Writer = Writer {},
-  parts: Parts = Parts {},
   tangle: Tangle = Tangle {},
+  parts: Parts = Parts {},
+
+  // The slots of `parts` that have their root's restored section.
+  reusable: RootSet = 0,
+}
+
+// Returns false, and leaves the heap alone, if the name needs the general reader.
+fn QuickNamer.restore(edit self, name: [u8], edit heap: ObjectHeap) -> Bool {
+  if not @sketch.read_name(heap.layout, name) { return false }
+
+  @keep_sections()
+  @sketch.fill_heap(edit heap)
+  true
 }
 
 // Writes the heap's name and returns its size, or none if it needs the general copier.
@@ -16,6 +28,8 @@ simd fn QuickNamer.write_name(edit self, heap: ObjectHeap) -> Size? {
 
   fixed = @write_fixed_part(small)
   if @sketch.was_apart and @write_apart(small, fixed) is some(size) { return size }
+
+  @reusable = 0
   @write_tangle(small, fixed)
 }
 

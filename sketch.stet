@@ -27,6 +27,9 @@ type Node {
   values: u64 = 0,  // Their bytes, with the first one lowest.
   links: u64 = 0,   // The same for their ids.
   targets: IdSet = 0,
+
+  // The restored sections that a change to it would spoil, which is all of them for a fixed object.
+  sections: RootSet = 0,
   value_size: ValueSize = 0,
   link_count: LinkCount = 0,
 }
@@ -48,6 +51,7 @@ type Sketch {
   name: [u8; max_name_size] = [0; max_name_size],
   name_size: Size = 0,
   restored_roots: [Id; max_roots] = [0; max_roots],
+  sections: [Span; max_roots] = [Span {}; max_roots],
   last_restored: Id = 0,
   was_apart: Bool = true,  // Whether no section kept another's objects.
 
@@ -56,6 +60,7 @@ type Sketch {
   first_codes: Codes = [0; one_byte],
   roots: [Id; max_roots] = [0; max_roots],
   last_id: Id = 0,
+  touched_roots: RootSet = 0,  // Those whose restored sections may be out of date.
 
   // The restored objects that have changed, and their nodes as they were read.
   changed: [Id; one_byte] = [0; one_byte],

@@ -44,12 +44,13 @@ inline fn Sketch.read_sections<width>(edit self, layout: Layout, small: SketchLa
     if not @read_root(small, numbered, edit cursor, root) { return false }
   }
 
-  if not @read_nodes<width>(small, numbered, edit cursor) { return false }
+  if not @read_nodes<width>(small, numbered, edit cursor, small.loose_roots) { return false }
 
   fixed_end = cursor.end
   var roots_read = [u8(0); max_roots]
   for _ in layout.fixed_roots.size..layout.root_count {
-    header = @name[cursor.at]
+    start = cursor.at
+    header = @name[start]
     (group, kept) = split_header(header, layout.groups.size)
     if header >= one_byte or kept > cursor.end - fixed_end { return false }
     root = layout.groups[group].get(roots_read[group]) else return false
@@ -59,7 +60,8 @@ inline fn Sketch.read_sections<width>(edit self, layout: Layout, small: SketchLa
     @was_apart &= kept == 0
     number_ahead(edit numbered, cursor)
     if not @read_root(small, numbered, edit cursor, root) { return false }
-    if not @read_nodes<width>(small, numbered, edit cursor) { return false }
+    if not @read_nodes<width>(small, numbered, edit cursor, u32(1) << root) { return false }
+    @sections[root] = Span { start, end: cursor.at }
   }
 
   if cursor.at != @name_size { return false }
@@ -100,6 +102,7 @@ inline fn Sketch.read_nodes<width>(
   small: SketchLayout,
   numbered: Numbered,
   edit cursor: Cursor,
+  sections: RootSet,
 ) -> Bool {
   while cursor.filled < cursor.last_id {
     // Objects of one kind often come in a run, and then needn't wait for their shapes.
@@ -129,7 +132,7 @@ inline fn Sketch.read_nodes<width>(
         targets |= id_bit(id)
       }
 
-      (node.links, node.targets) = (links, targets)
+      (node.links, node.targets, node.sections) = (links, targets, sections)
       if cursor.filled == cursor.last_id or @first_codes[cursor.filled + 1] != first_code { break }
     }
   }

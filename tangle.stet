@@ -91,7 +91,7 @@ simd fn QuickNamer.write_roots(
   to: Offset,
   free: Int,
 ) -> Offset? {
-  if free + 3 * @tangle.region_size > buffer_size { return none }
+  if free + 3 * @tangle.region_size > scratch_end { return none }
 
   var reached: IdSet = 0, shared: IdSet = 0
   for root in set_bits(roots) {
@@ -180,7 +180,7 @@ simd fn QuickNamer.write_least(
   var listed_end = listed, best_end = to
   codes = copy @codes
   for root in set_bits(candidates) {
-    if listed_end + tangle_room > buffer_size { return none }
+    if listed_end + tangle_room > scratch_end { return none }
 
     @codes = codes
     var own = written
@@ -224,7 +224,7 @@ inline fn QuickNamer.rarest_roots(
 
       rest &= ~alike
       for root in set_bits(alike) {
-        if at + @tangle.region_size > buffer_size { return none }
+        if at + @tangle.region_size > scratch_end { return none }
 
         end = @probe(root, written, at, limit)
         are_complete &= end < at + limit

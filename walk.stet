@@ -6,7 +6,8 @@ part of heapname
 
 // The name is at the start of the buffer, and parts that are still to be sorted come after it.
 const region_size = max_name_size + block_size
-const buffer_size = 4 * region_size
+const scratch_end = 4 * region_size
+const buffer_size = scratch_end + region_size
 
 type Offset = Int where 0 <= it <= buffer_size
 
