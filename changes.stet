@@ -17,14 +17,21 @@ inline fn ObjectHeap.note_change(edit self, object: Ref, at: Int, word: Int) {
 // Replaces the heap's contents with the position that was read.
 fn Sketch.fill_heap(self, edit heap: ObjectHeap) {
   replace_items(edit heap.objects, @objects[..Int(@last_restored) + 1])
-  replace_items(edit heap.words, @words[..@word_count])
-  for root in 0..heap.roots.size { heap.roots[root] = @restored_roots[root] }
   heap.last_restored = @last_restored
-  heap.differences = [0; one_byte]
   heap.origin.edit_value(origin => {
     replace_items(edit origin.name, @name[..@name_size])
     replace_items(edit origin.words, @words[..@word_count])
   })
+
+  @rewind(edit heap)
+}
+
+// Undoes all that has been done to a heap since it was filled from this sketch.
+inline fn Sketch.rewind(self, edit heap: ObjectHeap) {
+  heap.objects.truncate(Int(@last_restored) + 1)
+  replace_items(edit heap.words, @words[..@word_count])
+  for root in 0..heap.roots.size { heap.roots[root] = @restored_roots[root] }
+  heap.differences = [0; one_byte]
 }
 
 inline fn replace_items<T: Copy>(edit list: List<T>, items: [T]) {

@@ -14,6 +14,14 @@ type QuickNamer {
 
 // Returns false, and leaves the heap alone, if the name needs the general reader.
 fn QuickNamer.restore(edit self, name: [u8], edit heap: ObjectHeap) -> Bool {
+  small = heap.layout.sketch else return false
+
+  // A search may go back to a position by restoring it after each of its moves.
+  if heap.origin.name == name and @sketch.is_origin_of(heap, small) {
+    @sketch.rewind(edit heap)
+    return true
+  }
+
   if not @sketch.read_name(heap.layout, name) { return false }
 
   @keep_sections()
