@@ -15,12 +15,13 @@ inline fn ObjectHeap.note_change(edit self, object: Ref, at: Int, word: Int) {
 }
 
 // Replaces the heap's contents with the position that was read.
-fn Sketch.fill_heap(self, edit heap: ObjectHeap) {
-  replace_items(edit heap.objects, @objects[..Int(@last_restored) + 1])
+fn Sketch.fill_heap(self, small: SketchLayout, edit heap: ObjectHeap) {
   heap.last_restored = @last_restored
+  heap.objects.truncate(1)
   heap.origin.edit_value(origin => {
     replace_items(edit origin.name, @name[..@name_size])
-    replace_items(edit origin.words, @words[..@word_count])
+    origin.words.clear()
+    @expand(small, edit heap.objects, edit origin.words)
   })
 
   @rewind(edit heap)
@@ -29,7 +30,7 @@ fn Sketch.fill_heap(self, edit heap: ObjectHeap) {
 // Undoes all that has been done to a heap since it was filled from this sketch.
 inline fn Sketch.rewind(self, edit heap: ObjectHeap) {
   heap.objects.truncate(Int(@last_restored) + 1)
-  replace_items(edit heap.words, @words[..@word_count])
+  replace_items(edit heap.words, heap.origin.words)
   for root in 0..heap.roots.size { heap.roots[root] = @restored_roots[root] }
   heap.differences = [0; one_byte]
 }

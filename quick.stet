@@ -22,10 +22,10 @@ fn QuickNamer.restore(edit self, name: [u8], edit heap: ObjectHeap) -> Bool {
     return true
   }
 
-  if not @sketch.read_name(heap.layout, name) { return false }
+  if not @sketch.read_name(heap.layout, small, name) { return false }
 
   @keep_sections()
-  @sketch.fill_heap(edit heap)
+  @sketch.fill_heap(small, edit heap)
   true
 }
 

@@ -53,7 +53,8 @@ type Sketch {
   restored_roots: [Id; max_roots] = [0; max_roots],
   sections: [Span; max_roots] = [Span {}; max_roots],
   last_restored: Id = 0,
-  was_apart: Bool = true,  // Whether no section kept another's objects.
+  numbered: [Id; one_byte] = [0; one_byte],  // While reading, the object that each code stands for.
+  was_apart: Bool = true,                    // Whether no section kept another's objects.
 
   // The heap as it was last seen.
   nodes: [Node; one_byte] = [Node {}; one_byte],
@@ -71,37 +72,16 @@ type Sketch {
   // the two agree, so neither has to be cleared.
   sources: [Size; one_byte] = [0; one_byte],
   ids: List<Id> = [],
-
-  // What a restore puts in the heap. The words after `word_count` are all 0.
-  objects: [Object; one_byte] = [placeholder; one_byte],
-  words: List<Int> = [],
-  word_count: Size = 0,
 }
 
-// A kind's layout, without any pointers to follow. The lists of fields are padded with the position
-// just after the object, where a 0 can be stored harmlessly.
+// A kind's layout, without any pointers to follow.
 type Shape {
   value_fields: [u8; max_value_bytes],
   link_fields: [u8; max_links],
   value_count: ValueSize,
   link_count: LinkCount,
   field_count: u8,
-
-  // These keep a byte for each value or link.
-  value_mask: u64,
-  link_mask: u64,
-}
-
-// A branch on an object's kind is often mispredicted. So the inner loops treat every object of a
-// schema as having this many links, of which any extra are empty.
-type Width = one | two | three | four | eight
-
-table width_for(most_links: LinkCount) -> Width {
-  0..=1 => :one
-  2     => :two
-  3     => :three
-  4     => :four
-  else  => :eight
+  value_mask: u64,  // This keeps a byte for each value.
 }
 
 // What a sketch needs to know about a schema.
@@ -114,8 +94,6 @@ type SketchLayout {
   group_count: u8,
   shapes: List<Shape>,
   room: Id,  // How many objects can have numbers of one byte.
-  width: Width,
-  most_values: ValueSize,
   most_fields: u8,
 }
 
@@ -149,8 +127,6 @@ fn SketchLayout.of(kinds: [KindLayout], groups: [List<Size>], root_count: Size) 
     group_count: u8(groups.size),
     shapes,
     room: u8(one_byte - 1 - kinds.size),
-    width: width_for(shapes.map(shape => shape.link_count).max() else 0),
-    most_values: shapes.map(shape => shape.value_count).max() else 0,
     most_fields: shapes.map(shape => shape.field_count).max() else 0,
   }
 }
@@ -162,13 +138,12 @@ fn Shape.of(kind: KindLayout) -> Shape? {
   }
 
   var shape = Shape {
-    value_fields: [u8(fields.size); max_value_bytes],
-    link_fields: [u8(fields.size); max_links],
+    value_fields: [0; max_value_bytes],
+    link_fields: [0; max_links],
     value_count: u8(values.size),
     link_count: u8(links.size),
     field_count: u8(fields.size),
     value_mask: low_bytes(values.size),
-    link_mask: low_bytes(links.size),
   }
 
   for i, field in values { shape.value_fields[i] = u8(field) }

@@ -5,144 +5,136 @@ part of heapname
 // The top bit of every byte, which in a value means that another byte follows.
 const top_bits: u64 = 0x8080_8080_8080_8080
 
-// The object that each code stands for. The codes for a first mention have `unmentioned`. Each
-// section begins by filling in the ids that its objects will get, so reading a link stores nothing.
-type Numbered = [u8; 2 * one_byte]
-
-// How far the reading has got. The objects after `filled` have been mentioned but not read, and
-// `end` is the first code that stands for nothing.
-type Cursor { at: Int, filled: Int, last_id: Int, end: Int }
+// How far the reading has got. The objects after `filled` have been mentioned but not read. Codes
+// below `first_code` are for first mentions, and those from `end` on stand for nothing.
+type Cursor { at: Int, filled: Int, last_id: Int, first_code: Int, end: Int }
 
 // Returns false if it gave up.
-simd fn Sketch.read_name(edit self, layout: Layout, name: [u8]) -> Bool {
-  small = layout.sketch else return false
+simd fn Sketch.read_name(edit self, layout: Layout, small: SketchLayout, name: [u8]) -> Bool {
   if name.size > max_name_size { return false }
 
   @last_restored = 0
   @changed_count = 0
-  @was_apart = true
   if @signature != small.signature { @signature = small.signature }
 
   // The reading may run on into older bytes, which is caught at the end.
   @name[..name.size].copy_from(name)
   @name_size = name.size
-  match small.width {
-    :one => @read_sections<1>(layout, small)
-    :two => @read_sections<2>(layout, small)
-    :three => @read_sections<3>(layout, small)
-    :four => @read_sections<4>(layout, small)
-    :eight => @read_sections<8>(layout, small)
-  }
+  var cursor = @read_fixed_part(small) else return false
+  if not @read_sections(layout, small, edit cursor) or cursor.at != name.size { return false }
+
+  @last_restored = u8(cursor.last_id)
+  true
 }
 
-inline fn Sketch.read_sections<width>(edit self, layout: Layout, small: SketchLayout) -> Bool {
-  var numbered: Numbered = [unmentioned; 2 * one_byte]
-  var cursor = Cursor { at: 0, filled: 0, last_id: 0, end: 1 + small.shapes.size }
-  numbered[0] = 0
-  number_ahead(edit numbered, cursor)
-  for root in layout.fixed_roots {
-    if not @read_root(small, numbered, edit cursor, root) { return false }
+inline fn Sketch.read_fixed_part(edit self, small: SketchLayout) -> Cursor? {
+  first_code = 1 + small.shapes.size
+  var cursor = Cursor { at: 0, filled: 0, last_id: 0, first_code, end: first_code }
+  for root in set_bits(small.fixed_roots) {
+    if not @read_root(edit cursor, root) { return none }
   }
 
-  if not @read_nodes<width>(small, numbered, edit cursor, small.loose_roots) { return false }
+  if @read_nodes(small, edit cursor, small.loose_roots) { cursor } else { none }
+}
 
+inline fn Sketch.read_sections(
+  edit self,
+  layout: Layout,
+  small: SketchLayout,
+  edit cursor: Cursor,
+) -> Bool {
   fixed_end = cursor.end
   var roots_read = [u8(0); max_roots]
-  for _ in layout.fixed_roots.size..layout.root_count {
+  @was_apart = true
+  for _ in 0..small.loose_roots.count_ones() {
     start = cursor.at
     header = @name[start]
-    (group, kept) = split_header(header, layout.groups.size)
+    (group, kept) = split_header(header, small.group_count)
     if header >= one_byte or kept > cursor.end - fixed_end { return false }
     root = layout.groups[group].get(roots_read[group]) else return false
+
     roots_read[group] += 1
-    cursor.at += 1
-    cursor.end = fixed_end + kept
     @was_apart &= kept == 0
-    number_ahead(edit numbered, cursor)
-    if not @read_root(small, numbered, edit cursor, root) { return false }
-    if not @read_nodes<width>(small, numbered, edit cursor, u32(1) << root) { return false }
+    (cursor.at, cursor.end) = (start + 1, fixed_end + kept)
+    if not @read_root(edit cursor, root) { return false }
+    if not @read_nodes(small, edit cursor, u32(1) << root) { return false }
     @sections[root] = Span { start, end: cursor.at }
   }
 
-  if cursor.at != @name_size { return false }
-  @last_restored = u8(cursor.last_id)
-  @expand<width>(small)
   true
-}
-
-inline fn number_ahead(edit numbered: Numbered, cursor: Cursor) {
-  next: Id = u8(cursor.last_id + 1)
-  edit ahead = numbered[cursor.end..][..one_byte]
-  for i in 0..one_byte { ahead[i] = next + u8(i) }
 }
 
 // Returns a section's group, and how many numbers it keeps. One group needs no slow division.
-inline fn split_header(header: u8, groups: Size) -> (Int, Int) {
+inline fn split_header(header: u8, groups: u8) -> (Int, Int) {
   if groups == 1 { (0, header) } else { (header % groups, header / groups) }
 }
 
-inline fn Sketch.read_root(
-  edit self,
-  small: SketchLayout,
-  numbered: Numbered,
-  edit cursor: Cursor,
-  root: Size,
-) -> Bool {
-  code = @name[cursor.at]
-  if code >= cursor.end or cursor.last_id + max_links > small.room { return false }
+inline fn Sketch.read_root(edit self, edit cursor: Cursor, root: Slot) -> Bool {
+  if not cursor.has_room() { return false }
 
+  id = @follow(edit cursor, @name[cursor.at]) else return false
+  @restored_roots[root] = id
   cursor.at += 1
-  @restored_roots[root] = follow(edit @first_codes, numbered, edit cursor, code)
   true
 }
 
+// Whether another node's links can all be to new objects, and still have codes of one byte.
+inline fn Cursor.has_room(self) -> Bool { @first_code + @last_id + max_links <= one_byte }
+
 // Reads the objects that have been mentioned, and all the new ones that they lead to.
-inline fn Sketch.read_nodes<width>(
+inline fn Sketch.read_nodes(
   edit self,
   small: SketchLayout,
-  numbered: Numbered,
   edit cursor: Cursor,
   sections: RootSet,
 ) -> Bool {
   while cursor.filled < cursor.last_id {
+    if not cursor.has_room() { return false }
+
     // Objects of one kind often come in a run, and then needn't wait for their shapes.
     first_code = @first_codes[cursor.filled + 1]
     shape = small.shapes[kind_of(first_code)]
     loop {
-      if cursor.last_id + max_links > small.room { return false }
-
+      node = @read_node(shape, edit cursor, sections) else return false
       cursor.filled += 1
-      bytes = @name[cursor.at..][..max_node_bytes]
-      var value_size = shape.value_count, values = bytes.load_le64(0) & shape.value_mask
-      if values & top_bits != 0 {
-        value_size = long_value_size(bytes, shape.value_count) else return false
-        values = bytes.load_le64(0) & low_bytes(value_size)
-      }
-
-      codes = bytes.load_le64(value_size) & shape.link_mask
-      edit node = @nodes[cursor.filled]
-      (node.values, node.value_size, node.link_count) = (values, value_size, shape.link_count)
-      cursor.at += value_size + shape.link_count
-      var links = u64(0), targets: IdSet = 0
-      for i in 0..width {
-        code = u8.wrap(codes >> (8 * i))
-        if code >= cursor.end { return false }
-        id = follow(edit @first_codes, numbered, edit cursor, code)
-        links |= u64(id) << (8 * i)
-        targets |= id_bit(id)
-      }
-
-      (node.links, node.targets, node.sections) = (links, targets, sections)
-      if cursor.filled == cursor.last_id or @first_codes[cursor.filled + 1] != first_code { break }
+      @nodes[cursor.filled] = node
+      if cursor.filled == cursor.last_id or not cursor.has_room() { break }
+      if @first_codes[cursor.filled + 1] != first_code { break }
     }
   }
 
   true
 }
 
+inline fn Sketch.read_node(
+  edit self,
+  shape: Shape,
+  edit cursor: Cursor,
+  sections: RootSet,
+) -> Node? {
+  bytes = @name[cursor.at..cursor.at + max_node_bytes]
+  var value_size = shape.value_count, values = bytes.load_le64(0) & shape.value_mask
+  if values & top_bits != 0 {
+    value_size = try long_value_size(bytes, shape.value_count)
+    values = bytes.load_le64(0) & low_bytes(value_size)
+  }
+
+  codes = bytes.load_le64(value_size)
+  cursor.at += value_size + shape.link_count
+  var links = u64(0), targets: IdSet = 0
+  for i in 0..max_links {
+    if i >= shape.link_count { break }
+    id = try @follow(edit cursor, u8.wrap(codes >> (8 * i)))
+    links |= u64(id) << (8 * i)
+    targets |= id_bit(id)
+  }
+
+  Node { values, links, targets, sections, value_size, link_count: shape.link_count }
+}
+
 // Returns the size of the first `count` numbers, or none if they don't fit in a node or any is
 // longer than `collect` would make it.
-inline fn long_value_size(bytes: [u8], count: ValueSize) -> ValueSize? {
+fn long_value_size(bytes: [u8], count: ValueSize) -> ValueSize? {
   var left: Int = count
   for i in 0..max_value_bytes {
     if bytes[i] >= one_byte { continue }
@@ -154,41 +146,50 @@ inline fn long_value_size(bytes: [u8], count: ValueSize) -> ValueSize? {
   none
 }
 
-// Returns the object that a code stands for, which is the next id if this is its first mention.
-// That can't be predicted, so the next id is always prepared, and only counted if it's used.
-inline fn follow(edit first_codes: Codes, numbered: Numbered, edit cursor: Cursor, code: u8) -> Id {
-  known = numbered[code]
-  next: Id = u8(cursor.last_id + 1)
-  first_codes[next] = code | unmentioned
-  cursor.last_id += known >> 7
-  cursor.end += known >> 7
-  min(known, next)
+// Returns the object that a code stands for, which gets the next id if this is its first mention.
+inline fn Sketch.follow(edit self, edit cursor: Cursor, code: u8) -> Id? {
+  if code >= cursor.end { return none }
+  if code == 0 or code >= cursor.first_code { return @numbered[code] }
+
+  id: Id = u8(cursor.last_id + 1)
+  @first_codes[id] = code | unmentioned
+  @numbered[cursor.end] = id
+  cursor.last_id += 1
+  cursor.end += 1
+  id
 }
 
-// Works out the heap's objects and words from the nodes.
-inline fn Sketch.expand<width>(edit self, small: SketchLayout) {
-  @words[..@word_count].fill(0)
-  word_room = one_byte * Int(small.most_fields) + max_fields + 1
-  if @words.size < word_room { @words.grow_to(word_room, 0) }
-
-  var start: Size = 0
-  for id in 1..=Int(@last_restored) {
+// Adds the objects and words of the nodes that were read, after any that are there already.
+simd fn Sketch.expand(
+  self,
+  small: SketchLayout,
+  edit objects: List<Object>,
+  edit words: List<Int>,
+) {
+  first = objects.size
+  count = Int(@last_restored) + 1
+  var start = words.size
+  objects.grow_to(count, placeholder)
+  words.grow_by((count - first) * small.most_fields, 0)
+  for id in first..count {
     kind = kind_of(@first_codes[id])
     shape = small.shapes[kind]
-    node = @nodes[id]
-    @objects[id] = Object { kind, start }
-    edit words = @words[start..][..max_fields + 1]
-    for i in 0..width { words[shape.link_fields[i]] = node.link(i) }
-
-    var values = node.values
-    for field in shape.value_fields[..small.most_values] { words[field] = take_value(edit values) }
+    objects[id] = Object { kind, start }
+    edit fields = words[start..]
     start += shape.field_count
+
+    var values = @nodes[id].values
+    for field in shape.value_fields[..shape.value_count] { fields[field] = take_value(edit values) }
+    for i in 0..max_links {
+      if i >= shape.link_count { break }
+      fields[shape.link_fields[i]] = @nodes[id].link(i)
+    }
   }
 
-  @word_count = start
+  words.truncate(start)
 }
 
-// Decodes and removes a node's first value. If there are none left, that's 0.
+// Decodes and removes a node's first value.
 inline fn take_value(edit values: u64) -> Int {
   var number = values & 0x7f, shift = 7
   while values & 0x80 != 0 {
