@@ -14,13 +14,20 @@ inline fn ObjectHeap.note_change(edit self, object: Ref, at: Int, word: Int) {
   @differences[object.index] = u8(count)
 }
 
-// Replaces the heap's contents with the position that was read.
-fn Sketch.fill_heap(self, small: SketchLayout, edit heap: ObjectHeap) {
+// Replaces the heap's contents with the position that was read. The first of its objects and
+// words are given, since they may have been worked out before.
+inline fn Sketch.fill_heap(
+  self,
+  small: SketchLayout,
+  objects: [Object],
+  words: [Int],
+  edit heap: ObjectHeap,
+) {
   heap.last_restored = @last_restored
-  heap.objects.truncate(1)
+  replace_items(edit heap.objects, objects)
   heap.origin.edit_value(origin => {
     replace_items(edit origin.name, @name[..@name_size])
-    origin.words.clear()
+    replace_items(edit origin.words, words)
     @expand(small, edit heap.objects, edit origin.words)
   })
 

@@ -20,7 +20,7 @@ import leb128
 import masks
 
 part heap, buffer, copier, root_order, twins, reader
-part sketch, sketch_reader, changes, quick, walk, apart, tangle, parts
+part sketch, sketch_reader, changes, quick, walk, boards, apart, tangle, parts
 
 // Works out the names of heaps. It keeps its working memory from one call to the next, so make one
 // for a whole search. What it has collected before never affects a name.

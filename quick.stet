@@ -3,6 +3,7 @@ part of heapname
 
 type QuickNamer {
   sketch: Sketch = Sketch {},
+  boards: Boards = Boards {},
   codes: Codes = [0; one_byte],
   writer: Writer = Writer {},
   tangle: Tangle = Tangle {},
@@ -13,7 +14,7 @@ type QuickNamer {
 }
 
 // Returns false, and leaves the heap alone, if the name needs the general reader.
-fn QuickNamer.restore(edit self, name: [u8], edit heap: ObjectHeap) -> Bool {
+simd fn QuickNamer.restore(edit self, name: [u8], edit heap: ObjectHeap) -> Bool {
   small = heap.layout.sketch else return false
 
   // A search may go back to a position by restoring it after each of its moves.
@@ -22,10 +23,27 @@ fn QuickNamer.restore(edit self, name: [u8], edit heap: ObjectHeap) -> Bool {
     return true
   }
 
-  if not @sketch.read_name(heap.layout, small, name) { return false }
+  if name.size > max_name_size { return false }
+  if @sketch.signature != small.signature {
+    @sketch.signature = small.signature
+    @boards = Boards {}
+  }
+
+  @sketch.begin_reading(name)
+  @boards.look_up(name)
+  if @boards.current is some(place) {
+    board = @boards.known[place]
+    fixed = @sketch.load_board(board)
+    if not @sketch.read_sections(heap.layout, small, fixed) { return false }
+    @sketch.fill_heap(small, board.objects, board.words, edit heap)
+  } else {
+    fixed = @sketch.read_fixed_part(small) else return false
+    if not @sketch.read_sections(heap.layout, small, fixed) { return false }
+    @sketch.fill_heap(small, [placeholder], [], edit heap)
+    @boards.notice(@sketch, fixed, heap)
+  }
 
   @keep_sections()
-  @sketch.fill_heap(small, edit heap)
   true
 }
 
@@ -34,14 +52,14 @@ simd fn QuickNamer.write_name(edit self, heap: ObjectHeap) -> Size? {
   small = heap.layout.sketch else return none
   if not @sketch.is_origin_of(heap, small) or not @sketch.update(heap, small) { return none }
 
-  fixed = @write_fixed_part(small)
+  fixed = @write_fixed_part(heap, small)
   if @sketch.was_apart and @write_apart(small, fixed) is some(size) { return size }
 
   @reusable = 0
   @write_tangle(small, fixed)
 }
 
-inline fn QuickNamer.write_fixed_part(edit self, small: SketchLayout) -> Walk {
+inline fn QuickNamer.write_fixed_part(edit self, heap: ObjectHeap, small: SketchLayout) -> Walk {
   // A plain assignment here makes the compiler copy the whole sketch first.
   for id in 0..one_byte { @codes[id] = @sketch.first_codes[id] }
 
@@ -51,6 +69,7 @@ inline fn QuickNamer.write_fixed_part(edit self, small: SketchLayout) -> Walk {
     @writer.write_root(edit @codes, edit walk, @sketch.roots[root])
   }
 
+  if @boards.current is some(place) { @write_board(place, heap, edit walk) }
   while walk.next < walk.end { @writer.write_node(@sketch.nodes, edit @codes, edit walk) }
   walk
 }

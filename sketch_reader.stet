@@ -9,25 +9,16 @@ const top_bits: u64 = 0x8080_8080_8080_8080
 // below `first_code` are for first mentions, and those from `end` on stand for nothing.
 type Cursor { at: Int, filled: Int, last_id: Int, first_code: Int, end: Int }
 
-// Returns false if it gave up.
-simd fn Sketch.read_name(edit self, layout: Layout, small: SketchLayout, name: [u8]) -> Bool {
-  if name.size > max_name_size { return false }
-
+// Forgets the last name, and takes a copy of this one. The reading may run on into older bytes,
+// which is caught at the end.
+inline fn Sketch.begin_reading(edit self, name: [u8]) {
   @last_restored = 0
   @changed_count = 0
-  if @signature != small.signature { @signature = small.signature }
-
-  // The reading may run on into older bytes, which is caught at the end.
   @name[..name.size].copy_from(name)
   @name_size = name.size
-  var cursor = @read_fixed_part(small) else return false
-  if not @read_sections(layout, small, edit cursor) or cursor.at != name.size { return false }
-
-  @last_restored = u8(cursor.last_id)
-  true
 }
 
-inline fn Sketch.read_fixed_part(edit self, small: SketchLayout) -> Cursor? {
+simd fn Sketch.read_fixed_part(edit self, small: SketchLayout) -> Cursor? {
   first_code = 1 + small.shapes.size
   var cursor = Cursor { at: 0, filled: 0, last_id: 0, first_code, end: first_code }
   for root in set_bits(small.fixed_roots) {
@@ -37,30 +28,32 @@ inline fn Sketch.read_fixed_part(edit self, small: SketchLayout) -> Cursor? {
   if @read_nodes(small, edit cursor, small.loose_roots) { cursor } else { none }
 }
 
-inline fn Sketch.read_sections(
+// Reads the rest of the name, after its fixed part. Returns false if it gave up.
+simd fn Sketch.read_sections(
   edit self,
   layout: Layout,
   small: SketchLayout,
-  edit cursor: Cursor,
+  fixed: Cursor,
 ) -> Bool {
-  fixed_end = cursor.end
-  var roots_read = [u8(0); max_roots]
+  var cursor = fixed, roots_read = [u8(0); max_roots]
   @was_apart = true
   for _ in 0..small.loose_roots.count_ones() {
     start = cursor.at
     header = @name[start]
     (group, kept) = split_header(header, small.group_count)
-    if header >= one_byte or kept > cursor.end - fixed_end { return false }
+    if header >= one_byte or kept > cursor.end - fixed.end { return false }
     root = layout.groups[group].get(roots_read[group]) else return false
 
     roots_read[group] += 1
     @was_apart &= kept == 0
-    (cursor.at, cursor.end) = (start + 1, fixed_end + kept)
+    (cursor.at, cursor.end) = (start + 1, fixed.end + kept)
     if not @read_root(edit cursor, root) { return false }
     if not @read_nodes(small, edit cursor, u32(1) << root) { return false }
     @sections[root] = Span { start, end: cursor.at }
   }
 
+  if cursor.at != @name_size { return false }
+  @last_restored = u8(cursor.last_id)
   true
 }
 

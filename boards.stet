@@ -1,0 +1,158 @@
+// Remembers the boards that a search keeps coming back to, so that each is read only once, and
+// written only once from each place. A board is a large fixed part: all that the fixed roots reach.
+//
+// A name begins from the fixed roots, so a player's step renumbers the whole board. But the same
+// few numberings come up again and again. All that's remembered is checked exactly before it's
+// used.
+part of heapname
+
+// A smaller fixed part is as quick to read or write as to look up.
+const least_board_objects = 16
+
+// These bound the memory, to about 10 MB at worst. Past them, boards are just read and written
+// again.
+const max_sightings = 1024
+const max_boards = 256
+const max_views = 64
+
+type Boards {
+  known: List<Board> = [],
+
+  // For the hash of each board's bytes, its place in `known`, or none if it has been seen only
+  // once. Boards that never come back then cost very little.
+  sightings: Map<u64, Size?> = Map(),
+
+  // How long the last board's bytes were. The next is looked for at the same length.
+  likely_size: Size = 0,
+
+  // The board that the sketch was read with.
+  current: Size? = none,
+}
+
+// What reading a board left in the sketch and in the heap.
+type Board {
+  bytes: List<u8>,
+  cursor: Cursor,
+  nodes: List<Node>,
+  first_codes: Codes,
+  numbered: [Id; one_byte],
+  roots: [Id; max_roots],
+  objects: List<Object>,
+  words: List<Int>,
+
+  view_keys: List<ViewKey> = [],
+  views: List<View> = [],
+}
+
+// The ids that a walk has mentioned, a byte each, and then how many of them it has written.
+type ViewKey = u64
+
+const most_key_ids = 7
+
+// The rest of a walk through a board. An object that it doesn't reach has a code of `unreached`.
+type View { bytes: List<u8>, codes: Codes, end: Int }
+
+const unreached: u8 = 0xff
+
+// Sets `current` to the board that the name begins with, if that's known.
+inline fn Boards.look_up(edit self, name: [u8]) {
+  @current = none
+  if not (0 < @likely_size <= name.size) { return }
+
+  bytes = name[..@likely_size]
+  sighting = @sightings.get(hash_of(bytes)) else return
+  if sighting is some(place) and @known[place].bytes == bytes { @current = place }
+}
+
+// Call this when a fixed part that wasn't known has been read as far as `cursor`, and restored.
+fn Boards.notice(edit self, sketch: Sketch, cursor: Cursor, heap: ObjectHeap) {
+  @likely_size = if cursor.last_id < least_board_objects { 0 } else { cursor.at }
+  if @likely_size == 0 { return }
+  if @sightings.size >= max_sightings or @known.size >= max_boards {
+    @sightings.clear()
+    @known.clear()
+  }
+
+  bytes = sketch.name[..cursor.at]
+  hash = hash_of(bytes)
+  if not @sightings.has(hash) {
+    @sightings[hash] = none
+    return
+  }
+
+  count = cursor.last_id + 1
+  word_count = if count < heap.objects.size { heap.objects[count].start } else { heap.words.size }
+  @sightings[hash] = @known.size
+  @current = @known.size
+  @known.push(Board {
+    bytes,
+    cursor,
+    nodes: sketch.nodes[..count],
+    first_codes: sketch.first_codes,
+    numbered: sketch.numbered,
+    roots: sketch.restored_roots,
+    objects: heap.objects[..count],
+    words: heap.words[..word_count],
+  })
+}
+
+// A poor hash costs only time, so this is a very cheap one.
+inline fn hash_of(bytes: [u8]) -> u64 {
+  var hash = u64(bytes.size)
+  for at in 0..bytes.size - 7 by 8 { hash = hash.rotate_left(11) +% bytes.load_le64(at) }
+  hash
+}
+
+// Does what reading the board's bytes would.
+inline fn Sketch.load_board(edit self, board: Board) -> Cursor {
+  @nodes[..board.nodes.size].copy_from(board.nodes)
+  @first_codes = board.first_codes
+  @numbered = board.numbered
+  @restored_roots = board.roots
+  board.cursor
+}
+
+// Writes the objects near the fixed roots until only unchanged parts of the board are waiting, and
+// then the rest from a view, which it makes if there isn't one. It may leave some to the caller.
+inline fn QuickNamer.write_board(edit self, place: Size, heap: ObjectHeap, edit walk: Walk) {
+  edit board = @boards.known[place]
+  first_code = walk.next
+  var key: ViewKey = 0, code = first_code
+  while code < walk.end {
+    if code - first_code == most_key_ids { return }
+
+    id = @writer.queue[code]
+    key = (key << 8) | u64(id)
+    code += 1
+    if id > board.cursor.last_id or heap.differences[id] != 0 {
+      while walk.next < code { @writer.write_node(@sketch.nodes, edit @codes, edit walk) }
+    }
+  }
+
+  key = (key << 8) | u64(walk.next - first_code)
+  changed = @sketch.changed[..@sketch.changed_count]
+  if board.view_keys.find(key) is some(i) {
+    view = board.views[i]
+    if view.writes_any(changed, walk.next) { return }
+
+    @writer.out[walk.at..walk.at + view.bytes.size].copy_from(view.bytes)
+    for id in 0..one_byte { @codes[id] = min(@codes[id], view.codes[id]) }
+    walk = Walk { at: walk.at + view.bytes.size, next: view.end, end: view.end }
+  } else if board.views.size < max_views {
+    start = walk
+    while walk.next < walk.end { @writer.write_node(@sketch.nodes, edit @codes, edit walk) }
+
+    var view = View { bytes: [], codes: [unreached; one_byte], end: walk.end }
+    for id in @writer.queue[first_code..walk.end] { view.codes[id] = @codes[id] }
+    if view.writes_any(changed, start.next) { return }
+
+    view.bytes.extend(@writer.out[start.at..walk.at])
+    board.view_keys.push(key)
+    board.views.push(view)
+  }
+}
+
+// The view's bytes are for the objects with codes from `first` on.
+inline fn View.writes_any(self, ids: [Id], first: Int) -> Bool {
+  ids.any(id => first <= @codes[id] < @end)
+}
