@@ -16,13 +16,8 @@ inline fn ObjectHeap.note_change(edit self, object: Ref, at: Int, word: Int) {
 
 // Replaces the heap's contents with the position that was read. The first of its objects and
 // words are given, since they may have been worked out before.
-inline fn Sketch.fill_heap(
-  self,
-  small: SketchLayout,
-  objects: [Object],
-  words: [Int],
-  edit heap: ObjectHeap,
-) {
+inline fn Sketch.fill_heap(self, objects: [Object], words: [Int], edit heap: ObjectHeap) {
+  small = heap.layout.sketch else panic("only a small schema's names are sketched")
   heap.last_restored = @last_restored
   replace_items(edit heap.objects, objects)
   heap.origin.edit_value(origin => {

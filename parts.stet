@@ -83,32 +83,6 @@ inline fn roots_where(count: Int, test: fn(Slot) -> Bool) -> RootSet {
   roots
 }
 
-// Returns the slots whose parts are least. No part may be a prefix of another.
-inline fn Parts.least_run(self, slots: RootSet, bytes: [u8]) -> RootSet {
-  var least = slots.trailing_zeros(), run = u32(1) << least
-  for slot in set_bits(slots & ~run) {
-    order = compare_parts(bytes, @starts[slot], @starts[least], @ends[slot] - @starts[slot])
-    run = (if order < 0 { 0 } else { run }) | (u32(order <= 0) << slot)
-    least = if order < 0 { slot } else { least }
-  }
-
-  run
-}
-
-// Returns the difference between the first bytes that differ, or 0 if `size` bytes are the same.
-inline fn compare_parts(bytes: [u8], a: Offset, b: Offset, size: Int) -> Int {
-  var done = 0
-  while done < size {
-    left = bytes[a + done..a + done + block_size]
-    right = bytes[b + done..b + done + block_size]
-    same = masks.bitmask_x32(i => left[i] != right[i]).trailing_zeros()
-    if same < min(size - done, block_size) { return Int(left[same]) - Int(right[same]) }
-    done += block_size
-  }
-
-  0
-}
-
 inline fn may_be_misplaced(key: PartKey, next: PartKey) -> Bool {
   (next ^ key) >> slot_bits == 0 and (key >> slot_bits) & key_bytes == key_bytes
 }

@@ -35,11 +35,11 @@ simd fn QuickNamer.restore(edit self, name: [u8], edit heap: ObjectHeap) -> Bool
     board = @boards.known[place]
     fixed = @sketch.load_board(board)
     if not @sketch.read_sections(heap.layout, small, fixed) { return false }
-    @sketch.fill_heap(small, board.objects, board.words, edit heap)
+    @sketch.fill_heap(board.objects, board.words, edit heap)
   } else {
     fixed = @sketch.read_fixed_part(small) else return false
     if not @sketch.read_sections(heap.layout, small, fixed) { return false }
-    @sketch.fill_heap(small, [placeholder], [], edit heap)
+    @sketch.fill_heap([placeholder], [], edit heap)
     @boards.notice(@sketch, fixed, heap)
   }
 

@@ -12,6 +12,8 @@ type Tangle {
   reach: [IdSet; max_roots] = [0; max_roots],
   leads: [Int; max_roots] = [0; max_roots],
 
+  // The least probe so far, with each object at its code, and the codes of the one in progress.
+  least: [ProbeStep; one_byte] = [ProbeStep {}; one_byte],
   probe_codes: Codes = [0; one_byte],
 
   groups: [u8; max_roots] = [0; max_roots],
@@ -22,6 +24,9 @@ type Tangle {
   // The most bytes that the roots' sections can take, with a block to spare.
   region_size: Offset = 0,
 }
+
+// An object's bytes, as numbers that compare in the same order.
+type ProbeStep { values: u64 = 0, links: u64 = 0 }
 
 // What a section may refer to: every object but the unwritten ones, by the codes below `end`.
 type Written { unwritten: IdSet, end: Int }
@@ -150,7 +155,7 @@ inline fn QuickNamer.write_cluster(
   to: Offset,
   free: Int,
 ) -> Offset? {
-  candidates = try @rarest_roots(cluster, written, free)
+  candidates = @rarest_roots(cluster, written)
   if not candidates.is_power_of_two() {
     return @write_least(cluster, candidates, shared, written, to, free)
   }
@@ -158,9 +163,10 @@ inline fn QuickNamer.write_cluster(
   var own = written
   end = @write_section(candidates.trailing_zeros(), edit own, to)
 
-  // allow(may-not-terminate): each level writes one root, and passes on only the others.
   rest = cluster & ~candidates
   if rest.is_power_of_two() { return @write_section(rest.trailing_zeros(), edit own, end) }
+
+  // allow(may-not-terminate): each level writes one root, and passes on only the others.
   @write_roots(rest, own, end, free)
 }
 
@@ -207,42 +213,98 @@ simd fn QuickNamer.write_least(
   best_end
 }
 
-// Returns the first of the shortest runs of roots whose sections begin alike. It stops at the first
-// root that stands out, so it compares leads first, and often writes nothing.
-inline fn QuickNamer.rarest_roots(
-  edit self,
-  cluster: RootSet,
-  written: Written,
-  free: Int,
-) -> RootSet? {
+// Returns the first of the shortest runs of roots whose sections begin alike. It finds the runs in
+// order, and stops at the first root that stands out. Often the leads are enough for that.
+inline fn QuickNamer.rarest_roots(edit self, cluster: RootSet, written: Written) -> RootSet {
   var limit = first_probe_limit
   loop {
     var rest = cluster, rarest = cluster, are_complete = true
     while rest != 0 {
-      var alike = @tangle.least_leads(rest), at = free
+      alike = @tangle.least_leads(rest)
       if alike.is_power_of_two() { return alike }
 
-      rest &= ~alike
-      for root in set_bits(alike) {
-        if at + @tangle.region_size > scratch_end { return none }
-
-        end = @probe(root, written, at, limit)
-        are_complete &= end < at + limit
-        @parts.put(root, at, end)
-        at = end
-      }
-
-      while alike != 0 {
-        run = @parts.least_run(alike, @writer.out)
-        if run.is_power_of_two() { return run }
-        if run.count_ones() < rarest.count_ones() { rarest = run }
-        alike &= ~run
-      }
+      run = @least_run(alike, written, limit, edit are_complete)
+      if run.is_power_of_two() { return run }
+      if run.count_ones() < rarest.count_ones() { rarest = run }
+      rest &= ~run
     }
 
     if are_complete { return rarest }
     limit *= probe_growth
   }
+}
+
+// Returns the roots whose sections begin with the least bytes, as far as the first object to begin
+// `limit` or more bytes in. They must all have the same lead.
+inline fn QuickNamer.least_run(
+  edit self,
+  roots: RootSet,
+  written: Written,
+  limit: Int,
+  edit are_complete: Bool,
+) -> RootSet {
+  var run: RootSet = 0, is_complete = true
+  for root in set_bits(roots) {
+    match @probe(root, written, limit, if run == 0 { :less } else { :equal }, edit is_complete) {
+      :less => run = u32(1) << root
+      :equal => run |= u32(1) << root
+      :greater => {}
+    }
+  }
+
+  are_complete &= is_complete
+  run
+}
+
+// How a probe compares with the least one so far.
+type Order = less | equal | greater
+
+// Walks the start of a root's section without writing it, and stops as soon as it's greater than
+// the least one. Otherwise it becomes the least one. Pass `less` if there isn't one yet.
+inline fn QuickNamer.probe(
+  edit self,
+  root: Slot,
+  written: Written,
+  limit: Int,
+  take order: Order,
+  edit is_complete: Bool,
+) -> Order {
+  edit codes = @tangle.probe_codes
+  for id in 0..tangle_room { codes[id] = @codes[id] }
+
+  // The header and the root's link take a byte each.
+  var walk = Walk { at: 2, next: written.end, end: written.end }
+  _ = @writer.mention(edit codes, edit walk, @sketch.roots[root])
+  while walk.next < walk.end and walk.at < limit {
+    node = @sketch.nodes[@writer.queue[walk.next]]
+    edit least = @tangle.least[walk.next]
+    walk.next += 1
+    walk.at += node.value_size + node.link_count
+    if not keep_least(edit least.values, node.values.swap_bytes(), edit order) { return :greater }
+
+    if walk.end > one_byte { panic("a code needs more than one byte") }
+    var links = u64(0)
+    for i in 0..max_links {
+      if i >= node.link_count { break }
+      links = (links <<% 8) | u64(@writer.mention(edit codes, edit walk, node.link(i)))
+    }
+
+    if not keep_least(edit least.links, links, edit order) { return :greater }
+  }
+
+  is_complete = walk.next == walk.end
+  order
+}
+
+// Returns false if the word makes the probe greater.
+inline fn keep_least(edit least: u64, word: u64, edit order: Order) -> Bool {
+  if order is :equal {
+    if word > least { return false }
+    if word < least { order = :less }
+  }
+
+  least = word
+  true
 }
 
 inline fn Tangle.least_leads(self, roots: RootSet) -> RootSet {
@@ -267,26 +329,6 @@ inline fn QuickNamer.write_section(
   @writer.write_root(edit @codes, edit walk, @sketch.roots[root])
   while walk.next < walk.end { @writer.write_node(@sketch.nodes, edit @codes, edit walk) }
   written = Written { unwritten: written.unwritten & ~@tangle.reach[root], end: walk.end }
-  walk.at
-}
-
-// Writes a section as far as the first object to begin `limit` or more bytes in, and numbers
-// nothing.
-inline fn QuickNamer.probe(
-  edit self,
-  root: Slot,
-  written: Written,
-  start: Offset,
-  limit: Int,
-) -> Offset {
-  @writer.out[start] = @tangle.header(root, written)
-  var walk = Walk { at: start + 1, next: written.end, end: written.end }
-  for id in 0..tangle_room { @tangle.probe_codes[id] = @codes[id] }
-  @writer.write_root(edit @tangle.probe_codes, edit walk, @sketch.roots[root])
-  while walk.next < walk.end and walk.at < start + limit {
-    @writer.write_node(@sketch.nodes, edit @tangle.probe_codes, edit walk)
-  }
-
   walk.at
 }
 
