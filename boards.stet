@@ -9,14 +9,19 @@ part of heapname
 // A smaller fixed part is as quick to read or write as to look up.
 const least_board_objects = 16
 
-// These bound the memory, to about 10 MB at worst. Past them, boards are just read and written
-// again.
-const max_sightings = 1024
-const max_boards = 256
+// Past these, boards are just read and written again. A board's views are searched one by one.
+const max_board_bytes = 8_000_000
+const max_sightings = 4096
 const max_views = 64
+
+// The memory that these take, apart from their bytes and words.
+const board_bytes = 500
+const object_bytes = 48
+const view_bytes = 200
 
 type Boards {
   known: List<Board> = [],
+  bytes_used: Size = 0,  // By them and their views, roughly.
 
   // For the hash of each board's bytes, its place in `known`, or none if it has been seen only
   // once. Boards that never come back then cost very little.
@@ -68,7 +73,8 @@ inline fn Boards.look_up(edit self, name: [u8]) {
 fn Boards.notice(edit self, sketch: Sketch, cursor: Cursor, heap: ObjectHeap) {
   @likely_size = if cursor.last_id < least_board_objects { 0 } else { cursor.at }
   if @likely_size == 0 { return }
-  if @sightings.size >= max_sightings or @known.size >= max_boards {
+  if @sightings.size >= max_sightings or @bytes_used >= max_board_bytes {
+    @bytes_used = 0
     @sightings.clear()
     @known.clear()
   }
@@ -84,6 +90,7 @@ fn Boards.notice(edit self, sketch: Sketch, cursor: Cursor, heap: ObjectHeap) {
   word_count = if count < heap.objects.size { heap.objects[count].start } else { heap.words.size }
   @sightings[hash] = @known.size
   @current = @known.size
+  @bytes_used += board_bytes + bytes.size + object_bytes * count + 8 * word_count
   @known.push(Board {
     bytes,
     cursor,
@@ -138,7 +145,7 @@ inline fn QuickNamer.write_board(edit self, place: Size, heap: ObjectHeap, edit 
     @writer.out[walk.at..walk.at + view.bytes.size].copy_from(view.bytes)
     for id in 0..one_byte { @codes[id] = min(@codes[id], view.codes[id]) }
     walk = Walk { at: walk.at + view.bytes.size, next: view.end, end: view.end }
-  } else if board.views.size < max_views {
+  } else if board.views.size < max_views and @boards.bytes_used < max_board_bytes {
     start = walk
     while walk.next < walk.end { @writer.write_node(@sketch.nodes, edit @codes, edit walk) }
 
@@ -147,6 +154,7 @@ inline fn QuickNamer.write_board(edit self, place: Size, heap: ObjectHeap, edit 
     if view.writes_any(changed, start.next) { return }
 
     view.bytes.extend(@writer.out[start.at..walk.at])
+    @boards.bytes_used += view_bytes + view.bytes.size
     board.view_keys.push(key)
     board.views.push(view)
   }

@@ -119,7 +119,7 @@ pub fn ObjectHeap.add(edit self, kind: Int) -> Ref {
 pub fn ObjectHeap.kind(self, object: Ref) -> Size { @objects[object.index].kind }
 
 pub fn ObjectHeap.value(self, object: Ref, field: Int) -> Int {
-  @words[@word_index(object, field, is_link: false)]
+  @words[@locate(object, field, is_link: false).0]
 }
 
 pub fn ObjectHeap.set_value(edit self, object: Ref, field: Int, value: Int) {
@@ -127,7 +127,7 @@ pub fn ObjectHeap.set_value(edit self, object: Ref, field: Int, value: Int) {
 }
 
 pub fn ObjectHeap.link(self, object: Ref, field: Int) -> Ref? {
-  to_ref(@words[@word_index(object, field, is_link: true)])
+  to_ref(@words[@locate(object, field, is_link: true).0])
 }
 
 pub fn ObjectHeap.set_link(edit self, object: Ref, field: Int, target: Ref?) {
@@ -139,18 +139,17 @@ pub fn ObjectHeap.root(self, root: Int) -> Ref? { to_ref(@roots[root]) }
 pub fn ObjectHeap.set_root(edit self, root: Int, target: Ref?) { @roots[root] = @to_word(target) }
 
 inline fn ObjectHeap.store(edit self, object: Ref, field: Int, word: Int, is_link: Bool) {
-  at = @word_index(object, field, is_link)
-  if @layout.kinds[@kind(object)].fields[field] is :value | :link { @note_change(object, at, word) }
+  (at, role) = @locate(object, field, is_link)
+  if role is :value | :link { @note_change(object, at, word) }
   @words[at] = word
 }
 
-fn ObjectHeap.word_index(self, object: Ref, field: Int, is_link: Bool) -> Int {
+// Returns a field's index in `words`, and what sort of field it is.
+inline fn ObjectHeap.locate(self, object: Ref, field: Int, is_link: Bool) -> (Int, Field) {
   Object { kind, start } = @objects[object.index]
-  if @layout.kinds[kind].fields[field].is_link() != is_link {
-    panic("a value was used as a link, or a link as a value")
-  }
-
-  start + field
+  role = @layout.kinds[kind].fields[field]
+  if role.is_link() != is_link { panic("a value was used as a link, or a link as a value") }
+  (start + field, role)
 }
 
 fn ObjectHeap.to_word(self, target: Ref?) -> Int {

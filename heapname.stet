@@ -25,10 +25,12 @@ part sketch, sketch_reader, changes, quick, walk, boards, apart, tangle, parts
 // Works out the names of heaps. It keeps its working memory from one call to the next, so make one
 // for a whole search. What it has collected before never affects a name.
 pub type Collector {
-  quick: QuickNamer = QuickNamer {},
   copier: Copier = Copier {},
   twins: TwinFinder = TwinFinder {},
   reader: Reader = Reader {},
+
+  // This takes about 25 KB, so it's made when a small heap is first restored.
+  quick: Box<QuickNamer>? = none,
 
   // Whether the last name had too many objects to sketch, so that the next isn't worth trying.
   was_large: Bool = false,
@@ -43,7 +45,9 @@ pub fn Collector.new() -> Collector { Collector {} }
 // Returns the heap's name, which is borrowed until the collector's next call. Names can be compared
 // only if their heaps have the same schema.
 pub fn Collector.collect(edit self, heap: ObjectHeap) -> edit [u8] {
-  if @quick.write_name(heap) is some(size) { return @quick.writer.out[..size] }
+  if edit @quick is some(quick) and quick.write_name(heap) is some(size) {
+    return quick.writer.out[..size]
+  }
 
   @copier.start_name(heap)
   @pending.clear()
@@ -61,10 +65,13 @@ pub fn Collector.restore(edit self, name: [u8], edit heap: ObjectHeap) fails Dam
   // A name that's refused leaves the heap as it was.
   claim if fails { identical(heap, old heap) }
 
-  if not @was_large and @quick.restore(name, edit heap) { return }
+  if not @was_large and heap.layout.sketch is not none {
+    if @quick is none { @quick = Box.of(QuickNamer {}) }
+    if edit @quick is some(quick) and quick.restore(name, edit heap) { return }
+  }
 
   @reader.read_name(heap.layout, name)
-  @was_large = @reader.objects.size > one_byte
+  @was_large = not has_room(heap.layout.kinds.size + @reader.objects.size)
   heap.last_restored = 0
   swap(edit heap.objects, edit @reader.objects)
   swap(edit heap.words, edit @reader.words)

@@ -63,7 +63,7 @@ inline fn split_header(header: u8, groups: u8) -> (Int, Int) {
 }
 
 inline fn Sketch.read_root(edit self, edit cursor: Cursor, root: Slot) -> Bool {
-  if not cursor.has_room() { return false }
+  if not has_room(cursor.first_code + cursor.last_id) { return false }
 
   id = @follow(edit cursor, @name[cursor.at]) else return false
   @restored_roots[root] = id
@@ -72,7 +72,7 @@ inline fn Sketch.read_root(edit self, edit cursor: Cursor, root: Slot) -> Bool {
 }
 
 // Whether another node's links can all be to new objects, and still have codes of one byte.
-inline fn Cursor.has_room(self) -> Bool { @first_code + @last_id + max_links <= one_byte }
+inline fn has_room(codes_used: Int) -> Bool { codes_used + max_links <= one_byte }
 
 // Reads the objects that have been mentioned, and all the new ones that they lead to.
 inline fn Sketch.read_nodes(
@@ -82,7 +82,7 @@ inline fn Sketch.read_nodes(
   sections: RootSet,
 ) -> Bool {
   while cursor.filled < cursor.last_id {
-    if not cursor.has_room() { return false }
+    if not has_room(cursor.first_code + cursor.last_id) { return false }
 
     // Objects of one kind often come in a run, and then needn't wait for their shapes.
     first_code = @first_codes[cursor.filled + 1]
@@ -91,7 +91,10 @@ inline fn Sketch.read_nodes(
       node = @read_node(shape, edit cursor, sections) else return false
       cursor.filled += 1
       @nodes[cursor.filled] = node
-      if cursor.filled == cursor.last_id or not cursor.has_room() { break }
+      if cursor.filled == cursor.last_id or not has_room(cursor.first_code + cursor.last_id) {
+        break
+      }
+
       if @first_codes[cursor.filled + 1] != first_code { break }
     }
   }

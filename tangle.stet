@@ -203,6 +203,7 @@ simd fn QuickNamer.write_least(
 
     listed_end += count
 
+    // allow(may-not-terminate): each level writes one root, and passes on only the others.
     end = try @write_roots(cluster & ~(u32(1) << root), own, section_end, listed_end)
     if best_end == to or @writer.out[free..end].less(@writer.out[to..best_end]) {
       copy_blocks(edit @writer.out, free, end, to)
