@@ -105,7 +105,7 @@ fn Boards.notice(edit self, sketch: Sketch, cursor: Cursor, heap: ObjectHeap) {
 
 // A poor hash costs only time, so this is a very cheap one.
 inline fn hash_of(bytes: [u8]) -> u64 {
-  var hash = u64(bytes.size)
+  var hash = bytes.last_items(8).load_le64_padded()
   for at in 0..bytes.size - 7 by 8 { hash = hash.rotate_left(11) +% bytes.load_le64(at) }
   hash
 }

@@ -4,7 +4,14 @@ import random { Rng }
 import ./model { Node, Position, nothing }
 
 pub fn to_heap(position: Position) -> ObjectHeap {
-  var heap = ObjectHeap(position.schema), refs = List<Ref>()
+  var heap = ObjectHeap(position.schema)
+  build(position, edit heap)
+  heap
+}
+
+// Whatever was in the heap becomes garbage.
+fn build(position: Position, edit heap: ObjectHeap) {
+  var refs = List<Ref>()
   for node in position.nodes { refs.push(heap.add(node.kind)) }
   for at, node in position.nodes {
     for i, field in position.schema.kinds[node.kind] {
@@ -17,7 +24,6 @@ pub fn to_heap(position: Position) -> ObjectHeap {
   }
 
   for i, root in position.roots { heap.set_root(i, ref_at(refs, root)) }
-  heap
 }
 
 fn ref_at(refs: [Ref], index: Int) -> Ref? {
@@ -64,9 +70,15 @@ fn index_of(edit refs: List<Ref>, link: Ref?) -> Int {
   refs.size - 1
 }
 
+// A heap that has been restored is named by other code, so this checks that both agree.
 pub fn name_of(position: Position) -> List<u8> {
-  var collector = Collector()
-  copy collector.collect(to_heap(position))
+  var collector = Collector(), heap = to_heap(position)
+  name = copy collector.collect(heap)
+  collector.restore(name, edit heap) catch e { panic("a name was refused: {e}") }
+  expect collector.collect(heap) == name
+  build(position, edit heap)
+  expect collector.collect(heap) == name
+  name
 }
 
 // The first two kinds differ only in their number.

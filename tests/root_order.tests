@@ -97,6 +97,7 @@ test "many identical roots are named quickly" {
     List.filled_by(40, i => (0, i + 1)),
     ring(List.filled_by(40, i => i), 1),
     ring(List.filled_by(10, i => i), 4),
+    ring(List.filled_by(8, i => i), 4),
   )
 
   expect name_of(disguise(edit rng, graph(80, edges))) == name_of(graph(80, edges))
