@@ -26,8 +26,6 @@ fn QuickNamer.keep_sections(edit self) {
 inline fn QuickNamer.write_apart(edit self, small: SketchLayout, fixed: Walk) -> Size? {
   untouched = small.loose_roots & ~@sketch.touched_roots
   stale = small.loose_roots & ~(untouched & @reusable)
-  @reusable = 0
-
   var taken = Taken {}, at = region_size
   for root in set_bits(small.loose_roots & ~untouched) {
     end = try @write_alone(edit taken, root, small.groups[root], at, fixed.end)

@@ -10,7 +10,7 @@ pub fn to_heap(position: Position) -> ObjectHeap {
 }
 
 // Whatever was in the heap becomes garbage.
-fn build(position: Position, edit heap: ObjectHeap) {
+pub fn build(position: Position, edit heap: ObjectHeap) {
   var refs = List<Ref>()
   for node in position.nodes { refs.push(heap.add(node.kind)) }
   for at, node in position.nodes {

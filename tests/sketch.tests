@@ -3,7 +3,7 @@ import heapname { Collector, ObjectHeap, Root, Schema }
 import random
 import ./model { Node, Position, nothing }
 import ./plain
-import ./positions { from_heap, reachable }
+import ./positions { build, from_heap, reachable }
 
 // Every object has a value and two links.
 fn schema_with(roots: [Root]) -> Schema { Schema { kinds: [[:value, :link, :link]], roots } }
@@ -64,7 +64,28 @@ test "roots that share have as many objects as a bit set holds, in one group or 
   size = each(30, 31, 32, 41, 42, 43, 62, 63, 64, 65)
   groups = each(1, 2, 3, 4)
   schema = schema_with(List.filled_by(4, i => Root.interchangeable(i % groups)))
-  _ = restored(edit collector, Position { schema, nodes: chain(size), roots: [0, 0, 1, size - 1] })
+  position = Position { schema, nodes: chain(size), roots: [0, 0, 1, size - 1] }
+  _ = restored(edit collector, position)
+
+  var heap = restored(edit collector, Position { schema, nodes: chain(1), roots: [0, 0, 0, 0] })
+  build(position, edit heap)
+  check_name(edit collector, schema, heap)
+}
+
+test "a probe stops at the same object as the plain version's" {
+  // Three chains share their last object. The two lesser ones differ only just before it.
+  var collector = Collector(), nodes: List<Node> = [Node { kind: 0, fields: [0, nothing] }]
+  var roots = List<Int>()
+  length = each(1..10)
+  for (first, last) in [(0, 0), (0, 1), (1, 0)] {
+    nodes.push(Node { kind: 0, fields: [last, 0] })
+    for _ in 1..length { nodes.push(Node { kind: 0, fields: [0, nodes.size - 1] }) }
+    nodes.push(Node { kind: 0, fields: [first, nodes.size - 1] })
+    roots.push(nodes.size - 1)
+  }
+
+  schema = Schema { kinds: [[:value, :link]], roots: one_group(3) }
+  _ = restored(edit collector, Position { schema, nodes, roots })
 }
 
 test "the search for an order is too deep for the sketch's buffer" {
@@ -85,8 +106,8 @@ test "a name isn't mistaken for the same bytes in another schema" {
     Schema { kinds: [[:link, :ignored_value, :value]], roots: [:fixed] },
   ]
 
-  // This is a chain, whether each 0 is a value or an empty link.
-  name = [u8(1)] + [u8(0), 1].repeat(20) + [0, 0]
+  // This is a chain, whether each 2 is a value or a link back to the start.
+  name = [u8(1)] + [u8(2), 1].repeat(20) + [2, 0]
   var heaps = schemas.list().map(schema => ObjectHeap(schema))
   for _ in 0..3 {
     for i, schema in schemas {
@@ -95,7 +116,7 @@ test "a name isn't mistaken for the same bytes in another schema" {
     }
   }
 
-  heaps[1].set_link(try heaps[1].root(0), 0, heaps[1].root(0))
+  heaps[1].set_root(0, heaps[1].link(try heaps[1].root(0), 1))
   for i, schema in schemas { check_name(edit collector, schema, heaps[i]) }
 }
 
@@ -135,11 +156,24 @@ test "a board is walked over, changed and changed back" (seed: u64) {
   }
 }
 
+test "an object beside a board is changed and changed back" {
+  var collector = Collector()
+  schema = schema_with([:fixed, :fixed])
+  position = Position { schema, nodes: chain(20) + [node(0, nothing)], roots: [20, 0] }
+  _ = restored(edit collector, position)
+  var heap = ObjectHeap(schema)
+  collector.restore(plain.name(position), edit heap)
+  for score in [1, 0, 2, 0] {
+    heap.set_value(try heap.root(0), 0, score)
+    check_name(edit collector, schema, heap)
+  }
+}
+
 // A number that's raised in one word of a name cancels one that's raised in the next.
 test "boards with the same hash are told apart" {
   var collector = Collector()
   for _ in 0..4 {
-    for (cell, raise) in [(2, 1), (5, 8)] {
+    for (cell, raise) in [(3, 1), (6, 8)] {
       var nodes = chain(20)
       nodes[cell].fields[0] += raise
       _ = restored(edit collector, Position { schema: schema_with([:fixed]), nodes, roots: [0] })
