@@ -148,17 +148,3 @@ inline fn Sketch.draw(
 
   true
 }
-
-// The positions of a mask's set bits, from the lowest.
-type SetBits { rest: u64 }
-
-fn set_bits(mask: u64) -> SetBits { SetBits { rest: mask } }
-
-SetBits is Iterator {
-  inline fn next(edit self) -> masks.Lane64? {
-    if @rest == 0 { return none }
-    position = @rest.trailing_zeros()
-    @rest &= @rest - 1
-    position
-  }
-}

@@ -13,6 +13,9 @@
 // Objects are numbered from 0, as they're first mentioned. A section keeps the numbers of the fixed
 // roots' objects and the next `kept` numbers, and gives out the later ones again. So roots that
 // share nothing have the same sections in any order. root_order.stet chooses that order.
+//
+// The first line of parts below handles any heap. The second is a faster way to the same bytes, for
+// a small heap that was restored and then changed. It begins in quick.stet.
 
 pub module
 
@@ -20,7 +23,7 @@ import leb128
 import masks
 
 part heap, buffer, copier, root_order, twins, reader
-part sketch, sketch_reader, changes, quick, walk, boards, apart, tangle, parts
+part sketch, sketch_reader, changes, quick, walk, boards, apart, tangle, probes, parts, bit_sets
 
 // Works out the names of heaps. It keeps its working memory from one call to the next, so make one
 // for a whole search. What it has collected before never affects a name.

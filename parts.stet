@@ -13,6 +13,7 @@ const block_size = 32
 
 type Slot = Int where 0 <= it < max_roots
 
+// Each part is kept in the slot of one of its roots.
 type Parts {
   keys: [PartKey; max_roots] = [0; max_roots],
   starts: [Offset; max_roots] = [0; max_roots],
@@ -34,7 +35,8 @@ inline fn Parts.make_keys(edit self, slots: RootSet, bytes: [u8]) {
   }
 }
 
-// Copies the parts in some slots to `to` in order, and returns where they end.
+// Copies the parts in some slots to `to` in order, and returns where they end. Each goes after as
+// many as have lesser keys, which vectors can count in a few steps.
 inline fn Parts.join(
   self,
   slots: RootSet,
@@ -61,26 +63,6 @@ inline fn Parts.join(
   }
 
   at
-}
-
-// Tests at least `count` roots, in a few vector steps.
-inline fn roots_where(count: Int, test: fn(Slot) -> Bool) -> RootSet {
-  var roots: RootSet = 0
-  if count <= 8 {
-    for k in 0..8 {
-      roots |= if test(k) { u32(1) << k } else { 0 }
-    }
-  } else if count <= 16 {
-    for k in 0..16 {
-      roots |= if test(k) { u32(1) << k } else { 0 }
-    }
-  } else {
-    for k in 0..max_roots {
-      roots |= if test(k) { u32(1) << k } else { 0 }
-    }
-  }
-
-  roots
 }
 
 inline fn may_be_misplaced(key: PartKey, next: PartKey) -> Bool {

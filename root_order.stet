@@ -6,7 +6,8 @@
 // wins. Writing that root's objects often breaks the rest into smaller clusters.
 //
 // Every choice here must depend only on bytes that were written, and never on an address or on the
-// order that the roots came in. That's what makes the name canonical.
+// order that the roots came in. That's what makes the name canonical. tangle.stet and probes.stet
+// make the same choices for small heaps, so change them together.
 part of heapname
 
 // Roots are first compared by about this many bytes. If none stands out, the limit is multiplied

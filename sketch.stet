@@ -17,9 +17,6 @@ const max_name_size = one_byte * max_node_bytes + 2 * max_roots
 // An object's place in a sketch, or 0 for none. A restored object's id is its index in the heap.
 type Id = u8 where it < one_byte
 
-// One bit for each root.
-type RootSet = u32
-
 type LinkCount = u8 where it <= max_links
 type ValueSize = u8 where it <= max_value_bytes
 
