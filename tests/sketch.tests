@@ -197,3 +197,14 @@ test "a search has more boards than are remembered" {
     }
   }
 }
+
+test "a header of two bytes isn't taken for a header and a link" {
+  var collector = Collector()
+  schema = Schema { kinds: [[:value], [:link]], roots: [:interchangeable(0), :interchangeable(1)] }
+  var heap = ObjectHeap(schema)
+
+  // A chain of 64 objects, and then a root that keeps them all and has the first.
+  name = [u8(0)] + List.filled(64, u8(2)) + [0, 0x81, 0x01, 3]
+  collector.restore(name, edit heap)
+  expect from_heap(schema, heap) == plain.read_name(schema, name)
+}
