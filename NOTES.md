@@ -6,6 +6,8 @@
   only within it, so that red pegs can be kept apart from blue ones.
 - **What does an ignored field hold after a restore?** Its contents aren't in the bytes, so here it
   holds 0 or no link. An object that only ignored links lead to counts as garbage.
+- **May a name's bytes ever change?** SPEC.md doesn't say. Here they never do, since a caller may have
+  kept some. A denser format would shrink a search's memory, but kept names would stop matching.
 
 ## Rules that must always hold
 1. A position is always recognized. Addresses, garbage, ignored fields and the order of
@@ -15,6 +17,7 @@
 4. Restoring a result gives the same position, and collecting that gives identical bytes.
 5. Bytes that can't be read are refused. They never crash the caller or change its heap.
 6. Collecting is quick enough to run after every move, even if the interchangeable roots all look alike.
+7. A name's bytes don't depend on what a collector or a heap did before, or on the package's version.
 
 ## Other rules
 - Objects of different kinds never match, even if their kinds have the same fields.
