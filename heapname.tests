@@ -1,0 +1,136 @@
+// Tests of how much work a collector does. No name shows that, so these look inside. They count
+// calls, which unlike a time is the same on every machine.
+import ./bench/puzzles/boxes { Boxes }
+import ./bench/puzzles/pieces { Pieces }
+import ./bench/puzzles/search { Retreat, Summary, explore }
+import ./bench/puzzles/tubes { Tubes }
+
+// Only a search's first heap, which wasn't restored, is left to the general code.
+spec fn stays_quick() -> Bool {
+  Copier.start_name.calls.size == 1 and Reader.read_name never called
+}
+
+// A position is read once, however often it's restored. Each has 20 moves or more.
+fn search_tubes(retreat: Retreat) -> Summary {
+  tested claim stays_quick() and QuickNamer.write_tangle never called
+  tested claim 20 * Sketch.read_sections.calls.size <= result.moves
+
+  // A move draws its new ball, and writes just the two tubes that it touched.
+  tested claim Sketch.draw.calls.size <= result.moves
+  tested claim QuickNamer.write_alone.calls.size <= 2 * result.moves
+
+  explore(Tubes {}, retreat, 500)
+}
+
+// Most restores find their board remembered, and most of its 60 cells come from a view.
+fn search_boxes(retreat: Retreat) -> Summary {
+  tested claim stays_quick() and QuickNamer.write_tangle never called
+  tested claim 20 * Sketch.read_fixed_part.calls.size <= result.moves
+  tested claim Writer.write_node.calls.size <= 10 * result.moves
+
+  explore(Boxes {}, retreat, 1000)
+}
+
+// The 25 objects are written about once, and probes stop as soon as they've lost.
+fn search_pieces(retreat: Retreat) -> Summary {
+  tested claim stays_quick()
+  tested claim Writer.write_node.calls.size <= 27 * result.moves
+  tested claim Writer.mention.calls.size <= 100 * result.moves
+
+  explore(Pieces {}, retreat, 500)
+}
+
+test "an ordinary search uses the quick code, and each of its shortcuts" {
+  set_time_limit(120s)
+  retreat = each(Retreat.all)
+  expect search_tubes(retreat).moves >= 1500
+  expect search_boxes(retreat).moves >= 3000
+  expect search_pieces(retreat).moves >= 1500
+}
+
+// Ways for 24 identical roots to share. Each root's object links to two posts.
+// The limits are a little above what it takes today, in sections that are written or probed.
+table Pattern | most_sections: Int {
+  apart       | 30
+  star        | 90
+  pairs       | 90
+  ring        | 16_000
+  thick_ring  | 900
+}
+
+const alike_count = 24
+
+fn posts_of(pattern: Pattern, root: Int) -> (Int, Int) {
+  match pattern {
+    :apart => (root, root)
+    :star => (0, root + 1)
+    :pairs => (root / 2, root / 2)
+    :ring => (root, (root + 1) % alike_count)
+    :thick_ring => (root % 6, (root + 1) % 6)
+  }
+}
+
+fn alike_roots(pattern: Pattern) -> ObjectHeap {
+  roots = List.filled(alike_count, Root.interchangeable(0))
+  var heap = ObjectHeap(Schema { kinds: [[], [:link, :link]], roots })
+  posts = List.filled_by(alike_count + 1, _ => heap.add(0))
+  for root in 0..alike_count {
+    (left, right) = posts_of(pattern, root)
+    object = heap.add(1)
+    heap.set_link(object, 0, posts[left])
+    heap.set_link(object, 1, posts[right])
+    heap.set_root(root, object)
+  }
+
+  heap
+}
+
+// Returns whether the general code and then the quick code gave the same name.
+fn name_twice(edit heap: ObjectHeap) -> Bool {
+  var collector = Collector()
+  name = copy collector.collect(heap)
+  collector.restore(name, edit heap) catch e { panic("a name was refused: {e}") }
+  collector.collect(heap) == name
+}
+
+fn name_alike_roots(pattern: Pattern) -> Bool {
+  tested claim stays_quick()
+  tested claim Copier.write_section.calls.size <= pattern.most_sections
+  tested claim QuickNamer.write_section.calls.size + QuickNamer.probe.calls.size
+    <= pattern.most_sections
+
+  var heap = alike_roots(pattern)
+  name_twice(edit heap)
+}
+
+test "roots that all look alike are ordered in a few steps, by either code" {
+  expect name_alike_roots(each(Pattern.all))
+}
+
+// Eight different roots lead to a chain of 1,000 links. That's written once to find that they
+// share it, and once in the name. A probe that wasn't cut off would write it again for each root.
+fn name_roots_on_a_chain() -> Size {
+  tested claim store_number.calls.size <= 2500
+
+  roots = List.filled(8, Root.interchangeable(0))
+  var heap = ObjectHeap(Schema { kinds: [[:link], [:link, :value]], roots }), chain: Ref? = none
+  for _ in 0..1000 {
+    cell = heap.add(0)
+    heap.set_link(cell, 0, chain)
+    chain = cell
+  }
+
+  for root in 0..roots.size {
+    piece = heap.add(1)
+    heap.set_link(piece, 0, chain)
+    heap.set_value(piece, 1, root)
+    heap.set_root(root, piece)
+  }
+
+  var collector = Collector()
+  collector.collect(heap).size
+}
+
+test "roots that differ near their start aren't compared to their end" {
+  expect name_roots_on_a_chain() > 1000
+}
