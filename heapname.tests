@@ -1,5 +1,6 @@
-// Tests of how much work a collector does. No name shows that, so these look inside. They count
-// calls, which unlike a time is the same on every machine.
+// Tests of how much work a collector does, and how much it remembers. No name shows either, so
+// these look inside. They count calls and bytes, which unlike times are the same on every machine.
+import sim
 import ./bench/puzzles/boxes { Boxes }
 import ./bench/puzzles/pieces { Pieces }
 import ./bench/puzzles/search { Retreat, Summary, explore }
@@ -133,4 +134,77 @@ fn name_roots_on_a_chain() -> Size {
 
 test "roots that differ near their start aren't compared to their end" {
   expect name_roots_on_a_chain() > 1000
+}
+
+// README.md promises about 8 MB. This doesn't use the collector's own count, or its limit.
+const most_board_memory = 8_500_000
+
+// What a copy of the boards asks the allocator for.
+fn board_memory(collector: Collector) -> Int {
+  quick = collector.quick else panic("nothing has been restored")
+  var copies = List<Boards>()
+  sim.bytes_allocated(() => copies.push(quick.boards))
+}
+
+// The root is at one end of a ring of 100 cells, which have some ignored fields to make them large.
+fn ring_board(ignored: Size) -> ObjectHeap {
+  fields = [Field.value, :link].list() + List.filled(ignored, Field.ignored_value)
+  var heap = ObjectHeap(Schema { kinds: [fields], roots: [:fixed] })
+  cells = List.filled_by(100, _ => heap.add(0))
+  for i, cell in cells { heap.set_link(cell, 1, cells[(i + 1) % cells.size]) }
+  heap.set_root(0, cells[0])
+  heap
+}
+
+// Restores a new board a few times, each into another heap so that it isn't just a rewind. Then the
+// root takes some steps, each of which needs another view.
+fn visit_board(edit collector: Collector, start: ObjectHeap, label: Int, visits: Int, steps: Int) {
+  var heap = copy start
+  heap.set_value(heap.root(0) else panic("the ring has a root"), 0, label)
+  name = copy collector.collect(heap)
+  for _ in 0..visits {
+    heap = start
+    collector.restore(name, edit heap)
+  }
+
+  for _ in 0..steps {
+    heap.set_root(0, heap.link(heap.root(0) else panic("the ring has no end"), 1))
+    _ = collector.collect(heap)
+  }
+}
+
+// Without the limit, each of these would keep 12 MB or more.
+test "a collector remembers about 8 MB of boards, and no more" {
+  set_time_limit(120s)
+  (ignored, boards, steps) = each((250, 100, 0), (0, 2000, 0), (0, 400, 64))
+  var collector = Collector(), most = 0
+  start = ring_board(ignored)
+  for label in 0..boards {
+    visit_board(edit collector, start, label, visits: 2, steps)
+    if label % (boards / 50) == 0 { most = max(most, board_memory(collector)) }
+  }
+
+  expect 6_000_000 <= most <= most_board_memory
+}
+
+test "the views of boards that are already known stop at the same limit" {
+  set_time_limit(120s)
+  var collector = Collector()
+  start = ring_board(0)
+  for steps in [0, 64] {
+    for label in 0..400 { visit_board(edit collector, start, label, visits: 2, steps) }
+  }
+
+  expect 6_000_000 <= board_memory(collector) <= most_board_memory
+}
+
+test "boards that never come back take very little memory" {
+  set_time_limit(120s)
+  var collector = Collector()
+  start = ring_board(0)
+  for label in 0..12_000 {
+    visit_board(edit collector, start, label, visits: 1, steps: 0)
+  }
+
+  expect board_memory(collector) <= 250_000
 }
