@@ -136,6 +136,23 @@ test "roots that differ near their start aren't compared to their end" {
   expect name_roots_on_a_chain() > 1000
 }
 
+// The name after a large one is read by the general code too, in case it's as large.
+fn restore_after_a_large_name() -> Size {
+  tested claim Reader.read_name.calls.size == 2 and Copier.start_name never called
+
+  var collector = Collector(), heap = ObjectHeap(Schema { kinds: [[:link]], roots: [:fixed] })
+  for length in [1000, 3, 4, 5] {
+    chain = List.filled(length, u8(1)) + [0]
+    collector.restore(chain, edit heap) catch e { panic("a name was refused: {e}") }
+  }
+
+  collector.collect(heap).size
+}
+
+test "one large heap doesn't turn the quick code off for good" {
+  expect restore_after_a_large_name() == 6
+}
+
 // README.md promises about 8 MB. This doesn't use the collector's own count, or its limit.
 const most_board_memory = 8_500_000
 
