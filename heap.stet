@@ -36,16 +36,24 @@ type Layout {
   groups: List<List<Size>>,  // The roots of each group. Groups are numbered as they first appear.
   sketch: SketchLayout?,
 }
+  claim are_below(@fixed_roots, @root_count)
+  claim every roots in @groups { are_below(roots, @root_count) }
+  claim @fixed_roots.size >= @root_count or @groups.size > 0
 
 type KindLayout {
   fields: List<Field>,
   values: List<Size>,  // The positions of the values that aren't ignored.
   links: List<Size>,   // The positions of the links that aren't ignored.
 }
+  claim are_positions(@values, @fields, Field.value)
+  claim are_positions(@links, @fields, Field.link)
 
 fn Layout.new(schema: Schema) -> Layout {
   var groups = Map<Int, List<Size>>()
   for position, root in schema.roots {
+    invariant every _, roots in groups { are_below(roots, position) }
+    invariant groups.size > 0 or every earlier in schema.roots[..position] { earlier is :fixed }
+
     if root is :interchangeable(group) { groups.get_or_insert(group, []).push(position) }
   }
 
@@ -68,8 +76,13 @@ fn KindLayout.new(fields: [Field]) -> KindLayout {
 }
 
 fn positions_of<T: Equal>(items: [T], wanted: T) -> List<Size> {
+  claim are_positions(result, items, wanted)
+  claim if items.all(item => item == wanted) { result.size == items.size }
+
   var positions = List<Size>()
   for position, item in items {
+    invariant are_positions(positions, items[..position], wanted)
+
     if item == wanted { positions.push(position) }
   }
 

@@ -33,6 +33,10 @@ type Reader {
 }
 
 fn Reader.read_name(edit self, layout: Layout, name: [u8]) fails Damaged {
+  claim never panics
+  claim terminates
+  claim if succeeds { @is_sound(layout) }
+
   @objects.clear()
   @objects.push(placeholder)
   @words.clear()
@@ -44,6 +48,8 @@ fn Reader.read_name(edit self, layout: Layout, name: [u8]) fails Damaged {
 
   var at = 0
   for root in layout.fixed_roots {
+    invariant @is_sound(layout) and 0 <= at <= name.size
+
     target = @read_link(layout, name, edit at)
     @roots[root] = target
   }
@@ -52,6 +58,8 @@ fn Reader.read_name(edit self, layout: Layout, name: [u8]) fails Damaged {
   fixed_count = @numbered.size
 
   for _ in layout.fixed_roots.size..layout.root_count {
+    invariant @is_sound(layout) and 0 <= at <= name.size and fixed_count <= @numbered.size
+
     root = @read_header(layout, name, edit at, fixed_count)
     first = @objects.size
     target = @read_link(layout, name, edit at)
@@ -70,6 +78,12 @@ fn Reader.read_header(
   edit at: Int,
   fixed_count: Size,
 ) -> Size fails Damaged {
+  proved require @is_sound(layout) and 0 <= at <= name.size
+  proved require layout.groups.size > 0 and fixed_count <= @numbered.size
+  claim never panics
+  claim if succeeds { @is_sound(layout) and 0 <= at <= name.size }
+  claim if succeeds { result < layout.root_count and fixed_count <= @numbered.size }
+
   start = at
   header = read_number(name, edit at)
   group = Int(header % u64(layout.groups.size))
@@ -85,14 +99,38 @@ fn Reader.read_header(
 // Fills in the objects from `first` on, and all the new ones that they mention.
 fn Reader.read_objects(edit self, layout: Layout, name: [u8], edit at: Int, first: Size)
     fails Damaged {
+  proved require @is_sound(layout) and 0 <= at <= name.size and 1 <= first <= @objects.size
+  claim never panics
+  claim terminates
+  claim if succeeds {
+    @is_sound(layout) and 0 <= at <= name.size and @numbered.size >= old @numbered.size
+  }
+
   var next = first
   while next < @objects.size {
+    invariant @is_sound(layout) and 0 <= at <= name.size and @numbered.size >= old @numbered.size
+    invariant 1 <= next <= @objects.size
+
+    // Each new object takes a byte to mention.
+    decreases name.size - at + @objects.size - next
+
+    spec left = name.size - at + @objects.size
     Object { kind, start } = @objects[next]
     for field in layout.kinds[kind].values {
+      invariant @is_sound(layout)
+        and 0 <= at <= name.size
+        and name.size - at + @objects.size <= left
+
       @words[start + field] = leb128.from_zigzag(read_number(name, edit at))
     }
 
     for field in layout.kinds[kind].links {
+      invariant @is_sound(layout)
+        and 0 <= at <= name.size
+        and name.size - at + @objects.size <= left
+      invariant @numbered.size >= old @numbered.size
+      invariant next < @objects.size and @objects[next] == Object { kind, start }
+
       target = @read_link(layout, name, edit at)
       @words[start + field] = target
     }
@@ -104,6 +142,15 @@ fn Reader.read_objects(edit self, layout: Layout, name: [u8], edit at: Int, firs
 // Returns a link's target. If this is the first mention of it, a blank object is added.
 inline fn Reader.read_link(edit self, layout: Layout, name: [u8], edit at: Int) -> Int
     fails Damaged {
+  proved require @is_sound(layout) and 0 <= at <= name.size
+  claim never panics
+  claim if succeeds {
+    @is_sound(layout) and old at < at <= name.size and 0 <= result < @objects.size
+  }
+
+  claim @numbered.size >= old @numbered.size
+  claim (old @objects).is_prefix_of(@objects) and @objects.size <= old @objects.size + 1
+
   start = at
   code = Int.of(read_number(name, edit at)) else fail :bad_link(start)
   if code == 0 { return no_object }
