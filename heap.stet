@@ -35,10 +35,12 @@ type Layout {
   fixed_roots: List<Size>,
   groups: List<List<Size>>,  // The roots of each group. Groups are numbered as they first appear.
   sketch: SketchLayout?,
+
+  // Each root's group, or `no_group`.
+  root_groups: ProofOnly<List<Int>>,
 }
-  claim are_below(@fixed_roots, @root_count)
-  claim every roots in @groups { are_below(roots, @root_count) }
-  claim @fixed_roots.size >= @root_count or @groups.size > 0
+  claim @plan().is_valid() and @root_groups.size == @root_count
+  claim if @sketch is some(small) { small.fits(@plan()) }
 
 type KindLayout {
   fields: List<Field>,
@@ -49,21 +51,36 @@ type KindLayout {
   claim are_positions(@links, @fields, Field.link)
 
 fn Layout.new(schema: Schema) -> Layout {
-  var groups = Map<Int, List<Size>>()
+  var groups = List<List<Size>>(), numbers = Map<Int, Size>()
+  spec var root_groups: List<Int> = []
   for position, root in schema.roots {
-    invariant every _, roots in groups { are_below(roots, position) }
-    invariant groups.size > 0 or every earlier in schema.roots[..position] { earlier is :fixed }
+    invariant root_groups.size == position
+    invariant every i, group in root_groups { (group == no_group) == (schema.roots[i] is :fixed) }
+    invariant every _, number in numbers { number < groups.size }
+    invariant are_groups(groups, root_groups)
+    invariant schema.roots[..position].count(role => role == Root.fixed)
+        + groups.sum(roots => roots.size)
+      == position
 
-    if root is :interchangeable(group) { groups.get_or_insert(group, []).push(position) }
+    if root is :interchangeable(group) {
+      number = numbers.get_or_insert(group, groups.size)
+      if number == groups.size { groups.push([position]) } else { groups[number].push(position) }
+      spec root_groups = root_groups + [number]
+    } else {
+      spec root_groups = root_groups + [no_group]
+    }
   }
 
   kinds = schema.kinds.map(fields => KindLayout.new(fields))
+  fixed_roots = positions_of(schema.roots, Root.fixed)
+  spec plan = Plan { kinds, fixed_roots, groups, root_groups }
   Layout {
-    sketch: SketchLayout.of(kinds, groups.values(), schema.roots.size),
+    sketch: SketchLayout.of(kinds, groups, schema.roots.size, proof_only(plan)),
     kinds,
     root_count: schema.roots.size,
-    fixed_roots: positions_of(schema.roots, Root.fixed),
-    groups: groups.values(),
+    fixed_roots,
+    groups,
+    root_groups: proof_only(root_groups),
   }
 }
 
@@ -77,7 +94,7 @@ fn KindLayout.new(fields: [Field]) -> KindLayout {
 
 fn positions_of<T: Equal>(items: [T], wanted: T) -> List<Size> {
   claim are_positions(result, items, wanted)
-  claim if items.all(item => item == wanted) { result.size == items.size }
+  claim result.size == items.count(item => item == wanted)
 
   var positions = List<Size>()
   for position, item in items {

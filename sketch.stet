@@ -95,24 +95,57 @@ type SketchLayout {
 }
 
 // Returns none if no heap of this schema can be sketched.
-fn SketchLayout.of(kinds: [KindLayout], groups: [List<Size>], root_count: Size) -> SketchLayout? {
+fn SketchLayout.of(
+  kinds: [KindLayout],
+  groups: [List<Size>],
+  root_count: Size,
+  plan: ProofOnly<Plan>,
+) -> SketchLayout? {
+  proved require plan.is_valid() and plan.kinds == kinds and plan.groups == groups
+  proved require plan.root_groups.size == root_count
+  claim if result is some(small) { small.fits(plan) }
+
   if kinds.size >= one_byte or root_count > max_roots { return none }
 
   var shapes = List<Shape>()
-  for kind in kinds { shapes.push(try Shape.of(kind)) }
+  for done, kind in kinds {
+    invariant shapes.size == done and every i, shape in shapes { shape.fits(kinds[i]) }
+
+    shapes.push(try Shape.of(kind))
+  }
 
   var loose_roots: RootSet = 0, root_groups = [u8(0); max_roots]
+  var signature = [u8(root_count)] + List.filled(root_count, u8(0))
   for group, roots in groups {
-    for root in roots {
+    invariant signature.size == 1 + root_count and signature[0] == root_count
+    invariant every root, its_group in plan.root_groups {
+      is_done = no_group < its_group < group
+      has_bit(loose_roots, root) == is_done
+        and signature[1 + root] == (if is_done { 1 + its_group } else { 0 })
+        and (not is_done or root_groups[root] == its_group)
+    }
+
+    for i, root in roots {
+      invariant signature.size == 1 + root_count and signature[0] == root_count
+      invariant every other, its_group in plan.root_groups {
+        is_done = no_group < its_group < group or roots[..i].has(other)
+        has_bit(loose_roots, other) == is_done
+          and signature[1 + other] == (if is_done { 1 + its_group } else { 0 })
+          and (not is_done or root_groups[other] == its_group)
+      }
+
       loose_roots |= u32(1) << root
       root_groups[root] = u8(group)
+      signature[1 + root] = u8(1 + group)
     }
   }
 
-  var signature = concat([[u8(root_count)], loose_roots.le_bytes(), root_groups[..root_count]])
-  for kind in kinds {
+  spec start = [root_count] + plan.root_groups.map(group => 1 + group)
+  for done, kind in kinds {
+    invariant signature == start + kinds[..done].flat_map(kind_signature)
+
     signature.push(u8(kind.fields.size))
-    for field in kind.fields { signature.push(u8(Int(field))) }
+    signature.extend(kind.fields.map(field => u8(Int(field))))
   }
 
   SketchLayout {
@@ -129,6 +162,8 @@ fn SketchLayout.of(kinds: [KindLayout], groups: [List<Size>], root_count: Size) 
 }
 
 fn Shape.of(kind: KindLayout) -> Shape? {
+  claim if result is some(shape) { shape.fits(kind) }
+
   KindLayout { fields, values, links } = kind
   if fields.size > max_fields or values.size > max_value_bytes or links.size > max_links {
     return none
@@ -140,7 +175,7 @@ fn Shape.of(kind: KindLayout) -> Shape? {
     value_count: u8(values.size),
     link_count: u8(links.size),
     field_count: u8(fields.size),
-    value_mask: low_bytes(values.size),
+    value_mask: low_bytes(u8(values.size)),
   }
 
   for i, field in values { shape.value_fields[i] = u8(field) }
@@ -148,6 +183,6 @@ fn Shape.of(kind: KindLayout) -> Shape? {
   shape
 }
 
-fn low_bytes(count: Int) -> u64 {
-  if count == 8 { u64.max_value() } else { (u64(1) << (8 * count)) - 1 }
+fn low_bytes(count: ValueSize) -> u64 {
+  if count == 8 { u64.max_value() } else { (u64(1) << (8 * Int(count))) - 1 }
 }
