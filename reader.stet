@@ -30,12 +30,20 @@ type Reader {
 
   // How many roots of each group have been read.
   filled: List<Size> = [],
+
+  // What `parse` has made of the same bytes.
+  reading: ProofOnly<Reading> = proof_only(Reading { groups: [] }),
 }
 
 fn Reader.read_name(edit self, layout: Layout, name: [u8]) fails Damaged {
+  spec plan = layout.plan()
+
   claim never panics
   claim terminates
-  claim if succeeds { @is_sound(layout) }
+  claim succeeds == (parse(plan, name) is not none)
+  claim if succeeds {
+    parse(plan, name) == @reading.position() and @has_read(layout, name)
+  }
 
   @objects.clear()
   @objects.push(placeholder)
@@ -45,44 +53,69 @@ fn Reader.read_name(edit self, layout: Layout, name: [u8]) fails Damaged {
   @filled.grow_to(layout.groups.size, 0)
   @roots.clear()
   @roots.grow_to(layout.root_count, no_object)
+  @reading = proof_only(first_reading(plan))
 
   var at = 0
-  for root in layout.fixed_roots {
-    invariant @is_sound(layout) and 0 <= at <= name.size
+  spec count = layout.fixed_roots.size
+  for i, root in layout.fixed_roots {
+    invariant @is_in_step(layout, name, at) and @roots.size == layout.root_count
+    invariant @reading.after_links(plan, name, count - i)
+      == first_reading(plan).after_links(plan, name, count)
+    invariant are_picked(@reading.links, layout.fixed_roots[..i], @roots)
+    invariant @reading.items.size == 1
+      and @reading.values.size == 0
+      and @reading.groups == first_reading(plan).groups
 
     target = @read_link(layout, name, edit at)
     @roots[root] = target
   }
 
+  @reading = proof_only(Reading { ..@reading, fixed: @reading.links, links: [] })
   @read_objects(layout, name, edit at, 1)
   fixed_count = @numbered.size
 
-  for _ in layout.fixed_roots.size..layout.root_count {
-    invariant @is_sound(layout) and 0 <= at <= name.size and fixed_count <= @numbered.size
+  spec fixed = @reading
+  prove after_fixed_part(plan, name) == fixed
+  for done in layout.fixed_roots.size..layout.root_count {
+    invariant @is_in_step(layout, name, at) and fixed_count <= @numbered.size
+    invariant @reading.is_between_objects() and @reading.items.size == @objects.size
+    invariant @reading.after_sections(plan, name, fixed_count, layout.root_count - done)
+      == fixed.after_sections(plan, name, fixed_count, layout.root_count - count)
+    invariant @has_roots(layout) and @reading.section_count() == done - count
 
-    root = @read_header(layout, name, edit at, fixed_count)
-    first = @objects.size
-    target = @read_link(layout, name, edit at)
-    @roots[root] = target
-    @read_objects(layout, name, edit at, first)
+    @read_section(layout, name, edit at, fixed_count)
   }
 
+  proof groups_are_full(@reading.groups, plan.groups)
   if at < name.size { fail :trailing_bytes(at) }
 }
 
-// Forgets the numbers that a section doesn't keep, and returns the root that it's for.
-fn Reader.read_header(
+inline fn Reader.read_section(
   edit self,
   layout: Layout,
   name: [u8],
   edit at: Int,
   fixed_count: Size,
-) -> Size fails Damaged {
-  proved require @is_sound(layout) and 0 <= at <= name.size
+) fails Damaged {
+  spec expected = (old @reading).after_section(layout.plan(), name, fixed_count)
+
+  proved require @is_in_step(layout, name, at) and @has_roots(layout)
+  proved require @reading.is_between_objects() and @reading.items.size == @objects.size
   proved require layout.groups.size > 0 and fixed_count <= @numbered.size
   claim never panics
-  claim if succeeds { @is_sound(layout) and 0 <= at <= name.size }
-  claim if succeeds { result < layout.root_count and fixed_count <= @numbered.size }
+  claim terminates
+  claim if succeeds { expected == @reading } else { expected is none }
+  claim if succeeds {
+    @is_in_step(layout, name, at) and @has_roots(layout) and fixed_count <= @numbered.size
+  }
+
+  claim if succeeds {
+    @reading.is_between_objects() and @reading.items.size == @objects.size
+  }
+
+  claim if succeeds {
+    @reading.section_count() == (old @reading).section_count() + 1
+  }
 
   start = at
   header = read_number(name, edit at)
@@ -91,68 +124,119 @@ fn Reader.read_header(
   if kept > u64(@numbered.size - fixed_count) { fail :bad_header(start) }
   root = layout.groups[group].get(@filled[group]) else fail :bad_header(start)
 
+  // The numbers that the section doesn't keep are forgotten.
   @numbered.truncate(fixed_count + Int(kept))
+  @reading = proof_only(Reading { ..@reading, at, numbered: @numbered })
   @filled[group] += 1
-  root
+
+  first = @objects.size
+  target = @read_link(layout, name, edit at)
+  @roots[root] = target
+  spec groups = @reading.groups.with_item_at(group, @reading.groups[group] + [target])
+  @reading = proof_only(Reading { ..@reading, groups, links: [] })
+  prove @has_roots(layout)
+  @read_objects(layout, name, edit at, first)
 }
 
 // Fills in the objects from `first` on, and all the new ones that they mention.
 fn Reader.read_objects(edit self, layout: Layout, name: [u8], edit at: Int, first: Size)
     fails Damaged {
-  proved require @is_sound(layout) and 0 <= at <= name.size and 1 <= first <= @objects.size
+  spec expected = (old @reading).after_objects(layout.plan(), name)
+
+  proved require @is_in_step(layout, name, at)
+  proved require @reading.is_between_objects() and @reading.items.size == first
   claim never panics
   claim terminates
+  claim if succeeds { expected == @reading } else { expected is none }
   claim if succeeds {
-    @is_sound(layout) and 0 <= at <= name.size and @numbered.size >= old @numbered.size
+    @is_in_step(layout, name, at) and @reading.continues(old @reading)
+  }
+
+  claim if succeeds {
+    @reading.is_between_objects() and @reading.items.size == @objects.size
   }
 
   var next = first
   while next < @objects.size {
-    invariant @is_sound(layout) and 0 <= at <= name.size and @numbered.size >= old @numbered.size
-    invariant 1 <= next <= @objects.size
+    invariant @is_in_step(layout, name, at) and @reading.continues(old @reading)
+    invariant @reading.is_between_objects() and @reading.items.size == next
+    invariant @reading.after_objects(layout.plan(), name) == expected
+    decreases name.size + 1 - next
 
-    // Each new object takes a byte to mention.
-    decreases name.size - at + @objects.size - next
-
-    spec left = name.size - at + @objects.size
-    Object { kind, start } = @objects[next]
-    for field in layout.kinds[kind].values {
-      invariant @is_sound(layout)
-        and 0 <= at <= name.size
-        and name.size - at + @objects.size <= left
-
-      @words[start + field] = leb128.from_zigzag(read_number(name, edit at))
-    }
-
-    for field in layout.kinds[kind].links {
-      invariant @is_sound(layout)
-        and 0 <= at <= name.size
-        and name.size - at + @objects.size <= left
-      invariant @numbered.size >= old @numbered.size
-      invariant next < @objects.size and @objects[next] == Object { kind, start }
-
-      target = @read_link(layout, name, edit at)
-      @words[start + field] = target
-    }
-
+    @read_object(layout, name, edit at, next)
     next += 1
   }
+}
+
+inline fn Reader.read_object(edit self, layout: Layout, name: [u8], edit at: Int, index: Size)
+    fails Damaged {
+  spec plan = layout.plan()
+  spec expected = (old @reading).after_object(plan, name)
+
+  proved require @is_in_step(layout, name, at)
+  proved require @reading.is_between_objects() and @reading.items.size == index < @objects.size
+  claim never panics
+  claim if succeeds { expected == @reading } else { expected is none }
+  claim if succeeds {
+    @is_in_step(layout, name, at) and @reading.continues(old @reading)
+  }
+
+  claim if succeeds { @reading.is_between_objects() }
+
+  Object { kind, start } = @objects[index]
+  spec values = layout.kinds[kind].values
+  spec links = layout.kinds[kind].links
+  for i, field in layout.kinds[kind].values {
+    invariant @is_in_step(layout, name, at)
+      and @reading == Reading { ..old @reading, at, values: @reading.values }
+    invariant @reading.after_values(name, values.size - i)
+      == (old @reading).after_values(name, values.size)
+    invariant are_picked_from(@reading.values, values[..i], @words, start)
+
+    value = leb128.from_zigzag(read_number(name, edit at))
+    @words[start + field] = value
+    @reading = proof_only(Reading { ..@reading, at, values: @reading.values + [value] })
+  }
+
+  spec valued = @reading
+  for i, field in layout.kinds[kind].links {
+    invariant @is_in_step(layout, name, at)
+      and @reading.continues(valued)
+      and @reading.items == valued.items
+    invariant @objects[index] == Object { kind, start } and @reading.values == valued.values
+    invariant @reading.after_links(plan, name, links.size - i)
+      == valued.after_links(plan, name, links.size)
+    invariant are_picked_from(@reading.values, values, @words, start)
+    invariant are_picked_from(@reading.links, links[..i], @words, start)
+
+    target = @read_link(layout, name, edit at)
+    @words[start + field] = target
+  }
+
+  spec item = Item { kind, values: @reading.values, links: @reading.links }
+  @reading =
+    proof_only(Reading { ..@reading, items: @reading.items + [item], values: [], links: [] })
 }
 
 // Returns a link's target. If this is the first mention of it, a blank object is added.
 inline fn Reader.read_link(edit self, layout: Layout, name: [u8], edit at: Int) -> Int
     fails Damaged {
-  proved require @is_sound(layout) and 0 <= at <= name.size
+  spec expected = (old @reading).after_link(layout.plan(), name)
+
+  proved require @is_in_step(layout, name, at)
   claim never panics
+  claim if succeeds { expected == @reading } else { expected is none }
   claim if succeeds {
-    @is_sound(layout) and old at < at <= name.size and 0 <= result < @objects.size
+    @is_in_step(layout, name, at)
+      and @reading.links == old @reading.links + [result]
+      and 0 <= result < @objects.size
   }
 
-  claim @numbered.size >= old @numbered.size
-  claim (old @objects).is_prefix_of(@objects) and @objects.size <= old @objects.size + 1
+  claim (old @objects).is_prefix_of(@objects) and (old @words).is_prefix_of(@words)
 
   start = at
   code = Int.of(read_number(name, edit at)) else fail :bad_link(start)
+  @reading = proof_only(expected else @reading)
   if code == 0 { return no_object }
   if code > layout.kinds.size {
     return @numbered.get(code - 1 - layout.kinds.size) else fail :bad_link(start)

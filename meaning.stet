@@ -1,0 +1,166 @@
+// What a heap and a name each mean. Only claims use this, so none of it is built.
+part of heapname
+
+// An object, without its ignored fields. A link is an index in a position's items, or 0 for none.
+spec data Item { kind: Int = 0, values: List<Int> = [], links: List<Int> = [] }
+
+// The first item is only a placeholder. The roots are links, and `groups` has the interchangeable
+// ones.
+spec data Position { items: List<Item>, fixed: List<Int>, groups: List<List<Int>> }
+
+// Whether the heap has just these objects and roots, at these addresses.
+spec fn ObjectHeap.holds(self, position: Position) -> Bool {
+  @objects.size == position.items.size
+    and are_stored(position.items, @layout.kinds, @objects, @words)
+    and are_picked(position.fixed, @layout.fixed_roots, @roots)
+    and position.groups.size == @layout.groups.size
+    and every group, roots in @layout.groups { are_picked(position.groups[group], roots, @roots) }
+}
+
+spec fn are_stored(items: [Item], kinds: [KindLayout], objects: [Object], words: [Int]) -> Bool {
+  items.size <= objects.size
+    and every i in 1..items.size { items[i].is_stored(kinds, objects[i], words) }
+}
+
+spec fn Item.is_stored(self, kinds: [KindLayout], object: Object, words: [Int]) -> Bool {
+  @kind == object.kind
+    and object.kind < kinds.size
+    and are_picked_from(@values, kinds[object.kind].values, words, object.start)
+    and are_picked_from(@links, kinds[object.kind].links, words, object.start)
+}
+
+spec fn are_picked(picked: [Int], places: [Int], roots: [Int]) -> Bool {
+  picked.size == places.size
+    and every i, place in places { 0 <= place < roots.size and roots[place] == picked[i] }
+}
+
+// Whether these are the words at some places, which count from `start`.
+spec fn are_picked_from(picked: [Int], places: [Int], words: [Int], start: Int) -> Bool {
+  picked.size == places.size and every i, place in places {
+    0 <= start + place < words.size and words[start + place] == picked[i]
+  }
+}
+
+// The position that a name describes, or none if it can't be read. The format is given at the top
+// of heapname.stet.
+spec fn parse(plan: Plan, name: [u8]) -> Position? {
+  fixed = try after_fixed_part(plan, name)
+  sections = plan.root_groups.size - plan.fixed_roots.size
+  whole = try fixed.after_sections(plan, name, fixed.numbered.size, sections)
+  if whole.at == name.size { whole.position() } else { none }
+}
+
+// How far a name has been read.
+spec data Reading {
+  at: Int = 0,
+  kinds: List<Int> = [0],    // Of the objects that have been mentioned.
+  numbered: List<Int> = [],  // The object that each number stands for.
+  items: List<Item> = [Item {}],
+  fixed: List<Int> = [],
+  groups: List<List<Int>>,
+
+  // Those of the object that's being read.
+  values: List<Int> = [],
+  links: List<Int> = [],
+}
+
+spec fn Reading.position(self) -> Position {
+  Position { items: @items, fixed: @fixed, groups: @groups }
+}
+
+spec fn first_reading(plan: Plan) -> Reading {
+  Reading { groups: plan.groups.map(_ => List<Int>()) }
+}
+
+spec fn after_fixed_part(plan: Plan, name: [u8]) -> Reading? {
+  roots = try first_reading(plan).after_links(plan, name, plan.fixed_roots.size)
+  Reading { ..roots, fixed: roots.links, links: [] }.after_objects(plan, name)
+}
+
+spec fn Reading.after_sections(
+  self,
+  plan: Plan,
+  name: [u8],
+  fixed_count: Int,
+  count: Int,
+) -> Reading? {
+  decreases count
+
+  if count <= 0 { return self }
+  (try @after_section(plan, name, fixed_count)).after_sections(plan, name, fixed_count, count - 1)
+}
+
+spec fn Reading.after_section(self, plan: Plan, name: [u8], fixed_count: Int) -> Reading? {
+  (header, at) = try number_at(name, @at)
+  if plan.groups.size == 0 or @groups.size != plan.groups.size { return none }
+  group = Int(header) % plan.groups.size
+  kept = fixed_count + Int(header) / plan.groups.size
+  if not (0 <= kept <= @numbered.size) or @groups[group].size >= plan.groups[group].size {
+    return none
+  }
+
+  root = try Reading { ..self, at, numbered: @numbered[..kept] }.after_link(plan, name)
+  groups = @groups.with_item_at(group, @groups[group] + root.links)
+  Reading { ..root, groups, links: [] }.after_objects(plan, name)
+}
+
+spec fn Reading.after_objects(self, plan: Plan, name: [u8]) -> Reading? {
+  // Each object takes a byte to mention.
+  decreases name.size + 1 - @items.size
+
+  if @items.size >= @kinds.size { return self }
+  if @items.size > name.size { return none }
+  (try @after_object(plan, name)).after_objects(plan, name)
+}
+
+spec fn Reading.after_object(self, plan: Plan, name: [u8]) -> Reading? {
+  claim if result is some(next) { next.items.size == @items.size + 1 }
+
+  kind = try @kinds.get(@items.size)
+  shape = try plan.kinds.get(kind)
+  valued = try @after_values(name, shape.values.size)
+  linked = try valued.after_links(plan, name, shape.links.size)
+  item = Item { kind, values: linked.values, links: linked.links }
+  Reading { ..linked, items: @items + [item], values: [], links: [] }
+}
+
+spec fn Reading.after_values(self, name: [u8], count: Int) -> Reading? {
+  decreases count
+
+  if count <= 0 { return self }
+  (number, at) = try number_at(name, @at)
+  Reading { ..self, at, values: @values + [leb128.from_zigzag(number)] }.after_values(
+    name,
+    count - 1,
+  )
+}
+
+spec fn Reading.after_links(self, plan: Plan, name: [u8], count: Int) -> Reading? {
+  decreases count
+
+  if count <= 0 { return self }
+  (try @after_link(plan, name)).after_links(plan, name, count - 1)
+}
+
+spec fn Reading.after_link(self, plan: Plan, name: [u8]) -> Reading? {
+  (code, at) = try number_at(name, @at)
+  if code == 0 { return Reading { ..self, at, links: @links + [no_object] } }
+  if code > plan.kinds.size {
+    target = try @numbered.get(code - 1 - plan.kinds.size)
+    return Reading { ..self, at, links: @links + [target] }
+  }
+
+  Reading {
+    ..self,
+    at,
+    kinds: @kinds + [code - 1],
+    numbered: @numbered + [@kinds.size],
+    links: @links + [@kinds.size],
+  }
+}
+
+// A number, and where it ends.
+spec fn number_at(name: [u8], at: Int) -> (u64, Int)? {
+  if not (0 <= at <= name.size) or leb128.end(name[at..], 0) == 0 { return none }
+  (leb128.first(name[at..]), at + leb128.end(name[at..], 0))
+}
