@@ -38,6 +38,15 @@ fn set_bits(mask: u64) -> SetBits { SetBits { rest: mask } }
 
 SetBits is Iterator {
   inline fn next(edit self) -> masks.Lane64? {
+    claim match result {
+      none => old @rest == 0 and @rest == 0
+      some(bit) => has_bit(old @rest, bit)
+        and (every lower in 0..bit { not has_bit(old @rest, lower) })
+        and every other in 0..64 {
+          has_bit(@rest, other) == (has_bit(old @rest, other) and other != bit)
+        }
+    }
+
     if @rest == 0 { return none }
     position = @rest.trailing_zeros()
     @rest &= @rest - 1

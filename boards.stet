@@ -44,6 +44,7 @@ type Board {
   roots: [Id; max_roots],
   objects: List<Object>,
   words: List<Int>,
+  reading: ProofOnly<Reading>,
 
   view_keys: List<ViewKey> = [],
   views: List<View> = [],
@@ -61,6 +62,15 @@ const unreached: u8 = 0xff
 
 // Sets `current` to the board that the name begins with, if that's known.
 inline fn Boards.look_up(edit self, name: [u8]) {
+  proved require every _, sighting in @sightings {
+    if sighting is some(place) { place < @known.size }
+  }
+
+  claim never panics
+  claim if @current is some(place) {
+    place < @known.size and @known[place].bytes.is_prefix_of(name)
+  }
+
   @current = none
   if not (0 < @likely_size <= name.size) { return }
 
@@ -70,7 +80,21 @@ inline fn Boards.look_up(edit self, name: [u8]) {
 }
 
 // Call this when a fixed part that wasn't known has been read as far as `cursor`, and restored.
-fn Boards.notice(edit self, sketch: Sketch, cursor: Cursor, heap: ObjectHeap) {
+fn Boards.notice(
+  edit self,
+  sketch: Sketch,
+  cursor: Cursor,
+  reading: ProofOnly<Reading>,
+  heap: ObjectHeap,
+) {
+  proved require @are_valid(sketch.plan)
+    and @current is none
+    and sketch.has_read()
+    and sketch.reading.extends(reading)
+  proved require after_fixed_part(sketch.plan, sketch.name) == reading
+    and cursor.ends_fixed_part(reading, sketch.plan)
+  claim @are_valid(sketch.plan)
+
   @likely_size = if cursor.last_id < least_board_objects { 0 } else { cursor.at }
   if @likely_size == 0 { return }
   if @sightings.size >= max_sightings or @bytes_used >= max_board_bytes {
@@ -86,6 +110,7 @@ fn Boards.notice(edit self, sketch: Sketch, cursor: Cursor, heap: ObjectHeap) {
     return
   }
 
+  proof same_fixed_part(sketch.plan, sketch.name, bytes, cursor.at)
   count = cursor.last_id + 1
   word_count = if count < heap.objects.size { heap.objects[count].start } else { heap.words.size }
   @sightings[hash] = @known.size
@@ -100,6 +125,7 @@ fn Boards.notice(edit self, sketch: Sketch, cursor: Cursor, heap: ObjectHeap) {
     roots: sketch.restored_roots,
     objects: heap.objects[..count],
     words: heap.words[..word_count],
+    reading,
   })
 }
 
@@ -112,6 +138,12 @@ inline fn hash_of(bytes: [u8]) -> u64 {
 
 // Does what reading the board's bytes would.
 inline fn Sketch.load_board(edit self, board: Board) -> Cursor {
+  proved require board.is_valid(@plan) and board.bytes.is_prefix_of(@name)
+  claim never panics
+  claim @has_fixed_part(result) and @reading == board.reading
+
+  proof same_fixed_part(@plan, board.bytes, @name, board.bytes.size)
+  @reading = board.reading
   @nodes[..board.nodes.size].copy_from(board.nodes)
   @first_codes = board.first_codes
   @numbered = board.numbered

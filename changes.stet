@@ -17,6 +17,8 @@ inline fn ObjectHeap.note_change(edit self, object: Ref, at: Int, word: Int) {
 // Replaces the heap's contents with the position that was read. The first of its objects and
 // words are given, since they may have been worked out before.
 inline fn Sketch.fill_heap(self, objects: [Object], words: [Int], edit heap: ObjectHeap) {
+  proved require @has_read() and @plan == heap.layout.plan() and objects.size >= 1
+
   small = heap.layout.sketch else panic("only a small schema's names are sketched")
   heap.last_restored = @last_restored
   replace_items(edit heap.objects, objects)
@@ -118,6 +120,8 @@ inline fn Sketch.draw(
   id: Id,
   index: Size,
 ) -> Bool {
+  proved require id > 0
+
   Object { kind, start } = heap.objects[index]
   shape = small.shapes[kind]
   words = heap.words[start..]

@@ -16,7 +16,7 @@ pub data Schema { kinds: List<List<Field>>, roots: List<Root> }
 
 // The address of an object. It means something only in the heap that it came from, and in copies of
 // that heap, until a name is restored into it.
-pub type Ref { index: Size }
+pub type Ref { index: Size } where index != no_object
 
 pub Ref is Equal
 
@@ -122,6 +122,7 @@ pub type ObjectHeap {
   origin: Frozen<Origin>,
   differences: [u8; one_byte] = [0; one_byte],
 }
+  claim @differences[0] == 0
 
 // Makes a heap with no objects, and with every root empty.
 pub fn ObjectHeap.new(schema: Schema) -> ObjectHeap {

@@ -24,7 +24,8 @@ import masks
 
 part heap, buffer, copier, root_order, twins, reader
 part sketch, sketch_reader, changes, quick, walk, boards, apart, tangle, probes, parts, bit_sets
-part meaning, proofs/heap, proofs/reader, proofs/sketch_layout
+part meaning, proofs/heap, proofs/reader, proofs/sketch_layout, proofs/numbers, proofs/sketch_reader
+part proofs/prefixes, proofs/boards
 
 // Works out the names of heaps. It keeps its working memory from one call to the next, so make one
 // for a whole search. What it has collected before never affects a name.

@@ -68,6 +68,12 @@ spec fn Reading.position(self) -> Position {
   Position { items: @items, fixed: @fixed, groups: @groups }
 }
 
+// A reading never goes back, and each object takes a byte to mention. So `parse` comes to an end.
+spec fn Reading.comes_after(self, earlier: Reading, name: [u8]) -> Bool {
+  earlier.at <= @at <= max(earlier.at, name.size)
+    and @kinds.size - earlier.kinds.size <= @at - earlier.at
+}
+
 spec fn first_reading(plan: Plan) -> Reading {
   Reading { groups: plan.groups.map(_ => List<Int>()) }
 }
@@ -84,6 +90,7 @@ spec fn Reading.after_sections(
   fixed_count: Int,
   count: Int,
 ) -> Reading? {
+  claim if result is some(next) { next.comes_after(self, name) }
   decreases count
 
   if count <= 0 { return self }
@@ -105,16 +112,17 @@ spec fn Reading.after_section(self, plan: Plan, name: [u8], fixed_count: Int) ->
 }
 
 spec fn Reading.after_objects(self, plan: Plan, name: [u8]) -> Reading? {
-  // Each object takes a byte to mention.
-  decreases name.size + 1 - @items.size
+  claim if result is some(next) { next.comes_after(self, name) }
+  decreases max(name.size - @at, 0) + max(@kinds.size - @items.size, 0)
 
   if @items.size >= @kinds.size { return self }
-  if @items.size > name.size { return none }
   (try @after_object(plan, name)).after_objects(plan, name)
 }
 
 spec fn Reading.after_object(self, plan: Plan, name: [u8]) -> Reading? {
-  claim if result is some(next) { next.items.size == @items.size + 1 }
+  claim if result is some(next) {
+    next.comes_after(self, name) and next.items.size == @items.size + 1
+  }
 
   kind = try @kinds.get(@items.size)
   shape = try plan.kinds.get(kind)
@@ -125,6 +133,7 @@ spec fn Reading.after_object(self, plan: Plan, name: [u8]) -> Reading? {
 }
 
 spec fn Reading.after_values(self, name: [u8], count: Int) -> Reading? {
+  claim if result is some(next) { next.comes_after(self, name) }
   decreases count
 
   if count <= 0 { return self }
@@ -136,6 +145,7 @@ spec fn Reading.after_values(self, name: [u8], count: Int) -> Reading? {
 }
 
 spec fn Reading.after_links(self, plan: Plan, name: [u8], count: Int) -> Reading? {
+  claim if result is some(next) { next.comes_after(self, name) }
   decreases count
 
   if count <= 0 { return self }
@@ -163,4 +173,14 @@ spec fn Reading.after_link(self, plan: Plan, name: [u8]) -> Reading? {
 spec fn number_at(name: [u8], at: Int) -> (u64, Int)? {
   if not (0 <= at <= name.size) or leb128.end(name[at..], 0) == 0 { return none }
   (leb128.first(name[at..]), at + leb128.end(name[at..], 0))
+}
+
+spec fn encoded(values: [Int]) -> List<u8> {
+  values.flat_map(value => leb128.encoding(zigzag(value)))
+}
+
+spec fn zigzag(value: Int) -> Int {
+  claim result >= 0
+
+  if value >= 0 { 2 * value } else { -2 * value - 1 }
 }

@@ -12,6 +12,8 @@ type QuickNamer {
   // The slots of `parts` that have their root's restored section.
   reusable: RootSet = 0,
 }
+  claim @sketch.signature.size == 0 or @sketch.signature == @sketch.plan.signature()
+  claim @sketch.plan.is_valid() and @boards.are_valid(@sketch.plan)
 
 // Returns false, and leaves the heap alone, if the name needs the general reader.
 simd fn QuickNamer.restore(edit self, name: [u8], edit heap: ObjectHeap) -> Bool {
@@ -26,9 +28,11 @@ simd fn QuickNamer.restore(edit self, name: [u8], edit heap: ObjectHeap) -> Bool
   if name.size > max_name_size { return false }
   if @sketch.signature != small.signature {
     @sketch.signature = small.signature
+    @sketch.plan = proof_only(heap.layout.plan())
     @boards = Boards {}
   }
 
+  proof signature_is_unique(@sketch.plan, heap.layout.plan())
   @sketch.begin_reading(name)
   @boards.look_up(name)
   if @boards.current is some(place) {
@@ -38,9 +42,10 @@ simd fn QuickNamer.restore(edit self, name: [u8], edit heap: ObjectHeap) -> Bool
     @sketch.fill_heap(board.objects, board.words, edit heap)
   } else {
     fixed = @sketch.read_fixed_part(small) else return false
+    spec reading = @sketch.reading
     if not @sketch.read_sections(heap.layout, small, fixed) { return false }
     @sketch.fill_heap([placeholder], [], edit heap)
-    @boards.notice(@sketch, fixed, heap)
+    @boards.notice(@sketch, fixed, proof_only(reading), heap)
   }
 
   @keep_sections()

@@ -69,7 +69,13 @@ type Sketch {
   // the two agree, so neither has to be cleared.
   sources: [Size; one_byte] = [0; one_byte],
   ids: List<Id> = [],
+
+  // The schema that has that signature, and what `parse` has made of the name.
+  plan: ProofOnly<Plan> =
+    proof_only(Plan { kinds: [], fixed_roots: [], groups: [], root_groups: [] }),
+  reading: ProofOnly<Reading> = proof_only(Reading { groups: [] }),
 }
+  claim @numbered[0] == 0 and @first_codes[0] == 0 and @name_size <= max_name_size
 
 // A kind's layout, without any pointers to follow.
 type Shape {

@@ -12,6 +12,9 @@ type Cursor { at: Int, filled: Int, last_id: Int, first_code: Int, end: Int }
 // Forgets the last name, and takes a copy of this one. The reading may run on into older bytes,
 // which is caught at the end.
 inline fn Sketch.begin_reading(edit self, name: [u8]) {
+  proved require name.size <= max_name_size
+  claim @name[..@name_size] == name
+
   @last_restored = 0
   @changed_count = 0
   @name[..name.size].copy_from(name)
@@ -19,12 +22,30 @@ inline fn Sketch.begin_reading(edit self, name: [u8]) {
 }
 
 simd fn Sketch.read_fixed_part(edit self, small: SketchLayout) -> Cursor? {
+  proved require @plan.is_valid() and small.fits(@plan)
+  claim never panics
+  claim terminates
+  claim if result is some(cursor) { @has_fixed_part(cursor) }
+
   first_code = 1 + small.shapes.size
   var cursor = Cursor { at: 0, filled: 0, last_id: 0, first_code, end: first_code }
+  @reading = proof_only(first_reading(@plan))
+  spec count = @plan.fixed_roots.size
   for root in set_bits(small.fixed_roots) {
+    invariant @is_in_step(cursor) and are_roots_left(_rest.rest, @plan, cursor.at)
+    invariant @reading.after_links(@plan, @name, count - cursor.at)
+      == first_reading(@plan).after_links(@plan, @name, count)
+    invariant are_picked(@reading.links, @plan.fixed_roots[..cursor.at], @restored_roots)
+    invariant cursor.filled == 0
+      and @reading.values.size == 0
+      and @reading.groups == first_reading(@plan).groups
+
+    prove root == @plan.fixed_roots[cursor.at]
     if not @read_root(edit cursor, root) { return none }
   }
 
+  prove cursor.at == count
+  @reading = proof_only(Reading { ..@reading, fixed: @reading.links, links: [] })
   if @read_nodes(small, edit cursor, small.loose_roots) { cursor } else { none }
 }
 
@@ -35,24 +56,68 @@ simd fn Sketch.read_sections(
   small: SketchLayout,
   fixed: Cursor,
 ) -> Bool {
+  proved require @plan == layout.plan() and small.fits(@plan) and @has_fixed_part(fixed)
+  claim never panics
+  claim terminates
+  claim if result {
+    @has_read() and @reading.extends(old @reading) and fixed.at <= @name_size
+  } else {
+    @last_restored == old @last_restored
+  }
+
   var cursor = fixed, roots_read = [u8(0); max_roots]
   @was_apart = true
-  for _ in 0..small.loose_roots.count_ones() {
+  spec first = @reading
+  spec count = layout.fixed_roots.size
+  for done in layout.fixed_roots.size..layout.root_count {
+    invariant @is_between_sections(cursor)
+      and @reading.extends(first)
+      and @reading.section_count() == done - count
+    invariant @reading.after_sections(@plan, @name, first.numbered.size, layout.root_count - done)
+      == first.after_sections(@plan, @name, first.numbered.size, layout.root_count - count)
+    invariant every group, roots in @reading.groups { roots_read[group] == roots.size }
+    invariant cursor.root_bytes() <= 2 * done
+
+    spec before = @reading
     start = cursor.at
     header = @name[start]
     (group, kept) = split_header(header, small.group_count)
     if header >= one_byte or kept > cursor.end - fixed.end { return false }
     root = layout.groups[group].get(roots_read[group]) else return false
 
+    proof number_reads_back(@name, start, header)
     roots_read[group] += 1
     @was_apart &= kept == 0
     (cursor.at, cursor.end) = (start + 1, fixed.end + kept)
+    @reading = proof_only(
+      Reading {
+        ..@reading,
+        at: cursor.at,
+        numbered: @reading.numbered[..first.numbered.size + kept],
+      }
+    )
     if not @read_root(edit cursor, root) { return false }
+
+    spec groups = @reading.groups.with_item_at(group, @reading.groups[group] + @reading.links)
+    @reading = proof_only(Reading { ..@reading, groups, links: [] })
+    prove @reading.has_filled(@plan, @restored_roots)
     if not @read_nodes(small, edit cursor, u32(1) << root) { return false }
+    prove before.after_section(@plan, @name, first.numbered.size) == @reading
     @sections[root] = Span { start, end: cursor.at }
   }
 
   if cursor.at != @name_size { return false }
+  proof groups_are_full(@reading.groups, @plan.groups)
+  proof same_fixed_part(@plan, @name, @name[..@name_size], @name_size)
+  proof same_sections(
+    first,
+    @plan,
+    @name,
+    @name[..@name_size],
+    @name_size,
+    first.numbered.size,
+    layout.root_count - count,
+  )
   @last_restored = u8(cursor.last_id)
   true
 }
@@ -63,11 +128,23 @@ inline fn split_header(header: u8, groups: u8) -> (Int, Int) {
 }
 
 inline fn Sketch.read_root(edit self, edit cursor: Cursor, root: Slot) -> Bool {
+  proved require @is_in_step(cursor) and cursor.root_bytes() <= 2 * max_roots
+  claim never panics
+  claim if result {
+    (old @reading).after_link(@plan, @name) == @reading
+      and @is_in_step(cursor)
+      and cursor.at == old cursor.at + 1
+      and @reading.links == old @reading.links + [Int(@restored_roots[root])]
+  }
+
+  claim every other in 0..max_roots {
+    other == root or @restored_roots[other] == (old @restored_roots)[other]
+  }
+
   if not has_room(cursor.first_code + cursor.last_id) { return false }
 
   id = @follow(edit cursor, @name[cursor.at]) else return false
   @restored_roots[root] = id
-  cursor.at += 1
   true
 }
 
@@ -81,16 +158,38 @@ inline fn Sketch.read_nodes(
   edit cursor: Cursor,
   sections: RootSet,
 ) -> Bool {
+  spec expected = (old @reading).after_objects(old @plan, old @name)
+
+  proved require small.fits(@plan) and @is_in_step(cursor) and @reading.is_between_objects()
+  proved require cursor.root_bytes() <= 2 * max_roots
+  claim never panics
+  claim terminates
+  claim if result {
+    expected == @reading
+      and cursor.filled == cursor.last_id
+      and @has_read_nodes(cursor, old @reading, old cursor)
+  }
+
   while cursor.filled < cursor.last_id {
+    invariant @has_read_nodes(cursor, old @reading, old cursor)
+    invariant @reading.after_objects(@plan, @name) == expected
+    decreases one_byte - cursor.filled
+
+    spec filled = cursor.filled
     if not has_room(cursor.first_code + cursor.last_id) { return false }
 
     // Objects of one kind often come in a run, and then needn't wait for their shapes.
     first_code = @first_codes[cursor.filled + 1]
     shape = small.shapes[kind_of(first_code)]
     loop {
-      node = @read_node(shape, edit cursor, sections) else return false
-      cursor.filled += 1
-      @nodes[cursor.filled] = node
+      invariant @has_read_nodes(cursor, old @reading, old cursor)
+      invariant @reading.after_objects(@plan, @name) == expected
+      invariant filled <= cursor.filled < cursor.last_id
+        and @first_codes[cursor.filled + 1] == first_code
+      invariant has_room(cursor.first_code + cursor.last_id)
+      decreases one_byte - cursor.filled
+
+      if not @read_node(shape, edit cursor, sections) { return false }
       if cursor.filled == cursor.last_id or not has_room(cursor.first_code + cursor.last_id) {
         break
       }
@@ -107,32 +206,92 @@ inline fn Sketch.read_node(
   shape: Shape,
   edit cursor: Cursor,
   sections: RootSet,
-) -> Node? {
+) -> Bool {
+  proved require @is_in_step(cursor)
+    and @reading.is_between_objects()
+    and cursor.filled < cursor.last_id
+  proved require shape.fits(@plan.kinds[@reading.kinds[cursor.filled + 1]])
+  proved require has_room(cursor.first_code + cursor.last_id)
+    and cursor.root_bytes() <= 2 * max_roots
+  claim never panics
+  claim terminates
+  claim if result {
+    (old @reading).after_object(@plan, @name) == @reading
+      and @has_read_nodes(cursor, old @reading, old cursor)
+      and cursor.filled == old cursor.filled + 1
+  }
+
   bytes = @name[cursor.at..cursor.at + max_node_bytes]
   var value_size = shape.value_count, values = bytes.load_le64(0) & shape.value_mask
   if values & top_bits != 0 {
-    value_size = try long_value_size(bytes, shape.value_count)
+    value_size = long_value_size(bytes, shape.value_count) else return false
     values = bytes.load_le64(0) & low_bytes(value_size)
+  } else {
+    proof short_values(bytes, value_size)
   }
 
+  proof packs_low_bytes(bytes, value_size)
+  prove bytes[..value_size] == @name[cursor.at..cursor.at + value_size]
+  proof short_run_is_read(@reading, @name, shape.value_count, value_size)
+  spec valued = @reading.after_values(@name, shape.value_count) else @reading
+  @reading = proof_only(valued)
+
   codes = bytes.load_le64(value_size)
-  cursor.at += value_size + shape.link_count
+  cursor.at += value_size
+  prove every i in 0..max_links { byte_of(codes, i) == @name[cursor.at + i] } by { cases i }
   var links = u64(0), targets: IdSet = 0
   for i in 0..max_links {
+    invariant i <= shape.link_count and @is_in_step(cursor) and @reading.extends(valued)
+    invariant @reading.after_links(@plan, @name, shape.link_count - i)
+      == valued.after_links(@plan, @name, shape.link_count)
+    invariant @reading.links.size == i and packs(links, @reading.links)
+    invariant @reading.values == valued.values
+      and @reading.groups == valued.groups
+      and @reading.items == valued.items
+    invariant cursor.at == valued.at + i and cursor.last_id <= old cursor.last_id + i
+
     if i >= shape.link_count { break }
-    id = try @follow(edit cursor, u8.wrap(codes >> (8 * i)))
+    spec before = @reading.links
+    id = @follow(edit cursor, u8.wrap(codes >> (8 * i))) else return false
+    proof packs_one_more(links, before, u64(id))
     links |= u64(id) << (8 * i)
     targets |= id_bit(id)
   }
 
-  Node { values, links, targets, sections, value_size, link_count: shape.link_count }
+  cursor.filled += 1
+  @nodes[cursor.filled] = Node {
+    values,
+    links,
+    targets,
+    sections,
+    value_size,
+    link_count: shape.link_count,
+  }
+
+  spec item = Item {
+    kind: @reading.kinds[cursor.filled],
+    values: @reading.values,
+    links: @reading.links,
+  }
+
+  @reading =
+    proof_only(Reading { ..@reading, items: @reading.items + [item], values: [], links: [] })
+  prove @nodes[cursor.filled].shows(item)
+  true
 }
 
 // Returns the size of the first `count` numbers, or none if they don't fit in a node or any is
 // longer than `collect` would make it.
 fn long_value_size(bytes: [u8], count: ValueSize) -> ValueSize? {
+  proved require bytes.size >= max_value_bytes and count > 0
+  claim never panics
+  claim if result is some(size) { is_short_run(bytes[..size], count) }
+
   var left: Int = count
   for i in 0..max_value_bytes {
+    invariant left > 0 and left == count - bytes[..i].count(byte => byte < one_byte)
+    invariant every j in 1..i { bytes[j] != 0 or bytes[j - 1] < one_byte }
+
     if bytes[i] >= one_byte { continue }
     if bytes[i] == 0 and i > 0 and bytes[i - 1] >= one_byte { return none }
     left -= 1
@@ -142,9 +301,23 @@ fn long_value_size(bytes: [u8], count: ValueSize) -> ValueSize? {
   none
 }
 
-// Returns the object that a code stands for, which gets the next id if this is its first mention.
+// Passes the next byte, which is `code`, and returns the object that it stands for. That gets the
+// next id if this is its first mention.
 inline fn Sketch.follow(edit self, edit cursor: Cursor, code: u8) -> Id? {
+  proved require @is_in_step(cursor) and cursor.first_code + cursor.last_id < one_byte
+  proved require cursor.at < max_name_size and code == @name[cursor.at]
+  claim never panics
+  claim if result is some(id) {
+    (old @reading).after_link(@plan, @name) == @reading
+      and @is_in_step(cursor)
+      and cursor.at == old cursor.at + 1
+      and @reading.links == old @reading.links + [Int(id)]
+  }
+
   if code >= cursor.end { return none }
+  proof number_reads_back(@name, cursor.at, code)
+  @reading = proof_only(@reading.after_link(@plan, @name) else @reading)
+  cursor.at += 1
   if code == 0 or code >= cursor.first_code { return @numbered[code] }
 
   id: Id = u8(cursor.last_id + 1)
@@ -162,6 +335,8 @@ simd fn Sketch.expand(
   edit objects: List<Object>,
   edit words: List<Int>,
 ) {
+  proved require small.fits(@plan) and @has_read() and objects.size >= 1
+
   first = objects.size
   count = Int(@last_restored) + 1
   var start = words.size
@@ -175,7 +350,13 @@ simd fn Sketch.expand(
     start += shape.field_count
 
     var values = @nodes[id].values
-    for field in shape.value_fields[..shape.value_count] { fields[field] = take_value(edit values) }
+    spec item = @reading.items[id]
+    for i, field in shape.value_fields[..shape.value_count] {
+      invariant packs(values, encoded(item.values[i..]))
+
+      fields[field] = take_value(edit values, proof_only(Item { values: item.values[i..] }))
+    }
+
     for i in 0..max_links {
       if i >= shape.link_count { break }
       fields[shape.link_fields[i]] = @nodes[id].link(i)
@@ -186,14 +367,35 @@ simd fn Sketch.expand(
 }
 
 // Decodes and removes a node's first value.
-inline fn take_value(edit values: u64) -> Int {
+inline fn take_value(edit values: u64, left: ProofOnly<Item>) -> Int {
+  spec held = left.values
+
+  proved require held.size > 0 and packs(values, encoded(held))
+  claim never panics
+  claim terminates
+  claim result == held[0] and packs(values, encoded(held[1..]))
+
+  spec bytes = leb128.encoding(zigzag(held[0]))
+  proof first_value_is_packed(values, held)
+  spec wanted = u64(zigzag(held[0]))
+  spec var last = 0
   var number = values & 0x7f, shift = 7
   while values & 0x80 != 0 {
+    invariant 0 <= last < bytes.size and shift == 7 * last + 7
+    invariant values == old values >> (8 * last) and number == wanted & ((u64(1) << shift) - 1)
+    decreases 8 - last
+
+    prove byte_of(old values, last) >= one_byte
     values >>= 8
+    prove u8.wrap(values) == byte_of(old values, last + 1)
     number |= (values & 0x7f) << shift
     shift += 7
+    spec last += 1
   }
 
+  prove byte_of(old values, last) < one_byte
+  prove number == wanted
+  proof packs_the_rest(old values, bytes, encoded(held[1..]))
   values >>= 8
   leb128.from_zigzag(number)
 }

@@ -1,0 +1,23 @@
+// What's true of the boards that a collector remembers.
+part of heapname
+
+spec fn Boards.are_valid(self, plan: Plan) -> Bool {
+  (every board in @known { board.is_valid(plan) })
+    and (every _, sighting in @sightings {
+      if sighting is some(place) { place < @known.size }
+    })
+    and if @current is some(place) { place < @known.size }
+}
+
+// It has what reading its bytes would give.
+spec fn Board.is_valid(self, plan: Plan) -> Bool {
+  after_fixed_part(plan, @bytes) == @reading
+    and @reading.at == @bytes.size
+    and @cursor.ends_fixed_part(@reading, plan)
+    and @reading.is_kept_in(plan, @nodes, @first_codes, @numbered)
+    and @reading.has_filled(plan, @roots)
+    and @nodes.size == @reading.items.size
+    and @objects.size == @reading.items.size
+    and @numbered[0] == 0
+    and @first_codes[0] == 0
+}
