@@ -93,6 +93,9 @@ fn Boards.notice(
     and sketch.reading.extends(reading)
   proved require after_fixed_part(sketch.plan, sketch.name) == reading
     and cursor.ends_fixed_part(reading, sketch.plan)
+  proved require sketch.plan == heap.layout.plan()
+    and heap.is_fresh_copy_of(sketch.reading.position())
+  claim never panics
   claim @are_valid(sketch.plan)
 
   @likely_size = if cursor.last_id < least_board_objects { 0 } else { cursor.at }
@@ -112,6 +115,7 @@ fn Boards.notice(
 
   proof same_fixed_part(sketch.plan, sketch.name, bytes, cursor.at)
   count = cursor.last_id + 1
+  proof image_has_prefix(sketch.reading.items, sketch.plan.kinds, heap.objects, heap.words, count)
   word_count = if count < heap.objects.size { heap.objects[count].start } else { heap.words.size }
   @sightings[hash] = @known.size
   @current = @known.size

@@ -17,7 +17,11 @@ inline fn ObjectHeap.note_change(edit self, object: Ref, at: Int, word: Int) {
 // Replaces the heap's contents with the position that was read. The first of its objects and
 // words are given, since they may have been worked out before.
 inline fn Sketch.fill_heap(self, objects: [Object], words: [Int], edit heap: ObjectHeap) {
-  proved require @has_read() and @plan == heap.layout.plan() and objects.size >= 1
+  proved require @has_read() and @plan == heap.layout.plan() and heap.layout.sketch is not none
+  proved require objects.size <= @reading.items.size
+    and is_image(@reading.items[..objects.size], @plan.kinds, objects, words)
+  claim never panics
+  claim heap.is_fresh_copy_of(@reading.position()) and heap.layout == old heap.layout
 
   small = heap.layout.sketch else panic("only a small schema's names are sketched")
   heap.last_restored = @last_restored
@@ -28,15 +32,43 @@ inline fn Sketch.fill_heap(self, objects: [Object], words: [Int], edit heap: Obj
     @expand(small, edit heap.objects, edit origin.words)
   })
 
-  @rewind(edit heap)
+  replace_items(edit heap.words, heap.origin.words)
+  @put_back_roots(edit heap.roots)
+  heap.differences = [0; one_byte]
+  proof image_is_sound(@reading.position(), @plan, heap.objects, heap.words)
+  proof holds_one_position(heap, @reading.position())
 }
 
 // Undoes all that has been done to a heap since it was filled from this sketch.
 inline fn Sketch.rewind(self, edit heap: ObjectHeap) {
+  proved require @is_restored() and @plan == heap.layout.plan() and heap.layout.sketch is not none
+  proved require heap.last_restored == @last_restored > 0
+    and heap.origin.name == @name[..@name_size]
+  claim never panics
+  claim heap.is_fresh_copy_of(@reading.position()) and heap.layout == old heap.layout
+
   heap.objects.truncate(Int(@last_restored) + 1)
   replace_items(edit heap.words, heap.origin.words)
-  for root in 0..heap.roots.size { heap.roots[root] = @restored_roots[root] }
+  @put_back_roots(edit heap.roots)
   heap.differences = [0; one_byte]
+  proof image_is_sound(@reading.position(), @plan, heap.objects, heap.words)
+  proof holds_one_position(heap, @reading.position())
+}
+
+inline fn Sketch.put_back_roots(self, edit roots: [Int]) {
+  proved require @plan.is_valid()
+    and @is_restored()
+    and roots.size == @plan.root_groups.size <= max_roots
+  claim never panics
+  claim @reading.has_filled(@plan, roots) and are_below(roots, @reading.items.size)
+
+  for root in 0..roots.size {
+    invariant every earlier in 0..root { roots[earlier] == @restored_roots[earlier] }
+
+    roots[root] = @restored_roots[root]
+  }
+
+  proof roots_are_sound(@reading, @plan, @restored_roots)
 }
 
 inline fn replace_items<T: Copy>(edit list: List<T>, items: [T]) {
@@ -56,6 +88,9 @@ inline fn Sketch.is_origin_of(self, heap: ObjectHeap, small: SketchLayout) -> Bo
 
 // Makes the sketch show the heap as it is now. Returns false if that doesn't fit.
 inline fn Sketch.update(edit self, heap: ObjectHeap, small: SketchLayout) -> Bool {
+  proved require @is_restored() and @plan == heap.layout.plan() and @is_origin_of(heap, small)
+  claim @is_restored()
+
   for i in 0..@changed_count { @nodes[@changed[i]] = @saved_nodes[i] }
   @changed_count = 0
   @last_id = @last_restored
@@ -79,7 +114,11 @@ inline fn Sketch.update(edit self, heap: ObjectHeap, small: SketchLayout) -> Boo
   }
 
   for first in 0..one_byte by 64 {
+    invariant @reading.has_codes(@first_codes)
+
     for i in set_bits(masks.bitmask_x64(i => heap.differences[first + i] != 0)) {
+      invariant @reading.has_codes(@first_codes)
+
       id: Id = u8(first + i)
       @changed[@changed_count] = id
       @saved_nodes[@changed_count] = @nodes[id]
@@ -91,6 +130,8 @@ inline fn Sketch.update(edit self, heap: ObjectHeap, small: SketchLayout) -> Boo
 
   var id = @last_restored
   while id < @last_id {
+    invariant @reading.has_codes(@first_codes) and id >= @last_restored
+
     id += 1
     if not @draw(heap, small, id, @sources[id]) { return false }
   }
@@ -121,6 +162,12 @@ inline fn Sketch.draw(
   index: Size,
 ) -> Bool {
   proved require id > 0
+  claim every other in 0..one_byte {
+    other == id or @first_codes[other] == (old @first_codes)[other]
+  }
+
+  claim @first_codes[id] == (old @first_codes)[id]
+    or @first_codes[id] == unmentioned | u8.wrap(1 + heap.objects[index].kind)
 
   Object { kind, start } = heap.objects[index]
   shape = small.shapes[kind]

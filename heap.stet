@@ -122,7 +122,15 @@ pub type ObjectHeap {
   origin: Frozen<Origin>,
   differences: [u8; one_byte] = [0; one_byte],
 }
-  claim @differences[0] == 0
+  claim is_sound(@layout.kinds, @objects, @words)
+  claim @roots.size == @layout.root_count and are_below(@roots, @objects.size)
+  claim @differences[0] == 0 and @last_restored < @objects.size
+  claim if @last_restored > 0 {
+    every i in @last_restored + 1..one_byte { @differences[i] == 0 }
+  }
+  claim if @last_restored > 0 {
+    @origin.is_valid(@layout.plan(), @objects[..=@last_restored])
+  }
 
 // Makes a heap with no objects, and with every root empty.
 pub fn ObjectHeap.new(schema: Schema) -> ObjectHeap {
@@ -170,6 +178,8 @@ pub fn ObjectHeap.root(self, root: Int) -> Ref? { to_ref(@roots[root]) }
 pub fn ObjectHeap.set_root(edit self, root: Int, target: Ref?) { @roots[root] = @to_word(target) }
 
 inline fn ObjectHeap.store(edit self, object: Ref, field: Int, word: Int, is_link: Bool) {
+  proved require not is_link or 0 <= word < @objects.size
+
   (at, role) = @locate(object, field, is_link)
   if role is :value | :link { @note_change(object, at, word) }
   @words[at] = word

@@ -70,6 +70,12 @@ pub fn Collector.restore(edit self, name: [u8], edit heap: ObjectHeap) fails Dam
   // A name that's refused leaves the heap as it was.
   claim if fails { identical(heap, old heap) }
 
+  // Any bytes at all are either read or refused, and it makes no difference which reader gets them.
+  claim never panics
+  claim terminates
+  claim fails == (parse((old heap).layout.plan(), name) is none)
+  claim if succeeds { heap.was_restored_from(name, old heap) }
+
   if not @was_large and heap.layout.sketch is not none {
     if @quick is none { @quick = Box.of(QuickNamer {}) }
     if edit @quick is some(quick) and quick.restore(name, edit heap) { return }
@@ -81,4 +87,6 @@ pub fn Collector.restore(edit self, name: [u8], edit heap: ObjectHeap) fails Dam
   swap(edit heap.objects, edit @reader.objects)
   swap(edit heap.words, edit @reader.words)
   swap(edit heap.roots, edit @reader.roots)
+  proof roots_are_sound(@reader.reading, heap.layout.plan(), heap.roots)
+  proof holds_one_position(heap, @reader.reading.position())
 }

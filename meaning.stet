@@ -8,37 +8,41 @@ spec data Item { kind: Int = 0, values: List<Int> = [], links: List<Int> = [] }
 // ones.
 spec data Position { items: List<Item>, fixed: List<Int>, groups: List<List<Int>> }
 
-// Whether the heap has just these objects and roots, at these addresses.
-spec fn ObjectHeap.holds(self, position: Position) -> Bool {
-  @objects.size == position.items.size
-    and are_stored(position.items, @layout.kinds, @objects, @words)
-    and are_picked(position.fixed, @layout.fixed_roots, @roots)
-    and position.groups.size == @layout.groups.size
-    and every group, roots in @layout.groups { are_picked(position.groups[group], roots, @roots) }
-}
+// All of a heap that may matter. Garbage is still there, and objects keep their addresses.
+spec fn ObjectHeap.position(self) -> Position {
+  opaque
 
-spec fn are_stored(items: [Item], kinds: [KindLayout], objects: [Object], words: [Int]) -> Bool {
-  items.size <= objects.size
-    and every i in 1..items.size { items[i].is_stored(kinds, objects[i], words) }
-}
+  claim @holds(result) and result.is_valid(@layout.plan())
 
-spec fn Item.is_stored(self, kinds: [KindLayout], object: Object, words: [Int]) -> Bool {
-  @kind == object.kind
-    and object.kind < kinds.size
-    and are_picked_from(@values, kinds[object.kind].values, words, object.start)
-    and are_picked_from(@links, kinds[object.kind].links, words, object.start)
-}
-
-spec fn are_picked(picked: [Int], places: [Int], roots: [Int]) -> Bool {
-  picked.size == places.size
-    and every i, place in places { 0 <= place < roots.size and roots[place] == picked[i] }
-}
-
-// Whether these are the words at some places, which count from `start`.
-spec fn are_picked_from(picked: [Int], places: [Int], words: [Int], start: Int) -> Bool {
-  picked.size == places.size and every i, place in places {
-    0 <= start + place < words.size and words[start + place] == picked[i]
+  Position {
+    items: [Item {}] + @objects[1..].map(object => item_of(@layout.kinds, object, @words)),
+    fixed: pick(@layout.fixed_roots, @roots, 0),
+    groups: @layout.groups.map(roots => pick(roots, @roots, 0)),
   }
+}
+
+spec fn item_of(kinds: [KindLayout], object: Object, words: [Int]) -> Item {
+  claim if object.kind < kinds.size and end_of(kinds, object) <= words.size {
+    result.is_stored(kinds, object, words)
+  }
+
+  kind = kinds.get(object.kind) else return Item {}
+  Item {
+    kind: object.kind,
+    values: pick(kind.values, words, object.start),
+    links: pick(kind.links, words, object.start),
+  }
+}
+
+spec fn pick(places: [Int], words: [Int], start: Int) -> List<Int> {
+  places.map(place => words.get(start + place) else 0)
+}
+
+// Whether the heap has just the position that a name describes, and still has its earlier schema.
+spec fn ObjectHeap.was_restored_from(self, name: [u8], earlier: ObjectHeap) -> Bool {
+  @layout.plan() == earlier.layout.plan()
+    and parse(@layout.plan(), name) == @position()
+    and ignored_fields_are_blank(@layout.kinds, @objects, @words)
 }
 
 // The position that a name describes, or none if it can't be read. The format is given at the top

@@ -14,18 +14,25 @@ type QuickNamer {
 }
   claim @sketch.signature.size == 0 or @sketch.signature == @sketch.plan.signature()
   claim @sketch.plan.is_valid() and @boards.are_valid(@sketch.plan)
+  claim if @sketch.last_restored > 0 { @sketch.is_restored() }
 
 // Returns false, and leaves the heap alone, if the name needs the general reader.
 simd fn QuickNamer.restore(edit self, name: [u8], edit heap: ObjectHeap) -> Bool {
+  claim never panics
+  claim terminates
+  claim if result { heap.was_restored_from(name, old heap) } else { identical(heap, old heap) }
+
   small = heap.layout.sketch else return false
 
   // A search may go back to a position by restoring it after each of its moves.
   if heap.origin.name == name and @sketch.is_origin_of(heap, small) {
+    proof signature_is_unique(@sketch.plan, heap.layout.plan())
     @sketch.rewind(edit heap)
     return true
   }
 
   if name.size > max_name_size { return false }
+  @sketch.begin_reading(name)
   if @sketch.signature != small.signature {
     @sketch.signature = small.signature
     @sketch.plan = proof_only(heap.layout.plan())
@@ -33,7 +40,6 @@ simd fn QuickNamer.restore(edit self, name: [u8], edit heap: ObjectHeap) -> Bool
   }
 
   proof signature_is_unique(@sketch.plan, heap.layout.plan())
-  @sketch.begin_reading(name)
   @boards.look_up(name)
   if @boards.current is some(place) {
     board = @boards.known[place]
@@ -55,7 +61,9 @@ simd fn QuickNamer.restore(edit self, name: [u8], edit heap: ObjectHeap) -> Bool
 // Writes the heap's name and returns its size, or none if it needs the general copier.
 simd fn QuickNamer.write_name(edit self, heap: ObjectHeap) -> Size? {
   small = heap.layout.sketch else return none
-  if not @sketch.is_origin_of(heap, small) or not @sketch.update(heap, small) { return none }
+  if not @sketch.is_origin_of(heap, small) { return none }
+  proof signature_is_unique(@sketch.plan, heap.layout.plan())
+  if not @sketch.update(heap, small) { return none }
 
   fixed = @write_fixed_part(heap, small)
   if @sketch.was_apart and @write_apart(small, fixed) is some(size) { return size }

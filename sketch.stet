@@ -31,7 +31,12 @@ type Node {
   link_count: LinkCount = 0,
 }
 
-inline fn Node.link(self, i: Int) -> Id { first_link(@links >> (8 * i)) }
+inline fn Node.link(self, i: Int) -> Id {
+  claim if 0 <= i < max_links { result == byte_of(@links, i) % one_byte }
+
+  first_link(@links >> (8 * i))
+}
+
 inline fn first_link(links: u64) -> Id { u8(links & 0x7f) }
 
 // For each id, the byte that stands for it in a link. An object that hasn't been mentioned yet has

@@ -335,7 +335,14 @@ simd fn Sketch.expand(
   edit objects: List<Object>,
   edit words: List<Int>,
 ) {
-  proved require small.fits(@plan) and @has_read() and objects.size >= 1
+  spec items = @reading.items
+
+  proved require small.fits(@plan) and @has_read()
+  proved require objects.size <= items.size
+    and is_image(items[..objects.size], @plan.kinds, objects, words)
+  claim never panics
+  claim terminates
+  claim is_image(items, @plan.kinds, objects, words)
 
   first = objects.size
   count = Int(@last_restored) + 1
@@ -343,27 +350,66 @@ simd fn Sketch.expand(
   objects.grow_to(count, placeholder)
   words.grow_by((count - first) * small.most_fields, 0)
   for id in first..count {
+    invariant objects.size == count
+      and 0 <= start
+      and start + (count - id) * small.most_fields <= words.size
+    invariant is_image(items[..id], @plan.kinds, objects[..id], words[..start])
+    invariant every at in start..words.size { words[at] == 0 }
+
     kind = kind_of(@first_codes[id])
     shape = small.shapes[kind]
+    spec (earlier_objects, earlier_words) = (objects[..id], words[..start])
     objects[id] = Object { kind, start }
-    edit fields = words[start..]
+    @nodes[id].expand(
+      shape,
+      edit words[start..],
+      proof_only(items[id]),
+      proof_only(@plan.kinds[kind]),
+    )
+    spec fields = words[start..start + shape.field_count]
     start += shape.field_count
-
-    var values = @nodes[id].values
-    spec item = @reading.items[id]
-    for i, field in shape.value_fields[..shape.value_count] {
-      invariant packs(values, encoded(item.values[i..]))
-
-      fields[field] = take_value(edit values, proof_only(Item { values: item.values[i..] }))
-    }
-
-    for i in 0..max_links {
-      if i >= shape.link_count { break }
-      fields[shape.link_fields[i]] = @nodes[id].link(i)
-    }
+    proof image_grows(items[..=id], @plan.kinds, earlier_objects, earlier_words, fields)
+    prove objects[..=id] == earlier_objects + [objects[id]]
+      and words[..start] == earlier_words + fields
   }
 
   words.truncate(start)
+}
+
+// Stores a node's values and links in the first few words, which must be blank.
+inline fn Node.expand(
+  self,
+  shape: Shape,
+  edit fields: [Int],
+  item: ProofOnly<Item>,
+  kind: ProofOnly<KindLayout>,
+) {
+  proved require shape.fits(kind) and @shows(item) and shape.field_count <= fields.size
+  proved require item.values.size == kind.values.size
+    and item.links.size == kind.links.size
+    and are_below(item.links, one_byte)
+  claim never panics
+  claim terminates
+  claim are_picked(item.values, kind.values, fields) and are_picked(item.links, kind.links, fields)
+  claim kind.keeps_the_rest(old fields, fields)
+
+  var values = @values
+  for i, field in shape.value_fields[..shape.value_count] {
+    invariant packs(values, encoded(item.values[i..]))
+    invariant are_picked(item.values[..i], kind.values[..i], fields)
+      and kind.keeps_the_rest(old fields, fields)
+
+    fields[field] = take_value(edit values, proof_only(Item { values: item.values[i..] }))
+  }
+
+  for i in 0..max_links {
+    invariant i <= shape.link_count and are_picked(item.values, kind.values, fields)
+    invariant are_picked(item.links[..i], kind.links[..i], fields)
+      and kind.keeps_the_rest(old fields, fields)
+
+    if i >= shape.link_count { break }
+    fields[shape.link_fields[i]] = @link(i)
+  }
 }
 
 // Decodes and removes a node's first value.

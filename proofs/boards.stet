@@ -17,7 +17,22 @@ spec fn Board.is_valid(self, plan: Plan) -> Bool {
     and @reading.is_kept_in(plan, @nodes, @first_codes, @numbered)
     and @reading.has_filled(plan, @roots)
     and @nodes.size == @reading.items.size
-    and @objects.size == @reading.items.size
+    and is_image(@reading.items, plan.kinds, @objects, @words)
     and @numbered[0] == 0
     and @first_codes[0] == 0
+}
+
+// A board's words are all those before the first object that isn't on it.
+proof fn image_has_prefix(
+  items: [Item],
+  kinds: [KindLayout],
+  objects: [Object],
+  words: [Int],
+  count: Int,
+) {
+  spec end = if count < objects.size { objects[count].start } else { words.size }
+
+  require is_image(items, kinds, objects, words), 1 <= count <= items.size
+
+  claim end <= words.size and is_image(items[..count], kinds, objects[..count], words[..end])
 }

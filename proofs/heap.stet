@@ -40,20 +40,31 @@ spec fn are_positions<T: Exact + Equal>(positions: [Int], items: [T], wanted: T)
     }
 }
 
-// The objects lie one after another in the words, and every link leads to one of them or to none.
+// Each object has words of its own, and every link leads to an object or to none.
 spec fn is_sound(kinds: [KindLayout], objects: [Object], words: [Int]) -> Bool {
+  are_spaced(kinds, objects, words.size) and every i in 1..objects.size {
+    every field, role in kinds[objects[i].kind].fields {
+      if role.is_link() { 0 <= words[objects[i].start + field] < objects.size }
+    }
+  }
+}
+
+spec fn are_spaced(kinds: [KindLayout], objects: [Object], end: Int) -> Bool {
   objects.size >= 1
     and (every i in 1..objects.size {
-      objects[i].kind < kinds.size and end_of(kinds, objects[i]) <= words.size
+      objects[i].kind < kinds.size and end_of(kinds, objects[i]) <= end
     })
-    and (every j in 1..objects.size {
+    and every j in 1..objects.size {
       every i in 1..j { end_of(kinds, objects[i]) <= objects[j].start }
-    })
-    and every i in 1..objects.size {
-      every field, role in kinds[objects[i].kind].fields {
-        if role.is_link() { 0 <= words[objects[i].start + field] < objects.size }
-      }
     }
+}
+
+spec fn ignored_fields_are_blank(kinds: [KindLayout], objects: [Object], words: [Int]) -> Bool {
+  every i in 1..objects.size {
+    kinds.get(objects[i].kind) is some(kind) and every field, role in kind.fields {
+      if role is :ignored_value | :ignored_link { words.get(objects[i].start + field) == 0 }
+    }
+  }
 }
 
 inline spec fn end_of(kinds: [KindLayout], object: Object) -> Int {
@@ -62,4 +73,98 @@ inline spec fn end_of(kinds: [KindLayout], object: Object) -> Int {
   } else {
     object.start
   }
+}
+
+// Whether the heap has just these objects and roots, at these addresses.
+spec fn ObjectHeap.holds(self, position: Position) -> Bool {
+  @objects.size == position.items.size
+    and are_stored(position.items, @layout.kinds, @objects, @words)
+    and are_picked(position.fixed, @layout.fixed_roots, @roots)
+    and position.groups.size == @layout.groups.size
+    and every group, roots in @layout.groups { are_picked(position.groups[group], roots, @roots) }
+}
+
+spec fn are_stored(items: [Item], kinds: [KindLayout], objects: [Object], words: [Int]) -> Bool {
+  items.size <= objects.size
+    and every i in 1..items.size { items[i].is_stored(kinds, objects[i], words) }
+}
+
+spec fn Item.is_stored(self, kinds: [KindLayout], object: Object, words: [Int]) -> Bool {
+  @kind == object.kind
+    and object.kind < kinds.size
+    and are_picked_from(@values, kinds[object.kind].values, words, object.start)
+    and are_picked_from(@links, kinds[object.kind].links, words, object.start)
+}
+
+spec fn are_picked(picked: [Int], places: [Int], roots: [Int]) -> Bool {
+  picked.size == places.size
+    and every i, place in places { 0 <= place < roots.size and roots[place] == picked[i] }
+}
+
+// Whether these are the words at some places, which count from `start`.
+spec fn are_picked_from(picked: [Int], places: [Int], words: [Int], start: Int) -> Bool {
+  picked.size == places.size and every i, place in places {
+    0 <= start + place < words.size and words[start + place] == picked[i]
+  }
+}
+
+// This is how a restore leaves the objects.
+spec fn is_image(items: [Item], kinds: [KindLayout], objects: [Object], words: [Int]) -> Bool {
+  objects.size == items.size
+    and are_spaced(kinds, objects, words.size)
+    and are_stored(items, kinds, objects, words)
+    and ignored_fields_are_blank(kinds, objects, words)
+}
+
+spec fn Position.is_valid(self, plan: Plan) -> Bool {
+  @items.size >= 1
+    and @items[0] == Item {}
+    and (every i in 1..@items.size { @items[i].fits(plan, @items.size) })
+    and @fixed.size == plan.fixed_roots.size
+    and are_below(@fixed, @items.size)
+    and @groups.size == plan.groups.size
+    and every group, roots in @groups {
+      roots.size == plan.groups[group].size and are_below(roots, @items.size)
+    }
+}
+
+spec fn ObjectHeap.is_fresh_copy_of(self, position: Position) -> Bool {
+  @position() == position and ignored_fields_are_blank(@layout.kinds, @objects, @words)
+}
+
+proof fn holds_one_position(heap: ObjectHeap, position: Position) {
+  require heap.holds(position), position.items[0] == Item {}
+  claim heap.position() == position
+
+  own = heap.position()
+  prove every i in 1..own.items.size {
+    own.items[i].values == position.items[i].values
+      and own.items[i].links == position.items[i].links
+  }
+
+  prove own.items == position.items
+  prove every group in 0..own.groups.size { own.groups[group] == position.groups[group] }
+}
+
+proof fn image_is_sound(position: Position, plan: Plan, objects: [Object], words: [Int]) {
+  require position.is_valid(plan), is_image(position.items, plan.kinds, objects, words)
+  claim is_sound(plan.kinds, objects, words)
+}
+
+proof fn roots_are_sound(reading: Reading, plan: Plan, roots: [Int]) {
+  require plan.is_valid(), reading.is_complete(plan), reading.has_filled(plan, roots)
+  claim every root in 0..plan.root_groups.size {
+    root < roots.size and 0 <= roots[root] < reading.items.size
+  } by {
+    if plan.root_groups[root] == no_group {
+      prove plan.fixed_roots.has(root)
+    } else {
+      prove plan.groups[plan.root_groups[root]].has(root)
+    }
+  }
+}
+
+// The objects that were restored are still there, and the origin has what they held then.
+spec fn Origin.is_valid(self, plan: Plan, objects: [Object]) -> Bool {
+  parse(plan, @name) is some(position) and is_image(position.items, plan.kinds, objects, @words)
 }

@@ -63,6 +63,7 @@ spec fn Reader.is_in_step(self, layout: Layout, name: [u8], at: Int) -> Bool {
     and (every i in 1..@objects.size { @objects[i].kind == @reading.kinds[i] })
     and is_sound(layout.kinds, @objects, @words)
     and are_stored(@reading.items, layout.kinds, @objects, @words)
+    and ignored_fields_are_blank(layout.kinds, @objects, @words)
 }
 
 spec fn Reader.has_roots(self, layout: Layout) -> Bool {
