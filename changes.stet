@@ -5,13 +5,10 @@ part of heapname
 // What a small heap was restored from. Copies of the heap share it.
 type Origin { name: List<u8> = [], words: List<Int> = [] }
 
-// Call this before a word that isn't ignored is stored.
-inline fn ObjectHeap.note_change(edit self, object: Ref, at: Int, word: Int) {
-  if object.index > @last_restored { return }
-
+// What a restored object's count of differences will be, once a word that isn't ignored is stored.
+inline fn ObjectHeap.differences_after(self, object: Ref, at: Int, word: Int) -> u8 {
   original = @origin.words[at]
-  count = Int(@differences[object.index]) + Int(word != original) - Int(@words[at] != original)
-  @differences[object.index] = u8(count)
+  u8(Int(@differences[object.index]) + Int(word != original) - Int(@words[at] != original))
 }
 
 // Replaces the heap's contents with the position that was read. The first of its objects and
@@ -35,6 +32,7 @@ inline fn Sketch.fill_heap(self, objects: [Object], words: [Int], edit heap: Obj
   replace_items(edit heap.words, heap.origin.words)
   @put_back_roots(edit heap.roots)
   heap.differences = [0; one_byte]
+  proof none_differ(heap.layout.kinds, heap.objects, heap.words)
   proof image_is_sound(@reading.position(), @plan, heap.objects, heap.words)
   proof holds_one_position(heap, @reading.position())
 }
@@ -51,6 +49,7 @@ inline fn Sketch.rewind(self, edit heap: ObjectHeap) {
   replace_items(edit heap.words, heap.origin.words)
   @put_back_roots(edit heap.roots)
   heap.differences = [0; one_byte]
+  proof none_differ(heap.layout.kinds, heap.objects, heap.words)
   proof image_is_sound(@reading.position(), @plan, heap.objects, heap.words)
   proof holds_one_position(heap, @reading.position())
 }
@@ -88,16 +87,39 @@ inline fn Sketch.is_origin_of(self, heap: ObjectHeap, small: SketchLayout) -> Bo
 
 // Makes the sketch show the heap as it is now. Returns false if that doesn't fit.
 inline fn Sketch.update(edit self, heap: ObjectHeap, small: SketchLayout) -> Bool {
-  proved require @is_restored() and @plan == heap.layout.plan() and @is_origin_of(heap, small)
-  claim @is_restored()
+  proved require @is_sketch_of(heap, small) and @keeps_originals()
+  claim never panics
+  claim terminates
+  claim @is_restored() and @keeps_originals()
+  claim if result { @mirrors(heap) }
 
-  for i in 0..@changed_count { @nodes[@changed[i]] = @saved_nodes[i] }
+  for i in 0..@changed_count {
+    invariant every id in 1..@reading.items.size {
+      @changed[i..@changed_count].has(u8(id)) or @nodes[id].shows(@reading.items[id])
+    }
+
+    @nodes[@changed[i]] = @saved_nodes[i]
+  }
+
   @changed_count = 0
   @last_id = @last_restored
   if @ids.size < heap.objects.size { @ids.grow_to(heap.objects.size, 0) }
+  @update_roots(heap, small) and @draw_changed(heap, small) and @draw_new(heap, small)
+}
+
+inline fn Sketch.update_roots(edit self, heap: ObjectHeap, small: SketchLayout) -> Bool {
+  proved require @is_sketch_of(heap, small) and @has_ids(heap)
+  claim never panics
+  claim terminates
+  claim if result { @has_ids(heap) and @has_roots_of(heap) }
 
   var changed_roots: RootSet = 0
   for root, target in heap.roots[..small.root_count] {
+    invariant every other in 0..64 {
+      has_bit(changed_roots, other)
+        == (other < root and heap.roots[other] != @restored_roots[other])
+    }
+
     changed_roots |= u32(target != @restored_roots[root]) << root
   }
 
@@ -108,29 +130,103 @@ inline fn Sketch.update(edit self, heap: ObjectHeap, small: SketchLayout) -> Boo
     small.loose_roots
   }
 
+  proof roots_are_sound(@reading, @plan, @restored_roots)
   for root in set_bits(changed_roots) {
-    id = @id_of(small, heap.roots[root]) else return false
+    invariant @has_ids(heap)
+      and every other in heap.roots.size..64 { not has_bit(_rest.rest, other) }
+    invariant every other, target in heap.roots {
+      has_bit(_rest.rest, other) or @stands_for(@roots[other], target)
+    }
+
+    id = @id_of(heap, small, heap.roots[root]) else return false
     @roots[root] = id
   }
 
+  true
+}
+
+// Redraws the restored objects that have changed, and saves their nodes.
+inline fn Sketch.draw_changed(edit self, heap: ObjectHeap, small: SketchLayout) -> Bool {
+  proved require @is_sketch_of(heap, small) and @has_ids(heap)
+  proved require @keeps_originals() and @changed_count == 0
+  claim never panics
+  claim terminates
+  claim @is_restored() and @keeps_originals()
+  claim if result {
+    @has_ids(heap) and @has_ids_of(old self) and @has_drawn(heap, 1, @last_restored + 1)
+  }
+
+  spec var done = 0
   for first in 0..one_byte by 64 {
-    invariant @reading.has_codes(@first_codes)
+    invariant @has_redrawn_below(heap, old self, done) and done <= first
+    invariant every id in done..first { heap.differences[id] == 0 }
 
     for i in set_bits(masks.bitmask_x64(i => heap.differences[first + i] != 0)) {
-      invariant @reading.has_codes(@first_codes)
+      invariant @has_redrawn_below(heap, old self, done) and done <= first + 64
+      invariant every id in done..first { heap.differences[id] == 0 }
+      invariant every bit in 0..64 {
+        has_bit(_rest.rest, bit) == (first + bit >= done and heap.differences[first + bit] != 0)
+      }
 
       id: Id = u8(first + i)
-      @changed[@changed_count] = id
-      @saved_nodes[@changed_count] = @nodes[id]
-      @changed_count += 1
-      @touched_roots |= @nodes[id].sections
-      if not @draw(heap, small, id, id) { return false }
+      prove every other in done..id { heap.differences[other] == 0 } by {
+        if other >= first { prove heap.differences[first + (other - first)] == 0 }
+      }
+
+      if not @draw_one_changed(heap, small, id, proof_only(old self), proof_only(done)) {
+        return false
+      }
+
+      spec done = id + 1
     }
   }
 
+  prove every id in 1..@last_restored + 1 { @is_drawn(heap.position(), id) } by {
+    unmarked_is_unchanged(heap, @reading.position(), id)
+  }
+
+  true
+}
+
+inline fn Sketch.draw_one_changed(
+  edit self,
+  heap: ObjectHeap,
+  small: SketchLayout,
+  id: Id,
+  start: ProofOnly<Sketch>,
+  done: ProofOnly<Int>,
+) -> Bool {
+  proved require @is_sketch_of(heap, small) and @has_redrawn_below(heap, start, done)
+  proved require done <= id
+    and heap.differences[id] != 0
+    and every other in done..id { heap.differences[other] == 0 }
+  claim never panics
+  claim terminates
+  claim @is_restored() and @keeps_originals()
+  claim if result { @has_redrawn_below(heap, start, id + 1) }
+
+  @changed[@changed_count] = id
+  @saved_nodes[@changed_count] = @nodes[id]
+  @changed_count += 1
+  @touched_roots |= @nodes[id].sections
+  prove @changed[..@changed_count] == (old @changed)[..old @changed_count] + [id]
+  @draw(heap, small, id, id)
+}
+
+// Draws the new objects that have been given ids, and all the new ones that they lead to.
+inline fn Sketch.draw_new(edit self, heap: ObjectHeap, small: SketchLayout) -> Bool {
+  proved require @is_sketch_of(heap, small) and @keeps_originals()
+  proved require @has_ids(heap) and @has_roots_of(heap) and @has_drawn(heap, 1, @last_restored + 1)
+  claim never panics
+  claim terminates
+  claim @is_restored() and @keeps_originals()
+  claim if result { @mirrors(heap) }
+
   var id = @last_restored
   while id < @last_id {
-    invariant @reading.has_codes(@first_codes) and id >= @last_restored
+    invariant @is_restored() and @keeps_originals() and @last_restored <= id <= @last_id
+    invariant @has_ids(heap) and @has_roots_of(heap) and @has_drawn(heap, 1, id + 1)
+    decreases one_byte - id
 
     id += 1
     if not @draw(heap, small, id, @sources[id]) { return false }
@@ -141,7 +237,14 @@ inline fn Sketch.update(edit self, heap: ObjectHeap, small: SketchLayout) -> Boo
 
 // A new object gets the next id when it's first reached, so garbage takes no room. Returns none if
 // there's no room left.
-inline fn Sketch.id_of(edit self, small: SketchLayout, target: Int) -> Id? {
+inline fn Sketch.id_of(edit self, heap: ObjectHeap, small: SketchLayout, target: Int) -> Id? {
+  proved require small.fits(heap.layout.plan())
+    and @has_ids(heap)
+    and 0 <= target < heap.objects.size
+  claim never panics
+  claim @has_ids(heap) and @has_ids_of(old self)
+  claim if result is some(id) { @stands_for(id, target) }
+
   if target <= @last_restored { return u8(target) }
   id = @ids[target]
   if @last_restored < id <= @last_id and @sources[id] == target { return id }
@@ -161,35 +264,44 @@ inline fn Sketch.draw(
   id: Id,
   index: Size,
 ) -> Bool {
-  proved require id > 0
-  claim every other in 0..one_byte {
-    other == id or @first_codes[other] == (old @first_codes)[other]
-  }
-
-  claim @first_codes[id] == (old @first_codes)[id]
-    or @first_codes[id] == unmentioned | u8.wrap(1 + heap.objects[index].kind)
+  proved require small.fits(heap.layout.plan())
+    and @has_ids(heap)
+    and id > 0
+    and @stands_for(id, index)
+  claim never panics
+  claim terminates
+  claim @has_ids(heap) and @has_redrawn(old self, id)
+  claim if result { @is_drawn(heap.position(), id) } else { @first_codes == old @first_codes }
 
   Object { kind, start } = heap.objects[index]
   shape = small.shapes[kind]
   words = heap.words[start..]
+  spec item = heap.position().items[index]
+  prove item.is_stored(heap.layout.kinds, heap.objects[index], heap.words)
   var values = u64(0), size = 0, links = u64(0), targets: IdSet = 0
-  for field in shape.value_fields[..shape.value_count] {
-    var rest = leb128.zigzag(words[field])
-    loop {
-      if size >= max_value_bytes { return false }
-      if rest < one_byte { break }
-      values |= ((rest & 0x7f) | 0x80) << (8 * size)
-      size += 1
-      rest >>= 7
-    }
+  for i, field in shape.value_fields[..shape.value_count] {
+    invariant size == encoded(item.values[..i]).size and packs(values, encoded(item.values[..i]))
 
-    values |= rest << (8 * size)
-    size += 1
+    prove words[field] == item.values[i]
+    if not put_value(edit values, edit size, words[field], proof_only(encoded(item.values[..i]))) {
+      return false
+    }
   }
 
   for i in 0..max_links {
+    invariant i <= shape.link_count and @has_ids(heap) and @has_ids_of(old self)
+    invariant every j in 0..max_links {
+      if j < i { @stands_for(byte_of(links, j), item.links[j]) } else { byte_of(links, j) == 0 }
+    }
+
     if i == shape.link_count { break }
-    link = @id_of(small, words[shape.link_fields[i]]) else return false
+    prove words[shape.link_fields[i]] == item.links[i]
+    link = @id_of(heap, small, words[shape.link_fields[i]]) else return false
+    prove every j in 0..max_links {
+      byte_of(links | (u64(link) <<% (8 * i)), j)
+        == (byte_of(links, j) | (if j == i { link } else { 0 }))
+    } by bits
+
     links |= u64(link) << (8 * i)
     targets |= id_bit(link)
   }
@@ -197,5 +309,41 @@ inline fn Sketch.draw(
   @first_codes[id] = unmentioned | u8(1 + kind)
   @nodes[id] = Node { values, links, targets, value_size: u8(size), link_count: shape.link_count }
 
+  true
+}
+
+// Encodes a value after a node's first `size` bytes. Returns false if it doesn't fit.
+inline fn put_value(
+  edit values: u64,
+  edit size: Int,
+  value: Int,
+  before: ProofOnly<List<u8>>,
+) -> Bool {
+  spec after = before + leb128.encoding(zigzag(value))
+
+  proved require size == before.size and packs(values, before)
+  claim never panics
+  claim terminates
+  claim if result { size == after.size and packs(values, after) }
+
+  proof zigzag_is_the_same(value)
+  spec var bytes: List<u8> = before
+  var rest = leb128.zigzag(value)
+  loop {
+    invariant size == bytes.size and packs(values, bytes) and bytes + leb128.encoding(rest) == after
+    decreases max_value_bytes - size
+
+    if size >= max_value_bytes { return false }
+    if rest < one_byte { break }
+    proof packs_one_more(values, bytes, (rest & 0x7f) | 0x80)
+    spec bytes = bytes + [u8((rest & 0x7f) | 0x80)]
+    values |= ((rest & 0x7f) | 0x80) << (8 * size)
+    size += 1
+    rest >>= 7
+  }
+
+  proof packs_one_more(values, bytes, rest)
+  values |= rest << (8 * size)
+  size += 1
   true
 }

@@ -124,12 +124,12 @@ pub type ObjectHeap {
 }
   claim is_sound(@layout.kinds, @objects, @words)
   claim @roots.size == @layout.root_count and are_below(@roots, @objects.size)
-  claim @differences[0] == 0 and @last_restored < @objects.size
+  claim @last_restored < @objects.size
   claim if @last_restored > 0 {
-    every i in @last_restored + 1..one_byte { @differences[i] == 0 }
+    @origin.is_valid(@layout.plan(), @objects[..=@last_restored]) and @layout.sketch is not none
   }
   claim if @last_restored > 0 {
-    @origin.is_valid(@layout.plan(), @objects[..=@last_restored])
+    every index, count in @differences { count == @true_differences(index) }
   }
 
 // Makes a heap with no objects, and with every root empty.
@@ -152,6 +152,20 @@ pub fn ObjectHeap.add(edit self, kind: Int) -> Ref {
 
   @objects.push(Object { kind, start: @words.size })
   @words.grow_by(@layout.kinds[kind].fields.size, 0)
+  proof if @last_restored > 0 {
+    prove every index in 0..one_byte { @differences[index] == @true_differences(index) } by {
+      if 1 <= index <= @last_restored {
+        same_differences(
+          @layout.kinds[@objects[index].kind].fields,
+          @objects[index].start,
+          old @words,
+          @words,
+          @origin.words,
+        )
+      }
+    }
+  }
+
   Ref { index: @objects.size - 1 }
 }
 
@@ -181,8 +195,25 @@ inline fn ObjectHeap.store(edit self, object: Ref, field: Int, word: Int, is_lin
   proved require not is_link or 0 <= word < @objects.size
 
   (at, role) = @locate(object, field, is_link)
-  if role is :value | :link { @note_change(object, at, word) }
+  if role is :value | :link and object.index <= @last_restored {
+    @differences[object.index] = @differences_after(object, at, word)
+  }
+
   @words[at] = word
+  proof if @last_restored > 0 {
+    prove every index in 0..one_byte { @differences[index] == @true_differences(index) } by {
+      if 1 <= index <= @last_restored {
+        one_word_changes(
+          @layout.kinds[@objects[index].kind].fields,
+          @objects[index].start,
+          old @words,
+          @origin.words,
+          at,
+          word,
+        )
+      }
+    }
+  }
 }
 
 // Returns a field's index in `words`, and what sort of field it is.

@@ -25,7 +25,7 @@ import masks
 part heap, buffer, copier, root_order, twins, reader
 part sketch, sketch_reader, changes, quick, walk, boards, apart, tangle, probes, parts, bit_sets
 part meaning, proofs/heap, proofs/reader, proofs/sketch_layout, proofs/numbers, proofs/sketch_reader
-part proofs/prefixes, proofs/boards
+part proofs/prefixes, proofs/boards, proofs/changes
 
 // Works out the names of heaps. It keeps its working memory from one call to the next, so make one
 // for a whole search. What it has collected before never affects a name.

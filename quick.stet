@@ -14,7 +14,7 @@ type QuickNamer {
 }
   claim @sketch.signature.size == 0 or @sketch.signature == @sketch.plan.signature()
   claim @sketch.plan.is_valid() and @boards.are_valid(@sketch.plan)
-  claim if @sketch.last_restored > 0 { @sketch.is_restored() }
+  claim if @sketch.last_restored > 0 { @sketch.is_restored() and @sketch.keeps_originals() }
 
 // Returns false, and leaves the heap alone, if the name needs the general reader.
 simd fn QuickNamer.restore(edit self, name: [u8], edit heap: ObjectHeap) -> Bool {
