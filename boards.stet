@@ -94,7 +94,7 @@ fn Boards.notice(
   proved require after_fixed_part(sketch.plan, sketch.name) == reading
     and cursor.ends_fixed_part(reading, sketch.plan)
   proved require sketch.plan == heap.layout.plan()
-    and heap.is_fresh_copy_of(sketch.reading.position())
+    and heap.is_fresh_copy_of(sketch.reading.position(sketch.plan))
   claim never panics
   claim @are_valid(sketch.plan)
 

@@ -18,7 +18,7 @@ inline fn Sketch.fill_heap(self, objects: [Object], words: [Int], edit heap: Obj
   proved require objects.size <= @reading.items.size
     and is_image(@reading.items[..objects.size], @plan.kinds, objects, words)
   claim never panics
-  claim heap.is_fresh_copy_of(@reading.position()) and heap.layout == old heap.layout
+  claim heap.is_fresh_copy_of(@reading.position(@plan)) and heap.layout == old heap.layout
 
   small = heap.layout.sketch else panic("only a small schema's names are sketched")
   heap.last_restored = @last_restored
@@ -33,8 +33,8 @@ inline fn Sketch.fill_heap(self, objects: [Object], words: [Int], edit heap: Obj
   @put_back_roots(edit heap.roots)
   heap.differences = [0; one_byte]
   proof none_differ(heap.layout.kinds, heap.objects, heap.words)
-  proof image_is_sound(@reading.position(), @plan, heap.objects, heap.words)
-  proof holds_one_position(heap, @reading.position())
+  proof image_is_sound(@reading.position(@plan), @plan, heap.objects, heap.words)
+  proof holds_one_position(heap, @reading.position(@plan))
 }
 
 // Undoes all that has been done to a heap since it was filled from this sketch.
@@ -43,15 +43,15 @@ inline fn Sketch.rewind(self, edit heap: ObjectHeap) {
   proved require heap.last_restored == @last_restored > 0
     and heap.origin.name == @name[..@name_size]
   claim never panics
-  claim heap.is_fresh_copy_of(@reading.position()) and heap.layout == old heap.layout
+  claim heap.is_fresh_copy_of(@reading.position(@plan)) and heap.layout == old heap.layout
 
   heap.objects.truncate(Int(@last_restored) + 1)
   replace_items(edit heap.words, heap.origin.words)
   @put_back_roots(edit heap.roots)
   heap.differences = [0; one_byte]
   proof none_differ(heap.layout.kinds, heap.objects, heap.words)
-  proof image_is_sound(@reading.position(), @plan, heap.objects, heap.words)
-  proof holds_one_position(heap, @reading.position())
+  proof image_is_sound(@reading.position(@plan), @plan, heap.objects, heap.words)
+  proof holds_one_position(heap, @reading.position(@plan))
 }
 
 inline fn Sketch.put_back_roots(self, edit roots: [Int]) {
@@ -59,7 +59,7 @@ inline fn Sketch.put_back_roots(self, edit roots: [Int]) {
     and @is_restored()
     and roots.size == @plan.root_groups.size <= max_roots
   claim never panics
-  claim @reading.has_filled(@plan, roots) and are_below(roots, @reading.items.size)
+  claim roots == @reading.position(@plan).roots and are_below(roots, @reading.items.size)
 
   for root in 0..roots.size {
     invariant every earlier in 0..root { roots[earlier] == @restored_roots[earlier] }
@@ -182,7 +182,7 @@ inline fn Sketch.draw_changed(edit self, heap: ObjectHeap, small: SketchLayout) 
   }
 
   prove every id in 1..@last_restored + 1 { @is_drawn(heap.position(), id) } by {
-    unmarked_is_unchanged(heap, @reading.position(), id)
+    unmarked_is_unchanged(heap, @reading.position(@plan), id)
   }
 
   true

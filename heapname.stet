@@ -24,7 +24,8 @@ import masks
 
 part heap, buffer, copier, root_order, twins, reader
 part sketch, sketch_reader, changes, quick, walk, boards, apart, tangle, probes, parts, bit_sets
-part meaning, proofs/heap, proofs/reader, proofs/sketch_layout, proofs/numbers, proofs/sketch_reader
+part meaning, naming, proofs/walks, proofs/order
+part proofs/heap, proofs/reader, proofs/sketch_layout, proofs/numbers, proofs/sketch_reader
 part proofs/prefixes, proofs/boards, proofs/changes
 
 // Works out the names of heaps. It keeps its working memory from one call to the next, so make one
@@ -88,5 +89,5 @@ pub fn Collector.restore(edit self, name: [u8], edit heap: ObjectHeap) fails Dam
   swap(edit heap.words, edit @reader.words)
   swap(edit heap.roots, edit @reader.roots)
   proof roots_are_sound(@reader.reading, heap.layout.plan(), heap.roots)
-  proof holds_one_position(heap, @reader.reading.position())
+  proof holds_one_position(heap, @reader.reading.position(heap.layout.plan()))
 }

@@ -4,9 +4,8 @@ part of heapname
 // An object, without its ignored fields. A link is an index in a position's items, or 0 for none.
 spec data Item { kind: Int = 0, values: List<Int> = [], links: List<Int> = [] }
 
-// The first item is only a placeholder. The roots are links, and `groups` has the interchangeable
-// ones.
-spec data Position { items: List<Item>, fixed: List<Int>, groups: List<List<Int>> }
+// The first item is only a placeholder, and the roots are links.
+spec data Position { items: List<Item>, roots: List<Int> }
 
 // All of a heap that may matter. Garbage is still there, and objects keep their addresses.
 spec fn ObjectHeap.position(self) -> Position {
@@ -16,8 +15,7 @@ spec fn ObjectHeap.position(self) -> Position {
 
   Position {
     items: [Item {}] + @objects[1..].map(object => item_of(@layout.kinds, object, @words)),
-    fixed: pick(@layout.fixed_roots, @roots, 0),
-    groups: @layout.groups.map(roots => pick(roots, @roots, 0)),
+    roots: @roots,
   }
 }
 
@@ -51,7 +49,7 @@ spec fn parse(plan: Plan, name: [u8]) -> Position? {
   fixed = try after_fixed_part(plan, name)
   sections = plan.root_groups.size - plan.fixed_roots.size
   whole = try fixed.after_sections(plan, name, fixed.numbered.size, sections)
-  if whole.at == name.size { whole.position() } else { none }
+  if whole.at == name.size { whole.position(plan) } else { none }
 }
 
 // How far a name has been read.
@@ -68,8 +66,19 @@ spec data Reading {
   links: List<Int> = [],
 }
 
-spec fn Reading.position(self) -> Position {
-  Position { items: @items, fixed: @fixed, groups: @groups }
+// Each group's roots are filled in the order that their sections came.
+spec fn Reading.position(self, plan: Plan) -> Position {
+  Position {
+    items: @items,
+    roots: range_list(0, plan.root_groups.size).map(root => @target_of(plan, root)),
+  }
+}
+
+spec fn Reading.target_of(self, plan: Plan, root: Int) -> Int {
+  group = plan.root_groups.get(root) else no_group
+  peers = plan.groups.get(group) else plan.fixed_roots
+  targets = @groups.get(group) else @fixed
+  targets.get(peers.find(root) else 0) else no_object
 }
 
 // A reading never goes back, and each object takes a byte to mention. So `parse` comes to an end.

@@ -42,7 +42,7 @@ fn Reader.read_name(edit self, layout: Layout, name: [u8]) fails Damaged {
   claim terminates
   claim succeeds == (parse(plan, name) is not none)
   claim if succeeds {
-    parse(plan, name) == @reading.position() and @has_read(layout, name)
+    parse(plan, name) == @reading.position(plan) and @has_read(layout, name)
   }
 
   @objects.clear()

@@ -79,9 +79,7 @@ inline spec fn end_of(kinds: [KindLayout], object: Object) -> Int {
 spec fn ObjectHeap.holds(self, position: Position) -> Bool {
   @objects.size == position.items.size
     and are_stored(position.items, @layout.kinds, @objects, @words)
-    and are_picked(position.fixed, @layout.fixed_roots, @roots)
-    and position.groups.size == @layout.groups.size
-    and every group, roots in @layout.groups { are_picked(position.groups[group], roots, @roots) }
+    and position.roots == @roots
 }
 
 spec fn are_stored(items: [Item], kinds: [KindLayout], objects: [Object], words: [Int]) -> Bool {
@@ -120,12 +118,8 @@ spec fn Position.is_valid(self, plan: Plan) -> Bool {
   @items.size >= 1
     and @items[0] == Item {}
     and (every i in 1..@items.size { @items[i].fits(plan, @items.size) })
-    and @fixed.size == plan.fixed_roots.size
-    and are_below(@fixed, @items.size)
-    and @groups.size == plan.groups.size
-    and every group, roots in @groups {
-      roots.size == plan.groups[group].size and are_below(roots, @items.size)
-    }
+    and @roots.size == plan.root_groups.size
+    and are_below(@roots, @items.size)
 }
 
 spec fn ObjectHeap.is_fresh_copy_of(self, position: Position) -> Bool {
@@ -143,7 +137,6 @@ proof fn holds_one_position(heap: ObjectHeap, position: Position) {
   }
 
   prove own.items == position.items
-  prove every group in 0..own.groups.size { own.groups[group] == position.groups[group] }
 }
 
 proof fn image_is_sound(position: Position, plan: Plan, objects: [Object], words: [Int]) {
@@ -152,15 +145,16 @@ proof fn image_is_sound(position: Position, plan: Plan, objects: [Object], words
 }
 
 proof fn roots_are_sound(reading: Reading, plan: Plan, roots: [Int]) {
+  spec read = reading.position(plan).roots
+
   require plan.is_valid(), reading.is_complete(plan), reading.has_filled(plan, roots)
-  claim every root in 0..plan.root_groups.size {
-    root < roots.size and 0 <= roots[root] < reading.items.size
+
+  claim read.is_prefix_of(roots) and are_below(read, reading.items.size)
+
+  prove every root in 0..read.size {
+    roots.get(root) == read[root] and 0 <= read[root] < reading.items.size
   } by {
-    if plan.root_groups[root] == no_group {
-      prove plan.fixed_roots.has(root)
-    } else {
-      prove plan.groups[plan.root_groups[root]].has(root)
-    }
+    prove (plan.groups.get(plan.root_groups[root]) else plan.fixed_roots).has(root)
   }
 }
 

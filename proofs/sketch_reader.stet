@@ -115,7 +115,7 @@ spec fn Sketch.has_read(self) -> Bool {
 
 // The part of that which stays true when the sketch is redrawn.
 spec fn Sketch.is_restored(self) -> Bool {
-  parse(@plan, @name[..@name_size]) == @reading.position()
+  parse(@plan, @name[..@name_size]) == @reading.position(@plan)
     and @reading.is_complete(@plan)
     and @reading.has_codes(@first_codes)
     and @reading.has_filled(@plan, @restored_roots)
