@@ -56,3 +56,44 @@ proof fn matching_positions_have_one_name(a: Graph, b: Graph) {
     names_are_alike(how, a, b)
   }
 }
+
+// Its numbers all fit in 64 bits.
+spec fn Graph.is_writable(self) -> Bool {
+  @plan.kinds.size + @position.items.size <= 1 << 62
+    and @plan.groups.size * @position.items.size <= 1 << 63
+    and every item in @position.items {
+      every value in item.values { fits_a_word(value) }
+    }
+}
+
+// A name can be read, and describes a position that matches and has that same name.
+proof fn a_name_reads_back(graph: Graph) {
+  require graph.is_writable()
+  claim parse(graph.plan, graph.name()) is some(position)
+    and position.is_valid(graph.plan)
+    and Graph { plan: graph.plan, position }.matches(graph)
+    and Graph { plan: graph.plan, position }.name() == graph.name()
+
+  name_reads_back(graph)
+  if parse(graph.plan, graph.name()) is some(position) {
+    names_are_alike(graph.match_with_copy(), Graph { plan: graph.plan, position }, graph)
+  }
+}
+
+// Two different positions never get the same name.
+proof fn positions_with_one_name_match(a: Graph, b: Graph) {
+  require a.plan == b.plan, a.is_writable(), b.is_writable(), a.name() == b.name()
+  claim a.matches(b)
+
+  name_reads_back(a)
+  name_reads_back(b)
+  if parse(a.plan, a.name()) is some(position) {
+    copies_of_one_match(
+      a.match_with_copy(),
+      b.match_with_copy(),
+      Graph { plan: a.plan, position },
+      a,
+      b,
+    )
+  }
+}

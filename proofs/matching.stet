@@ -387,3 +387,56 @@ proof fn names_are_alike(how: Match, a: Graph, b: Graph) {
   roots_are_alike(how, a.first_stage(), b.first_stage(), a.loose_roots())
   prove how.roots.carry(a.loose_roots()) == b.loose_roots()
 }
+
+// Pairs each number with its partner's partner.
+spec fn Pairing.then(self, next: Pairing) -> Pairing {
+  Pairing { to: @through(next), back: next.reversed().through(@reversed()) }
+}
+
+spec fn Pairing.through(self, next: Pairing) -> List<Int> {
+  range_list(0, @to.size)
+    .map(a => if @pairs(a, @to[a]) and next.pairs(@to[a], next.partner(@to[a])) {
+      next.partner(@to[a])
+    } else {
+      -1
+    })
+}
+
+proof fn pairs_go_through(first: Pairing, second: Pairing, a: Int, c: Int) {
+  claim first.then(second).pairs(a, c)
+    == (first.pairs(a, first.partner(a)) and second.pairs(first.partner(a), c))
+}
+
+proof fn copies_of_one_match(to_a: Match, to_b: Match, one: Graph, a: Graph, b: Graph) {
+  require one.plan == a.plan, one.plan == b.plan, to_a.shows_match(one, a), to_b.shows_match(one, b)
+  claim a.matches(b)
+
+  (objects, roots) = (to_a.objects.reversed(), to_a.roots.reversed())
+  how = Match { objects: objects.then(to_b.objects), roots: roots.then(to_b.roots) }
+  pairs_go_through(objects, to_b.objects, no_object, no_object)
+  prove every object, partner in how.objects.to {
+    if how.objects.pairs(object, partner) {
+      how.objects.pairs_items(a.item(object), b.item(partner))
+    }
+  } by {
+    pairs_go_through(objects, to_b.objects, object, partner)
+    (x, y, middle) = (a.item(object), b.item(partner), one.item(objects.partner(object)))
+    prove to_a.objects.pairs_items(middle, x) and to_b.objects.pairs_items(middle, y)
+    prove every i in 0..x.links.size { how.objects.pairs(x.links[i], y.links[i]) } by {
+      pairs_go_through(objects, to_b.objects, x.links[i], y.links[i])
+    }
+  }
+
+  prove every root in 0..a.root_count() {
+    how.roots.to[root] == to_b.roots.to[to_a.roots.back[root]]
+      and how.roots.back[root] == to_a.roots.to[to_b.roots.back[root]]
+  }
+
+  prove every root, partner in how.roots.to {
+    how.objects.pairs(a.target(root), b.target(partner))
+  } by {
+    pairs_go_through(objects, to_b.objects, a.target(root), b.target(partner))
+  }
+
+  prove how.shows_match(a, b)
+}
