@@ -14,8 +14,13 @@ fn Span.within<T>(self, items: [T]) -> [T] {
 
 // Only the first `size` bytes are in use.
 type Buffer { bytes: List<u8> = [], size: Size = 0 }
+  claim @size <= @bytes.size
+
+spec fn Buffer.contents(self) -> List<u8> { @bytes[..@size] }
 
 fn Buffer.make_room(edit self, count: Size) {
+  claim @contents() == (old self).contents() and @size + count <= @bytes.size
+
   if @size + count > @bytes.size { @bytes.grow_to(@size + count, 0) }
 }
 
@@ -27,6 +32,10 @@ fn Buffer.truncate(edit self, size: Size) {
 
 // Appends a copy of some of its own bytes.
 fn Buffer.repeat(edit self, span: Span) {
+  proved require span.start <= span.end <= @size
+  claim never panics
+  claim @contents() == (old self).contents() + (old @bytes)[span.start..span.end]
+
   @make_room(span.size())
   @bytes.copy_items(span.start, @size, span.size())
   @size += span.size()
@@ -34,14 +43,27 @@ fn Buffer.repeat(edit self, span: Span) {
 
 // Removes some bytes, and moves the later ones down.
 fn Buffer.remove(edit self, span: Span) {
+  proved require span.start <= span.end <= @size
+  claim never panics
+  claim @contents() == (old @bytes)[..span.start] + (old @bytes)[span.end..old @size]
+
   @bytes.copy_items(span.end, span.start, @size - span.end)
   @size -= span.size()
 }
 
 // Stores a LEB128 number, and moves `at` past it.
 inline fn store_number(edit bytes: [u8], edit at: Size, number: u64) {
+  proved require at + leb128.max_size <= bytes.size
+  claim never panics
+  claim terminates
+  claim at <= old at + leb128.max_size
+    and bytes[..at] == (old bytes)[..old at] + leb128.encoding(number)
+
   var rest = number
   while rest >= 0x80 {
+    invariant old at <= at < old at + leb128.max_size and rest == number >> (7 * (at - old at))
+    invariant bytes[..at] + leb128.encoding(rest) == (old bytes)[..old at] + leb128.encoding(number)
+
     bytes[at] = u8.wrap(rest) | 0x80
     at += 1
     rest >>= 7

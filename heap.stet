@@ -49,6 +49,7 @@ type KindLayout {
 }
   claim are_positions(@values, @fields, Field.value)
   claim are_positions(@links, @fields, Field.link)
+  claim @values.size + @links.size <= @fields.size
 
 fn Layout.new(schema: Schema) -> Layout {
   var groups = List<List<Size>>(), numbers = Map<Int, Size>()

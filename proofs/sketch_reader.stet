@@ -67,25 +67,6 @@ spec fn are_roots_left(bits: u64, plan: Plan, done: Int) -> Bool {
     and every root in 0..64 { has_bit(bits, root) == plan.fixed_roots[done..].has(root) }
 }
 
-proof fn next_root_is_lowest(bits: u64, plan: Plan, done: Int) {
-  require plan.is_valid(), plan.root_groups.size <= max_roots, are_roots_left(bits, plan, done)
-  claim (bits == 0) == (done == plan.fixed_roots.size)
-  claim if bits != 0 {
-    bits.trailing_zeros() == plan.fixed_roots[done]
-      and are_roots_left(bits & (bits - 1), plan, done + 1)
-  }
-
-  if done < plan.fixed_roots.size { prove has_bit(bits, plan.fixed_roots[done]) }
-  if bits != 0 {
-    prove has_bit(bits, bits.trailing_zeros())
-    prove every lower in 0..bits.trailing_zeros() { not has_bit(bits, lower) }
-    prove bits.trailing_zeros() == plan.fixed_roots[done]
-    prove every other in 0..64 {
-      has_bit(bits & (bits - 1), other) == (has_bit(bits, other) and other != bits.trailing_zeros())
-    }
-  }
-}
-
 spec fn Sketch.has_fixed_part(self, cursor: Cursor) -> Bool {
   after_fixed_part(@plan, @name) == @reading
     and cursor.ends_fixed_part(@reading, @plan)
