@@ -25,7 +25,7 @@ import masks
 part heap, buffer, copier, root_order, twins, reader
 part sketch, sketch_reader, changes, quick, walk, boards, apart, tangle, probes, parts, bit_sets
 part promises, meaning, naming, proofs/walks, proofs/order, proofs/matching
-part proofs/scripts, proofs/reading_back, proofs/copier
+part proofs/scripts, proofs/reading_back, proofs/copier, proofs/twins
 part proofs/heap, proofs/reader, proofs/sketch_layout, proofs/numbers, proofs/sketch_reader
 part proofs/prefixes, proofs/boards, proofs/changes
 
