@@ -25,7 +25,12 @@ import masks
 part heap, buffer, copier, root_order, twins, reader
 part sketch, sketch_reader, changes, quick, walk, boards, apart, tangle, probes, parts, bit_sets
 part promises, meaning, naming, proofs/walks, proofs/order, proofs/matching
-part proofs/scripts, proofs/reading_back, proofs/copier, proofs/twins
+part proofs/scripts
+part proofs/reading_back
+part proofs/copier
+part proofs/twins
+part proofs/rarest
+part proofs/clusters
 part proofs/heap, proofs/reader, proofs/sketch_layout, proofs/numbers, proofs/sketch_reader
 part proofs/prefixes, proofs/boards, proofs/changes
 
@@ -56,14 +61,41 @@ pub fn Collector.collect(edit self, heap: ObjectHeap) -> edit [u8] {
     return quick.writer.out[..size]
   }
 
+  @write_name(heap)
+  @copier.out.bytes[..@copier.out.size]
+}
+
+// The general code, which leaves the name in the copier's output.
+fn Collector.write_name(edit self, heap: ObjectHeap) {
+  claim never panics except [too_many_groups, "deep recursion"]
+  claim terminates
+  claim @copier.out.contents() == heap.graph().name()
+
   @copier.start_name(heap)
   @pending.clear()
+  spec graph = heap.graph()
   for group, roots in heap.layout.groups {
-    for index in roots { @pending.push(PendingRoot { index, group }) }
+    invariant graph.can_wait(@pending)
+    invariant every index in 0..graph.root_count() {
+      graph.set_of(@pending)[index] == (no_group < graph.group(index) < group)
+    }
+
+    for done, index in roots {
+      invariant graph.can_wait(@pending)
+      invariant every other in 0..graph.root_count() {
+        graph.set_of(@pending)[other]
+          == (no_group < graph.group(other) < group or roots[..done].has(other))
+      }
+
+      prove not graph.set_of(@pending)[index]
+      proof one_more_waits(graph, @pending, PendingRoot { index, group })
+      @pending.push(PendingRoot { index, group })
+    }
   }
 
+  proof fixed_part_is_valid(graph)
+  prove @waiting(heap, 0) == graph.loose_roots()
   @write_roots(heap, 0)
-  @copier.out.bytes[..@copier.out.size]
 }
 
 // Replaces the heap's contents with the position that a name describes, using the heap's schema.

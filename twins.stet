@@ -24,16 +24,34 @@ fn TwinFinder.record(edit self, objects: [Size]) -> Span {
 
 // Call this once the whole section of every root in the cluster has been recorded.
 fn TwinFinder.count_visits(edit self, heap: ObjectHeap) {
+  proved require are_below(@reached, heap.objects.size)
+  claim never panics
+  claim @has_counted()
+
   @visits.grow_to(heap.objects.size, 0)
-  for object in @reached { @visits[object] = 0 }
-  for object in @reached { @visits[object] += 1 }
+  for done, object in @reached {
+    invariant every earlier in @reached[..done] { @visits[earlier] == 0 }
+
+    @visits[object] = 0
+  }
+
+  for done, object in @reached {
+    invariant every each in @reached { @visits[each] == @reached[..done].count_of(each) }
+
+    @visits[object] += 1
+  }
 }
 
 // The two sections must have equal bytes.
 fn TwinFinder.are_twins(self, a: Span, b: Span) -> Bool {
   require a.size() == b.size()
+  proved require @has_counted() and a.is_within(@reached.size) and b.is_within(@reached.size)
+  claim never panics
+  claim if result { look_like_twins(a.of(@reached), b.of(@reached), @reached) }
 
   for i in 0..a.size() {
+    invariant look_like_twins(a.of(@reached)[..i], b.of(@reached)[..i], @reached)
+
     (left, right) = (@reached[a.start + i], @reached[b.start + i])
     if left != right and (@visits[left] > 1 or @visits[right] > 1) { return false }
   }
