@@ -56,7 +56,7 @@ type ViewKey = u64
 const most_key_ids = 7
 
 // The rest of a walk through a board. An object that it doesn't reach has a code of `unreached`.
-type View { bytes: List<u8>, codes: Codes, end: Int }
+type View { bytes: List<u8>, codes: Codes, end: Int, start: ProofOnly<Trail> }
 
 const unreached: u8 = 0xff
 
@@ -96,7 +96,7 @@ fn Boards.notice(
   proved require sketch.plan == heap.layout.plan()
     and heap.is_fresh_copy_of(sketch.reading.position(sketch.plan))
   claim never panics
-  claim @are_valid(sketch.plan)
+  claim @are_valid(sketch.plan) and if @current is some(place) { @known[place].reading == reading }
 
   @likely_size = if cursor.last_id < least_board_objects { 0 } else { cursor.at }
   if @likely_size == 0 { return }
@@ -157,43 +157,165 @@ inline fn Sketch.load_board(edit self, board: Board) -> Cursor {
 
 // Writes the objects near the fixed roots until only unchanged parts of the board are waiting, and
 // then the rest from a view, which it makes if there isn't one. It may leave some to the caller.
-inline fn QuickNamer.write_board(edit self, place: Size, heap: ObjectHeap, edit walk: Walk) {
-  edit board = @boards.known[place]
+inline fn QuickNamer.write_board(
+  edit self,
+  place: Size,
+  heap: ObjectHeap,
+  edit walk: Walk,
+  edit trail: ProofOnly<Trail>,
+) {
+  spec graph = (old trail).graph
+
+  proved require @is_on_board(place, trail, walk)
+    and @sketch.has_listed_changes(heap)
+    and trail.draft.next == 0
+  claim never panics
+  claim terminates
+  claim trail.graph == graph
+    and @is_in_fixed_part(trail, walk)
+    and has_changed_only(@writer.out, old @writer.out, 0, region_size)
+
+  last_id = @boards.known[place].cursor.last_id
   first_code = walk.next
   var key: ViewKey = 0, code = first_code
   while code < walk.end {
+    invariant trail.graph == graph
+      and @is_on_board(place, trail, walk)
+      and has_changed_only(@writer.out, old @writer.out, 0, region_size)
+    invariant walk.next <= code <= min(walk.end, first_code + most_key_ids)
+      and key == key_of(trail.draft.numbered[..code - first_code])
+    invariant every id in trail.draft.numbered[trail.draft.next..code - first_code] {
+      id <= last_id
+    }
+
+    decreases one_byte - code
+
     if code - first_code == most_key_ids { return }
 
     id = @writer.queue[code]
+    prove id == trail.draft.numbered[code - first_code]
+    proof key_grows(trail.draft.numbered[..code - first_code], id)
+    spec keyed = trail.draft.numbered[..code - first_code] + [Int(id)]
     key = (key << 8) | u64(id)
     code += 1
-    if id > board.cursor.last_id or heap.differences[id] != 0 {
-      while walk.next < code { @writer.write_node(@sketch.nodes, edit @codes, edit walk) }
+    if id > last_id or heap.differences[id] != 0 {
+      while walk.next < code {
+        invariant trail.graph == graph
+          and @is_on_board(place, trail, walk)
+          and has_changed_only(@writer.out, old @writer.out, 0, region_size)
+        invariant walk.next <= code <= walk.end
+          and trail.draft.numbered[..code - first_code] == keyed
+        decreases code - walk.next
+
+        proof object_is_followed(trail.draft, graph)
+        @writer.write_node(@sketch.nodes, edit @codes, edit walk, trail)
+        prove trail.with_object().with_objects().draft == graph.fixed_part()
+        trail = proof_only(trail.with_object())
+        prove walk.at <= graph.fixed_part().bytes.size
+        prove @is_in_fixed_part(trail, walk)
+      }
     }
   }
 
+  proof key_grows(trail.draft.numbered, trail.draft.next)
   key = (key << 8) | u64(walk.next - first_code)
-  changed = @sketch.changed[..@sketch.changed_count]
-  if board.view_keys.find(key) is some(i) {
-    view = board.views[i]
-    if view.writes_any(changed, walk.next) { return }
-
-    @writer.out[walk.at..walk.at + view.bytes.size].copy_from(view.bytes)
-    for id in 0..one_byte { @codes[id] = min(@codes[id], view.codes[id]) }
-    walk = Walk { at: walk.at + view.bytes.size, next: view.end, end: view.end }
-  } else if board.views.size < max_views and @boards.bytes_used < max_board_bytes {
-    start = walk
-    while walk.next < walk.end { @writer.write_node(@sketch.nodes, edit @codes, edit walk) }
-
-    var view = View { bytes: [], codes: [unreached; one_byte], end: walk.end }
-    for id in @writer.queue[first_code..walk.end] { view.codes[id] = @codes[id] }
-    if view.writes_any(changed, start.next) { return }
-
-    view.bytes.extend(@writer.out[start.at..walk.at])
-    @boards.bytes_used += view_bytes + view.bytes.size
-    board.view_keys.push(key)
-    board.views.push(view)
+  if @boards.known[place].view_keys.find(key) is some(i) {
+    @write_view(place, i, edit walk, edit trail)
+  } else if @boards.known[place].views.size < max_views and @boards.bytes_used < max_board_bytes {
+    @make_view(place, key, first_code, edit walk, edit trail)
   }
+}
+
+// Finishes the walk from a view, unless that has an object which has changed.
+inline fn QuickNamer.write_view(
+  edit self,
+  place: Size,
+  i: Size,
+  edit walk: Walk,
+  edit trail: ProofOnly<Trail>,
+) {
+  proved require @is_on_board(place, trail, walk)
+    and @boards.known[place].view_keys.get(i) is some(key)
+    and trail.has_key(key)
+  claim never panics
+  claim terminates
+  claim trail.graph == (old trail).graph
+    and @is_in_fixed_part(trail, walk)
+    and has_changed_only(@writer.out, old @writer.out, 0, region_size)
+
+  view = @boards.known[place].views[i]
+  if view.writes_any(@sketch.changed[..@sketch.changed_count], walk.next) { return }
+
+  proof view_is_the_rest(
+    view,
+    @boards.known[place].view_keys[i],
+    @boards.known[place].reading.items,
+    @sketch,
+    trail,
+  )
+  @writer.out[walk.at..walk.at + view.bytes.size].copy_from(view.bytes)
+  for id in 0..one_byte {
+    invariant every other in 0..one_byte {
+      @codes[other]
+        == if other < id {
+          min((old @codes)[other], view.codes[other])
+        } else {
+          (old @codes)[other]
+        }
+    }
+
+    @codes[id] = min(@codes[id], view.codes[id])
+  }
+
+  walk = Walk { at: walk.at + view.bytes.size, next: view.end, end: view.end }
+  proof every_object_is_a_region(trail.graph)
+  proof view_has_the_codes(view, trail, old @codes, @codes)
+  trail = proof_only(Trail { ..trail.with_objects(), base: trail.with_objects().draft.next })
+}
+
+// Finishes the walk, and keeps that as a view unless it has an object which has changed.
+inline fn QuickNamer.make_view(
+  edit self,
+  place: Size,
+  key: ViewKey,
+  first_code: Int,
+  edit walk: Walk,
+  edit trail: ProofOnly<Trail>,
+) {
+  proved require @is_on_board(place, trail, walk)
+    and trail.has_key(key)
+    and first_code == trail.graph.first_code()
+  proved require @boards.bytes_used < max_board_bytes
+  proved require every id in trail.draft.numbered[trail.draft.next..] {
+    id < @boards.known[place].reading.items.size
+  }
+
+  claim never panics
+  claim terminates
+  claim trail.graph == (old trail).graph
+    and @is_in_fixed_part(trail, walk)
+    and has_changed_only(@writer.out, old @writer.out, 0, region_size)
+
+  start = walk
+  @writer.write_nodes(@sketch.nodes, edit @codes, edit walk, trail)
+  var view = View { bytes: [], codes: [unreached; one_byte], end: walk.end, start: trail }
+  proof objects_are_followed(trail.draft, trail.graph, none)
+  trail = proof_only(trail.with_objects())
+  for done, id in @writer.queue[first_code..walk.end] {
+    invariant view.has_codes(trail.draft.numbered[..done], first_code)
+
+    prove id == trail.draft.numbered[done]
+    view.codes[id] = @codes[id]
+  }
+
+  if view.writes_any(@sketch.changed[..@sketch.changed_count], start.next) { return }
+
+  view.bytes.extend(@writer.out[start.at..walk.at])
+  proof new_view_is_valid(view, key, @boards.known[place].reading, @sketch)
+  @boards.bytes_used += view_bytes + view.bytes.size
+  edit board = @boards.known[place]
+  board.view_keys.push(key)
+  board.views.push(view)
 }
 
 // The view's bytes are for the objects with codes from `first` on.

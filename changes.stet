@@ -91,9 +91,10 @@ inline fn Sketch.update(edit self, heap: ObjectHeap, small: SketchLayout) -> Boo
   claim never panics
   claim terminates
   claim @is_restored() and @keeps_originals()
-  claim if result { @mirrors(heap) }
+  claim if result { @mirrors(heap) and @has_listed_changes(heap) }
 
   for i in 0..@changed_count {
+    invariant @nodes[0] == Node {}
     invariant every id in 1..@reading.items.size {
       @changed[i..@changed_count].has(u8(id)) or @nodes[id].shows(@reading.items[id])
     }
@@ -155,6 +156,8 @@ inline fn Sketch.draw_changed(edit self, heap: ObjectHeap, small: SketchLayout) 
   claim if result {
     @has_ids(heap) and @has_ids_of(old self) and @has_drawn(heap, 1, @last_restored + 1)
   }
+
+  claim if result { @has_listed_changes(heap) }
 
   spec var done = 0
   for first in 0..one_byte by 64 {
@@ -289,7 +292,10 @@ inline fn Sketch.draw(
   }
 
   for i in 0..max_links {
-    invariant i <= shape.link_count and @has_ids(heap) and @has_ids_of(old self)
+    invariant i <= shape.link_count
+      and are_targets(targets, links, i)
+      and @has_ids(heap)
+      and @has_ids_of(old self)
     invariant every j in 0..max_links {
       if j < i { @stands_for(byte_of(links, j), item.links[j]) } else { byte_of(links, j) == 0 }
     }
@@ -302,6 +308,7 @@ inline fn Sketch.draw(
         == (byte_of(links, j) | (if j == i { link } else { 0 }))
     } by bits
 
+    proof one_more_target(targets, links, i, link)
     links |= u64(link) << (8 * i)
     targets |= id_bit(link)
   }

@@ -66,7 +66,7 @@ inline fn QuickNamer.probe(
 
   // The header and the root's link take a byte each.
   var walk = Walk { at: 2, next: written.end, end: written.end }
-  _ = @writer.mention(edit codes, edit walk, @sketch.roots[root])
+  _ = @writer.mention(edit codes, edit walk, @sketch.roots[root], proof_only(no_trail()))
   while walk.next < walk.end and walk.at < limit {
     node = @sketch.nodes[@writer.queue[walk.next]]
     edit least = @tangle.least[walk.next]
@@ -78,7 +78,8 @@ inline fn QuickNamer.probe(
     var links = u64(0)
     for i in 0..max_links {
       if i >= node.link_count { break }
-      links = (links <<% 8) | u64(@writer.mention(edit codes, edit walk, node.link(i)))
+      links = (links <<% 8)
+        | u64(@writer.mention(edit codes, edit walk, node.link(i), proof_only(no_trail())))
     }
 
     if not keep_least(edit least.links, links, edit order) { return :greater }

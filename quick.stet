@@ -14,6 +14,9 @@ type QuickNamer {
 }
   claim @sketch.signature.size == 0 or @sketch.signature == @sketch.plan.signature()
   claim @sketch.plan.is_valid() and @boards.are_valid(@sketch.plan)
+  claim if @sketch.last_restored > 0 and @boards.current is some(place) {
+    @boards.known[place].reading.items.is_prefix_of(@sketch.reading.items)
+  }
   claim if @sketch.last_restored > 0 { @sketch.is_restored() and @sketch.keeps_originals() }
 
 // Returns false, and leaves the heap alone, if the name needs the general reader.
@@ -65,24 +68,62 @@ simd fn QuickNamer.write_name(edit self, heap: ObjectHeap) -> Size? {
   proof signature_is_unique(@sketch.plan, heap.layout.plan())
   if not @sketch.update(heap, small) { return none }
 
-  fixed = @write_fixed_part(heap, small)
+  spec graph = @sketch.graph(heap)
+  proof sketch_is_the_heap(@sketch, heap, small)
+  fixed = @write_fixed_part(heap, small, proof_only(graph))
   if @sketch.was_apart and @write_apart(small, fixed) is some(size) { return size }
 
   @reusable = 0
   @write_tangle(small, fixed)
 }
 
-inline fn QuickNamer.write_fixed_part(edit self, heap: ObjectHeap, small: SketchLayout) -> Walk {
+inline fn QuickNamer.write_fixed_part(
+  edit self,
+  heap: ObjectHeap,
+  small: SketchLayout,
+  graph: ProofOnly<Graph>,
+) -> Walk {
+  proved require small.fits(graph.plan)
+    and @sketch.shows(graph)
+    and @sketch.has_kept_the_rest(graph)
+  proved require @sketch.has_listed_changes(heap) and @sketch.last_restored > 0
+  claim never panics
+  claim terminates
+  claim @has_fixed_part(graph, result)
+    and has_changed_only(@writer.out, old @writer.out, 0, region_size)
+
   // A plain assignment here makes the compiler copy the whole sketch first.
-  for id in 0..one_byte { @codes[id] = @sketch.first_codes[id] }
+  for id in 0..one_byte {
+    invariant every earlier in 0..id { @codes[earlier] == @sketch.first_codes[earlier] }
+
+    @codes[id] = @sketch.first_codes[id]
+  }
 
   first_code = 1 + small.shapes.size
   var walk = Walk { at: 0, next: first_code, end: first_code }
+  spec targets = graph.fixed_targets()
+  spec var trail = Trail { graph, draft: Draft {}, base: 0, region: range_list(0, graph.size()) }
+  proof every_object_is_a_region(graph)
   for root in set_bits(small.fixed_roots) {
-    @writer.write_root(edit @codes, edit walk, @sketch.roots[root])
+    invariant trail
+      == Trail { graph, draft: trail.draft, base: 0, region: range_list(0, graph.size()) }
+    invariant trail.is_written(@writer, @codes, walk)
+      and trail.draft.bytes.size == walk.at
+      and are_roots_left(_rest.rest, graph.plan, walk.at)
+    invariant trail.draft.with_links(graph, targets[walk.at..])
+      == Draft {}.with_links(graph, targets)
+    invariant has_changed_only(@writer.out, old @writer.out, 0, walk.at)
+
+    prove root == graph.plan.fixed_roots[walk.at]
+    @writer.write_root(edit @codes, edit walk, @sketch.roots[root], proof_only(trail))
+    spec trail = trail.with_link(@sketch.roots[root])
   }
 
-  if @boards.current is some(place) { @write_board(place, heap, edit walk) }
-  while walk.next < walk.end { @writer.write_node(@sketch.nodes, edit @codes, edit walk) }
+  prove walk.at == targets.size and trail.draft == Draft {}.with_links(graph, targets)
+  proof objects_are_short(trail.draft, graph, @sketch.nodes, none)
+  proof fixed_part_is_valid(graph)
+  var rest: ProofOnly<Trail> = proof_only(trail)
+  if @boards.current is some(place) { @write_board(place, heap, edit walk, edit rest) }
+  @writer.write_nodes(@sketch.nodes, edit @codes, edit walk, rest)
   walk
 }

@@ -30,6 +30,7 @@ type Node {
   value_size: ValueSize = 0,
   link_count: LinkCount = 0,
 }
+  claim are_targets(@targets, @links, @link_count)
 
 inline fn Node.link(self, i: Int) -> Id {
   claim if 0 <= i < max_links { result == byte_of(@links, i) % one_byte }
@@ -80,7 +81,10 @@ type Sketch {
     proof_only(Plan { kinds: [], fixed_roots: [], groups: [], root_groups: [] }),
   reading: ProofOnly<Reading> = proof_only(Reading { groups: [] }),
 }
-  claim @numbered[0] == 0 and @first_codes[0] == 0 and @name_size <= max_name_size
+  claim @nodes[0] == Node {}
+    and @numbered[0] == 0
+    and @first_codes[0] == 0
+    and @name_size <= max_name_size
 
 // A kind's layout, without any pointers to follow.
 type Shape {

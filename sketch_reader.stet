@@ -244,7 +244,9 @@ inline fn Sketch.read_node(
     invariant i <= shape.link_count and @is_in_step(cursor) and @reading.extends(valued)
     invariant @reading.after_links(@plan, @name, shape.link_count - i)
       == valued.after_links(@plan, @name, shape.link_count)
-    invariant @reading.links.size == i and packs(links, @reading.links)
+    invariant @reading.links.size == i
+      and packs(links, @reading.links)
+      and are_targets(targets, links, i)
     invariant @reading.values == valued.values
       and @reading.groups == valued.groups
       and @reading.items == valued.items
@@ -254,6 +256,7 @@ inline fn Sketch.read_node(
     spec before = @reading.links
     id = @follow(edit cursor, u8.wrap(codes >> (8 * i))) else return false
     proof packs_one_more(links, before, u64(id))
+    proof one_more_target(targets, links, i, id)
     links |= u64(id) << (8 * i)
     targets |= id_bit(id)
   }

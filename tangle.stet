@@ -221,8 +221,8 @@ inline fn QuickNamer.write_section(
 ) -> Offset {
   @writer.out[start] = @tangle.header(root, written)
   var walk = Walk { at: start + 1, next: written.end, end: written.end }
-  @writer.write_root(edit @codes, edit walk, @sketch.roots[root])
-  while walk.next < walk.end { @writer.write_node(@sketch.nodes, edit @codes, edit walk) }
+  @writer.write_root(edit @codes, edit walk, @sketch.roots[root], proof_only(no_trail()))
+  @writer.write_nodes(@sketch.nodes, edit @codes, edit walk, proof_only(no_trail()))
   written = Written { unwritten: written.unwritten & ~@tangle.reach[root], end: walk.end }
   walk.at
 }

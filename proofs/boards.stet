@@ -18,6 +18,11 @@ spec fn Board.is_valid(self, plan: Plan) -> Bool {
     and @reading.has_filled(plan, @roots)
     and @nodes.size == @reading.items.size
     and is_image(@reading.items, plan.kinds, @objects, @words)
+    and @views.size == @view_keys.size
+    and (every i, view in @views {
+      view.start.graph.plan == plan and view.is_valid(@view_keys[i], @reading.items)
+    })
+    and @nodes[0] == Node {}
     and @numbered[0] == 0
     and @first_codes[0] == 0
 }

@@ -189,6 +189,15 @@ spec fn Sketch.has_redrawn_below(self, heap: ObjectHeap, start: Sketch, done: In
     and @has_ids(heap)
     and @has_ids_of(start)
     and @changed_count <= done <= one_byte
+    and (every id in 0..done {
+      heap.differences[id] == 0 or @changed[..@changed_count].has(u8(id))
+    })
     and (every id in @changed[..@changed_count] { id < done and heap.differences[id] != 0 })
     and every id in 1..done { heap.differences[id] == 0 or @is_drawn(heap.position(), id) }
+}
+
+spec fn Sketch.has_listed_changes(self, heap: ObjectHeap) -> Bool {
+  every id in 0..one_byte {
+    (heap.differences[id] != 0) == @changed[..@changed_count].has(u8(id))
+  }
 }
