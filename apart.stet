@@ -40,9 +40,15 @@ inline fn QuickNamer.write_apart(edit self, small: SketchLayout, fixed: Walk) ->
     @parts.put(root, restored_name_at + start, restored_name_at + end)
   }
 
-  @parts.make_keys(stale, @writer.out)
+  @parts.make_keys(stale, @writer.out, proof_only(no_slots(0)))
   @reusable = untouched
-  @parts.join(small.loose_roots, small.root_count, edit @writer.out, fixed.at)
+  @parts.join(
+    small.loose_roots,
+    small.root_count,
+    edit @writer.out,
+    fixed.at,
+    proof_only(no_slots(0)),
+  )
 }
 
 // Writes a root's section and returns where it ends, or none if another has taken one of its

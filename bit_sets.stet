@@ -13,17 +13,25 @@ inline fn id_bit(id: Id) -> IdSet { u64(1) << (id % tangle_room) }
 
 // Tests at least `count` roots, in a few vector steps.
 inline fn roots_where(count: Int, test: fn(Slot) -> Bool) -> RootSet {
+  claim every root in 0..min(count, max_roots) { has_bit(result, root) == test(root) }
+
   var roots: RootSet = 0
   if count <= 8 {
     for k in 0..8 {
+      invariant every root in 0..max_roots { has_bit(roots, root) == (root < k and test(root)) }
+
       roots |= if test(k) { u32(1) << k } else { 0 }
     }
   } else if count <= 16 {
     for k in 0..16 {
+      invariant every root in 0..max_roots { has_bit(roots, root) == (root < k and test(root)) }
+
       roots |= if test(k) { u32(1) << k } else { 0 }
     }
   } else {
     for k in 0..max_roots {
+      invariant every root in 0..max_roots { has_bit(roots, root) == (root < k and test(root)) }
+
       roots |= if test(k) { u32(1) << k } else { 0 }
     }
   }

@@ -127,8 +127,8 @@ simd fn QuickNamer.write_roots(
     slots |= u32(1) << leader
   }
 
-  @parts.make_keys(slots, @writer.out)
-  @parts.join(slots, @tangle.root_count, edit @writer.out, to)
+  @parts.make_keys(slots, @writer.out, proof_only(no_slots(0)))
+  @parts.join(slots, @tangle.root_count, edit @writer.out, to, proof_only(no_slots(0)))
 }
 
 inline fn Tangle.cluster_of(self, leader: Slot, roots: RootSet, shared: IdSet) -> RootSet {
