@@ -96,6 +96,7 @@ fn Boards.notice(
   proved require sketch.plan == heap.layout.plan()
     and heap.is_fresh_copy_of(sketch.reading.position(sketch.plan))
   claim never panics
+  proved require sketch.history.fixed == reading
   claim @are_valid(sketch.plan) and if @current is some(place) { @known[place].reading == reading }
 
   @likely_size = if cursor.last_id < least_board_objects { 0 } else { cursor.at }

@@ -92,11 +92,12 @@ inline fn Sketch.update(edit self, heap: ObjectHeap, small: SketchLayout) -> Boo
   claim terminates
   claim @is_restored() and @keeps_originals()
   claim if result { @mirrors(heap) and @has_listed_changes(heap) }
+  claim if result { @has_touched_roots() and @has_touched_changes() }
 
   for i in 0..@changed_count {
     invariant @nodes[0] == Node {}
     invariant every id in 1..@reading.items.size {
-      @changed[i..@changed_count].has(u8(id)) or @nodes[id].shows(@reading.items[id])
+      @changed[i..@changed_count].has(u8(id)) or @is_original(@nodes[id], id)
     }
 
     @nodes[@changed[i]] = @saved_nodes[i]
@@ -112,7 +113,9 @@ inline fn Sketch.update_roots(edit self, heap: ObjectHeap, small: SketchLayout) 
   proved require @is_sketch_of(heap, small) and @has_ids(heap)
   claim never panics
   claim terminates
-  claim if result { @has_ids(heap) and @has_roots_of(heap) }
+  claim if result {
+    @has_ids(heap) and @has_roots_of(heap) and @has_touched_roots()
+  }
 
   var changed_roots: RootSet = 0
   for root, target in heap.roots[..small.root_count] {
@@ -135,6 +138,11 @@ inline fn Sketch.update_roots(edit self, heap: ObjectHeap, small: SketchLayout) 
   for root in set_bits(changed_roots) {
     invariant @has_ids(heap)
       and every other in heap.roots.size..64 { not has_bit(_rest.rest, other) }
+    invariant are_among(_rest.rest, changed_roots)
+    invariant every other in 0..max_roots {
+      has_bit(changed_roots, other) or @roots[other] == @restored_roots[other]
+    }
+
     invariant every other, target in heap.roots {
       has_bit(_rest.rest, other) or @stands_for(@roots[other], target)
     }
@@ -157,7 +165,11 @@ inline fn Sketch.draw_changed(edit self, heap: ObjectHeap, small: SketchLayout) 
     @has_ids(heap) and @has_ids_of(old self) and @has_drawn(heap, 1, @last_restored + 1)
   }
 
-  claim if result { @has_listed_changes(heap) }
+  claim if result {
+    @has_listed_changes(heap)
+      and @has_touched_changes()
+      and are_among(old @touched_roots, @touched_roots)
+  }
 
   spec var done = 0
   for first in 0..one_byte by 64 {

@@ -85,6 +85,8 @@ spec fn Reading.target_of(self, plan: Plan, root: Int) -> Int {
 spec fn Reading.comes_after(self, earlier: Reading, name: [u8]) -> Bool {
   earlier.at <= @at <= max(earlier.at, name.size)
     and @kinds.size - earlier.kinds.size <= @at - earlier.at
+    and earlier.kinds.is_prefix_of(@kinds)
+    and earlier.items.is_prefix_of(@items)
 }
 
 spec fn first_reading(plan: Plan) -> Reading {

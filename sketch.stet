@@ -80,6 +80,7 @@ type Sketch {
   plan: ProofOnly<Plan> =
     proof_only(Plan { kinds: [], fixed_roots: [], groups: [], root_groups: [] }),
   reading: ProofOnly<Reading> = proof_only(Reading { groups: [] }),
+  history: ProofOnly<History> = proof_only(History { fixed: Reading { groups: [] }, visits: [] }),
 }
   claim @nodes[0] == Node {}
     and @numbered[0] == 0
@@ -132,7 +133,9 @@ fn SketchLayout.of(
   var loose_roots: RootSet = 0, root_groups = [u8(0); max_roots]
   var signature = [u8(root_count)] + List.filled(root_count, u8(0))
   for group, roots in groups {
-    invariant signature.size == 1 + root_count and signature[0] == root_count
+    invariant signature.size == 1 + root_count
+      and signature[0] == root_count
+      and has_only_below(loose_roots, root_count)
     invariant every root, its_group in plan.root_groups {
       is_done = no_group < its_group < group
       has_bit(loose_roots, root) == is_done
@@ -141,7 +144,9 @@ fn SketchLayout.of(
     }
 
     for i, root in roots {
-      invariant signature.size == 1 + root_count and signature[0] == root_count
+      invariant signature.size == 1 + root_count
+        and signature[0] == root_count
+        and has_only_below(loose_roots, root_count)
       invariant every other, its_group in plan.root_groups {
         is_done = no_group < its_group < group or roots[..i].has(other)
         has_bit(loose_roots, other) == is_done

@@ -60,7 +60,10 @@ simd fn Sketch.read_sections(
   claim never panics
   claim terminates
   claim if result {
-    @has_read() and @reading.extends(old @reading) and fixed.at <= @name_size
+    @has_read()
+      and @history.fixed == old @reading
+      and @reading.extends(old @reading)
+      and fixed.at <= @name_size
   } else {
     @last_restored == old @last_restored
   }
@@ -69,6 +72,8 @@ simd fn Sketch.read_sections(
   @was_apart = true
   spec first = @reading
   spec count = layout.fixed_roots.size
+  @history =
+    proof_only(History { fixed: first, visits: range_list(0, layout.root_count).map(_ => none) })
   for done in layout.fixed_roots.size..layout.root_count {
     invariant @is_between_sections(cursor)
       and @reading.extends(first)
@@ -77,6 +82,8 @@ simd fn Sketch.read_sections(
       == first.after_sections(@plan, @name, first.numbered.size, layout.root_count - count)
     invariant every group, roots in @reading.groups { roots_read[group] == roots.size }
     invariant cursor.root_bytes() <= 2 * done
+    invariant @history.fixed == first and @has_history() and @history.is_up_to(@reading, @plan)
+    invariant every id in 1..@reading.items.size { @history.marks(@plan, @nodes[id], id) }
 
     spec before = @reading
     start = cursor.at
@@ -104,10 +111,17 @@ simd fn Sketch.read_sections(
     if not @read_nodes(small, edit cursor, u32(1) << root) { return false }
     prove before.after_section(@plan, @name, first.numbered.size) == @reading
     @sections[root] = Span { start, end: cursor.at }
+    spec visit = Visit { from: before, to: @reading }
+    @history = proof_only(History { ..@history, visits: @history.visits.with_item_at(root, visit) })
+    prove @has_visit(root, visit)
   }
 
   if cursor.at != @name_size { return false }
   proof groups_are_full(@reading.groups, @plan.groups)
+  prove every root, group in @plan.root_groups {
+    group == no_group or @plan.groups[group].has(root) and @history.visit(root) is not none
+  }
+
   proof same_fixed_part(@plan, @name, @name[..@name_size], @name_size)
   proof same_sections(
     first,
@@ -170,8 +184,13 @@ inline fn Sketch.read_nodes(
       and @has_read_nodes(cursor, old @reading, old cursor)
   }
 
+  claim if result {
+    are_marked(@nodes, old @nodes, old cursor.filled, cursor.filled, sections)
+  }
+
   while cursor.filled < cursor.last_id {
     invariant @has_read_nodes(cursor, old @reading, old cursor)
+    invariant are_marked(@nodes, old @nodes, old cursor.filled, cursor.filled, sections)
     invariant @reading.after_objects(@plan, @name) == expected
     decreases one_byte - cursor.filled
 
@@ -183,6 +202,7 @@ inline fn Sketch.read_nodes(
     shape = small.shapes[kind_of(first_code)]
     loop {
       invariant @has_read_nodes(cursor, old @reading, old cursor)
+      invariant are_marked(@nodes, old @nodes, old cursor.filled, cursor.filled, sections)
       invariant @reading.after_objects(@plan, @name) == expected
       invariant filled <= cursor.filled < cursor.last_id
         and @first_codes[cursor.filled + 1] == first_code
@@ -219,6 +239,10 @@ inline fn Sketch.read_node(
     (old @reading).after_object(@plan, @name) == @reading
       and @has_read_nodes(cursor, old @reading, old cursor)
       and cursor.filled == old cursor.filled + 1
+  }
+
+  claim if result {
+    are_marked(@nodes, old @nodes, old cursor.filled, cursor.filled, sections)
   }
 
   bytes = @name[cursor.at..cursor.at + max_node_bytes]

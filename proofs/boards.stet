@@ -22,6 +22,8 @@ spec fn Board.is_valid(self, plan: Plan) -> Bool {
     and (every i, view in @views {
       view.start.graph.plan == plan and view.is_valid(@view_keys[i], @reading.items)
     })
+    and is_unpadded(@bytes, @bytes.size)
+    and @reading.is_marked_fixed(plan, @nodes)
     and @nodes[0] == Node {}
     and @numbered[0] == 0
     and @first_codes[0] == 0

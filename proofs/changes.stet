@@ -108,10 +108,10 @@ proof fn unmarked_is_unchanged(heap: ObjectHeap, restored: Position, index: Int)
 spec fn Sketch.keeps_originals(self) -> Bool {
   @reading.items.size == @last_restored + 1
     and (every i, id in @changed[..@changed_count] {
-      1 <= id <= @last_restored and @saved_nodes[i].shows(@reading.items[id])
+      1 <= id <= @last_restored and @is_original(@saved_nodes[i], id)
     })
     and every id in 1..@reading.items.size {
-      @changed[..@changed_count].has(u8(id)) or @nodes[id].shows(@reading.items[id])
+      @changed[..@changed_count].has(u8(id)) or @is_original(@nodes[id], id)
     }
 }
 
@@ -188,6 +188,8 @@ spec fn Sketch.has_redrawn_below(self, heap: ObjectHeap, start: Sketch, done: In
     and @keeps_originals()
     and @has_ids(heap)
     and @has_ids_of(start)
+    and are_among(start.touched_roots, @touched_roots)
+    and @has_touched_changes()
     and @changed_count <= done <= one_byte
     and (every id in 0..done {
       heap.differences[id] == 0 or @changed[..@changed_count].has(u8(id))

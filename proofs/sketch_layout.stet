@@ -3,6 +3,7 @@ part of heapname
 
 spec fn SketchLayout.fits(self, plan: Plan) -> Bool {
   @signature == plan.signature()
+    and has_only_below(@loose_roots, @root_count)
     and @root_count == plan.root_groups.size
     and @group_count == plan.groups.size
     and @shapes.size == plan.kinds.size

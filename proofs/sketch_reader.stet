@@ -42,7 +42,9 @@ spec fn Reading.is_kept_in(
 }
 
 spec fn Sketch.is_in_step(self, cursor: Cursor) -> Bool {
-  cursor.is_at(@reading, @plan) and @reading.is_kept_in(@plan, @nodes, @first_codes, @numbered)
+  is_unpadded(@name, cursor.at)
+    and cursor.is_at(@reading, @plan)
+    and @reading.is_kept_in(@plan, @nodes, @first_codes, @numbered)
 }
 
 // All the objects that have been mentioned have been read, and the roots are in their places.
@@ -70,6 +72,7 @@ spec fn are_roots_left(bits: u64, plan: Plan, done: Int) -> Bool {
 spec fn Sketch.has_fixed_part(self, cursor: Cursor) -> Bool {
   after_fixed_part(@plan, @name) == @reading
     and cursor.ends_fixed_part(@reading, @plan)
+    and @reading.is_marked_fixed(@plan, @nodes)
     and @is_between_sections(cursor)
 }
 
@@ -91,7 +94,9 @@ spec fn Sketch.has_read_nodes(self, cursor: Cursor, earlier: Reading, start: Cur
 
 // The sketch has read all of its name.
 spec fn Sketch.has_read(self) -> Bool {
-  @is_restored() and @reading.is_kept_in(@plan, @nodes, @first_codes, @numbered)
+  @is_restored()
+    and (every id in 1..@reading.items.size { @is_original(@nodes[id], id) })
+    and @reading.is_kept_in(@plan, @nodes, @first_codes, @numbered)
 }
 
 // The part of that which stays true when the sketch is redrawn.
@@ -99,6 +104,8 @@ spec fn Sketch.is_restored(self) -> Bool {
   parse(@plan, @name[..@name_size]) == @reading.position(@plan)
     and @reading.is_complete(@plan)
     and @reading.has_codes(@first_codes)
+    and @has_history()
+    and @history.is_whole(@plan, @name_size)
     and @reading.has_filled(@plan, @restored_roots)
     and @reading.items.size == @last_restored + 1 <= one_byte - @plan.kinds.size
 }
