@@ -46,6 +46,7 @@ fn set_bits(mask: u64) -> SetBits { SetBits { rest: mask } }
 
 SetBits is Iterator {
   inline fn next(edit self) -> masks.Lane64? {
+    claim result is none or @rest < old @rest
     claim match result {
       none => old @rest == 0 and @rest == 0
       some(bit) => has_bit(old @rest, bit)

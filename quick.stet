@@ -21,8 +21,10 @@ type QuickNamer {
 
 // Returns false, and leaves the heap alone, if the name needs the general reader.
 simd fn QuickNamer.restore(edit self, name: [u8], edit heap: ObjectHeap) -> Bool {
+  proved require @can_reuse()
   claim never panics
   claim terminates
+  claim @can_reuse()
   claim if result { heap.was_restored_from(name, old heap) } else { identical(heap, old heap) }
 
   small = heap.layout.sketch else return false
@@ -63,6 +65,8 @@ simd fn QuickNamer.restore(edit self, name: [u8], edit heap: ObjectHeap) -> Bool
 
 // Writes the heap's name and returns its size, or none if it needs the general copier.
 simd fn QuickNamer.write_name(edit self, heap: ObjectHeap) -> Size? {
+  proved require @can_reuse()
+
   small = heap.layout.sketch else return none
   if not @sketch.is_origin_of(heap, small) { return none }
   proof signature_is_unique(@sketch.plan, heap.layout.plan())
@@ -71,7 +75,9 @@ simd fn QuickNamer.write_name(edit self, heap: ObjectHeap) -> Size? {
   spec graph = @sketch.graph(heap)
   proof sketch_is_the_heap(@sketch, heap, small)
   fixed = @write_fixed_part(heap, small, proof_only(graph))
-  if @sketch.was_apart and @write_apart(small, fixed) is some(size) { return size }
+  if @sketch.was_apart and @write_apart(small, fixed, proof_only(graph)) is some(size) {
+    return size
+  }
 
   @reusable = 0
   @write_tangle(small, fixed)
