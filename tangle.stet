@@ -149,7 +149,7 @@ inline fn QuickNamer.write_cluster(
   to: Offset,
   free: Int,
 ) -> Offset? {
-  candidates = @rarest_roots(cluster, written)
+  candidates = @rarest_roots(cluster, written, proof_only(no_trail().graph.first_stage()))
   if not candidates.is_power_of_two() {
     return @write_least(cluster, candidates, shared, written, to, free)
   }
