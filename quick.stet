@@ -80,7 +80,7 @@ simd fn QuickNamer.write_name(edit self, heap: ObjectHeap) -> Size? {
   }
 
   @reusable = 0
-  @write_tangle(small, fixed)
+  @write_tangle(small, fixed, proof_only(graph))
 }
 
 inline fn QuickNamer.write_fixed_part(

@@ -2,11 +2,6 @@
 // roots in first place as `Stage.candidates`.
 part of heapname
 
-// Whether an object is reachable from a root at all.
-spec fn Graph.leads_to(self, root: Int, id: Int) -> Bool {
-  Stage { graph: self, fixed_count: 0, kept: [] }.section(root).numbered.has(id)
-}
-
 spec fn Graph.lead_bytes(self, root: Int) -> List<u8> {
   item = @item(@target(root))
   [u8.wrap(@group(root)), u8.wrap(unmentioned + 1 + item.kind)] + encoded(item.values)
@@ -31,10 +26,6 @@ spec fn Tangle.has_lead(self, graph: Graph, root: Int) -> Bool {
     and (graph.target(root) == no_object
       or graph.fixed_part().numbered.has(graph.target(root))
       or begins_with(u64(lead), 8, graph.lead_bytes(root)))
-}
-
-spec fn Graph.has_reach(self, root: Int, reach: u64) -> Bool {
-  every id in 1..tangle_room { has_bit(reach, id) == @leads_to(root, id) }
 }
 
 spec fn Written.fits(self, stage: Stage) -> Bool {
