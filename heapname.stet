@@ -32,7 +32,7 @@ part proofs/twins
 part proofs/rarest
 part proofs/clusters
 part proofs/drawing, proofs/views, proofs/bit_sets, proofs/parts, proofs/sections
-part proofs/room, proofs/apart, proofs/probes, proofs/reach
+part proofs/room, proofs/apart, proofs/probes, proofs/reach, proofs/sharing
 part proofs/heap, proofs/reader, proofs/sketch_layout, proofs/numbers, proofs/sketch_reader
 part proofs/prefixes, proofs/boards, proofs/changes
 

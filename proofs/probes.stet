@@ -16,22 +16,29 @@ spec fn Tangle.fits(self, graph: Graph) -> Bool {
     and @region_size == max_node_bytes * graph.size() + 2 * @root_count + block_size
     and every root, group in graph.plan.root_groups {
       group == no_group
-        or @groups[root] == group and @has_lead(graph, root) and graph.has_reach(root, @reach[root])
+        or @groups[root] == group
+          and graph.has_lead(root, @leads[root])
+          and graph.has_reach(root, @reach[root])
     }
 }
 
-spec fn Tangle.has_lead(self, graph: Graph, root: Int) -> Bool {
-  @leads.get(root) is some(lead)
-    and lead >= 0
-    and (graph.target(root) == no_object
-      or graph.fixed_part().numbered.has(graph.target(root))
-      or begins_with(u64(lead), 8, graph.lead_bytes(root)))
+spec fn Graph.has_lead(self, root: Int, lead: Int) -> Bool {
+  opaque
+
+  0 <= lead <= Int.max_value()
+    and (@target(root) == no_object
+      or @fixed_part().numbered.has(@target(root))
+      or begins_with(u64(lead), 8, @lead_bytes(root)))
+}
+
+spec fn Stage.has_left(self, unwritten: u64) -> Bool {
+  every id in 0..@graph.size() {
+    is_set(unwritten, id) == (id != no_object and not @kept.has(id))
+  }
 }
 
 spec fn Written.fits(self, stage: Stage) -> Bool {
-  @end == stage.graph.first_code() + stage.kept.size and every id in 0..stage.graph.size() {
-    is_set(@unwritten, id) == (id != no_object and not stage.kept.has(id))
-  }
+  @end == stage.graph.first_code() + stage.kept.size and stage.has_left(@unwritten)
 }
 
 spec fn Stage.is_in_tangle(self) -> Bool {
@@ -155,6 +162,8 @@ proof fn leads_sort_probes(
     graph.drafts_are_level(stage.opening(a), stage.opening(b))
   }
 
+  unfold graph.has_lead(a, tangle.leads[a])
+  unfold graph.has_lead(b, tangle.leads[b])
   probe_begins_with_its_lead(stage, nodes, a, limit)
   probe_begins_with_its_lead(stage, nodes, b, limit)
   section_is_valid(stage, a)
