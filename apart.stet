@@ -39,7 +39,7 @@ inline fn QuickNamer.write_apart(
   claim never panics
   claim terminates
   claim if result is some(size) {
-    size <= buffer_size and @writer.out[..size] == graph.name() and @can_reuse()
+    size <= scratch_end and @writer.out[..size] == graph.name() and @can_reuse()
   } else {
     has_changed_only(@writer.out, old @writer.out, region_size, scratch_end)
   }

@@ -32,7 +32,7 @@ part proofs/twins
 part proofs/rarest
 part proofs/clusters
 part proofs/drawing, proofs/views, proofs/bit_sets, proofs/parts, proofs/sections
-part proofs/room, proofs/apart, proofs/probes, proofs/reach, proofs/sharing
+part proofs/room, proofs/apart, proofs/probes, proofs/reach, proofs/sharing, proofs/tangle
 part proofs/heap, proofs/reader, proofs/sketch_layout, proofs/numbers, proofs/sketch_reader
 part proofs/prefixes, proofs/boards, proofs/changes
 
@@ -53,18 +53,35 @@ pub type Collector {
   // copies, on top of its caller's.
   pending: List<PendingRoot> = [],
 }
+  claim if @quick is some(quick) { quick.can_reuse() }
 
 pub fn Collector.new() -> Collector { Collector {} }
 
 // Returns the heap's name, which is borrowed until the collector's next call. Names can be compared
 // only if their heaps have the same schema.
 pub fn Collector.collect(edit self, heap: ObjectHeap) -> edit [u8] {
-  if edit @quick is some(quick) and quick.write_name(heap) is some(size) {
+  if @write_either_way(heap) is some(size) and edit @quick is some(quick) {
     return quick.writer.out[..size]
   }
 
-  @write_name(heap)
   @copier.out.bytes[..@copier.out.size]
+}
+
+// Returns the name's size if the quick code wrote it. Whichever does, and whatever came before,
+// it's the name that naming.stet defines.
+inline fn Collector.write_either_way(edit self, heap: ObjectHeap) -> Size? {
+  claim never panics except [too_many_groups, "deep recursion"]
+  claim terminates
+  claim match result {
+    some(size) => @quick is some(quick)
+      and size <= scratch_end
+      and quick.writer.out[..size] == heap.graph().name()
+    none => @copier.out.contents() == heap.graph().name()
+  }
+
+  if edit @quick is some(quick) and quick.write_name(heap) is some(size) { return size }
+  @write_name(heap)
+  none
 }
 
 // The general code, which leaves the name in the copier's output.

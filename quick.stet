@@ -66,6 +66,12 @@ simd fn QuickNamer.restore(edit self, name: [u8], edit heap: ObjectHeap) -> Bool
 // Writes the heap's name and returns its size, or none if it needs the general copier.
 simd fn QuickNamer.write_name(edit self, heap: ObjectHeap) -> Size? {
   proved require @can_reuse()
+  claim never panics except ["deep recursion"]
+  claim terminates
+  claim @can_reuse()
+  claim if result is some(size) {
+    size <= scratch_end and @writer.out[..size] == heap.graph().name()
+  }
 
   small = heap.layout.sketch else return none
   if not @sketch.is_origin_of(heap, small) { return none }

@@ -276,14 +276,3 @@ proof fn every_object_is_a_region(graph: Graph) {
 
   prove every id in 0..graph.size() { region[id] == id and region.has(id) }
 }
-
-// This stands in for the tangle's trails, until that's proved too.
-spec fn no_trail() -> Trail {
-  plan = Plan { kinds: [], fixed_roots: [], groups: [], root_groups: [] }
-  Trail {
-    graph: Graph { plan, position: Position { items: [Item {}], roots: [] } },
-    draft: Draft {},
-    base: 0,
-    region: [],
-  }
-}

@@ -24,7 +24,8 @@ spec fn Shape.fits(self, kind: KindLayout) -> Bool {
   @field_count == kind.fields.size
     and @value_count == kind.values.size
     and @link_count == kind.links.size
-    and @value_mask == low_bytes(@value_count)
+    and @value_mask
+      == if @value_count == 8 { u64.max_value() } else { (u64(1) << (8 * Int(@value_count))) - 1 }
     and (every i, field in kind.values { @value_fields[i] == field })
     and every i, field in kind.links { @link_fields[i] == field }
 }
