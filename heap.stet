@@ -52,6 +52,8 @@ type KindLayout {
   claim @values.size + @links.size <= @fields.size
 
 fn Layout.new(schema: Schema) -> Layout {
+  claim result.plan().follows(schema)
+
   var groups = List<List<Size>>(), numbers = Map<Int, Size>()
   spec var root_groups: List<Int> = []
   for position, root in schema.roots {
@@ -59,6 +61,14 @@ fn Layout.new(schema: Schema) -> Layout {
     invariant every i, group in root_groups { (group == no_group) == (schema.roots[i] is :fixed) }
     invariant every _, number in numbers { number < groups.size }
     invariant are_groups(groups, root_groups)
+    invariant every i, number in root_groups {
+      if schema.roots[i] is :interchangeable(group) { numbers.get(group) == number }
+    }
+
+    invariant every a, number in numbers {
+      every b, other in numbers { a == b or number != other }
+    }
+
     invariant schema.roots[..position].count(role => role == Root.fixed)
         + groups.sum(roots => roots.size)
       == position
@@ -135,6 +145,8 @@ pub type ObjectHeap {
 
 // Makes a heap with no objects, and with every root empty.
 pub fn ObjectHeap.new(schema: Schema) -> ObjectHeap {
+  claim result.layout.plan().follows(schema)
+
   ObjectHeap {
     layout: Frozen.of(Layout.new(schema)),
     objects: [placeholder],
@@ -170,25 +182,47 @@ pub fn ObjectHeap.add(edit self, kind: Int) -> Ref {
   Ref { index: @objects.size - 1 }
 }
 
-pub fn ObjectHeap.kind(self, object: Ref) -> Size { @objects[object.index].kind }
+pub fn ObjectHeap.kind(self, object: Ref) -> Size {
+  claim result == @graph().item(object.index).kind
+
+  @objects[object.index].kind
+}
 
 pub fn ObjectHeap.value(self, object: Ref, field: Int) -> Int {
+  claim every i, place in @kind_of(object).values {
+    if place == field { result == @graph().item(object.index).values[i] }
+  }
+
   @words[@locate(object, field, is_link: false).0]
 }
 
 pub fn ObjectHeap.set_value(edit self, object: Ref, field: Int, value: Int) {
+  claim @value(object, field) == value and @has_changed_only(old self, object, field)
+
   @store(object, field, value, is_link: false)
 }
 
 pub fn ObjectHeap.link(self, object: Ref, field: Int) -> Ref? {
+  claim every i, place in @kind_of(object).links {
+    if place == field {
+      (result?.index else no_object) == @graph().item(object.index).links[i]
+    }
+  }
+
   to_ref(@words[@locate(object, field, is_link: true).0])
 }
 
 pub fn ObjectHeap.set_link(edit self, object: Ref, field: Int, target: Ref?) {
+  claim @link(object, field) == target and @has_changed_only(old self, object, field)
+
   @store(object, field, @to_word(target), is_link: true)
 }
 
-pub fn ObjectHeap.root(self, root: Int) -> Ref? { to_ref(@roots[root]) }
+pub fn ObjectHeap.root(self, root: Int) -> Ref? {
+  claim (result?.index else no_object) == @graph().target(root)
+
+  to_ref(@roots[root])
+}
 
 pub fn ObjectHeap.set_root(edit self, root: Int, target: Ref?) { @roots[root] = @to_word(target) }
 

@@ -1,6 +1,17 @@
 // What a heap and a name each mean. Only claims use this, so none of it is built.
 part of heapname
 
+// The tables have the schema's fields, and two roots have one group just if the schema says so.
+spec fn Plan.follows(self, schema: Schema) -> Bool {
+  @kinds.map(kind => kind.fields) == schema.kinds
+    and @root_groups.size == schema.roots.size
+    and every a, group in @root_groups {
+      (group == no_group) == (schema.roots[a] is :fixed) and every b, other in @root_groups {
+        (group == other) == (schema.roots[a] == schema.roots[b])
+      }
+    }
+}
+
 // An object, without its ignored fields. A link is an index in a position's items, or 0 for none.
 spec data Item { kind: Int = 0, values: List<Int> = [], links: List<Int> = [] }
 
@@ -17,6 +28,23 @@ spec fn ObjectHeap.position(self) -> Position {
     items: [Item {}] + @objects[1..].map(object => item_of(@layout.kinds, object, @words)),
     roots: @roots,
   }
+}
+
+spec fn ObjectHeap.kind_of(self, object: Ref) -> KindLayout {
+  require object.index < @objects.size
+
+  @layout.kinds[@objects[object.index].kind]
+}
+
+// Every other field of every object is as it was, and so are the roots.
+spec fn ObjectHeap.has_changed_only(self, earlier: ObjectHeap, object: Ref, field: Int) -> Bool {
+  @layout.plan() == earlier.layout.plan()
+    and @objects == earlier.objects
+    and @roots == earlier.roots
+    and every index in 1..@objects.size, other in 0..@layout.kinds[@objects[index].kind].fields.size {
+      index == object.index and other == field
+        or @words[@objects[index].start + other] == earlier.words.get(@objects[index].start + other)
+    }
 }
 
 spec fn item_of(kinds: [KindLayout], object: Object, words: [Int]) -> Item {

@@ -109,7 +109,7 @@ fn Collector.find_clusters(edit self, heap: ObjectHeap, first: Size) -> ProofOnl
   for i in first..@pending.size {
     invariant search.stage == stage and search.rings.first == first and search.rings.ranks.size == i
     invariant search.has_found(@pending, @copier.copying(), all, i)
-      and @is_searching(old self, heap, first)
+      and @is_searching(old self, first)
 
     spec (earlier, then) = (@pending, @copier.copying())
     prove (old self).top(first)[i - first].index == @pending[i].index

@@ -22,7 +22,7 @@ spec fn QuickNamer.has_restored_span(self, root: Slot) -> Bool {
 
 // These roots have taken just what they reach, so no two of them share.
 spec fn Taken.is_for(self, stage: Stage, roots: [Bool], nodes: [Node; one_byte]) -> Bool {
-  (every id, root in @by { root == 0 or is_in(root - 1, roots) })
+  (every root in @by { root == 0 or is_in(root - 1, roots) })
     and every root in 0..roots.size, id in 0..one_byte {
       if roots[root] and stage.reaches(root, id) {
         @by[id] == root + 1 and are_among(nodes[id].sections, @sections)

@@ -418,7 +418,7 @@ proof fn rings_are_clusters(search: Search, roots: [PendingRoot], now: Copying) 
     root_stays_in_its_region(search, roots, now, all, first + j)
   }
 
-  prove every i, root in pending, k, part in parts {
+  prove every root in pending, k, part in parts {
     is_in(root.index, part) == (root.leader == first + k)
   }
 
@@ -499,7 +499,7 @@ proof fn sorted_clusters_are_the_name(
 }
 
 // It has only written sections, and linked the same roots.
-spec fn Collector.is_searching(self, earlier: Collector, heap: ObjectHeap, first: Int) -> Bool {
+spec fn Collector.is_searching(self, earlier: Collector, first: Int) -> Bool {
   @copier.fixed_count == earlier.copier.fixed_count
     and are_same_roots(@pending, earlier.pending)
     and 0 <= first <= @pending.size
