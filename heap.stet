@@ -197,7 +197,7 @@ pub fn ObjectHeap.value(self, object: Ref, field: Int) -> Int {
 }
 
 pub fn ObjectHeap.set_value(edit self, object: Ref, field: Int, value: Int) {
-  claim @value(object, field) == value and @has_changed_only(old self, object, field)
+  claim @has_stored(old self, object, field, value)
 
   @store(object, field, value, is_link: false)
 }
@@ -213,7 +213,7 @@ pub fn ObjectHeap.link(self, object: Ref, field: Int) -> Ref? {
 }
 
 pub fn ObjectHeap.set_link(edit self, object: Ref, field: Int, target: Ref?) {
-  claim @link(object, field) == target and @has_changed_only(old self, object, field)
+  claim @has_stored(old self, object, field, target?.index else no_object)
 
   @store(object, field, @to_word(target), is_link: true)
 }

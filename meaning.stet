@@ -36,14 +36,24 @@ spec fn ObjectHeap.kind_of(self, object: Ref) -> KindLayout {
   @layout.kinds[@objects[object.index].kind]
 }
 
-// Every other field of every object is as it was, and so are the roots.
-spec fn ObjectHeap.has_changed_only(self, earlier: ObjectHeap, object: Ref, field: Int) -> Bool {
+// This field has the word. Every other field of every object is as it was, and so are the roots.
+spec fn ObjectHeap.has_stored(
+  self,
+  earlier: ObjectHeap,
+  object: Ref,
+  field: Int,
+  word: Int,
+) -> Bool {
   @layout.plan() == earlier.layout.plan()
     and @objects == earlier.objects
     and @roots == earlier.roots
     and every index in 1..@objects.size, other in 0..@layout.kinds[@objects[index].kind].fields.size {
-      index == object.index and other == field
-        or @words[@objects[index].start + other] == earlier.words.get(@objects[index].start + other)
+      at = @objects[index].start + other
+      if index == object.index and other == field {
+        @words[at] == word
+      } else {
+        earlier.words.get(at) == @words[at]
+      }
     }
 }
 

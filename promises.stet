@@ -1,5 +1,111 @@
-// The promises of SPEC.md, as claims.
+// The promises of SPEC.md, as claims. The first three functions make the calls that each promise is
+// about, so they hold for any collectors, whatever those have done before. Nothing needs to call
+// them.
 part of heapname
+
+// Two heaps give the same bytes exactly when they match.
+pub fn have_one_name(
+  edit collector: Collector,
+  a: ObjectHeap,
+  edit other: Collector,
+  b: ObjectHeap,
+) -> Bool {
+  claim if a.matches(b) { result }
+  claim if a.is_comparable_to(b) { result == a.matches(b) }
+  claim never panics except [too_many_groups, "deep recursion"]
+  claim terminates
+
+  proof if a.matches(b) { matching_positions_have_one_name(a.graph(), b.graph()) }
+  proof if a.is_comparable_to(b) and a.graph().name() == b.graph().name() {
+    heaps_with_one_name_match(a, b)
+  }
+
+  collector.collect(a) == other.collect(b)
+}
+
+// Restoring a result always works, and gives a heap that matches and has identical bytes.
+pub fn survives_a_round_trip(
+  edit collector: Collector,
+  heap: ObjectHeap,
+  edit other: Collector,
+  edit restored: ObjectHeap,
+) -> Bool fails Damaged {
+  claim if heap.is_comparable_to(old restored) { succeeds and result and restored.matches(heap) }
+
+  proof if heap.is_comparable_to(restored) {
+    modest_heap_is_writable(heap)
+    a_name_reads_back(heap.graph())
+  }
+
+  name = copy collector.collect(heap)
+  other.restore(name, edit restored)
+  other.collect(restored) == name
+}
+
+// One shared object is never confused with two equal copies. Take any two roots of a heap, and any
+// paths of links from them. A heap with the same name has two roots, in the same groups, from which
+// those paths meet if and only if they do here. Their ends have the same kinds and values too.
+pub proof fn sharing_is_never_confused(
+  a: ObjectHeap,
+  b: ObjectHeap,
+  x: Int,
+  y: Int,
+  from_x: [Int],
+  from_y: [Int],
+) {
+  spec (here, there) = (a.graph(), b.graph())
+  spec (p, q) = (here.end_of(x, from_x), here.end_of(y, from_y))
+
+  require a.is_comparable_to(b),
+    here.name() == there.name(),
+    0 <= min(x, y),
+    max(x, y) < a.roots.size
+
+  claim any u in 0..b.roots.size, v in 0..b.roots.size {
+    here.may_trade(x, u)
+      and here.may_trade(y, v)
+      and (x == y) == (u == v)
+      and (p == q) == (there.end_of(u, from_x) == there.end_of(v, from_y))
+      and here.item(p).is_like(there.item(there.end_of(u, from_x)))
+  }
+
+  heaps_with_one_name_match(a, b)
+  prove every how: Match {
+    if how.shows_match(here, there) {
+      (u, v) = (how.roots.to[x], how.roots.to[y])
+      how.objects.pairs(p, there.end_of(u, from_x))
+        and how.objects.pairs(q, there.end_of(v, from_y))
+    }
+  } by {
+    if how.shows_match(here, there) {
+      paths_stay_paired(how, here, there, x, from_x)
+      paths_stay_paired(how, here, there, y, from_y)
+    }
+  }
+}
+
+pub spec fn ObjectHeap.matches(self, other: ObjectHeap) -> Bool { @graph().matches(other.graph()) }
+
+// They have the same schema, and neither has over 2^31 objects, kinds or groups of roots.
+pub spec fn ObjectHeap.is_comparable_to(self, other: ObjectHeap) -> Bool {
+  @layout.plan() == other.layout.plan()
+    and max(max(@objects.size, other.objects.size), max(@layout.kinds.size, @layout.groups.size))
+      <= 1 << 31
+}
+
+spec fn Graph.may_trade(self, root: Int, other: Int) -> Bool {
+  root == other or @group(root) != no_group and @group(root) == @group(other)
+}
+
+spec fn Item.is_like(self, other: Item) -> Bool { @kind == other.kind and @values == other.values }
+
+// Where a path leads. Each step says which of an object's links to follow.
+spec fn Graph.end_of(self, root: Int, path: [Int]) -> Int {
+  decreases path.size
+
+  step = path.last() else return @target(root)
+  @item(@end_of(root, path[..path.size - 1])).links.get(step) else no_object
+}
 
 // Two positions match if their reachable objects pair up one to one, and so do their roots.
 spec fn Graph.matches(self, other: Graph) -> Bool {
@@ -96,4 +202,30 @@ proof fn positions_with_one_name_match(a: Graph, b: Graph) {
       b,
     )
   }
+}
+
+proof fn modest_heap_is_writable(heap: ObjectHeap) {
+  require heap.is_comparable_to(heap)
+  claim heap.graph().is_writable()
+
+  prove every i, item in heap.position().items {
+    every value in item.values { fits_a_word(value) }
+  }
+}
+
+proof fn heaps_with_one_name_match(a: ObjectHeap, b: ObjectHeap) {
+  require a.is_comparable_to(b), a.graph().name() == b.graph().name()
+  claim a.matches(b)
+
+  modest_heap_is_writable(a)
+  modest_heap_is_writable(b)
+  positions_with_one_name_match(a.graph(), b.graph())
+}
+
+proof fn paths_stay_paired(how: Match, a: Graph, b: Graph, root: Int, path: [Int]) {
+  require how.shows_match(a, b), 0 <= root < a.root_count()
+  claim how.objects.pairs(a.end_of(root, path), b.end_of(how.roots.to[root], path))
+  decreases path.size
+
+  if path.size > 0 { paths_stay_paired(how, a, b, root, path[..path.size - 1]) }
 }
