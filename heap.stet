@@ -189,7 +189,7 @@ pub fn ObjectHeap.kind(self, object: Ref) -> Size {
 }
 
 pub fn ObjectHeap.value(self, object: Ref, field: Int) -> Int {
-  claim every i, place in @kind_of(object).values {
+  claim every i, place in @kind_at(object.index).values {
     if place == field { result == @graph().item(object.index).values[i] }
   }
 
@@ -203,7 +203,7 @@ pub fn ObjectHeap.set_value(edit self, object: Ref, field: Int, value: Int) {
 }
 
 pub fn ObjectHeap.link(self, object: Ref, field: Int) -> Ref? {
-  claim every i, place in @kind_of(object).links {
+  claim every i, place in @kind_at(object.index).links {
     if place == field {
       (result?.index else no_object) == @graph().item(object.index).links[i]
     }

@@ -14,27 +14,34 @@
 // roots' objects and the next `kept` numbers, and gives out the later ones again. So roots that
 // share nothing have the same sections in any order. root_order.stet chooses that order.
 //
-// The first line of parts below handles any heap. The second is a faster way to the same bytes, for
-// a small heap that was restored and then changed. It begins in quick.stet.
+// promises.stet has SPEC.md's promises as claims. They rest on two plain definitions, which all the
+// code is proved to follow: a position's name in naming.stet, and a name's position in
+// meaning.stet.
 
 pub module
 
 import leb128
 import masks
 
+// The general code, which handles any heap.
 part heap, buffer, copier, root_order, twins, reader
+
+// A faster way to the same bytes, for a small heap that was restored and then changed. It begins in
+// quick.stet.
 part sketch, sketch_reader, changes, quick, walk, boards, apart, tangle, probes, parts, bit_sets
-part promises, meaning, naming, proofs/walks, proofs/order, proofs/matching
-part proofs/scripts
-part proofs/reading_back
-part proofs/copier
-part proofs/twins
-part proofs/rarest
-part proofs/clusters
-part proofs/drawing, proofs/views, proofs/bit_sets, proofs/parts, proofs/sections
-part proofs/room, proofs/apart, proofs/probes, proofs/reach, proofs/sharing, proofs/tangle
-part proofs/heap, proofs/reader, proofs/sketch_layout, proofs/numbers, proofs/sketch_reader
-part proofs/prefixes, proofs/boards, proofs/changes
+
+// The promises, the definitions, and the proof that those definitions keep the promises.
+part promises, meaning, naming
+part proofs/heap, proofs/numbers, proofs/walks, proofs/order, proofs/matching, proofs/twins
+part proofs/scripts, proofs/reading_back
+
+// That the general code follows the definitions.
+part proofs/reader, proofs/copier, proofs/clusters, proofs/rarest
+
+// That the quick code does too: first as it reads, and then as it writes.
+part proofs/sketch_layout, proofs/sketch_reader, proofs/prefixes, proofs/boards, proofs/changes
+part proofs/drawing, proofs/views, proofs/bit_sets, proofs/parts, proofs/sections, proofs/room
+part proofs/apart, proofs/probes, proofs/reach, proofs/sharing, proofs/tangle
 
 // Works out the names of heaps. It keeps its working memory from one call to the next, so make one
 // for a whole search. What it has collected before never affects a name.

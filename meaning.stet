@@ -30,10 +30,10 @@ spec fn ObjectHeap.position(self) -> Position {
   }
 }
 
-spec fn ObjectHeap.kind_of(self, object: Ref) -> KindLayout {
-  require object.index < @objects.size
+spec fn ObjectHeap.kind_at(self, index: Int) -> KindLayout {
+  require 1 <= index < @objects.size
 
-  @layout.kinds[@objects[object.index].kind]
+  @layout.kinds[@objects[index].kind]
 }
 
 // This field has the word. Every other field of every object is as it was, and so are the roots.
@@ -47,7 +47,7 @@ spec fn ObjectHeap.has_stored(
   @layout.plan() == earlier.layout.plan()
     and @objects == earlier.objects
     and @roots == earlier.roots
-    and every index in 1..@objects.size, other in 0..@layout.kinds[@objects[index].kind].fields.size {
+    and every index in 1..@objects.size, other in 0..@kind_at(index).fields.size {
       at = @objects[index].start + other
       if index == object.index and other == field {
         @words[at] == word

@@ -1,5 +1,5 @@
 // Chooses which roots of a cluster are tried in first place, as `rarest_roots` does in
-// root_order.stet. The choice is part of the format, so the two must always agree.
+// root_order.stet. The choice is part of the format, and `Stage.candidates` defines it.
 part of heapname
 
 // An object's bytes, as numbers that compare in the same order.

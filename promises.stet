@@ -1,6 +1,5 @@
-// The promises of SPEC.md, as claims. The first three functions make the calls that each promise is
-// about, so they hold for any collectors, whatever those have done before. Nothing needs to call
-// them.
+// The promises of SPEC.md, as claims. The first two functions just make the calls that their
+// promises are about, with any collectors, whatever those have done before. No caller needs them.
 part of heapname
 
 // Two heaps give the same bytes exactly when they match.

@@ -6,8 +6,8 @@
 // wins. Writing that root's objects often breaks the rest into smaller clusters.
 //
 // Every choice here must depend only on bytes that were written, and never on an address or on the
-// order that the roots came in. That's what makes the name canonical. tangle.stet and probes.stet
-// make the same choices for small heaps, so change them together.
+// order that the roots came in. That's what makes the name canonical. naming.stet defines these
+// choices, and both this and the quick code in tangle.stet and probes.stet are proved to make them.
 part of heapname
 
 // Roots are first compared by about this many bytes. If none stands out, the limit is multiplied

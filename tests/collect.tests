@@ -1,4 +1,4 @@
-import heapname { Collector, Root, Schema }
+import heapname { Collector, Root, Schema, have_one_name, survives_a_round_trip }
 import random
 import ./model { Node, Position, describe, nothing }
 import ./positions { disguise, mutate, name_of, random_position, random_roles, to_heap }
@@ -74,4 +74,16 @@ test "what a collector did before doesn't affect a name" (seed: u64, sizes: List
     position = random_position(edit rng, random_roles(edit rng, 4), size)
     expect collector.collect(to_heap(position)) == name_of(position)
   }
+}
+
+// The claims of these two are proved. This shows that real heaps reach both of their answers.
+test "the functions that state the promises can be run" {
+  shared = to_heap(with_one_root([pair(1, 1), leaf(5)]))
+  moved = to_heap(with_one_root([pair(2, 2), leaf(7), leaf(5)]))
+  var copies = to_heap(with_one_root([pair(1, 2), leaf(5), leaf(5)]))
+  var collector = Collector(), other = Collector()
+  expect have_one_name(edit collector, shared, edit other, moved)
+  expect not have_one_name(edit collector, shared, edit other, copies)
+  expect survives_a_round_trip(edit collector, shared, edit other, edit copies)
+  expect have_one_name(edit collector, shared, edit other, copies)
 }
