@@ -162,11 +162,8 @@ inline fn QuickNamer.write_alone(
   }
 
   proof probe_is_short(stage, @sketch.nodes, root, none)
-  proof numbers_fit(graph, stage.kept)
-  proof every_object_is_a_region(graph)
   spec var draft = Draft { bytes: [group], numbered: stage.kept, next: stage.kept.size }
   spec var waiting: List<Int> = [graph.target(root)]
-  prove draft.with_links(graph, waiting) == stage.opening(root)
   @writer.out[start] = group
   var at = start + 1, next = first_code, end = first_code
   var links = u64(@sketch.roots[root]), links_end = at + 1
@@ -192,7 +189,6 @@ inline fn QuickNamer.write_alone(
       spec later = draft.with_link(graph, id)
       prove id == waiting[0]
         and later.with_links(graph, waiting[1..]).with_objects(graph, none) == section
-      prove later.bytes.size <= section.bytes.size
       proof numbers_fit(graph, later.numbered)
       proof taken_code_is_right(taken, old taken, stage, root, draft, @sketch.nodes, @codes, id)
       var code = @codes[id]

@@ -18,20 +18,14 @@ inline fn roots_where(count: Int, test: fn(Slot) -> Bool) -> RootSet {
   var roots: RootSet = 0
   if count <= 8 {
     for k in 0..8 {
-      invariant every root in 0..max_roots { has_bit(roots, root) == (root < k and test(root)) }
-
       roots |= if test(k) { u32(1) << k } else { 0 }
     }
   } else if count <= 16 {
     for k in 0..16 {
-      invariant every root in 0..max_roots { has_bit(roots, root) == (root < k and test(root)) }
-
       roots |= if test(k) { u32(1) << k } else { 0 }
     }
   } else {
     for k in 0..max_roots {
-      invariant every root in 0..max_roots { has_bit(roots, root) == (root < k and test(root)) }
-
       roots |= if test(k) { u32(1) << k } else { 0 }
     }
   }

@@ -255,18 +255,7 @@ inline fn QuickNamer.write_view(
     trail,
   )
   @writer.out[walk.at..walk.at + view.bytes.size].copy_from(view.bytes)
-  for id in 0..one_byte {
-    invariant every other in 0..one_byte {
-      @codes[other]
-        == if other < id {
-          min((old @codes)[other], view.codes[other])
-        } else {
-          (old @codes)[other]
-        }
-    }
-
-    @codes[id] = min(@codes[id], view.codes[id])
-  }
+  for id in 0..one_byte { @codes[id] = min(@codes[id], view.codes[id]) }
 
   walk = Walk { at: walk.at + view.bytes.size, next: view.end, end: view.end }
   proof every_object_is_a_region(trail.graph)
@@ -305,7 +294,6 @@ inline fn QuickNamer.make_view(
   for done, id in @writer.queue[first_code..walk.end] {
     invariant view.has_codes(trail.draft.numbered[..done], first_code)
 
-    prove id == trail.draft.numbered[done]
     view.codes[id] = @codes[id]
   }
 

@@ -32,7 +32,6 @@ inline fn Sketch.fill_heap(self, objects: [Object], words: [Int], edit heap: Obj
   replace_items(edit heap.words, heap.origin.words)
   @put_back_roots(edit heap.roots)
   heap.differences = [0; one_byte]
-  proof none_differ(heap.layout.kinds, heap.objects, heap.words)
   proof image_is_sound(@reading.position(@plan), @plan, heap.objects, heap.words)
   proof holds_one_position(heap, @reading.position(@plan))
 }
@@ -49,7 +48,6 @@ inline fn Sketch.rewind(self, edit heap: ObjectHeap) {
   replace_items(edit heap.words, heap.origin.words)
   @put_back_roots(edit heap.roots)
   heap.differences = [0; one_byte]
-  proof none_differ(heap.layout.kinds, heap.objects, heap.words)
   proof image_is_sound(@reading.position(@plan), @plan, heap.objects, heap.words)
   proof holds_one_position(heap, @reading.position(@plan))
 }
@@ -61,11 +59,7 @@ inline fn Sketch.put_back_roots(self, edit roots: [Int]) {
   claim never panics
   claim roots == @reading.position(@plan).roots and are_below(roots, @reading.items.size)
 
-  for root in 0..roots.size {
-    invariant every earlier in 0..root { roots[earlier] == @restored_roots[earlier] }
-
-    roots[root] = @restored_roots[root]
-  }
+  for root in 0..roots.size { roots[root] = @restored_roots[root] }
 
   proof roots_are_sound(@reading, @plan, @restored_roots)
 }
@@ -95,7 +89,6 @@ inline fn Sketch.update(edit self, heap: ObjectHeap, small: SketchLayout) -> Boo
   claim if result { @has_touched_roots() and @has_touched_changes() }
 
   for i in 0..@changed_count {
-    invariant @nodes[0] == Node {}
     invariant every id in 1..@reading.items.size {
       @changed[i..@changed_count].has(u8(id)) or @is_original(@nodes[id], id)
     }
@@ -138,10 +131,6 @@ inline fn Sketch.update_roots(edit self, heap: ObjectHeap, small: SketchLayout) 
   for root in set_bits(changed_roots) {
     invariant @has_ids(heap)
       and every other in heap.roots.size..64 { not has_bit(_rest.rest, other) }
-    invariant are_among(_rest.rest, changed_roots)
-    invariant every other in 0..max_roots {
-      has_bit(changed_roots, other) or @roots[other] == @restored_roots[other]
-    }
 
     invariant every other, target in heap.roots {
       has_bit(_rest.rest, other) or @stands_for(@roots[other], target)
@@ -224,7 +213,6 @@ inline fn Sketch.draw_one_changed(
   @saved_nodes[@changed_count] = @nodes[id]
   @changed_count += 1
   @touched_roots |= @nodes[id].sections
-  prove @changed[..@changed_count] == (old @changed)[..old @changed_count] + [id]
   @draw(heap, small, id, id)
 }
 
@@ -240,7 +228,6 @@ inline fn Sketch.draw_new(edit self, heap: ObjectHeap, small: SketchLayout) -> B
   var id = @last_restored
   while id < @last_id {
     invariant @is_restored() and @keeps_originals() and @last_restored <= id <= @last_id
-    invariant @has_ids(heap) and @has_roots_of(heap) and @has_drawn(heap, 1, id + 1)
     decreases one_byte - id
 
     id += 1
@@ -295,9 +282,6 @@ inline fn Sketch.draw(
   prove item.is_stored(heap.layout.kinds, heap.objects[index], heap.words)
   var values = u64(0), size = 0, links = u64(0), targets: IdSet = 0
   for i, field in shape.value_fields[..shape.value_count] {
-    invariant size == encoded(item.values[..i]).size and packs(values, encoded(item.values[..i]))
-
-    prove words[field] == item.values[i]
     if not put_value(edit values, edit size, words[field], proof_only(encoded(item.values[..i]))) {
       return false
     }

@@ -109,8 +109,6 @@ fn positions_of<T: Equal>(items: [T], wanted: T) -> List<Size> {
 
   var positions = List<Size>()
   for position, item in items {
-    invariant are_positions(positions, items[..position], wanted)
-
     if item == wanted { positions.push(position) }
   }
 
@@ -166,17 +164,7 @@ pub fn ObjectHeap.add(edit self, kind: Int) -> Ref {
   @objects.push(Object { kind, start: @words.size })
   @words.grow_by(@layout.kinds[kind].fields.size, 0)
   proof if @last_restored > 0 {
-    prove every index in 0..one_byte { @differences[index] == @true_differences(index) } by {
-      if 1 <= index <= @last_restored {
-        same_differences(
-          @layout.kinds[@objects[index].kind].fields,
-          @objects[index].start,
-          old @words,
-          @words,
-          @origin.words,
-        )
-      }
-    }
+    prove every index in 0..one_byte { @differences[index] == @true_differences(index) }
   }
 
   Ref { index: @objects.size - 1 }

@@ -101,7 +101,6 @@ fn Collector.write_name(edit self, heap: ObjectHeap) {
   @pending.clear()
   spec graph = heap.graph()
   for group, roots in heap.layout.groups {
-    invariant graph.can_wait(@pending)
     invariant every index in 0..graph.root_count() {
       graph.set_of(@pending)[index] == (no_group < graph.group(index) < group)
     }
@@ -113,7 +112,6 @@ fn Collector.write_name(edit self, heap: ObjectHeap) {
           == (no_group < graph.group(other) < group or roots[..done].has(other))
       }
 
-      prove not graph.set_of(@pending)[index]
       proof one_more_waits(graph, @pending, PendingRoot { index, group })
       @pending.push(PendingRoot { index, group })
     }

@@ -100,7 +100,6 @@ inline fn Parts.join(
     if may_be_misplaced(sorted[i], sorted[i + 1]) {
       @bring_least_forward(bytes, edit sorted[i..count], proof_only(left))
     } else {
-      proof less_order(left.part(sorted[i] % max_roots), left.part(sorted[i] % max_roots), [])
       proof ties_are_together(left, sorted[i..count], 1)
     }
 
@@ -129,25 +128,14 @@ fn Parts.bring_least_forward(self, bytes: [u8], edit keys: [PartKey], left: Proo
   claim left.are_queued(keys) and left.has_least_first(keys, keys.size)
 
   spec var compared = 1
-  proof less_order(left.part(keys[0] % max_roots), left.part(keys[0] % max_roots), [])
   for i in 1..keys.size {
+    // The first key has the least part of those that have been compared.
     invariant compared == i and left.are_queued(keys) and left.has_least_first(keys, i)
 
     if not may_be_misplaced(keys[0], keys[i]) { break }
-    spec (least, latest) = (left.part(keys[0] % max_roots), left.part(keys[i] % max_roots))
     proof swapped_ties_are_queued(left, keys, i)
-    prove every key in keys {
-      not latest.less(least)
-        or left.part(key % max_roots).less(least)
-        or not left.part(key % max_roots).less(latest)
-    } by {
-      less_order(left.part(key % max_roots), least, latest)
-      less_order(latest, least, latest)
-    }
 
     if @bytes_of(keys[i], bytes).less(@bytes_of(keys[0], bytes)) { keys.swap(0, i) }
-    proof less_order(latest, latest, latest)
-    proof less_order(least, latest, latest)
     spec compared += 1
   }
 
@@ -171,10 +159,6 @@ inline fn copy_blocks(edit bytes: [u8], start: Offset, end: Offset, to: Offset) 
   bytes.copy32(start, to)
   var done = block_size
   while done < end - start {
-    invariant block_size <= done <= end - start + block_size
-      and has_changed_only(bytes, old bytes, to, to + done)
-    invariant every at in to..to + done { bytes[at] == (old bytes)[at - to + start] }
-
     bytes.copy32(start + done, to + done)
     done += block_size
   }

@@ -22,6 +22,8 @@ inline fn QuickNamer.rarest_roots(
   loop {
     invariant @tangle.fits(stage.graph)
       and first_probe_limit <= limit <= probe_growth * max_name_size
+
+    // The shorter limits have all failed to decide it.
     invariant stage.candidates(stage.set(cluster), limit)
       == stage.candidates(stage.set(cluster), first_probe_limit)
     decreases probe_growth * max_name_size - limit
@@ -53,9 +55,6 @@ inline fn QuickNamer.rarest_roots(
       if run.is_power_of_two() { return run }
 
       proof one_more_run_is_sorted_out(stage, limit, cluster, rest, rarest, run)
-      prove every root in 0..max_roots {
-        has_bit(rest & ~run, root) == (has_bit(rest, root) and not has_bit(run, root))
-      }
 
       if run.count_ones() < rarest.count_ones() { rarest = run }
       rest &= ~run
@@ -138,7 +137,6 @@ inline fn QuickNamer.least_run(
     spec done = done | (u32(1) << root)
   }
 
-  proof lowest_bit_is_first(roots)
   are_complete &= is_complete
   run
 }
@@ -184,11 +182,7 @@ inline fn QuickNamer.probe(
   spec was_first = order is :less
   prove has_bit(u32(1) << root, root) and stage.set(u32(1) << root)[root]
   edit codes = @tangle.probe_codes
-  for id in 0..tangle_room {
-    invariant every earlier in 0..id { codes[earlier] == @codes[earlier] }
-
-    codes[id] = @codes[id]
-  }
+  for id in 0..tangle_room { codes[id] = @codes[id] }
 
   // The header and the root's link take a byte each.
   var walk = Walk { at: 2, next: written.end, end: written.end }
@@ -243,7 +237,6 @@ inline fn QuickNamer.probe(
       proof_only(Trail { ..stage.trail(root), draft }),
     )
     if not keep_least(edit least.links, links, edit order) { return :greater }
-    prove least.is_next_in(draft, graph)
     spec draft = draft.with_object(graph)
   }
 
@@ -292,7 +285,6 @@ inline fn Writer.mention_links(
     spec written = written + [code]
   }
 
-  prove written == trail.draft.next_codes(graph)
   links
 }
 
@@ -313,7 +305,6 @@ inline fn Tangle.least_leads(self, roots: RootSet) -> RootSet {
   claim terminates
   claim @has_least_leads(result, roots)
 
-  proof lowest_bit_is_first(roots)
   spec var best = roots.trailing_zeros()
   var least = Int.max_value()
   for root in set_bits(roots) {
@@ -331,10 +322,6 @@ inline fn Tangle.least_leads(self, roots: RootSet) -> RootSet {
   }
 
   equal = roots_where(@root_count, root => @leads[root] == least)
-  prove every root in 0..64 {
-    has_bit(equal & roots, root) == (has_bit(equal, root) and has_bit(roots, root))
-  }
 
-  prove has_bit(equal & roots, best)
   equal & roots
 }

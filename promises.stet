@@ -78,6 +78,8 @@ pub proof fn sharing_is_never_confused(
   } by {
     if how.shows_match(here, there) {
       paths_stay_paired(how, here, there, x, from_x)
+
+      // Both ends have partners, and no two objects have the same one.
       paths_stay_paired(how, here, there, y, from_y)
     }
   }
@@ -206,10 +208,6 @@ proof fn positions_with_one_name_match(a: Graph, b: Graph) {
 proof fn modest_heap_is_writable(heap: ObjectHeap) {
   require heap.is_comparable_to(heap)
   claim heap.graph().is_writable()
-
-  prove every i, item in heap.position().items {
-    every value in item.values { fits_a_word(value) }
-  }
 }
 
 proof fn heaps_with_one_name_match(a: ObjectHeap, b: ObjectHeap) {
@@ -217,6 +215,8 @@ proof fn heaps_with_one_name_match(a: ObjectHeap, b: ObjectHeap) {
   claim a.matches(b)
 
   modest_heap_is_writable(a)
+
+  // Both names have to read back, since it's their one reading that pairs the two heaps.
   modest_heap_is_writable(b)
   positions_with_one_name_match(a.graph(), b.graph())
 }

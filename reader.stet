@@ -158,8 +158,6 @@ fn Reader.read_objects(edit self, layout: Layout, name: [u8], edit at: Int, firs
 
   var next = first
   while next < @objects.size {
-    invariant @is_in_step(layout, name, at) and @reading.continues(old @reading)
-    invariant @reading.is_between_objects() and @reading.items.size == next
     invariant @reading.after_objects(layout.plan(), name) == expected
     decreases name.size + 1 - next
 
@@ -191,7 +189,6 @@ inline fn Reader.read_object(edit self, layout: Layout, name: [u8], edit at: Int
       and @reading == Reading { ..old @reading, at, values: @reading.values }
     invariant @reading.after_values(name, values.size - i)
       == (old @reading).after_values(name, values.size)
-    invariant are_picked_from(@reading.values, values[..i], @words, start)
 
     value = leb128.from_zigzag(read_number(name, edit at))
     @words[start + field] = value

@@ -200,7 +200,6 @@ fn join_clusters(
 
     decreases rings.sizes[a] - steps
 
-    prove rings.fit_one(old roots, member) and rings.fit_one(old roots, a)
     roots[member].leader = leader
     member = roots[member].next
     spec steps += 1
@@ -230,11 +229,8 @@ fn Collector.push_cluster(edit self, heap: ObjectHeap, leader: Size, rings: Proo
     invariant rings.first <= member < end
       and (old @pending)[member].leader == leader
       and rings.ranks[member] == members.size
-    invariant (old @pending).is_prefix_of(@pending)
-      and rings.are_listed(old @pending, leader, members, @top(end))
     decreases rings.sizes[leader] - members.size
 
-    prove rings.fit_one(old @pending, member)
     @pending.push(@pending[member])
     spec members = members + [member]
     member = @pending[member].next
@@ -282,16 +278,8 @@ fn Collector.write_cluster(edit self, heap: ObjectHeap, first: Size) {
     }
 
     spec best = if latest.less(earlier) { candidate } else { best }
-    prove every other in candidates.start..candidate + 1 {
-      not stage.led_by(cluster, sorted[other].index).less(stage.led_by(cluster, sorted[best].index))
-    } by {
-      less_order(stage.led_by(cluster, sorted[other].index), earlier, latest)
-      less_order(latest, earlier, latest)
-      less_order(latest, latest, latest)
-    }
   }
 
-  prove candidates.of(sorted)[best - candidates.start] == sorted[best]
   proof least_is_unique(stage, cluster, sorted[best].index)
   @pending.truncate(first)
 }
@@ -522,9 +510,6 @@ fn Collector.shortest_run(self, first: Size) -> Span {
   var shortest = Span { start: first, end: @pending.size }, start = first
   for end in first + 1..@pending.size + 1 {
     invariant first <= start < end and (start < @pending.size) == (end <= @pending.size)
-    invariant every i in start - first..min(end - first, parts.size) {
-      parts[i] == parts[start - first]
-    }
 
     invariant start == first
       or start == @pending.size
@@ -554,14 +539,6 @@ fn Collector.sort_by_bytes(edit self, first: Size) {
   claim @has_bytes(first) and are_in_order(bytes_of_each(@top(first), @copier.out.contents()))
 
   out = @copier.out.bytes[..]
-  prove every a in @top(first), b in @top(first), c in @top(first) {
-    not (a.bytes.of(out).less(b.bytes.of(out)) and b.bytes.of(out).less(a.bytes.of(out)))
-      and (not a.bytes.of(out).less(c.bytes.of(out))
-        or a.bytes.of(out).less(b.bytes.of(out))
-        or b.bytes.of(out).less(c.bytes.of(out)))
-  } by {
-    less_order(a.bytes.of(out), b.bytes.of(out), c.bytes.of(out))
-  }
 
   @pending[first..].sort_with((a, b) => a.bytes.within(out).less(b.bytes.within(out)))
   proof permutation_has_same_items(@top(first), (old self).top(first))

@@ -194,7 +194,6 @@ inline fn Sketch.read_nodes(
     invariant @reading.after_objects(@plan, @name) == expected
     decreases one_byte - cursor.filled
 
-    spec filled = cursor.filled
     if not has_room(cursor.first_code + cursor.last_id) { return false }
 
     // Objects of one kind often come in a run, and then needn't wait for their shapes.
@@ -204,9 +203,6 @@ inline fn Sketch.read_nodes(
       invariant @has_read_nodes(cursor, old @reading, old cursor)
       invariant are_marked(@nodes, old @nodes, old cursor.filled, cursor.filled, sections)
       invariant @reading.after_objects(@plan, @name) == expected
-      invariant filled <= cursor.filled < cursor.last_id
-        and @first_codes[cursor.filled + 1] == first_code
-      invariant has_room(cursor.first_code + cursor.last_id)
       decreases one_byte - cursor.filled
 
       if not @read_node(shape, edit cursor, sections) { return false }
@@ -255,14 +251,13 @@ inline fn Sketch.read_node(
   }
 
   proof packs_low_bytes(bytes, value_size)
-  prove bytes[..value_size] == @name[cursor.at..cursor.at + value_size]
   proof short_run_is_read(@reading, @name, shape.value_count, value_size)
   spec valued = @reading.after_values(@name, shape.value_count) else @reading
   @reading = proof_only(valued)
 
   codes = bytes.load_le64(value_size)
   cursor.at += value_size
-  prove every i in 0..max_links { byte_of(codes, i) == @name[cursor.at + i] } by { cases i }
+  prove every i in 0..max_links { byte_of(codes, i) == @name[cursor.at + i] }
   var links = u64(0), targets: IdSet = 0
   for i in 0..max_links {
     invariant i <= shape.link_count and @is_in_step(cursor) and @reading.extends(valued)
@@ -316,9 +311,6 @@ fn long_value_size(bytes: [u8], count: ValueSize) -> ValueSize? {
 
   var left: Int = count
   for i in 0..max_value_bytes {
-    invariant left > 0 and left == count - bytes[..i].count(byte => byte < one_byte)
-    invariant every j in 1..i { bytes[j] != 0 or bytes[j - 1] < one_byte }
-
     if bytes[i] >= one_byte { continue }
     if bytes[i] == 0 and i > 0 and bytes[i - 1] >= one_byte { return none }
     left -= 1
@@ -422,7 +414,6 @@ inline fn Node.expand(
 
   var values = @values
   for i, field in shape.value_fields[..shape.value_count] {
-    invariant packs(values, encoded(item.values[i..]))
     invariant are_picked(item.values[..i], kind.values[..i], fields)
       and kind.keeps_the_rest(old fields, fields)
 
@@ -430,7 +421,6 @@ inline fn Node.expand(
   }
 
   for i in 0..max_links {
-    invariant i <= shape.link_count and are_picked(item.values, kind.values, fields)
     invariant are_picked(item.links[..i], kind.links[..i], fields)
       and kind.keeps_the_rest(old fields, fields)
 

@@ -43,7 +43,6 @@ inline fn QuickNamer.write_tangle(
   written = @survey(small, fixed, graph)
   spec stage = graph.first_stage()
   proof first_headers_are_short(graph, small)
-  proof region_is_enough(@tangle, stage, small.loose_roots)
   size = try @write_roots(
     small.loose_roots,
     written,
@@ -51,7 +50,6 @@ inline fn QuickNamer.write_tangle(
     fixed.at + @tangle.region_size,
     proof_only(stage),
   )
-  prove @writer.out[..fixed.at] == graph.fixed_part().bytes
   size
 }
 
@@ -132,8 +130,6 @@ inline fn Sketch.find_reach(
   }
 
   while a.waiting | b.waiting | c.waiting | d.waiting != 0 {
-    invariant a.is_from(graph, first) and b.is_from(graph, first + 1)
-    invariant c.is_from(graph, first + 2) and d.is_from(graph, first + 3)
     decreases (~a.visited, ~b.visited, ~c.visited, ~d.visited)
 
     a.step(@nodes, graph, proof_only(first))
@@ -185,12 +181,6 @@ inline fn Tangle.roots_reaching(self, objects: IdSet) -> RootSet {
     has_bit(result, root) == meet(@reach[root], objects)
   }
 
-  prove every root in 0..max_roots {
-    (@reach[root] & objects != 0) == meet(@reach[root], objects)
-  } by {
-    words_meet(@reach[root], objects)
-  }
-
   roots_where(@root_count, root => @reach[root] & objects != 0)
 }
 
@@ -211,7 +201,6 @@ inline fn Tangle.shared_by(
 
   var reached: IdSet = 0, shared: IdSet = 0
   for root in set_bits(roots) {
-    invariant are_among(_rest.rest, roots)
     invariant every a in 0..max_roots {
       if has_bit(roots, a) and not has_bit(_rest.rest, a) { are_among(@reach[a], reached) }
     }
@@ -239,11 +228,6 @@ inline fn Tangle.shared_by(
     }
   } by {
     if has_bit(roots, root) { reach_tells(self, stage, written, root) }
-  }
-
-  prove every id in 0..64 {
-    has_bit(shared & written.unwritten, id)
-      == (has_bit(shared, id) and has_bit(written.unwritten, id))
   }
 
   shared & written.unwritten
@@ -429,8 +413,8 @@ inline fn Tangle.cluster_of(
     and has_bit(result, leader)
 
   var cluster = u32(1) << leader, objects = @reach[leader]
-  prove every root in 0..64 { has_bit(cluster, root) == (root == leader) }
   loop {
+    // The cluster only gains roots that are connected to the leader, until no more join it.
     invariant are_among(cluster, roots)
       and has_bit(cluster, leader)
       and stage.are_connected(all, leader, cluster)
@@ -479,7 +463,6 @@ inline fn QuickNamer.write_cluster(
 
   (first, rest) = (candidates.trailing_zeros(), cluster & ~candidates)
   spec later = stage.after(first)
-  proof lowest_bit_is_first(candidates)
   proof only_candidate_wins(stage, cluster, candidates)
   prove every root in 0..64 {
     has_bit(rest, root) == (has_bit(cluster, root) and root != first)
@@ -494,7 +477,6 @@ inline fn QuickNamer.write_cluster(
   proof fewer_roots_reach_less(later, rest, cluster)
 
   if rest.is_power_of_two() {
-    proof lowest_bit_is_first(rest)
     proof one_root_is_its_section(later, @sketch.nodes, rest.trailing_zeros(), rest)
     prove u32(1) << rest.trailing_zeros() == rest and later.set(rest)[rest.trailing_zeros()]
     return @write_section(rest.trailing_zeros(), edit own, end, proof_only(later))
@@ -639,8 +621,6 @@ inline fn Writer.write_marks(
     invariant @out[to..to + i] == stage.marks(shared, root)[..i]
       and has_changed_only(@out, old @out, to, to + i)
 
-    prove id == stage.section(root).numbered[stage.kept.size + i] and id < tangle_room
-    prove (shared & id_bit(id) != 0) == has_bit(shared, id)
     @out[to + i] = if shared & id_bit(id) != 0 { id } else { 0 }
   }
 
@@ -655,9 +635,6 @@ inline fn has_run(runs: [u8], run: [u8]) -> Bool {
 
   var end = runs.size
   while 0 < run.size <= end {
-    invariant 0 <= end <= runs.size
-      and (ends_in_runs_with(runs, run) or not ends_in_runs_with(runs[..end], run))
-
     if runs[end - run.size..end] == run { return true }
     end -= run.size
   }

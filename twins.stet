@@ -50,8 +50,6 @@ fn TwinFinder.are_twins(self, a: Span, b: Span) -> Bool {
   claim if result { look_like_twins(a.of(@reached), b.of(@reached), @reached) }
 
   for i in 0..a.size() {
-    invariant look_like_twins(a.of(@reached)[..i], b.of(@reached)[..i], @reached)
-
     (left, right) = (@reached[a.start + i], @reached[b.start + i])
     if left != right and (@visits[left] > 1 or @visits[right] > 1) { return false }
   }

@@ -151,7 +151,6 @@ inline fn Writer.mention(
   claim later.is_queued(@queue, codes, walk) and later.draft.bytes == trail.draft.bytes + [result]
   claim later.draft.has_recoded(trail.draft, codes, old codes)
 
-  prove [id][0] == id
   proof numbers_fit(trail.graph, later.draft.numbered)
   code = codes[id]
   if code < unmentioned { return code }
@@ -159,6 +158,5 @@ inline fn Writer.mention(
   codes[id] = u8(walk.end)
   @queue[walk.end] = id
   walk.end += 1
-  prove later.draft.numbered[trail.draft.numbered.size] == id
   code - unmentioned
 }

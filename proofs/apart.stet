@@ -83,8 +83,6 @@ spec fn begins_with_links(word: u64, links: [Int]) -> Bool {
 proof fn shifted_links_go_on(word: u64, links: [Int]) {
   require begins_with_links(word, links), links.size > 0
   claim begins_with_links(word >> 8, links[1..]) and first_link(word) == links[0] % one_byte
-
-  prove every i in 0..7 { byte_of(word >> 8, i) == byte_of(word, i + 1) } by { cases i }
 }
 
 spec fn QuickNamer.can_write_alone(self, stage: Stage) -> Bool {
@@ -178,13 +176,6 @@ proof fn first_headers_are_short(graph: Graph, small: SketchLayout) {
   require small.fits(graph.plan)
   claim graph.first_stage().has_short_headers()
     and mask_of(small.loose_roots, small.root_count) == graph.loose_roots()
-
-  pigeonhole_in_range(
-    range_list(0, graph.plan.groups.size),
-    group => graph.plan.groups.get(group)?.first() else 0,
-    0,
-    graph.root_count(),
-  )
 }
 
 proof fn taken_code_is_right(

@@ -23,14 +23,6 @@ proof fn lowest_bit_is_first(bits: u32) {
   claim if bits != 0 {
     bits.is_power_of_two() == every bit in 0..64 { bit == lowest or not has_bit(bits, bit) }
   }
-
-  if bits != 0 {
-    prove has_bit(bits, lowest)
-    rest = bits & (bits - 1)
-    prove every bit in 0..64 { has_bit(rest, bit) == (has_bit(bits, bit) and bit != lowest) }
-    prove bits.is_power_of_two() == (rest == 0)
-    if rest != 0 { prove has_bit(rest, rest.trailing_zeros()) }
-  }
 }
 
 proof fn ones_are_members(bits: u32, count: Int) {
@@ -48,7 +40,6 @@ proof fn ones_are_members(bits: u32, count: Int) {
       has_bit(rest, bit) == (has_bit(bits, bit) and bit != bits.trailing_zeros())
     }
 
-    prove rest.count_ones() == bits.count_ones() - 1 by bits
     prove mask_of(rest, count) == without_root(mask_of(bits, count), bits.trailing_zeros())
     ones_are_members(rest, count)
   }
@@ -68,13 +59,13 @@ proof fn first_difference_decides(x: u64, y: u64, count: Int) {
   }
 
   i = (x ^ y).leading_zeros() / 8
-  prove i < count and byte_of(x, 7 - i) < byte_of(y, 7 - i) by { cases count }
-  prove every j in 0..8 { j >= i or byte_of(x, 7 - j) == byte_of(y, 7 - j) } by { cases j }
+  prove i < count and byte_of(x, 7 - i) < byte_of(y, 7 - i)
+  prove every j in 0..8 { j >= i or byte_of(x, 7 - j) == byte_of(y, 7 - j) }
 }
 
 proof fn same_top_same_bytes(x: u64, y: u64, count: Int) {
   require 1 <= count <= 8, x >> (64 - 8 * count) == y >> (64 - 8 * count)
-  claim every i in 0..count { byte_of(x, 7 - i) == byte_of(y, 7 - i) } by { cases count }
+  claim every i in 0..count { byte_of(x, 7 - i) == byte_of(y, 7 - i) }
 }
 
 proof fn lesser_word_is_less(x: u64, y: u64, count: Int, a: [u8], b: [u8]) {
@@ -111,7 +102,4 @@ proof fn staying_less_lasts(a: [u8], b: [u8], longer_a: [u8], longer_b: [u8]) {
 proof fn less_after_the_same(start: [u8], a: [u8], b: [u8]) {
   require stays_less(a, b)
   claim stays_less(start + a, start + b)
-
-  less_past(start + a, start + b, start.size)
-  prove (start + a)[start.size..] == a and (start + b)[start.size..] == b
 }

@@ -48,30 +48,6 @@ proof fn one_word_changes(
   }
 }
 
-proof fn same_differences(
-  fields: [Field],
-  start: Int,
-  words: [Int],
-  longer: [Int],
-  original: [Int],
-) {
-  require words.is_prefix_of(longer), 0 <= start, start + fields.size <= words.size
-  claim count_differences(fields, start, longer, original)
-    == count_differences(fields, start, words, original)
-
-  if fields.size > 0 {
-    same_differences(fields[..fields.size - 1], start, words, longer, original)
-  }
-}
-
-proof fn none_differ(kinds: [KindLayout], objects: [Object], words: [Int]) {
-  claim every object in objects {
-    if kinds.get(object.kind) is some(kind) {
-      count_differences(kind.fields, object.start, words, words) == 0
-    }
-  }
-}
-
 // This is what the quick code relies on. Unless an object is marked, it's as it was restored.
 proof fn unmarked_is_unchanged(heap: ObjectHeap, restored: Position, index: Int) {
   require parse(heap.layout.plan(), heap.origin.name) == restored, 1 <= index <= heap.last_restored
@@ -85,21 +61,6 @@ proof fn unmarked_is_unchanged(heap: ObjectHeap, restored: Position, index: Int)
   if heap.differences[index] == 0 {
     prove every field in kind.values {
       not differs(kind.fields[field], object.start + field, heap.words, heap.origin.words)
-    }
-
-    prove every field in kind.links {
-      not differs(kind.fields[field], object.start + field, heap.words, heap.origin.words)
-    }
-
-    prove now.values == then.values and now.links == then.links
-  }
-
-  if now == then {
-    prove every field, role in kind.fields {
-      not differs(role, object.start + field, heap.words, heap.origin.words)
-    } by {
-      prove role is not :value or kind.values.has(field)
-      prove role is not :link or kind.links.has(field)
     }
   }
 }

@@ -493,7 +493,6 @@ proof fn sorted_clusters_are_the_name(
   claim bytes_of_each(sorted, out).flat_map(part => part) == stage.roots_bytes(roots)
 
   any_partition_will_do(stage, roots, parts)
-  permutation_map(sorted, unsorted, root => root.bytes.of(out))
   same_parts_join_alike(bytes_of_each(sorted, out), bytes_of_each(unsorted, out))
   sorted_parts_are_joined(bytes_of_each(sorted, out))
 }
@@ -589,12 +588,8 @@ proof fn ring_is_listed(
     and graph.set_of(copies) == graph.followers(roots[rings.first..], leader)
 
   pending = roots[rings.first..]
-  prove every rank, member in members { copies[rank] == pending[member - rings.first] }
   prove every i, root in pending {
     if root.leader == leader { copies.get(rings.ranks[rings.first + i]) == root }
-  } by {
-    prove rings.fit_one(roots, rings.first + i)
-    prove members[rings.ranks[rings.first + i]] == rings.first + i
   }
 }
 
@@ -604,8 +599,4 @@ proof fn one_less_waits(graph: Graph, pending: [PendingRoot], place: Int) {
     and is_in(pending[place].index, graph.set_of(pending))
   claim graph.set_of(pending.without(place))
     == without_root(graph.set_of(pending), pending[place].index)
-
-  prove every i, root in pending {
-    i == place or pending.without(place)[i - Int(i > place)] == root
-  }
 }

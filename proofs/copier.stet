@@ -145,21 +145,12 @@ proof fn fields_fit_in_words(heap: ObjectHeap, objects: [Int], end: Int) {
   decreases end
 
   if end > 1 {
-    prove heap.position().items[end - 1]
-      .is_stored(heap.layout.kinds, heap.objects[end - 1], heap.words)
     if objects.find(end - 1) is some(place) {
-      sum_without(
-        objects,
-        place,
-        object => heap.graph().item(object).values.size + heap.graph().item(object).links.size,
-      )
       fields_fit_in_words(heap, objects.without(place), end - 1)
     } else {
       fields_fit_in_words(heap, objects, end - 1)
     }
-  } else if objects.size > 0 {
-    prove 0 < objects[0] < end
-  }
+  } else if objects.size > 0 {}
 }
 
 spec fn Stage.pass(self, root: Int, start: Int, limit: Int?, own: Int) -> Pass {
@@ -207,10 +198,5 @@ proof fn next_link_is_coded(pass: Pass, now: Copying, first: Copying, draft: Dra
 
   if target != no_object and not is_queued {
     numbers_fit(pass.graph, now.queue[..now.queued] + [target])
-  }
-
-  if now.collisions.size == 0 and is_queued and not (pass.visible <= place < pass.own) {
-    prove draft.numbered[if place < pass.visible { place } else { place - pass.own + pass.visible }]
-      == target
   }
 }

@@ -213,7 +213,6 @@ proof fn links_are_short(draft: Draft, graph: Graph, links: [Int]) {
 
   if links.size > 0 {
     numbers_fit(graph, draft.numbered)
-    prove draft.code(graph, links[0]) < one_byte
     links_are_short(draft.with_link(graph, links[0]), graph, links[1..])
   }
 }
@@ -239,8 +238,6 @@ proof fn objects_are_short(draft: Draft, graph: Graph, nodes: [Node], limit: Int
 proof fn stored_values_are_packed(out: [u8], at: Int, word: u64, bytes: [u8]) {
   require 0 <= at, at + 8 <= out.size, out.load_le64(at) == word, packs(word, bytes)
   claim out[at..at + bytes.size] == bytes
-
-  prove every i in 0..8 { out[at + i] == byte_of(word, i) } by { cases i }
 }
 
 // The walk is on its way to the whole of the fixed part.

@@ -129,14 +129,6 @@ spec fn ObjectHeap.is_fresh_copy_of(self, position: Position) -> Bool {
 proof fn holds_one_position(heap: ObjectHeap, position: Position) {
   require heap.holds(position), position.items[0] == Item {}
   claim heap.position() == position
-
-  own = heap.position()
-  prove every i in 1..own.items.size {
-    own.items[i].values == position.items[i].values
-      and own.items[i].links == position.items[i].links
-  }
-
-  prove own.items == position.items
 }
 
 proof fn image_is_sound(position: Position, plan: Plan, objects: [Object], words: [Int]) {
@@ -153,8 +145,6 @@ proof fn roots_are_sound(reading: Reading, plan: Plan, roots: [Int]) {
 
   prove every root in 0..read.size {
     roots.get(root) == read[root] and 0 <= read[root] < reading.items.size
-  } by {
-    prove (plan.groups.get(plan.root_groups[root]) else plan.fixed_roots).has(root)
   }
 }
 

@@ -34,16 +34,9 @@ spec fn Match.pairs_stages(self, a: Stage, b: Stage, roots: [Bool]) -> Bool {
     }
 }
 
-proof fn pairing_reverses(pairing: Pairing, a: Graph, b: Graph) {
-  require pairing.pairs_like_objects(a, b)
-  claim pairing.reversed().pairs_like_objects(b, a)
-}
-
 proof fn stages_reverse(how: Match, a: Stage, b: Stage, roots: [Bool]) {
   require how.pairs_stages(a, b, roots)
   claim how.reversed().pairs_stages(b, a, how.roots.carry(roots))
-
-  pairing_reverses(how.objects, a.graph, b.graph)
 }
 
 proof fn link_is_alike(
@@ -60,13 +53,6 @@ proof fn link_is_alike(
     pairing.pairs_drafts(from_a, from_b),
     pairing.pairs(x, y)
   claim pairing.pairs_drafts(from_a.with_link(a, x), from_b.with_link(b, y))
-
-  prove every i in 0..from_a.numbered.size {
-    (from_a.numbered[i] == x) == (from_b.numbered[i] == y)
-  }
-
-  prove from_a.numbered.find(x) == from_b.numbered.find(y)
-  prove from_a.code(a, x) == from_b.code(b, y)
 }
 
 proof fn links_are_alike(
@@ -86,6 +72,7 @@ proof fn links_are_alike(
   decreases xs.size
 
   if xs.size > 0 {
+    // The first links get the same code, and the rest follow by induction.
     link_is_alike(pairing, a, b, from_a, from_b, xs[0], ys[0])
     links_are_alike(
       pairing,
@@ -116,7 +103,6 @@ proof fn objects_are_alike(
     object_is_followed(from_a, a)
     object_is_followed(from_b, b)
     (x, y) = (a.item(from_a.numbered[from_a.next]), b.item(from_b.numbered[from_a.next]))
-    prove pairing.pairs_items(x, y)
     (bytes, next) = (from_a.bytes + encoded(x.values), from_a.next + 1)
     links_are_alike(
       pairing,
@@ -139,10 +125,8 @@ proof fn sections_are_alike(how: Match, a: Stage, b: Stage, roots: [Bool], root:
   claim how.objects.pairs_drafts(a.probe(root, limit), b.probe(partner, limit))
   claim how.objects.pairs_drafts(a.section(root), b.section(partner))
 
-  section_is_valid(a, root)
   section_is_valid(b, partner)
   bytes = leb128.encoding(a.header(root))
-  prove a.header(root) == b.header(partner)
   link_is_alike(
     how.objects,
     a.graph,
@@ -201,7 +185,6 @@ proof fn connections_are_alike(how: Match, a: Stage, b: Stage, roots: [Bool], x:
     }
   } by {
     splits_are_alike(how.reversed(), b, a, partners, side.roots)
-    split_keeps_together(a, roots, how.roots.reversed().carry(side.roots), x, y)
   }
 }
 
@@ -219,16 +202,6 @@ proof fn partitions_are_alike(how: Match, a: Stage, b: Stage, roots: [Bool], par
       if carried[i][x] and carried[i][y] { b.connects(partners, x, y) }
     } by {
       connections_are_alike(how, a, b, roots, how.roots.back[x], how.roots.back[y])
-    }
-  }
-
-  prove every root in 0..roots.size {
-    if partners[root] {
-      any part in carried { is_in(root, part) }
-    }
-  } by {
-    if parts.find_where(part => is_in(how.roots.back[root], part)) is some(i) {
-      prove is_in(root, carried[i])
     }
   }
 }
@@ -348,7 +321,6 @@ proof fn parts_are_alike(how: Match, a: Stage, b: Stage, roots: [Bool], parts: [
   decreases (size_of(roots), 2 + parts.size)
 
   if parts.size > 0 {
-    subset_is_smaller(parts[0], roots)
     clusters_are_alike(how, a, b, parts[0])
     parts_are_alike(how, a, b, roots, parts[1..])
   }
@@ -374,16 +346,12 @@ proof fn names_are_alike(how: Match, a: Graph, b: Graph) {
 
   (xs, ys) =
     (a.plan.fixed_roots.map(root => a.target(root)), b.plan.fixed_roots.map(root => b.target(root)))
-  prove every i, root in a.plan.fixed_roots {
-    how.roots.to[root] == root and how.objects.pairs(xs[i], ys[i])
-  }
 
   links_are_alike(how.objects, a, b, Draft {}, Draft {}, xs, ys)
   links_are_followed(Draft {}, a, xs)
   links_are_followed(Draft {}, b, ys)
   objects_are_alike(how.objects, a, b, Draft {}.with_links(a, xs), Draft {}.with_links(b, ys), none)
   fixed_part_is_valid(a)
-  fixed_part_is_valid(b)
   roots_are_alike(how, a.first_stage(), b.first_stage(), a.loose_roots())
   prove how.roots.carry(a.loose_roots()) == b.loose_roots()
 }
@@ -418,13 +386,6 @@ proof fn copies_of_one_match(to_a: Match, to_b: Match, one: Graph, a: Graph, b: 
     if how.objects.pairs(object, partner) {
       how.objects.pairs_items(a.item(object), b.item(partner))
     }
-  } by {
-    pairs_go_through(objects, to_b.objects, object, partner)
-    (x, y, middle) = (a.item(object), b.item(partner), one.item(objects.partner(object)))
-    prove to_a.objects.pairs_items(middle, x) and to_b.objects.pairs_items(middle, y)
-    prove every i in 0..x.links.size { how.objects.pairs(x.links[i], y.links[i]) } by {
-      pairs_go_through(objects, to_b.objects, x.links[i], y.links[i])
-    }
   }
 
   prove every root in 0..a.root_count() {
@@ -432,11 +393,7 @@ proof fn copies_of_one_match(to_a: Match, to_b: Match, one: Graph, a: Graph, b: 
       and how.roots.back[root] == to_a.roots.to[to_b.roots.back[root]]
   }
 
-  prove every root, partner in how.roots.to {
-    how.objects.pairs(a.target(root), b.target(partner))
-  } by {
-    pairs_go_through(objects, to_b.objects, a.target(root), b.target(partner))
-  }
+  prove every root, partner in how.roots.to { how.objects.pairs(a.target(root), b.target(partner)) }
 
   prove how.shows_match(a, b)
 }

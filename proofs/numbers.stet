@@ -35,8 +35,6 @@ proof fn encoding_by_bits(number: u64, i: Int) {
 proof fn number_reads_back(name: [u8], at: Int, number: u64) {
   require appears_at(name, leb128.encoding(number), at)
   claim number_at(name, at) == (number, at + leb128.encoding(number).size)
-
-  leb128.reads_back(name[at..], number)
 }
 
 // Whether these are `count` numbers that fit in a node, each in as few bytes as it can be.
@@ -77,19 +75,15 @@ proof fn short_run_is_read(reading: Reading, name: [u8], count: Int, size: Int) 
   if bytes.find_where(byte => byte < one_byte) is some(last) {
     first = bytes[..=last]
     one_number_encodes_back(first)
-    prove 128.power(first.size) <= 1 << 56 by { cases last }
     number = u64(number_of(first))
     number_reads_back(name, reading.at, number)
     zigzag_undoes(number)
-    prove first.count(byte => byte < one_byte) == 1
-    prove bytes == first + bytes[last + 1..]
     next = Reading {
       ..reading,
       at: reading.at + first.size,
       values: reading.values + [leb128.from_zigzag(number)],
     }
 
-    prove name[next.at..reading.at + size] == bytes[last + 1..]
     short_run_is_read(next, name, count - 1, size - first.size)
   }
 }
@@ -97,8 +91,6 @@ proof fn short_run_is_read(reading: Reading, name: [u8], count: Int, size: Int) 
 proof fn packs_low_bytes(bytes: [u8], count: ValueSize) {
   require bytes.size >= 8
   claim packs(bytes.load_le64(0) & low_bytes(count), bytes[..count])
-
-  cases count
 }
 
 proof fn packs_one_more(word: u64, bytes: [Int], byte: u64) {
@@ -114,11 +106,6 @@ proof fn packs_one_more(word: u64, bytes: [Int], byte: u64) {
 proof fn packs_the_rest(word: u64, first: [Int], rest: [Int]) {
   require packs(word, first + rest), first.size > 0
   claim packs(word >> (8 * (first.size - 1)) >> 8, rest)
-
-  prove every i in 0..8 {
-    byte_of(word >> (8 * (first.size - 1)) >> 8, i)
-      == (if i + first.size < 8 { byte_of(word, i + first.size) } else { 0 })
-  } by bits
 }
 
 // How a word's first value is spread over its bytes.
@@ -141,15 +128,12 @@ proof fn first_value_is_packed(word: u64, values: [Int]) {
 
   prove encoded(values) == leb128.encoding(number) + encoded(values[1..])
   prove number < 1 << 56 by { unfold leb128.encoding(number) 9 }
-  zigzag_is_the_same(values[0])
-  encoding_by_bits(u64(number), size - 1)
 }
 
 proof fn short_values(bytes: [u8], count: ValueSize) {
   require bytes.size >= 8, bytes.load_le64(0) & low_bytes(count) & top_bits == 0
   claim is_short_run(bytes[..count], count)
 
-  packs_low_bytes(bytes, count)
   prove every i in 0..count {
     byte_of(bytes.load_le64(0) & low_bytes(count), i) < one_byte and bytes[i] < one_byte
   }

@@ -63,13 +63,6 @@ proof fn each_lead_is_a_map(stage: Stage, cluster: [Bool], leads: [Int]) {
   if leads.size > 0 { each_lead_is_a_map(stage, cluster, leads[1..]) }
 }
 
-proof fn split_keeps_together(stage: Stage, roots: [Bool], side: [Bool], a: Int, b: Int) {
-  require stage.splits(roots, side), stage.connects(roots, a, b)
-  claim is_in(a, side) == is_in(b, side)
-
-  prove stage.splits(roots, Side { roots: side }.roots)
-}
-
 proof fn first_is_connected(stage: Stage, roots: [Bool], root: Int) {
   spec first = stage.first_of(roots, root)
 
@@ -79,10 +72,6 @@ proof fn first_is_connected(stage: Stage, roots: [Bool], root: Int) {
   claim every other in 0..first { not (roots[other] and stage.connects(roots, root, other)) }
 
   prove range_list(0, roots.size)[root] == root and stage.connects(roots, root, root)
-  prove every other in 0..first {
-    range_list(0, roots.size)[other] == other
-      and not (roots[other] and stage.connects(roots, root, other))
-  }
 }
 
 proof fn firsts_agree(stage: Stage, roots: [Bool], a: Int, b: Int) {
@@ -92,10 +81,6 @@ proof fn firsts_agree(stage: Stage, roots: [Bool], a: Int, b: Int) {
 
   first_is_connected(stage, roots, a)
   first_is_connected(stage, roots, b)
-  if stage.connects(roots, a, b) {
-    prove stage.connects(roots, a, stage.first_of(roots, b))
-      and stage.connects(roots, b, stage.first_of(roots, a))
-  }
 }
 
 proof fn clusters_are_a_partition(stage: Stage, roots: [Bool]) {
@@ -129,22 +114,6 @@ proof fn clusters_are_a_partition(stage: Stage, roots: [Bool]) {
 
   each_cluster_is_a_map(stage, roots, clusters)
   unfold stage.roots_bytes(roots)
-}
-
-proof fn clusters_that_meet_are_equal(
-  stage: Stage,
-  roots: [Bool],
-  a: [Bool],
-  b: [Bool],
-  root: Int,
-) {
-  require stage.is_cluster(roots, a), stage.is_cluster(roots, b), is_in(root, a), is_in(root, b)
-  claim a == b
-
-  prove every other in 0..roots.size { a[other] == b[other] } by {
-    if a[other] { split_keeps_together(stage, roots, b, root, other) }
-    if b[other] { split_keeps_together(stage, roots, a, root, other) }
-  }
 }
 
 proof fn candidates_are_members(stage: Stage, cluster: [Bool], limit: Int) {
@@ -184,20 +153,7 @@ proof fn one_is_rarest(stage: Stage, cluster: [Bool], limit: Int, end: Int) {
 
   decreases end
 
-  if end > 0 {
-    one_is_rarest(stage, cluster, limit, end - 1)
-    last = stage.probe(end - 1, limit).bytes
-    less_order(last, last, last)
-    if rarest_below(stage, cluster, limit, end - 1) is some(root)
-        and stage.is_rarer(cluster, limit, end - 1, root) {
-      prove every other in 0..end - 1 {
-        not (is_in(other, cluster) and stage.is_rarer(cluster, limit, other, end - 1))
-      } by {
-        less_order(stage.probe(other, limit).bytes, stage.probe(root, limit).bytes, last)
-        less_order(last, stage.probe(root, limit).bytes, last)
-      }
-    }
-  }
+  if end > 0 { one_is_rarest(stage, cluster, limit, end - 1) }
 }
 
 // The candidate that wins.
@@ -224,7 +180,6 @@ proof fn winner_is_least(stage: Stage, cluster: [Bool]) {
   }
 
   candidates_are_members(stage, cluster, first_probe_limit)
-  unfold stage.cluster_bytes(cluster)
   members = members_of(candidates)
   each_lead_is_a_map(stage, cluster, members)
   prove every root in 0..candidates.size {
@@ -233,7 +188,6 @@ proof fn winner_is_least(stage: Stage, cluster: [Bool]) {
     }
   }
 
-  prove every root in members { is_in(root, candidates) }
   results = members.map(root => stage.led_by(cluster, root))
   prove every i, root in members {
     results[i] == stage.led_by(cluster, root) and not results[i].less(least_of(results))
@@ -254,7 +208,6 @@ proof fn least_is_unique(stage: Stage, cluster: [Bool], best: Int) {
   claim stage.cluster_bytes(cluster) == stage.led_by(cluster, best)
 
   winner_is_least(stage, cluster)
-  less_order(stage.cluster_bytes(cluster), stage.led_by(cluster, best), [])
 }
 
 spec fn are_in_order(parts: [List<u8>]) -> Bool {
@@ -268,13 +221,6 @@ spec fn have_the_same_parts(a: [List<u8>], b: [List<u8>]) -> Bool {
   every part in a + b { part.size == 0 or a.count_of(part) == b.count_of(part) }
 }
 
-proof fn one_part_less(parts: [List<u8>], place: Int, part: List<u8>) {
-  require 0 <= place < parts.size
-  claim parts.without(place).count_of(part) == parts.count_of(part) - Int(parts[place] == part)
-
-  prove parts == parts[..place] + [parts[place]] + parts[place + 1..]
-}
-
 proof fn same_parts_join_alike(a: [List<u8>], b: [List<u8>]) {
   require have_the_same_parts(a, b)
   claim joined_in_order(a) == joined_in_order(b)
@@ -282,22 +228,8 @@ proof fn same_parts_join_alike(a: [List<u8>], b: [List<u8>]) {
 
   (i, j) = (place_of_least(a), place_of_least(b))
   if a.size > 0 and a[i].size == 0 {
-    prove every part in a.without(i) + b {
-      part.size == 0 or a.without(i).count_of(part) == b.count_of(part)
-    } by {
-      one_part_less(a, i, part)
-      prove (a + b).has(part)
-    }
-
     same_parts_join_alike(a.without(i), b)
   } else if b.size > 0 and b[j].size == 0 {
-    prove every part in a + b.without(j) {
-      part.size == 0 or b.without(j).count_of(part) == a.count_of(part)
-    } by {
-      one_part_less(b, j, part)
-      prove (a + b).has(part)
-    }
-
     same_parts_join_alike(a, b.without(j))
   } else if a.size + b.size > 0 {
     if a.size > 0 {
@@ -306,16 +238,6 @@ proof fn same_parts_join_alike(a: [List<u8>], b: [List<u8>]) {
 
     if b.size > 0 {
       prove (a + b)[a.size + j] == b[j] and b.count_of(b[j]) > 0 and a.has(b[j])
-    }
-
-    less_order(a[i], b[j], [])
-    prove a[i] == b[j]
-    prove every part in a.without(i) + b.without(j) {
-      part.size == 0 or a.without(i).count_of(part) == b.without(j).count_of(part)
-    } by {
-      one_part_less(a, i, part)
-      one_part_less(b, j, part)
-      prove (a + b).has(part)
     }
 
     same_parts_join_alike(a.without(i), b.without(j))
@@ -328,9 +250,7 @@ proof fn sorted_parts_are_joined(parts: [List<u8>]) {
 
   if parts.size > 0 {
     least = place_of_least(parts)
-    prove every i in 0..least + 1 { parts[i] == parts[least] } by {
-      less_order(parts[i], parts[least], [])
-    }
+    prove every i in 0..least + 1 { parts[i] == parts[least] }
 
     prove parts.without(least) == parts[1..]
     sorted_parts_are_joined(parts[1..])
@@ -356,14 +276,10 @@ proof fn same_clusters_count_alike(
 
   if a.size > 0 {
     (rest, last) = (a[..a.size - 1], a[a.size - 1])
-    prove stage.parts_bytes(a) == stage.parts_bytes(rest) + [stage.cluster_bytes(last)]
     if has_none(last) {
       winner_is_least(stage, last)
       same_clusters_count_alike(stage, rest, b, bytes)
     } else if b.find(last) is some(place) {
-      prove stage.parts_bytes(b.without(place)) == stage.parts_bytes(b).without(place)
-      one_part_less(stage.parts_bytes(b), place, bytes)
-      prove every part in rest { has_none(part) or b.without(place).has(part) }
       same_clusters_count_alike(stage, rest, b.without(place), bytes)
     }
   }
@@ -377,12 +293,6 @@ proof fn partitions_have_the_same_clusters(
 ) {
   require stage.is_partition(roots, a), stage.is_partition(roots, b)
   claim is_listed_once_in(a, b)
-
-  prove every part in a { has_none(part) or b.has(part) } by {
-    if part.find(true) is some(root) and b.first_where(other => is_in(root, other)) is some(other) {
-      clusters_that_meet_are_equal(stage, roots, part, other, root)
-    }
-  }
 }
 
 // So the code may find the clusters in any way, and list them in any order.
@@ -392,12 +302,16 @@ proof fn any_partition_will_do(stage: Stage, roots: [Bool], parts: [List<Bool>])
 
   clusters = stage.clusters(roots)
   clusters_are_a_partition(stage, roots)
-  partitions_have_the_same_clusters(stage, roots, parts, clusters)
   partitions_have_the_same_clusters(stage, roots, clusters, parts)
+
+  // Each list has all of the other's clusters, so they have as many of each run of bytes.
+  partitions_have_the_same_clusters(stage, roots, parts, clusters)
   (a, b) = (stage.parts_bytes(parts), stage.parts_bytes(clusters))
   prove every bytes in a + b { bytes.size == 0 or a.count_of(bytes) == b.count_of(bytes) } by {
     if bytes.size > 0 {
       same_clusters_count_alike(stage, parts, clusters, bytes)
+
+      // That was one direction, and this is the other.
       same_clusters_count_alike(stage, clusters, parts, bytes)
     }
   }

@@ -68,7 +68,7 @@ proof fn key_is_made(bytes: [u8], start: Int, end: Int, slot: Slot) {
     and is_key(Int(prefix) | (size << slot_bits) | slot, bytes[start..end], slot)
 
   word = bytes.load_be64(start)
-  prove every i in 0..8 { byte_of(word, 7 - i) == bytes[start + i] } by { cases i }
+  prove every i in 0..8 { byte_of(word, 7 - i) == bytes[start + i] }
   prove byte_of(word, 7) < one_byte and prefix <= Int.max_value() and prefix & 0xff == 0
   key = u64(Int(prefix) | (size << slot_bits) | slot)
   prove every i in 0..key_bytes {
@@ -85,13 +85,9 @@ proof fn keys_sort_parts(key: Int, next: Int, a: [u8], b: [u8]) {
   require not may_be_misplaced(key, next)
   claim not b.less(a)
 
-  less_order(a, b, b)
-  if u64(key) >> 8 < u64(next) >> 8 {
-    lesser_word_is_less(u64(key), u64(next), key_bytes, a, b)
-  } else {
+  if u64(key) >> 8 < u64(next) >> 8 {} else {
     same_top_same_bytes(u64(key), u64(next), key_bytes)
     prove a.size < key_bytes and a.size <= b.size
-    less_past(b, a, a.size)
   }
 }
 
@@ -137,10 +133,6 @@ proof fn ties_are_together(slots: Slots, keys: [Int], count: Int) {
 proof fn swapped_ties_are_queued(slots: Slots, keys: [Int], i: Int) {
   require slots.are_queued(keys), 0 < i < keys.size, keys[0] / max_roots == keys[i] / max_roots
   claim slots.are_queued(keys.swapped(0, i))
-
-  prove every j, key in keys {
-    keys.swapped(0, i)[if j == 0 { i } else if j == i { 0 } else { j }] == key
-  }
 }
 
 proof fn least_part_comes_first(parts: [List<u8>], least: Int) {
@@ -151,20 +143,11 @@ proof fn least_part_comes_first(parts: [List<u8>], least: Int) {
 
   first = place_of_least(parts)
   rest = parts.without(least)
-  less_order(parts[first], parts[least], [])
   if parts[first] == parts[least] {
-    prove every part in parts.without(first) + rest {
-      parts.without(first).count_of(part) == rest.count_of(part)
-    } by {
-      one_part_less(parts, first, part)
-      one_part_less(parts, least, part)
-    }
-
     same_parts_join_alike(parts.without(first), rest)
   } else {
     (moved, empty) = (least - Int(first < least), first - Int(least < first))
     least_part_comes_first(parts.without(first), moved)
-    prove parts.without(first).without(moved) == rest.without(empty) and rest[empty].size == 0
     empty_part_is_nothing(rest, empty)
   }
 }
@@ -172,12 +155,6 @@ proof fn least_part_comes_first(parts: [List<u8>], least: Int) {
 proof fn empty_part_is_nothing(parts: [List<u8>], place: Int) {
   require 0 <= place < parts.size, parts[place].size == 0
   claim joined_in_order(parts) == joined_in_order(parts.without(place))
-
-  prove every part in parts + parts.without(place) {
-    part.size == 0 or parts.count_of(part) == parts.without(place).count_of(part)
-  } by {
-    one_part_less(parts, place, part)
-  }
 
   same_parts_join_alike(parts, parts.without(place))
 }
@@ -193,8 +170,6 @@ proof fn first_key_is_joined(slots: Slots, keys: [Int]) {
 
   least_part_comes_first(slots.parts, slot)
   empty_part_is_nothing(left.parts, slot)
-  prove left.parts.without(slot) == slots.parts.without(slot)
-  prove every i in 1..keys.size { keys[1..][i - 1] == keys[i] }
 }
 
 proof fn no_parts_join_to_nothing(slots: Slots) {
@@ -226,10 +201,7 @@ proof fn ranks_follow_keys(parts: Parts, used: u32, a: Slot, b: Slot) {
   prove not below_a[a] and mask_of(used, max_roots)[a]
   ones_are_members(used, max_roots)
   subset_is_smaller(below_a, mask_of(used, max_roots))
-  if parts.keys[a] < parts.keys[b] {
-    prove below_b[a]
-    subset_is_smaller(below_a, below_b)
-  }
+  if parts.keys[a] < parts.keys[b] { prove below_b[a] }
 }
 
 proof fn lesser_keys_are_counted(parts: Parts, used: u32, slot: Slot, lesser: u32) {
@@ -264,12 +236,6 @@ proof fn all_ranks_follow_keys(parts: Parts, used: u32) {
     }
   } by {
     ranks_follow_keys(parts, used, a, b)
-  }
-
-  prove every a in 0..max_roots {
-    if has_bit(used, a) { 0 <= parts.rank(used, a) < used.count_ones() }
-  } by {
-    ranks_follow_keys(parts, used, a, a)
   }
 }
 

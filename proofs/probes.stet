@@ -128,15 +128,12 @@ proof fn probe_begins_with_its_lead(stage: Stage, nodes: [Node], root: Int, limi
   )
 
   probe_is_short(stage, nodes, root, limit)
-  section_is_valid(stage, root)
-  object_is_followed(stage.opening(root), stage.graph)
 }
 
 proof fn lesser_values_stay_less(a: [Int], b: [Int]) {
   require a.size == b.size, encoded(a).less(encoded(b))
   claim stays_less(encoded(a), encoded(b))
 
-  less_order(encoded(a), encoded(a), [])
   if encoded(a).is_prefix_of(encoded(b)) { one_run_of_values_begins(encoded(b), a, b) }
 }
 
@@ -258,8 +255,6 @@ proof fn probe_goes_on(stage: Stage, root: Int, limit: Int, draft: Draft) {
 proof fn swapped_word_begins_with(word: u64, bytes: [u8]) {
   require packs(word, bytes)
   claim begins_with(word.swap_bytes(), 8, bytes)
-
-  prove every i in 0..8 { byte_of(word.swap_bytes(), 7 - i) == byte_of(word, i) } by { cases i }
 }
 
 proof fn value_words_compare(graph: Graph, nodes: [Node], a: Draft, b: Draft, x: u64, y: u64) {
@@ -274,11 +269,9 @@ proof fn value_words_compare(graph: Graph, nodes: [Node], a: Draft, b: Draft, x:
 
   claim if x == y { left == right }
 
-  prove left.size == right.size and encoded(left).size <= 8 and encoded(right).size <= 8
   if x < y {
     lesser_word_is_less(x, y, 8, encoded(left), encoded(right))
     lesser_values_stay_less(left, right)
-    less_after_the_same(a.bytes, encoded(left), encoded(right))
   } else if x == y {
     one_run_of_values_begins(
       if encoded(left).size < encoded(right).size { encoded(right) } else { encoded(left) },
@@ -297,7 +290,6 @@ proof fn keys_compare(a: [u8], b: [u8]) {
     last = a.size - 1
     keys_compare(a[..last], b[..last])
     if key_of(a[..last]) < key_of(b[..last]) { staying_less_lasts(a[..last], b[..last], a, b) }
-    if a[..last] == b[..last] { less_past(a, b, last) }
   }
 }
 
@@ -317,13 +309,9 @@ proof fn link_words_compare(graph: Graph, nodes: [Node], a: Draft, b: Draft) {
 
   (from_a, from_b) = (a.with_values(graph), b.with_values(graph))
   links_are_short(from_a, graph, a.next_item(graph).links)
-  links_are_short(from_b, graph, b.next_item(graph).links)
   keys_compare(a.next_codes(graph), b.next_codes(graph))
   prove a.with_object(graph).bytes == from_a.bytes + a.next_codes(graph)
     and b.with_object(graph).bytes == from_a.bytes + b.next_codes(graph)
-  if x < y {
-    less_after_the_same(from_a.bytes, a.next_codes(graph), b.next_codes(graph))
-  }
 
   if x == y {
     equal_links_run_alike(
@@ -389,13 +377,6 @@ proof fn steps_compare(
   } else {
     link_words_compare(graph, nodes, draft, rival)
     link_words_compare(graph, nodes, rival, draft)
-    if links < step.links {
-      staying_less_lasts(draft.with_object(graph).bytes, rival.with_object(graph).bytes, own, least)
-    }
-
-    if links > step.links {
-      staying_less_lasts(rival.with_object(graph).bytes, draft.with_object(graph).bytes, least, own)
-    }
   }
 }
 
@@ -433,13 +414,6 @@ proof fn lesser_probe_is_the_run(
     if has_bit(done, other) {
       stage.probe(root, limit).bytes.less(stage.probe(other, limit).bytes)
     }
-  } by {
-    less_order(
-      stage.probe(root, limit).bytes,
-      stage.probe(other, limit).bytes,
-      stage.probe(least, limit).bytes,
-    )
-    less_order(stage.probe(other, limit).bytes, stage.probe(least, limit).bytes, [])
   }
 }
 
@@ -540,13 +514,6 @@ proof fn rarest_is_one_run(stage: Stage, limit: Int, cluster: [Bool], best: Int)
 
   prove every root in 0..cluster.size {
     stage.is_rarest(cluster, limit, root) == stage.run_of(cluster, limit, best)[root]
-  } by {
-    less_order(stage.probe(root, limit).bytes, stage.probe(best, limit).bytes, [])
-    if stage.probe(root, limit).bytes == stage.probe(best, limit).bytes {
-      prove stage.run_of(cluster, limit, root) == stage.run_of(cluster, limit, best)
-    } else if cluster[root] {
-      prove stage.is_rarer(cluster, limit, best, root)
-    }
   }
 }
 
@@ -592,13 +559,7 @@ proof fn only_run_is_all(cluster: u32, run: u32, count: Int) {
   ones_are_members(run, count)
   ones_are_members(cluster, count)
   subset_is_smaller(mask_of(run, count), mask_of(cluster, count))
-  prove every root in 0..64 { has_bit(run, root) == has_bit(cluster, root) } by {
-    if root < count {
-      prove mask_of(run, count)[root] == mask_of(cluster, count)[root]
-    }
-  }
-
-  lowest_bit_is_first(run ^ cluster)
+  prove every root in 0..64 { has_bit(run, root) == has_bit(cluster, root) }
 }
 
 proof fn one_more_run_is_sorted_out(

@@ -87,23 +87,12 @@ proof fn one_more_is_recorded(
     are_below(objects, stage.graph.position.items.size)
   require stage.kept + objects == stage.probe(root.index, limit).numbered
   claim stage.is_recorded(limit, stage.graph.set_of(done + [root]), reached + objects)
-
-  one_more_waits(stage.graph, done, root)
-  prove every object in 0..stage.graph.position.items.size {
-    (reached + objects).count_of(object)
-      >= reached.count_of(object) + Int(stage.probe_reaches(limit, root.index, object))
-  } by {
-    prove not stage.probe_reaches(limit, root.index, object) or objects.has(object)
-  }
 }
 
 proof fn one_more_waits(graph: Graph, done: [PendingRoot], root: PendingRoot) {
   claim every index in 0..graph.root_count() {
     graph.set_of(done + [root])[index] == (graph.set_of(done)[index] or index == root.index)
   }
-
-  prove (done + [root])[done.size] == root
-    and every i, earlier in done { (done + [root])[i] == earlier }
 }
 
 proof fn set_has_as_many(graph: Graph, pending: [PendingRoot]) {
@@ -121,9 +110,6 @@ proof fn reordering_keeps_the_set(graph: Graph, pending: [PendingRoot], earlier:
   require graph.can_wait(earlier), is_permutation(pending, earlier)
   claim graph.can_wait(pending) and graph.set_of(pending) == graph.set_of(earlier)
   claim every root in pending { earlier.has(root) }
-
-  permutation_has_same_items(pending, earlier)
-  permutation_distinct(pending, earlier, root => root.index)
 }
 
 proof fn run_has_as_many(
@@ -171,14 +157,7 @@ proof fn equal_parts_are_together(parts: [List<u8>], start: Int, end: Int) {
     end == parts.size or parts[end] != parts[start]
   claim is_run(parts, start, end)
 
-  prove every i, part in parts { start <= i < end or part != parts[start] } by {
-    if i < start { less_order(parts[start - 1], parts[start], []) }
-    if i >= end { less_order(parts[end], parts[start], []) }
-  }
-
   prove parts == parts[..start] + parts[start..end] + parts[end..]
-  prove parts[..start].count_of(parts[start]) == 0 and parts[end..].count_of(parts[start]) == 0
-  prove parts[start..end].count_of(parts[start]) == end - start
 }
 
 proof fn shortest_run_is_rarest(
@@ -211,16 +190,8 @@ proof fn shortest_run_is_rarest(
   } by {
     prove cluster[root.index] and cluster[pending[start].index]
     less_order(probes[start], probes[i], probes[i])
-    if start <= i < end {
-      prove every j, other in pending {
-        not stage.is_rarer(cluster, limit, other.index, root.index)
-      }
-    } else {
-      prove stage.is_rarer(cluster, limit, pending[start].index, root.index)
-    }
   }
 
-  prove every i in start..end { pending[start..end][i - start] == pending[i] }
   set_has_as_many(stage.graph, pending[start..end])
 }
 
@@ -284,7 +255,6 @@ proof fn recorded_twins_are_twins(
     stage.led_by(cluster, a.index) == stage.led_by(cluster, b.index)
   }
 
-  prove [a][0] == a and [b][0] == b
   prove every root in 0..cluster.size {
     if cluster[root] { stage.probe(root, limit) == stage.section(root) }
   } by {
@@ -341,9 +311,6 @@ proof fn stand_ins_stay(stage: Stage, cluster: [Bool], tried: [PendingRoot], roo
       stage.has_stand_in(cluster, tried + [root], index)
     }
   }
-
-  prove (tried + [root])[tried.size] == root
-    and every i, earlier in tried { (tried + [root])[i] == earlier }
 }
 
 proof fn roots_stand_for_themselves(stage: Stage, cluster: [Bool], tried: [PendingRoot]) {

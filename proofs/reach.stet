@@ -54,10 +54,6 @@ spec fn Flood.is_from(self, graph: Graph, root: Int) -> Bool {
 proof fn flood_begins(graph: Graph, root: Slot, id: Id) {
   require graph.size() <= tangle_room, root >= graph.root_count() or id == graph.target(root)
   claim Flood(id).is_from(graph, root)
-
-  section_is_valid(graph.bare_stage(), root)
-  prove [graph.target(root)][0] == graph.target(root)
-  prove every bit in 0..64 { has_bit(id_bit(id), bit) == (bit == id % tangle_room) }
 }
 
 proof fn targets_are_links(graph: Graph, node: Node, nodes: [Node], id: Int) {

@@ -105,11 +105,6 @@ proof fn link_reads_back(
 
   numbers_fit(graph, draft.numbered)
   number_reads_back(name, from.at, u64(draft.code(graph, target)))
-  if target != no_object and not draft.numbered.has(target) {
-    prove after.numbered[draft.numbered.size] == target and more == sources + [target]
-  } else {
-    prove more == sources
-  }
 }
 
 proof fn links_read_back(
@@ -153,10 +148,7 @@ proof fn links_read_back(
         done + [targets[0]],
         targets[1..],
       )
-      prove done + [targets[0]] + targets[1..] == done + targets
     }
-  } else {
-    prove more == sources and done + targets == done
   }
 }
 
@@ -228,10 +220,7 @@ proof fn objects_read_back(
 
   decreases graph.position.items.size - draft.next
 
-  prove sources[from.items.size..].size == draft.numbered[draft.next..].size
-  if draft.is_complete() {
-    prove more == sources
-  } else {
+  if draft.is_complete() {} else {
     object_is_followed(draft, graph)
     middle = draft.with_object(graph)
     is_ahead_by_steps(draft, middle, after, name, sources, start)
@@ -268,8 +257,6 @@ proof fn sources_were_written(graph: Graph, script: [Section], object: Int) {
     section_is_valid(last.stage, last.root)
     if graph.sources(script[..script.size - 1]).has(object) {
       sources_were_written(graph, script[..script.size - 1], object)
-    } else {
-      prove last.writes(object)
     }
   }
 }
@@ -307,7 +294,6 @@ proof fn group_has_room(graph: Graph, script: [Section], group: Int) {
 
   claim graph.placed(script, group).size <= graph.plan.groups[group].size
 
-  placed_roots_have_sections(graph, script, group)
   sublist_is_shorter(graph.placed(script, group), graph.plan.groups[group])
 }
 
@@ -334,7 +320,6 @@ proof fn fixed_part_reads_back(graph: Graph) {
   (name, first) = (graph.name(), first_reading(graph.plan))
   rooted = Draft {}.with_links(graph, graph.fixed_targets())
   fixed_part_is_valid(graph)
-  links_are_followed(Draft {}, graph, graph.fixed_targets())
   is_ahead_by_steps(Draft {}, rooted, graph.fixed_part(), name, [no_object], 0)
   links_read_back(first, Draft {}, graph, name, [no_object], 0, [], graph.fixed_targets())
   if first.after_links(graph.plan, name, graph.plan.fixed_roots.size) is some(roots) {
@@ -442,7 +427,6 @@ proof fn section_reads_back(from: Reading, graph: Graph, script: [Section], done
 
     if opened.after_objects(graph.plan, name) is some(next) {
       prove from.after_section(graph.plan, name, stage.fixed_count) == next
-      prove all[next.items.size..].size == 0
       prove next.has_passed(graph, script[..=done])
     }
   }
@@ -481,9 +465,6 @@ proof fn groups_are_filled(graph: Graph, script: [Section], group: Int) {
 
   placed_roots_have_sections(graph, script, group)
   group_has_room(graph, script, group)
-  prove every root in roots {
-    graph.loose_roots()[root] and has_section_for(script, root) and placed.has(root)
-  }
 
   sublist_is_shorter(roots, placed)
 }
@@ -607,7 +588,4 @@ proof fn copy_matches(last: Reading, graph: Graph) {
   } by {
     root_has_partner(last, graph, root)
   }
-
-  prove position.is_valid(graph.plan)
-  prove how.objects.pairs_like_objects(Graph { plan: graph.plan, position }, graph)
 }

@@ -47,7 +47,6 @@ proof fn room_is_limited(stage: Stage, roots: [Bool]) {
   claim stage.room_for(roots)
     <= 2 * roots.size + max_node_bytes * (stage.graph.size() - 1 - stage.kept.size)
 
-  unfold stage.room_for(roots)
   (count, others) = (stage.graph.size(), stage.kept + [no_object])
   listed_objects_are_counted(others, count)
   prove every root in 0..roots.size { not stage.reaches(root, no_object) } by {
@@ -66,10 +65,6 @@ proof fn rooms_add(stage: Stage, a: [Bool], b: [Bool], all: [Bool]) {
   require every x in 0..all.size, y in 0..all.size { not (a[x] and b[y] and stage.shares(x, y)) }
   claim stage.room_for(a) + stage.room_for(b) <= stage.room_for(all)
 
-  unfold stage.room_for(a)
-  unfold stage.room_for(b)
-  unfold stage.room_for(all)
-  disjoint_sizes_add(a, b, all)
   disjoint_sizes_add(stage.reached(a), stage.reached(b), stage.reached(all))
 }
 
@@ -94,9 +89,6 @@ proof fn probe_is_short(stage: Stage, nodes: [Node], root: Int, limit: Int?) {
   claim 2 <= draft.bytes.size <= 2 + max_node_bytes * (draft.next - stage.kept.size)
     and draft.next < stage.graph.size()
 
-  section_is_valid(stage, root)
-  numbers_fit(stage.graph, stage.kept)
-  prove stage.header(root) < one_byte
   objects_are_short(stage.opening(root), stage.graph, nodes, limit)
 }
 
@@ -112,8 +104,6 @@ proof fn section_leaves_room(stage: Stage, nodes: [Node], roots: [Bool], root: I
 
   claim stage.section(root).bytes.size + later.room_for(rest) <= stage.room_for(roots)
 
-  unfold stage.room_for(roots)
-  unfold later.room_for(rest)
   section_is_valid(stage, root)
   probe_is_short(stage, nodes, root, none)
   own = later.kept[stage.kept.size..]
@@ -176,8 +166,6 @@ proof fn lone_sections_fit(stage: Stage, nodes: [Node], roots: [Bool]) {
     one_more_section(stage, roots, root)
     section_leaves_room(stage, nodes, one, root)
     rooms_add(stage, one, rest, roots)
-  } else {
-    no_parts_join_to_nothing(stage.sections_of(roots))
   }
 }
 
@@ -191,7 +179,6 @@ proof fn lone_root_is_a_cluster(stage: Stage, roots: [Bool], root: Int) {
 
   claim stage.is_cluster(roots, one) and stage.cluster_bytes(one) == stage.section(root).bytes
 
-  prove every other in 0..roots.size { not stage.shares(other, root) or stage.shares(root, other) }
   lone_root_is_its_section(stage, one, root)
 }
 
@@ -212,7 +199,6 @@ proof fn lone_sections_are_the_name(stage: Stage, roots: [Bool]) {
     }
   }
 
-  prove every root in 0..roots.size { not roots[root] or is_in(root, parts[root]) }
   any_partition_will_do(stage, roots, parts)
   prove stage.parts_bytes(parts) == stage.sections_of(roots).parts
 }

@@ -81,7 +81,6 @@ proof fn script_is_right(stage: Stage, roots: [Bool]) {
   claim script_bytes(stage.script(roots)) == stage.roots_bytes(roots)
   decreases (size_of(roots), 2, 0)
 
-  unfold stage.script(roots)
   clusters_are_a_partition(stage, roots)
   parts_script_is_right(stage, roots, stage.clusters(roots))
 }
@@ -111,37 +110,17 @@ proof fn parts_script_is_right(stage: Stage, roots: [Bool], parts: [List<Bool>])
   if parts.size > 0 {
     least = place_of_least(stage.parts_bytes(parts))
     (cluster, others) = (parts[least], parts.without(least))
-    subset_is_smaller(cluster, roots)
     cluster_script_is_right(stage, cluster)
     parts_script_is_right(stage, roots, others)
     prove stage.parts_bytes(others) == stage.parts_bytes(parts).without(least)
     (first, rest) = (stage.cluster_script(cluster), stage.parts_script(roots, others))
-    prove script == first + rest
-    prove every section in rest {
-      is_in(section.root, roots) and not is_in(section.root, cluster)
-    }
 
     scripts_join(stage, roots, cluster, first, rest)
-    prove every i, part in parts { i == least or others.has(part) }
     prove every part in parts, root in 0..roots.size {
       if is_in(root, part) { has_section_for(script, root) }
     } by {
       prove has_section_for(first, root) or has_section_for(rest, root)
-      sections_stay(first, rest, root)
     }
-  }
-}
-
-proof fn sections_stay(first: [Section], rest: [Section], root: Int) {
-  require has_section_for(first, root) or has_section_for(rest, root)
-  claim has_section_for(first + rest, root)
-
-  if first.find_where(section => section.root == root) is some(i) {
-    prove (first + rest)[i].root == root
-  }
-
-  if rest.find_where(section => section.root == root) is some(i) {
-    prove (first + rest)[first.size + i].root == root
   }
 }
 
@@ -164,8 +143,6 @@ proof fn scripts_join(
   prove every a in first, b in rest { are_apart(a, b) } by {
     prove not stage.shares(a.root, b.root)
   }
-
-  if first.last() is some(last) { section_is_valid(last.stage, last.root) }
 }
 
 proof fn cluster_script_is_right(stage: Stage, cluster: [Bool]) {
@@ -178,7 +155,6 @@ proof fn cluster_script_is_right(stage: Stage, cluster: [Bool]) {
 
   decreases (size_of(cluster), 0, 0)
 
-  unfold stage.cluster_script(cluster)
   winner_is_least(stage, cluster)
   if not has_none(cluster) {
     root = stage.winner(cluster)
@@ -186,17 +162,10 @@ proof fn cluster_script_is_right(stage: Stage, cluster: [Bool]) {
     rest = stage.after(root).script(without_root(cluster, root))
     section_is_valid(stage, root)
     script_is_right(stage.after(root), without_root(cluster, root))
-    prove script == [first] + rest
     prove every section in rest { stage.leads_to(section) and are_apart(first, section) } by {
       later_reaches_less(stage, root, section.root)
     }
 
     prove stage.can_go_on_with(script)
-    prove every other in 0..cluster.size {
-      if cluster[other] { has_section_for(script, other) }
-    } by {
-      prove [first][0].root == root
-      sections_stay([first], rest, other)
-    }
   }
 }

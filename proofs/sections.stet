@@ -212,9 +212,6 @@ proof fn link_writes_back(
   claim draft.with_link(graph, to.links[from.links.size]).is_read_by(to, name, start)
 
   number_writes_back(name, from.at, limit)
-  if number_at(name, from.at) is some((code, _)) {
-    prove draft.code(graph, to.links[from.links.size]) == code
-  }
 }
 
 proof fn links_write_back(
@@ -247,7 +244,6 @@ proof fn links_write_back(
       limit,
       count - 1,
     )
-    prove to.links[from.links.size..][1..] == to.links[next.links.size..]
   }
 }
 
@@ -331,7 +327,6 @@ proof fn fixed_part_writes_back(fixed: Reading, graph: Graph, name: [u8], limit:
       0,
       limit,
     )
-    prove roots.links[0..] == graph.fixed_targets()
   }
 }
 
@@ -364,7 +359,6 @@ proof fn untouched_section_is_right(sketch: Sketch, graph: Graph, root: Int) {
     if sketch.history.depends(root, id) { graph.item(id) == sketch.reading.items[id] }
   }
 
-  prove graph.fixed_targets() == fixed.fixed
   fixed_part_writes_back(fixed, graph, name, limit)
   if sketch.history.visit(root) is some(visit) and number_at(name, visit.from.at) is some((_, at)) {
     Visit { from, to } = visit

@@ -5,23 +5,6 @@ spec fn meet(a: u64, b: u64) -> Bool {
   any bit in 0..64 { has_bit(a, bit) and has_bit(b, bit) }
 }
 
-proof fn words_meet(a: u64, b: u64) {
-  claim (a & b != 0) == meet(a, b)
-
-  prove every bit in 0..64 { has_bit(a & b, bit) == (has_bit(a, bit) and has_bit(b, bit)) }
-
-  if a & b != 0 { prove has_bit(a & b, (a & b).trailing_zeros()) }
-}
-
-proof fn lead_begins_with(lead: u64, group: u8, code: u8, values: u64, bytes: [u8]) {
-  require lead == (u64(group) << 56) | (u64(code) << 48) | (values >> 16),
-    begins_with(values, 8, bytes)
-  claim begins_with(lead, 8, [group, code] + bytes)
-
-  prove byte_of(lead, 7) == group and byte_of(lead, 6) == code by bits
-  prove every i in 2..8 { byte_of(lead, 7 - i) == byte_of(values, 7 - (i - 2)) } by { cases i }
-}
-
 proof fn lead_is_made(graph: Graph, nodes: [Node], root: Int, group: u8, codes: Codes) {
   spec id = graph.target(root)
   spec lead = (u64(group) << 56) | (u64(codes[id]) << 48) | (nodes[id].values.swap_bytes() >> 16)
@@ -31,17 +14,9 @@ proof fn lead_is_made(graph: Graph, nodes: [Node], root: Int, group: u8, codes: 
 
   claim lead <= Int.max_value() and graph.has_lead(root, Int(lead))
 
-  every_object_is_a_region(graph)
-  prove lead <= Int.max_value()
-  unfold graph.has_lead(root, Int(lead))
-  code = codes[id]
-  values = nodes[id].values.swap_bytes()
   swapped_word_begins_with(nodes[id].values, encoded(graph.item(id).values))
   if id != no_object and not graph.fixed_part().numbered.has(id) {
     prove 0 < id < graph.size() and range_list(0, graph.size())[id] == id
-    prove code == unmentioned + 1 + graph.item(id).kind
-    prove graph.lead_bytes(root) == [group, code] + encoded(graph.item(id).values)
-    lead_begins_with(lead, group, code, values, encoded(graph.item(id).values))
   }
 }
 
@@ -75,36 +50,12 @@ proof fn reach_tells(tangle: Tangle, stage: Stage, written: Written, root: Slot)
   reaching_is_leading(stage, root)
   section_is_valid(stage, root)
   prove stage.graph.has_reach(root, tangle.reach[root])
-  prove every id in 0..64 {
-    not stage.graph.leads_to(root, id) or 0 < id < stage.graph.size()
-  }
-
-  prove every id in 0..64 {
-    if has_bit(written.unwritten, id) { id > 0 and not stage.kept.has(id) }
-  }
-
-  prove stage.is_told_by(root, tangle.reach[root], written.unwritten)
-  prove every id in stage.section(root).numbered {
-    if stage.reaches(root, id) { is_set(written.unwritten, id) }
-  } by {
-    if stage.reaches(root, id) {
-      prove stage.graph.leads_to(root, id) and 0 < id < stage.graph.size()
-    }
-  }
-
-  prove every id in 0..64 {
-    has_bit(written.unwritten & ~tangle.reach[root], id)
-      == (has_bit(written.unwritten, id) and not has_bit(tangle.reach[root], id))
-  }
 
   prove every id in 0..stage.graph.size() {
     is_set(written.unwritten & ~tangle.reach[root], id)
       == (id != no_object and not stage.after(root).kept.has(id))
   } by {
     prove stage.after(root).kept.has(id) == (stage.kept.has(id) or stage.reaches(root, id))
-    prove is_set(written.unwritten, id) == (id != no_object and not stage.kept.has(id))
-    prove not has_bit(written.unwritten, id)
-      or has_bit(tangle.reach[root], id) == stage.reaches(root, id)
   }
 }
 
@@ -119,9 +70,6 @@ proof fn target_is_reached_first(stage: Stage, root: Int) {
   } else {
     stage.reaches(root, target)
   }
-
-  section_is_valid(stage, root)
-  prove [target][0] == target
 }
 
 // The set has every object that two of these roots reach.
@@ -163,12 +111,6 @@ proof fn sharing_is_meeting(tangle: Tangle, stage: Stage, shared: u64, all: u32,
   }
 
   claim stage.shares(a, b) == stage.shares(b, a)
-
-  prove stage.is_told_by(a, tangle.reach[a], shared)
-    and stage.is_told_by(b, tangle.reach[b], shared)
-  prove every id in 0..64 {
-    not (stage.reaches(a, id) and stage.reaches(b, id)) or stage.shares(a, b)
-  }
 }
 
 proof fn joining_is_sharing(
@@ -189,10 +131,6 @@ proof fn joining_is_sharing(
     == any other in 0..max_roots { has_bit(cluster, other) and stage.shares(other, root) }
   claim every other in 0..max_roots {
     if has_bit(cluster, other) { stage.shares(other, root) == stage.shares(root, other) }
-  }
-
-  prove every id in 0..64 {
-    has_bit(objects & shared, id) == (has_bit(objects, id) and has_bit(shared, id))
   }
 
   prove every other in 0..max_roots {
@@ -237,17 +175,9 @@ proof fn cluster_grows(
     stage.is_cluster(stage.set(all), stage.set(cluster | joining))
   }
 
-  prove every root in 0..64 {
-    has_bit(cluster | joining, root) == (has_bit(cluster, root) or has_bit(joining, root))
-  }
-
   prove every root in 0..max_roots, other in 0..max_roots {
     if has_bit(all, root) and has_bit(cluster, other) and stage.shares(other, root) {
       stage.connects(stage.set(all), leader, root)
-    }
-  } by {
-    if has_bit(all, root) and has_bit(cluster, other) {
-      firsts_agree(stage, stage.set(all), other, root)
     }
   }
 
@@ -260,8 +190,6 @@ proof fn cluster_grows(
       joining_is_sharing(tangle, stage, shared, all, cluster, objects, root)
     }
   }
-
-  prove stage.are_connected(all, leader, cluster | joining)
 
   if joining == 0 {
     prove every root in 0..max_roots, other in 0..max_roots {

@@ -44,28 +44,14 @@ proof fn signature_is_unique(a: Plan, b: Plan) {
   claim a == b
 
   count = a.root_groups.size
-  prove a.signature()[0] == count and b.signature()[0] == b.root_groups.size
   prove every root in 0..count {
     a.signature()[1 + root] == 1 + a.root_groups[root]
       and b.signature()[1 + root] == 1 + b.root_groups[root]
   }
 
-  prove a.root_groups == b.root_groups
-  prove a.kinds.flat_map(kind_signature) == a.signature()[1 + count..]
-  prove b.kinds.flat_map(kind_signature) == b.signature()[1 + count..]
   kind_signatures_are_unique(a.kinds, b.kinds)
   positions_are_unique(a.fixed_roots, b.fixed_roots, a.root_groups, no_group)
-  prove a.groups.size <= b.groups.size by {
-    if a.groups.size > 0 {
-      prove a.root_groups[a.groups[a.groups.size - 1][0]] == a.groups.size - 1
-    }
-  }
-
-  prove b.groups.size <= a.groups.size by {
-    if b.groups.size > 0 {
-      prove b.root_groups[b.groups[b.groups.size - 1][0]] == b.groups.size - 1
-    }
-  }
+  prove a.groups.size <= b.groups.size
 
   prove every group in 0..a.groups.size { a.groups[group] == b.groups[group] } by {
     positions_are_unique(a.groups[group], b.groups[group], a.root_groups, group)
@@ -86,16 +72,8 @@ proof fn kind_signatures_are_unique(a: [KindLayout], b: [KindLayout]) {
   }
 
   if a.size > 0 and b.size > 0 {
-    size = a[0].fields.size
-    prove all[0] == size and all[0] == b[0].fields.size
-    prove every i in 0..size {
-      all[1 + i] == Int(a[0].fields[i]) and all[1 + i] == Int(b[0].fields[i])
-    }
-
-    prove a[0].fields == b[0].fields
     positions_are_unique(a[0].values, b[0].values, a[0].fields, Field.value)
     positions_are_unique(a[0].links, b[0].links, a[0].fields, Field.link)
-    prove a[1..].flat_map(kind_signature) == all[1 + size..]
     kind_signatures_are_unique(a[1..], b[1..])
   }
 }
@@ -103,11 +81,4 @@ proof fn kind_signatures_are_unique(a: [KindLayout], b: [KindLayout]) {
 proof fn positions_are_unique<T: Exact + Equal>(a: [Int], b: [Int], items: [T], wanted: T) {
   require are_positions(a, items, wanted), are_positions(b, items, wanted)
   claim a == b
-
-  prove every i in 0..min(a.size, b.size) { a[..=i] == b[..=i] } by {
-    prove b.has(a[i]) and a.has(b[i])
-  }
-
-  if a.size > b.size { prove b.has(a[b.size]) }
-  if b.size > a.size { prove a.has(b[a.size]) }
 }

@@ -63,8 +63,6 @@ spec fn QuickNamer.has_written(self, bytes: [u8], to: Int, end: Int, room: Int) 
 proof fn region_is_enough(tangle: Tangle, stage: Stage, roots: u32) {
   require stage.is_valid(), tangle.fits(stage.graph)
   claim stage.room(roots) + block_size <= tangle.region_size
-
-  room_is_limited(stage, stage.set(roots))
 }
 
 proof fn fewer_roots_reach_less(stage: Stage, some_roots: u32, roots: u32) {
@@ -76,23 +74,14 @@ proof fn fewer_roots_reach_less(stage: Stage, some_roots: u32, roots: u32) {
   claim stage.room(some_roots) <= stage.room(roots)
     and size_of(stage.set(some_roots)) <= size_of(stage.set(roots))
 
-  prove every root in 0..stage.graph.root_count() {
-    stage.set(roots)[root] or not stage.set(some_roots)[root]
-  }
-
   subset_needs_less_room(stage, stage.set(some_roots), stage.set(roots))
-  subset_is_smaller(stage.set(some_roots), stage.set(roots))
 }
 
 proof fn one_cluster_is_all(stage: Stage, roots: [Bool]) {
   require stage.is_cluster(roots, roots)
   claim stage.roots_bytes(roots) == stage.cluster_bytes(roots)
 
-  prove [roots][0] == roots
-
   any_partition_will_do(stage, roots, [roots])
-  prove stage.parts_bytes([roots]) == [stage.cluster_bytes(roots)]
-    and [stage.cluster_bytes(roots)].without(0).size == 0
 }
 
 proof fn one_root_is_its_section(stage: Stage, nodes: [Node], root: Slot, one: u32) {
@@ -227,9 +216,7 @@ proof fn progress_begins(stage: Stage, roots: u32, free: Int, first: Scratch) {
 
   claim progress.is_at(first)
 
-  unfold progress.is_at(first)
   no_roots_have_no_bytes(stage, stage.set(0))
-  prove progress.has_clusters()
 }
 
 proof fn cluster_can_be_written(progress: Progress, now: Scratch, cluster: u32) {
@@ -242,7 +229,6 @@ proof fn cluster_can_be_written(progress: Progress, now: Scratch, cluster: u32) 
     <= stage.room(progress.done | cluster)
     <= stage.room(progress.roots)
 
-  unfold progress.is_at(now)
   (all, done, next) = (stage.set(progress.roots), stage.set(progress.done), stage.set(cluster))
   prove every root in 0..64 {
     has_bit(progress.done | cluster, root)
@@ -366,7 +352,6 @@ proof fn rest_is_apart(progress: Progress, now: Scratch, rest: u32) {
 
   claim stage.splits(stage.set(progress.roots), stage.set(rest))
 
-  unfold progress.is_at(now)
   prove every root in 0..stage.graph.root_count() {
     stage.set(rest)[root]
       == (stage.set(progress.roots)[root] and not stage.set(progress.done)[root])
@@ -387,7 +372,6 @@ proof fn progress_ends(progress: Progress, now: Scratch, slots: u32) {
     and progress.contents.total() <= stage.room(progress.roots)
   claim joined_in_order(progress.contents.parts) == stage.roots_bytes(stage.set(progress.roots))
 
-  unfold progress.is_at(now)
   prove stage.set(progress.done) == stage.set(progress.roots)
   prove progress.contents.parts == stage.parts_bytes(progress.clusters)
   any_partition_will_do(stage, stage.set(progress.roots), progress.clusters)
@@ -402,16 +386,11 @@ proof fn sharing_is_told(tangle: Tangle, stage: Stage, shared: u64, roots: u32, 
     stage.is_alone(roots, root)
   }
 
-  target_is_reached_first(stage, root)
   prove stage.is_told_by(root, tangle.reach[root], shared)
   prove every other in 0..max_roots {
     other == root
       or not (has_bit(roots, other) and stage.shares(root, other))
       or meet(tangle.reach[root], shared)
-  } by {
-    if other != root and has_bit(roots, other) {
-      sharing_is_meeting(tangle, stage, shared, roots, root, other)
-    }
   }
 }
 
@@ -439,8 +418,6 @@ proof fn lone_root_can_be_written(progress: Progress, now: Scratch, nodes: [Node
     and stage.section(root).bytes.size <= stage.room(one)
   claim progress.end() + stage.room(one) + block_size <= scratch_end
 
-  unfold progress.is_at(now)
-  prove every other in 0..64 { has_bit(one, other) == (other == root) }
   one_root_is_its_section(stage, nodes, root, one)
   lone_root_is_a_cluster(stage, stage.set(progress.roots), root)
   cluster_can_be_written(progress, now, one)
@@ -570,8 +547,6 @@ proof fn twin_was_tried(
 
   (earlier, last) = (tried[..tried.size - 1], tried[tried.size - 1])
   same_marks_lead_alike(stage, cluster, shared, last, root)
-  (all, size) = (stage.all_marks(shared, tried), stage.all_marks(shared, earlier).size)
-  prove all[..size] == stage.all_marks(shared, earlier) and all[size..] == stage.marks(shared, last)
   if stage.marks(shared, last) != stage.marks(shared, root) {
     twin_was_tried(stage, cluster, candidates, shared, earlier, root)
   }

@@ -73,8 +73,6 @@ proof fn one_number_begins(bytes: [u8], a: Int, b: Int) {
   claim a == b
   decreases a
 
-  prove bytes[0] == leb128.encoding(a)[0] and bytes[0] == leb128.encoding(b)[0]
-
   if a >= 128 { one_number_begins(bytes[1..], a / 128, b / 128) }
 }
 
@@ -91,21 +89,6 @@ proof fn one_run_of_values_begins(bytes: [u8], a: [Int], b: [Int]) {
   }
 }
 
-proof fn equal_codes_run_alike(graph: Graph, a: Draft, b: Draft, x: Int, y: Int) {
-  spec (later_a, later_b) = (a.with_link(graph, x), b.with_link(graph, y))
-
-  require graph.drafts_are_level(a, b),
-    are_below([x, y], graph.position.items.size),
-    a.code(graph, x) == b.code(graph, y)
-
-  claim graph.drafts_are_level(later_a, later_b) and run_alike(x, y, later_a, later_b)
-
-  prove [x, y][0] == x and [x, y][1] == y
-  if x != no_object and not a.numbered.has(x) {
-    prove later_a.numbered[a.numbered.size] == x and later_b.numbered[a.numbered.size] == y
-  }
-}
-
 proof fn equal_link_runs_alike(graph: Graph, a: Draft, b: Draft, x: Int, y: Int, whole: [u8]) {
   spec (later_a, later_b) = (a.with_link(graph, x), b.with_link(graph, y))
 
@@ -115,7 +98,6 @@ proof fn equal_link_runs_alike(graph: Graph, a: Draft, b: Draft, x: Int, y: Int,
   claim graph.drafts_are_level(later_a, later_b) and run_alike(x, y, later_a, later_b)
 
   one_number_begins(whole[a.bytes.size..], a.code(graph, x), b.code(graph, y))
-  equal_codes_run_alike(graph, a, b, x, y)
 }
 
 proof fn equal_links_run_alike(
@@ -140,11 +122,6 @@ proof fn equal_links_run_alike(
     (next_a, next_b) = (a.with_link(graph, xs[0]), b.with_link(graph, ys[0]))
     equal_link_runs_alike(graph, a, b, xs[0], ys[0], whole)
     equal_links_run_alike(graph, next_a, next_b, xs[1..], ys[1..], whole)
-    prove run_alike(xs[0], ys[0], later_a, later_b)
-    prove every i in 1..xs.size {
-      run_alike(xs[1..][i - 1], ys[1..][i - 1], later_a, later_b)
-        and run_alike(xs[i], ys[i], later_a, later_b)
-    }
   }
 }
 
@@ -157,8 +134,6 @@ proof fn equal_object_runs_alike(graph: Graph, a: Draft, b: Draft, whole: [u8]) 
   claim graph.drafts_run_alike(later_a, later_b)
 
   (x, y) = (graph.item(a.numbered[a.next]), graph.item(b.numbered[a.next]))
-  prove (a.bytes + encoded(x.values)).is_prefix_of(whole)
-    and (a.bytes + encoded(y.values)).is_prefix_of(whole)
   one_run_of_values_begins(whole[a.bytes.size..], x.values, y.values)
   (bytes, next) = (a.bytes + encoded(x.values), a.next + 1)
   equal_links_run_alike(
@@ -238,14 +213,6 @@ proof fn equal_sections_run_alike(stage: Stage, a: Int, b: Int, limit: Int?) {
     )
   } by {
     prove all_run_alike(graph.item(object).links, graph.item(object).links, headed, headed)
-    running_alike_lasts(
-      graph.item(object).links,
-      graph.item(object).links,
-      headed,
-      headed,
-      stage.opening(a),
-      stage.opening(b),
-    )
   }
 
   equal_objects_run_alike(graph, stage.opening(a), stage.opening(b), limit, left.bytes)

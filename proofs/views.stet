@@ -7,29 +7,16 @@ spec fn key_of(bytes: [Int]) -> Int {
   256 * key_of(bytes[..bytes.size - 1]) + last
 }
 
-proof fn key_fits(bytes: [Int]) {
-  require are_below(bytes, 256)
-  claim 0 <= key_of(bytes) < 256.power(bytes.size)
-
-  if bytes.size > 0 { key_fits(bytes[..bytes.size - 1]) }
-}
-
 proof fn key_grows(bytes: [Int], byte: Int) {
   require are_below(bytes, 256), bytes.size < 8, 0 <= byte < 256
   claim 0 <= key_of(bytes) < 1 << 56 and key_of(bytes + [byte]) == 256 * key_of(bytes) + byte
   claim (u64(key_of(bytes)) <<% 8) | u64(byte) == key_of(bytes + [byte])
-
-  key_fits(bytes)
-  prove 256.power(bytes.size) <= 1 << 56 by { cases bytes.size }
-  prove (bytes + [byte])[..bytes.size] == bytes
 }
 
 proof fn keys_of_ids_differ(a: [Int], b: [Int]) {
   require key_of(a) == key_of(b), (every id in a { 0 < id < 256 }), every id in b { 0 < id < 256 }
   claim a == b
 
-  if a.size > 0 { key_fits(a[..a.size - 1]) }
-  if b.size > 0 { key_fits(b[..b.size - 1]) }
   if a.size > 0 and b.size > 0 { keys_of_ids_differ(a[..a.size - 1], b[..b.size - 1]) }
 }
 
@@ -90,11 +77,6 @@ proof fn same_kinds_link_alike(a: Draft, b: Draft, one: Graph, other: Graph, lin
   decreases links.size
 
   if links.size > 0 {
-    if links[0] != no_object and not a.numbered.has(links[0]) {
-      prove later.numbered[a.numbered.size] == links[0]
-    }
-
-    prove a.code(one, links[0]) == b.code(other, links[0])
     same_kinds_link_alike(
       a.with_link(one, links[0]),
       b.with_link(other, links[0]),
@@ -155,9 +137,6 @@ proof fn view_is_the_rest(view: View, key: Int, board: [Item], sketch: Sketch, t
   claim trail.with_objects().draft.numbered.size < trail.graph.size()
 
   keys_of_ids_differ(view.start.draft.numbered, trail.draft.numbered)
-  prove every number, id in view.start.with_objects().draft.numbered {
-    number < trail.draft.next or view.start.graph.item(id) == trail.graph.item(id)
-  }
 
   same_items_walk_alike(view.start.draft, trail.draft, view.start.graph, trail.graph)
   objects_are_followed(trail.draft, trail.graph, none)
@@ -191,7 +170,6 @@ proof fn walk_stays_on_board(draft: Draft, graph: Graph, board: [Item]) {
 
   if not draft.is_complete() {
     object_is_followed(draft, graph)
-    prove later.numbered[draft.next] == draft.numbered[draft.next]
     walk_stays_on_board(draft.with_object(graph), graph, board)
   }
 }
@@ -213,12 +191,6 @@ proof fn new_view_is_valid(view: View, key: Int, board: Reading, sketch: Sketch)
   )
 
   claim view.is_valid(key, board.items)
-
-  prove every number in trail.draft.next..trail.draft.numbered.size {
-    trail.draft.numbered[trail.draft.next..][number - trail.draft.next]
-        == trail.draft.numbered[number]
-      and trail.draft.numbered[number] < board.items.size
-  }
 
   walk_stays_on_board(trail.draft, trail.graph, board.items)
 }

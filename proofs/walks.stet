@@ -98,7 +98,6 @@ proof fn walk_stays_within(draft: Draft, graph: Graph, region: [Int]) {
 
   if not draft.is_complete() {
     object_is_followed(draft, graph)
-    prove region.has(draft.numbered[draft.next])
     walk_stays_within(draft.with_object(graph), graph, region)
   }
 }
@@ -122,7 +121,6 @@ proof fn section_is_valid(stage: Stage, root: Int) {
   claim stage.kept.is_prefix_of(section.numbered)
     and leads_into([stage.graph.target(root)], section.numbered)
 
-  prove stage.opening(root).is_valid(stage.graph)
   objects_are_followed(stage.opening(root), stage.graph, none)
 }
 
@@ -139,7 +137,6 @@ proof fn complete_probe_is_section(stage: Stage, root: Int, limit: Int) {
   require stage.is_valid(), stage.probe(root, limit).is_complete()
   claim stage.probe(root, limit) == stage.section(root)
 
-  section_is_valid(stage, root)
   objects_are_followed(stage.opening(root), stage.graph, limit)
 }
 
