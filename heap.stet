@@ -217,8 +217,12 @@ pub fn ObjectHeap.set_root(edit self, root: Int, target: Ref?) { @roots[root] = 
 inline fn ObjectHeap.store(edit self, object: Ref, field: Int, word: Int, is_link: Bool) {
   proved require not is_link or 0 <= word < @objects.size
 
+  // Keeping the record of changes never panics. Only naming a field wrongly does.
+  claim never panics except [ObjectHeap.locate]
+
   (at, role) = @locate(object, field, is_link)
   if role is :value | :link and object.index <= @last_restored {
+    proof count_fits_a_byte(self, object.index, field, word)
     @differences[object.index] = @differences_after(object, at, word)
   }
 

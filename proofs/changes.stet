@@ -48,6 +48,27 @@ proof fn one_word_changes(
   }
 }
 
+proof fn count_fits_a_byte(heap: ObjectHeap, index: Int, field: Int, word: Int) {
+  spec at = heap.objects[index].start + field
+  spec fields = heap.kind_at(index).fields
+
+  require 1 <= index <= heap.last_restored,
+    0 <= field < fields.size,
+    fields[field] is :value | :link
+
+  claim 0
+    <= heap.differences[index]
+      + Int(word != heap.origin.words[at])
+      - Int(heap.words[at] != heap.origin.words[at])
+    < 256
+
+  if heap.layout.sketch is some(small) {
+    prove small.shapes[heap.objects[index].kind].fits(heap.kind_at(index))
+  }
+
+  one_word_changes(fields, heap.objects[index].start, heap.words, heap.origin.words, at, word)
+}
+
 // This is what the quick code relies on. Unless an object is marked, it's as it was restored.
 proof fn unmarked_is_unchanged(heap: ObjectHeap, restored: Position, index: Int) {
   require parse(heap.layout.plan(), heap.origin.name) == restored, 1 <= index <= heap.last_restored
