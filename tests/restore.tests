@@ -1,5 +1,6 @@
-import heapname { Collector, ObjectHeap, Schema }
+import heapname { Collector, Field, ObjectHeap, Schema }
 import random
+import sim
 import ./model { describe }
 import ./positions { from_heap, name_of, random_position, random_roles, to_heap }
 
@@ -106,4 +107,16 @@ test "a damaged name is refused, or gives a sound heap" (changes: List<(u8, Smal
     expect describe(from_heap(sample_schema(), heap)) == describe(position)
     expect collector.collect(heap) == name
   }
+}
+
+// A board has a link for each of its 1,000 cells. Here each of those claims to be another board.
+test "a short damaged name is refused without taking megabytes" {
+  schema = Schema { kinds: [List.filled(1000, Field.link), [:value]], roots: [:fixed] }
+  var collector = Collector(), heap = ObjectHeap(schema)
+  name = List.filled(1001, u8(1))
+  memory = sim.bytes_allocated(() => {
+    expect collector.restore(name, edit heap) fails :unreadable_number(1001)
+  })
+
+  expect memory < 1_000_000
 }
