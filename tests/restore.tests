@@ -1,5 +1,5 @@
-import heapname { Collector, Field, ObjectHeap, Schema }
-import random
+import heapname { Collector, Damaged, Field, ObjectHeap, Schema }
+import random { Rng }
 import sim
 import ./model { describe }
 import ./positions { from_heap, name_of, random_position, random_roles, to_heap }
@@ -119,4 +119,35 @@ test "a short damaged name is refused without taking megabytes" {
   })
 
   expect memory < 1_000_000
+}
+
+// It has a link, and may have thousands of other fields, all of one sort.
+fn random_kind(edit rng: Rng) -> List<Field> {
+  width = [0, 3, 200, 3000][rng.below(4)]
+  List.filled(width, Field.all[rng.below(Field.all.size)]) + [Field.link]
+}
+
+// A list that doubles asks for under 32 bytes an item in all, and a byte may add to a few lists.
+// The rest is for what a collector makes once.
+fn most_memory_to_refuse(name: [u8]) -> Int { 128 * name.size + 50_000 }
+
+test "the memory that it takes to refuse a name depends on its size, and not on the schema" (
+  seed: u64,
+  roots: RootCount,
+) {
+  var rng = random.new(seed), collector = Collector()
+  kinds = List.filled_by(rng.between(1, 3), _ => random_kind(edit rng))
+  schema = Schema { kinds, roots: random_roles(edit rng, roots) }
+  var heap = ObjectHeap(schema)
+
+  // Most bytes mention a new object, so that the reading goes a long way before it fails.
+  var name = List.filled_by(rng.below(500), _ => {
+    u8(if rng.chance(0.99) { rng.between(1, kinds.size) } else { rng.below(256) })
+  })
+
+  // No name ends partway through a number.
+  name.push(0x80)
+  memory = sim.bytes_allocated(() => { expect collector.restore(name, edit heap) fails Damaged })
+
+  expect memory <= most_memory_to_refuse(name)
 }
