@@ -15,7 +15,8 @@
 2. Two different positions never get the same bytes, so a search never skips one that it hasn't seen.
 3. One shared object is never confused with two equal copies.
 4. Restoring a result gives the same position, and collecting that gives identical bytes.
-5. Bytes that can't be read are refused. They never crash the caller or change its heap.
+5. Bytes that can't be read are refused. They never crash the caller or change its heap, and refusing
+   them takes memory only in proportion to their size, however many fields the schema's kinds have.
 6. Collecting is quick enough to run after every move, even if the interchangeable roots all look alike.
 7. A name's bytes don't depend on what a collector or a heap did before, or on the package's version.
 

@@ -140,11 +140,16 @@ pub fn Collector.restore(edit self, name: [u8], edit heap: ObjectHeap) fails Dam
   }
 
   @reader.read_name(heap.layout, name)
-  @was_large = not has_room(heap.layout.kinds.size + @reader.objects.size)
+  @was_large = not has_room(heap.layout.kinds.size + @reader.kinds.size)
   heap.last_restored = 0
-  swap(edit heap.objects, edit @reader.objects)
-  swap(edit heap.words, edit @reader.words)
+  @reader.expand(heap.layout, edit heap.objects, edit heap.words)
   swap(edit heap.roots, edit @reader.roots)
+  proof image_is_sound(
+    @reader.reading.position(heap.layout.plan()),
+    heap.layout.plan(),
+    heap.objects,
+    heap.words,
+  )
   proof roots_are_sound(@reader.reading, heap.layout.plan(), heap.roots)
   proof holds_one_position(heap, @reader.reading.position(heap.layout.plan()))
 }

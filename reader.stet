@@ -1,4 +1,7 @@
 // Turns a name back into objects. The bytes may come from anywhere, so each number is checked.
+//
+// One byte can mention an object with thousands of fields. So reading only lists the name's
+// numbers, and no object is made until the whole name has been accepted.
 part of heapname
 
 // Each case has the offset in the name at which the problem was found.
@@ -20,9 +23,11 @@ Damaged is Shown {
 }
 
 type Reader {
-  // The contents of the new heap, which are kept here until the whole name has been accepted.
-  objects: List<Object> = [],
-  words: List<Int> = [],
+  // The kind of each object that has been mentioned, at the index that it will have in the heap.
+  kinds: List<Size> = [],
+
+  // The values and links of the objects that have been read, in the name's order.
+  fields: List<Int> = [],
   roots: List<Int> = [],
 
   // The object that each number stands for at this point.
@@ -45,9 +50,9 @@ fn Reader.read_name(edit self, layout: Layout, name: [u8]) fails Damaged {
     parse(plan, name) == @reading.position(plan) and @has_read(layout, name)
   }
 
-  @objects.clear()
-  @objects.push(placeholder)
-  @words.clear()
+  @kinds.clear()
+  @kinds.push(placeholder.kind)
+  @fields.clear()
   @numbered.clear()
   @filled.clear()
   @filled.grow_to(layout.groups.size, 0)
@@ -59,6 +64,7 @@ fn Reader.read_name(edit self, layout: Layout, name: [u8]) fails Damaged {
   spec count = layout.fixed_roots.size
   for i, root in layout.fixed_roots {
     invariant @is_in_step(layout, name, at) and @roots.size == layout.root_count
+    invariant @fields.size == 0
     invariant @reading.after_links(plan, name, count - i)
       == first_reading(plan).after_links(plan, name, count)
     invariant are_picked(@reading.links, layout.fixed_roots[..i], @roots)
@@ -78,7 +84,7 @@ fn Reader.read_name(edit self, layout: Layout, name: [u8]) fails Damaged {
   prove after_fixed_part(plan, name) == fixed
   for done in layout.fixed_roots.size..layout.root_count {
     invariant @is_in_step(layout, name, at) and fixed_count <= @numbered.size
-    invariant @reading.is_between_objects() and @reading.items.size == @objects.size
+    invariant @is_between_objects() and @reading.items.size == @kinds.size
     invariant @reading.after_sections(plan, name, fixed_count, layout.root_count - done)
       == fixed.after_sections(plan, name, fixed_count, layout.root_count - count)
     invariant @has_roots(layout) and @reading.section_count() == done - count
@@ -100,7 +106,7 @@ inline fn Reader.read_section(
   spec expected = (old @reading).after_section(layout.plan(), name, fixed_count)
 
   proved require @is_in_step(layout, name, at) and @has_roots(layout)
-  proved require @reading.is_between_objects() and @reading.items.size == @objects.size
+  proved require @is_between_objects() and @reading.items.size == @kinds.size
   proved require layout.groups.size > 0 and fixed_count <= @numbered.size
   claim never panics
   claim terminates
@@ -109,9 +115,7 @@ inline fn Reader.read_section(
     @is_in_step(layout, name, at) and @has_roots(layout) and fixed_count <= @numbered.size
   }
 
-  claim if succeeds {
-    @reading.is_between_objects() and @reading.items.size == @objects.size
-  }
+  claim if succeeds { @is_between_objects() and @reading.items.size == @kinds.size }
 
   claim if succeeds {
     @reading.section_count() == (old @reading).section_count() + 1
@@ -129,7 +133,7 @@ inline fn Reader.read_section(
   @reading = proof_only(Reading { ..@reading, at, numbered: @numbered })
   @filled[group] += 1
 
-  first = @objects.size
+  first = @kinds.size
   target = @read_link(layout, name, edit at)
   @roots[root] = target
   spec groups = @reading.groups.with_item_at(group, @reading.groups[group] + [target])
@@ -138,13 +142,13 @@ inline fn Reader.read_section(
   @read_objects(layout, name, edit at, first)
 }
 
-// Fills in the objects from `first` on, and all the new ones that they mention.
+// Reads the objects from `first` on, and all the new ones that they mention.
 fn Reader.read_objects(edit self, layout: Layout, name: [u8], edit at: Int, first: Size)
     fails Damaged {
   spec expected = (old @reading).after_objects(layout.plan(), name)
 
   proved require @is_in_step(layout, name, at)
-  proved require @reading.is_between_objects() and @reading.items.size == first
+  proved require @is_between_objects() and @reading.items.size == first
   claim never panics
   claim terminates
   claim if succeeds { expected == @reading } else { expected is none }
@@ -152,12 +156,10 @@ fn Reader.read_objects(edit self, layout: Layout, name: [u8], edit at: Int, firs
     @is_in_step(layout, name, at) and @reading.continues(old @reading)
   }
 
-  claim if succeeds {
-    @reading.is_between_objects() and @reading.items.size == @objects.size
-  }
+  claim if succeeds { @is_between_objects() and @reading.items.size == @kinds.size }
 
   var next = first
-  while next < @objects.size {
+  while next < @kinds.size {
     invariant @reading.after_objects(layout.plan(), name) == expected
     decreases name.size + 1 - next
 
@@ -172,42 +174,41 @@ inline fn Reader.read_object(edit self, layout: Layout, name: [u8], edit at: Int
   spec expected = (old @reading).after_object(plan, name)
 
   proved require @is_in_step(layout, name, at)
-  proved require @reading.is_between_objects() and @reading.items.size == index < @objects.size
+  proved require @is_between_objects() and @reading.items.size == index < @kinds.size
   claim never panics
   claim if succeeds { expected == @reading } else { expected is none }
   claim if succeeds {
     @is_in_step(layout, name, at) and @reading.continues(old @reading)
   }
 
-  claim if succeeds { @reading.is_between_objects() }
+  claim if succeeds { @is_between_objects() }
 
-  Object { kind, start } = @objects[index]
-  spec values = layout.kinds[kind].values
-  spec links = layout.kinds[kind].links
-  for i, field in layout.kinds[kind].values {
+  kind = @kinds[index]
+  KindLayout { values, links, .. } = layout.kinds[kind]
+  for i in 0..values.size {
     invariant @is_in_step(layout, name, at)
       and @reading == Reading { ..old @reading, at, values: @reading.values }
     invariant @reading.after_values(name, values.size - i)
       == (old @reading).after_values(name, values.size)
+    invariant @fields == old @fields + @reading.values and @reading.values.size == i
 
     value = leb128.from_zigzag(read_number(name, edit at))
-    @words[start + field] = value
+    @fields.push(value)
     @reading = proof_only(Reading { ..@reading, at, values: @reading.values + [value] })
   }
 
   spec valued = @reading
-  for i, field in layout.kinds[kind].links {
+  for i in 0..links.size {
     invariant @is_in_step(layout, name, at)
       and @reading.continues(valued)
       and @reading.items == valued.items
-    invariant @objects[index] == Object { kind, start } and @reading.values == valued.values
+    invariant @kinds[index] == kind and @reading.values == valued.values
     invariant @reading.after_links(plan, name, links.size - i)
       == valued.after_links(plan, name, links.size)
-    invariant are_picked_from(@reading.values, values, @words, start)
-    invariant are_picked_from(@reading.links, links[..i], @words, start)
+    invariant @fields == old @fields + @reading.values + @reading.links and @reading.links.size == i
 
     target = @read_link(layout, name, edit at)
-    @words[start + field] = target
+    @fields.push(target)
   }
 
   spec item = Item { kind, values: @reading.values, links: @reading.links }
@@ -215,7 +216,7 @@ inline fn Reader.read_object(edit self, layout: Layout, name: [u8], edit at: Int
     proof_only(Reading { ..@reading, items: @reading.items + [item], values: [], links: [] })
 }
 
-// Returns a link's target. If this is the first mention of it, a blank object is added.
+// Returns a link's target. If this is the first mention of it, it gets the next index.
 inline fn Reader.read_link(edit self, layout: Layout, name: [u8], edit at: Int) -> Int
     fails Damaged {
   spec expected = (old @reading).after_link(layout.plan(), name)
@@ -226,10 +227,10 @@ inline fn Reader.read_link(edit self, layout: Layout, name: [u8], edit at: Int) 
   claim if succeeds {
     @is_in_step(layout, name, at)
       and @reading.links == old @reading.links + [result]
-      and 0 <= result < @objects.size
+      and 0 <= result < @kinds.size
   }
 
-  claim (old @objects).is_prefix_of(@objects) and (old @words).is_prefix_of(@words)
+  claim (old @kinds).is_prefix_of(@kinds)
 
   start = at
   code = Int.of(read_number(name, edit at)) else fail :bad_link(start)
@@ -239,13 +240,89 @@ inline fn Reader.read_link(edit self, layout: Layout, name: [u8], edit at: Int) 
     return @numbered.get(code - 1 - layout.kinds.size) else fail :bad_link(start)
   }
 
-  kind = code - 1
-  @numbered.push(@objects.size)
-  @objects.push(Object { kind, start: @words.size })
-  @words.grow_by(layout.kinds[kind].fields.size, 0)
-  @objects.size - 1
+  @numbered.push(@kinds.size)
+  @kinds.push(code - 1)
+  @kinds.size - 1
 }
 
 inline fn read_number(name: [u8], edit at: Int) -> u64 fails Damaged {
   leb128.read(name, edit at) else fail :unreadable_number(at)
+}
+
+// Replaces some objects and their words with those of the name that was read.
+fn Reader.expand(self, layout: Layout, edit objects: List<Object>, edit words: List<Int>) {
+  spec items = @reading.items
+
+  proved require @reading.is_complete(layout.plan())
+    and @kinds == @reading.kinds
+    and @is_between_objects()
+  claim never panics
+  claim terminates
+  claim is_image(items, layout.kinds, objects, words)
+
+  objects.clear()
+  objects.grow_to(@kinds.size, placeholder)
+
+  // Blanking the old words all at once is much quicker than adding new ones for each object.
+  words.fill(0)
+  var rest = @fields[..], start = 0
+  for index in 1..@kinds.size {
+    invariant objects.size == @kinds.size and 0 <= start <= words.size
+    invariant is_image(items[..index], layout.kinds, objects[..index], words[..start])
+    invariant every at in start..words.size { words[at] == 0 }
+    invariant rest == fields_of(items[index..])
+
+    kind = layout.kinds[@kinds[index]]
+    end = start + kind.fields.size
+    spec (earlier_objects, earlier_words) = (objects[..index], words[..start])
+    objects[index] = Object { kind: @kinds[index], start }
+    if words.size < end { words.grow_to(end, 0) }
+    prove rest == items[index].values + items[index].links + fields_of(items[index + 1..])
+    rest = kind.spread(rest, edit words[start..end], proof_only(items[index]))
+    proof image_grows(
+      items[..=index],
+      layout.kinds,
+      earlier_objects,
+      earlier_words,
+      words[start..end],
+    )
+    prove objects[..=index] == earlier_objects + [objects[index]]
+      and words[..end] == earlier_words + words[start..end]
+    start = end
+  }
+
+  words.truncate(start)
+}
+
+// Stores the first few fields of a name in an object's words, and returns the rest.
+inline fn KindLayout.spread(
+  self,
+  fields: [Int],
+  edit words: [Int],
+  item: ProofOnly<Item>,
+) -> [Int] {
+  from fields
+
+  proved require words.size == @fields.size and (item.values + item.links).is_prefix_of(fields)
+  proved require item.values.size == @values.size and item.links.size == @links.size
+  claim never panics
+  claim terminates
+  claim are_picked(item.values, @values, words) and are_picked(item.links, @links, words)
+  claim @keeps_the_rest(old words, words) and result == fields[@values.size + @links.size..]
+
+  for i, field in @values {
+    invariant are_picked(item.values[..i], @values[..i], words)
+      and @keeps_the_rest(old words, words)
+
+    words[field] = fields[i]
+  }
+
+  for i, field in @links {
+    invariant are_picked(item.links[..i], @links[..i], words) and @keeps_the_rest(old words, words)
+    invariant are_picked(item.values, @values, words)
+
+    words[field] = fields[@values.size + i]
+  }
+
+  fields[@values.size + @links.size..]
 }

@@ -54,17 +54,20 @@ proof fn groups_are_full(read: [List<Int>], groups: [List<Int>]) {
   }
 }
 
-// The general reader has built the objects that its reading has got to.
+// The general reader has listed the objects that its reading has mentioned.
 spec fn Reader.is_in_step(self, layout: Layout, name: [u8], at: Int) -> Bool {
   @reading.is_valid(layout.plan())
     and @reading.at == at <= name.size
     and @numbered == @reading.numbered
-    and @objects.size == @reading.kinds.size
-    and (every i in 1..@objects.size { @objects[i].kind == @reading.kinds[i] })
-    and is_sound(layout.kinds, @objects, @words)
-    and are_stored(@reading.items, layout.kinds, @objects, @words)
-    and ignored_fields_are_blank(layout.kinds, @objects, @words)
+    and @kinds == @reading.kinds
 }
+
+// It has listed the fields of all the objects that have been read, and no others.
+spec fn Reader.is_between_objects(self) -> Bool {
+  @reading.is_between_objects() and @fields == fields_of(@reading.items)
+}
+
+spec fn fields_of(items: [Item]) -> List<Int> { items.flat_map(item => item.values + item.links) }
 
 spec fn Reader.has_roots(self, layout: Layout) -> Bool {
   @roots.size == layout.root_count
@@ -76,6 +79,7 @@ spec fn Reader.has_roots(self, layout: Layout) -> Bool {
 spec fn Reader.has_read(self, layout: Layout, name: [u8]) -> Bool {
   @is_in_step(layout, name, name.size)
     and @has_roots(layout)
+    and @is_between_objects()
     and @reading.is_complete(layout.plan())
 }
 
@@ -92,4 +96,36 @@ spec fn Reading.continues(self, earlier: Reading) -> Bool {
     and @groups == earlier.groups
     and @numbered.size >= earlier.numbered.size
     and @kinds.size >= earlier.kinds.size
+}
+
+// Only fields that matter have changed.
+spec fn KindLayout.keeps_the_rest(self, before: [Int], after: [Int]) -> Bool {
+  before.size == after.size and every at, word in before {
+    after[at] == word or at < @fields.size and @fields[at] is :value | :link
+  }
+}
+
+proof fn image_grows(
+  items: [Item],
+  kinds: [KindLayout],
+  objects: [Object],
+  words: [Int],
+  fields: [Int],
+) {
+  spec item = items[objects.size]
+  spec kind = kinds[item.kind]
+
+  require items.size == objects.size + 1, is_image(items[..objects.size], kinds, objects, words)
+  require 0 <= item.kind < min(kinds.size, 1 << 48),
+    words.size <= 1 << 48,
+    fields.size == kind.fields.size
+  require are_picked(item.values, kind.values, fields), are_picked(item.links, kind.links, fields)
+  require every field, role in kind.fields { role is :value | :link or fields[field] == 0 }
+
+  claim is_image(
+    items,
+    kinds,
+    objects + [Object { kind: item.kind, start: words.size }],
+    words + fields,
+  )
 }
