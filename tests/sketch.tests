@@ -88,6 +88,26 @@ test "a probe stops at the same object as the plain version's" {
   _ = restored(edit collector, Position { schema, nodes, roots })
 }
 
+// Three chains share their last object, and each object takes one byte. One chain has an odd object
+// early, and another has one later. Which goes first depends on whether one probe sees both.
+test "the first two probes stop at just the same bytes as the plain version's" {
+  (early, limit) = each((0, 16), (20, 128))
+  late = limit + each(-4..=2)
+  var collector = Collector(), nodes: List<Node> = [Node { kind: 0, fields: [nothing] }]
+  var roots = List<Int>()
+  for odd in [none, some(late), some(early)] {
+    for depth in reverse 0..=late {
+      next = if depth == late { 0 } else { nodes.size - 1 }
+      nodes.push(Node { kind: Int(odd == depth), fields: [next] })
+    }
+
+    roots.push(nodes.size - 1)
+  }
+
+  schema = Schema { kinds: [[:link], [:link]], roots: one_group(3) }
+  _ = restored(edit collector, Position { schema, nodes, roots })
+}
+
 test "the search for an order is too deep for the sketch's buffer" {
   // Each root shares a post with the next, and they're taken from one end, one level at a time.
   var collector = Collector()
