@@ -203,6 +203,10 @@ spec fn Stage.first_of(self, roots: [Bool], root: Int) -> Int {
     else 0
 }
 
+// The code has its own copies of these, so that it can't change them and still be proved.
+const first_probe_limit = 16
+const probe_growth = 8
+
 // Longer and longer probes are compared, until one root stands out or they've all been written in
 // full. No real section is as long as the last limit.
 spec fn Stage.candidates(self, cluster: [Bool], limit: Int) -> List<Bool> {

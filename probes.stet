@@ -18,7 +18,7 @@ inline fn QuickNamer.rarest_roots(
   claim terminates
   claim stage.are_candidates(result, cluster) and @tangle.fits(stage.graph)
 
-  var limit = first_probe_limit
+  var limit = starting_limit
   loop {
     invariant @tangle.fits(stage.graph)
       and first_probe_limit <= limit <= probe_growth * max_name_size
@@ -62,7 +62,7 @@ inline fn QuickNamer.rarest_roots(
 
     proof all_are_sorted_out(stage, @sketch.nodes, limit, cluster, rarest, are_complete)
     if are_complete { return rarest }
-    limit *= probe_growth
+    limit *= limit_factor
   }
 }
 

@@ -11,9 +11,10 @@
 part of heapname
 
 // Roots are first compared by about this many bytes. If none stands out, the limit is multiplied
-// until one does or they've all been written in full.
-const first_probe_limit = 16
-const probe_growth = 8
+// until one does or they've all been written in full. These can't be tuned, since names depend on
+// them.
+const starting_limit = 16
+const limit_factor = 8
 
 type PendingRoot {
   index: Size,  // Its place among the heap's roots.
@@ -353,7 +354,7 @@ fn Collector.rarest_roots(edit self, heap: ObjectHeap, first: Size) -> Span {
     )
 
   start = @copier.out.size
-  var limit = first_probe_limit
+  var limit = starting_limit
   loop {
     invariant @is_back_at(old self, heap, first)
       and @copier.out.size == start
@@ -387,7 +388,7 @@ fn Collector.rarest_roots(edit self, heap: ObjectHeap, first: Size) -> Span {
     proof roots_stand_for_themselves(stage, cluster, rarest.of(@pending))
     if rarest.size() == 1 { return rarest }
     if are_complete { return @without_twins(heap, first, rarest, limit) }
-    limit *= probe_growth
+    limit *= limit_factor
   }
 }
 
