@@ -144,6 +144,7 @@ pub type ObjectHeap {
 // Makes a heap with no objects, and with every root empty.
 pub fn ObjectHeap.new(schema: Schema) -> ObjectHeap {
   claim result.layout.plan().follows(schema)
+  claim result.position() == Position { items: [Item {}], roots: schema.roots.map(_ => no_object) }
 
   ObjectHeap {
     layout: Frozen.of(Layout.new(schema)),
@@ -155,11 +156,16 @@ pub fn ObjectHeap.new(schema: Schema) -> ObjectHeap {
 }
 
 // The number of objects, including garbage.
-pub fn ObjectHeap.object_count(self) -> Size { @objects.size - 1 }
+pub fn ObjectHeap.object_count(self) -> Size {
+  claim result == @position().items.size - 1
+
+  @objects.size - 1
+}
 
 // Adds an object whose values are 0, and whose links are empty.
 pub fn ObjectHeap.add(edit self, kind: Int) -> Ref {
   require 0 <= kind < @layout.kinds.size
+  claim @has_added(old self, kind, result)
 
   @objects.push(Object { kind, start: @words.size })
   @words.grow_by(@layout.kinds[kind].fields.size, 0)
@@ -212,7 +218,11 @@ pub fn ObjectHeap.root(self, root: Int) -> Ref? {
   to_ref(@roots[root])
 }
 
-pub fn ObjectHeap.set_root(edit self, root: Int, target: Ref?) { @roots[root] = @to_word(target) }
+pub fn ObjectHeap.set_root(edit self, root: Int, target: Ref?) {
+  claim @has_set_root(old self, root, target?.index else no_object)
+
+  @roots[root] = @to_word(target)
+}
 
 inline fn ObjectHeap.store(edit self, object: Ref, field: Int, word: Int, is_link: Bool) {
   proved require not is_link or 0 <= word < @objects.size

@@ -57,6 +57,28 @@ spec fn ObjectHeap.has_stored(
     }
 }
 
+// The object is a new one, and all its fields are blank. Everything else is as it was.
+spec fn ObjectHeap.has_added(self, earlier: ObjectHeap, kind: Int, object: Ref) -> Bool {
+  @layout.plan() == earlier.layout.plan()
+    and @roots == earlier.roots
+    and earlier.objects.is_prefix_of(@objects)
+    and earlier.words.is_prefix_of(@words)
+    and object.index == earlier.objects.size == @objects.size - 1
+    and @objects[object.index].kind == kind
+    and every field in 0..@kind_at(object.index).fields.size {
+      @words[@objects[object.index].start + field] == 0
+    }
+}
+
+// This root leads to the target. Every other root is as it was, and so is every object.
+spec fn ObjectHeap.has_set_root(self, earlier: ObjectHeap, root: Int, target: Int) -> Bool {
+  @layout.plan() == earlier.layout.plan()
+    and @objects == earlier.objects
+    and @words == earlier.words
+    and 0 <= root < earlier.roots.size
+    and @roots == earlier.roots.with_item_at(root, target)
+}
+
 spec fn item_of(kinds: [KindLayout], object: Object, words: [Int]) -> Item {
   claim if object.kind < kinds.size and end_of(kinds, object) <= words.size {
     result.is_stored(kinds, object, words)
