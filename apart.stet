@@ -194,7 +194,6 @@ inline fn QuickNamer.write_alone(
       var code = @codes[id]
       if code >= unmentioned {
         if taken.by[id] == 0 {
-          prove not draft.numbered.has(Int(id)) and later.numbered[draft.numbered.size] == id
           taken.by[id] = u8(root + 1)
           taken.codes[id] = u8(end)
           @writer.queue[end] = id

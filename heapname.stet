@@ -144,12 +144,6 @@ pub fn Collector.restore(edit self, name: [u8], edit heap: ObjectHeap) fails Dam
   heap.last_restored = 0
   @reader.expand(heap.layout, edit heap.objects, edit heap.words)
   swap(edit heap.roots, edit @reader.roots)
-  proof image_is_sound(
-    @reader.reading.position(heap.layout.plan()),
-    heap.layout.plan(),
-    heap.objects,
-    heap.words,
-  )
   proof roots_are_sound(@reader.reading, heap.layout.plan(), heap.roots)
   proof holds_one_position(heap, @reader.reading.position(heap.layout.plan()))
 }

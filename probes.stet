@@ -312,7 +312,6 @@ inline fn Tangle.least_leads(self, roots: RootSet) -> RootSet {
       and 0 <= best < max_roots
       and has_bit(roots, best)
       and @leads[best] <= least
-    invariant least == @leads[best] or least == Int.max_value() and has_bit(_rest.rest, best)
     invariant every other in 0..max_roots {
       if has_bit(roots, other) and not has_bit(_rest.rest, other) { least <= @leads[other] }
     }

@@ -64,7 +64,6 @@ fn Reader.read_name(edit self, layout: Layout, name: [u8]) fails Damaged {
   spec count = layout.fixed_roots.size
   for i, root in layout.fixed_roots {
     invariant @is_in_step(layout, name, at) and @roots.size == layout.root_count
-    invariant @fields.size == 0
     invariant @reading.after_links(plan, name, count - i)
       == first_reading(plan).after_links(plan, name, count)
     invariant are_picked(@reading.links, layout.fixed_roots[..i], @roots)
@@ -267,27 +266,16 @@ fn Reader.expand(self, layout: Layout, edit objects: List<Object>, edit words: L
   words.fill(0)
   var rest = @fields[..], start = 0
   for index in 1..@kinds.size {
-    invariant objects.size == @kinds.size and 0 <= start <= words.size
     invariant is_image(items[..index], layout.kinds, objects[..index], words[..start])
     invariant every at in start..words.size { words[at] == 0 }
     invariant rest == fields_of(items[index..])
 
     kind = layout.kinds[@kinds[index]]
     end = start + kind.fields.size
-    spec (earlier_objects, earlier_words) = (objects[..index], words[..start])
     objects[index] = Object { kind: @kinds[index], start }
     if words.size < end { words.grow_to(end, 0) }
     prove rest == items[index].values + items[index].links + fields_of(items[index + 1..])
     rest = kind.spread(rest, edit words[start..end], proof_only(items[index]))
-    proof image_grows(
-      items[..=index],
-      layout.kinds,
-      earlier_objects,
-      earlier_words,
-      words[start..end],
-    )
-    prove objects[..=index] == earlier_objects + [objects[index]]
-      and words[..end] == earlier_words + words[start..end]
     start = end
   }
 
@@ -317,12 +305,7 @@ inline fn KindLayout.spread(
     words[field] = fields[i]
   }
 
-  for i, field in @links {
-    invariant are_picked(item.links[..i], @links[..i], words) and @keeps_the_rest(old words, words)
-    invariant are_picked(item.values, @values, words)
-
-    words[field] = fields[@values.size + i]
-  }
+  for i, field in @links { words[field] = fields[@values.size + i] }
 
   fields[@values.size + @links.size..]
 }

@@ -464,10 +464,6 @@ inline fn QuickNamer.write_cluster(
   (first, rest) = (candidates.trailing_zeros(), cluster & ~candidates)
   spec later = stage.after(first)
   proof only_candidate_wins(stage, cluster, candidates)
-  prove every root in 0..64 {
-    has_bit(rest, root) == (has_bit(cluster, root) and root != first)
-      and has_bit(u32(1) << first, root) == (root == first)
-  }
 
   proof rest_is_smaller(stage, @sketch.nodes, cluster, first, rest)
   proof fewer_roots_reach_less(stage, u32(1) << first, cluster)

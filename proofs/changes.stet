@@ -62,10 +62,6 @@ proof fn count_fits_a_byte(heap: ObjectHeap, index: Int, field: Int, word: Int) 
       - Int(heap.words[at] != heap.origin.words[at])
     < 256
 
-  if heap.layout.sketch is some(small) {
-    prove small.shapes[heap.objects[index].kind].fits(heap.kind_at(index))
-  }
-
   one_word_changes(fields, heap.objects[index].start, heap.words, heap.origin.words, at, word)
 }
 

@@ -76,7 +76,6 @@ proof fn short_run_is_read(reading: Reading, name: [u8], count: Int, size: Int) 
     first = bytes[..=last]
     one_number_encodes_back(first)
     number = u64(number_of(first))
-    number_reads_back(name, reading.at, number)
     zigzag_undoes(number)
     next = Reading {
       ..reading,

@@ -187,11 +187,6 @@ proof fn winner_is_least(stage: Stage, cluster: [Bool]) {
       range_list(0, candidates.size)[root] == root and members.has(root)
     }
   }
-
-  results = members.map(root => stage.led_by(cluster, root))
-  prove every i, root in members {
-    results[i] == stage.led_by(cluster, root) and not results[i].less(least_of(results))
-  }
 }
 
 // Any way of finding the least result gives the same one.

@@ -557,8 +557,6 @@ proof fn only_run_is_all(cluster: u32, run: u32, count: Int) {
   claim run == cluster
 
   ones_are_members(run, count)
-  ones_are_members(cluster, count)
-  subset_is_smaller(mask_of(run, count), mask_of(cluster, count))
   prove every root in 0..64 { has_bit(run, root) == has_bit(cluster, root) }
 }
 

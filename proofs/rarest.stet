@@ -156,8 +156,6 @@ proof fn equal_parts_are_together(parts: [List<u8>], start: Int, end: Int) {
   require start == 0 or parts[start - 1] != parts[start],
     end == parts.size or parts[end] != parts[start]
   claim is_run(parts, start, end)
-
-  prove parts == parts[..start] + parts[start..end] + parts[end..]
 }
 
 proof fn shortest_run_is_rarest(

@@ -200,5 +200,4 @@ proof fn lone_sections_are_the_name(stage: Stage, roots: [Bool]) {
   }
 
   any_partition_will_do(stage, roots, parts)
-  prove stage.parts_bytes(parts) == stage.sections_of(roots).parts
 }

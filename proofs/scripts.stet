@@ -116,11 +116,6 @@ proof fn parts_script_is_right(stage: Stage, roots: [Bool], parts: [List<Bool>])
     (first, rest) = (stage.cluster_script(cluster), stage.parts_script(roots, others))
 
     scripts_join(stage, roots, cluster, first, rest)
-    prove every part in parts, root in 0..roots.size {
-      if is_in(root, part) { has_section_for(script, root) }
-    } by {
-      prove has_section_for(first, root) or has_section_for(rest, root)
-    }
   }
 }
 

@@ -49,13 +49,10 @@ proof fn reach_tells(tangle: Tangle, stage: Stage, written: Written, root: Slot)
 
   reaching_is_leading(stage, root)
   section_is_valid(stage, root)
-  prove stage.graph.has_reach(root, tangle.reach[root])
 
   prove every id in 0..stage.graph.size() {
     is_set(written.unwritten & ~tangle.reach[root], id)
       == (id != no_object and not stage.after(root).kept.has(id))
-  } by {
-    prove stage.after(root).kept.has(id) == (stage.kept.has(id) or stage.reaches(root, id))
   }
 }
 

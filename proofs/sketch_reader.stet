@@ -109,3 +109,28 @@ spec fn Sketch.is_restored(self) -> Bool {
     and @reading.has_filled(@plan, @restored_roots)
     and @reading.items.size == @last_restored + 1 <= one_byte - @plan.kinds.size
 }
+
+proof fn image_grows(
+  items: [Item],
+  kinds: [KindLayout],
+  objects: [Object],
+  words: [Int],
+  fields: [Int],
+) {
+  spec item = items[objects.size]
+  spec kind = kinds[item.kind]
+
+  require items.size == objects.size + 1, is_image(items[..objects.size], kinds, objects, words)
+  require 0 <= item.kind < min(kinds.size, one_byte),
+    words.size <= 1 << 48,
+    fields.size == kind.fields.size
+  require are_picked(item.values, kind.values, fields), are_picked(item.links, kind.links, fields)
+  require every field, role in kind.fields { role is :value | :link or fields[field] == 0 }
+
+  claim is_image(
+    items,
+    kinds,
+    objects + [Object { kind: item.kind, start: words.size }],
+    words + fields,
+  )
+}

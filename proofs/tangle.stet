@@ -230,10 +230,6 @@ proof fn cluster_can_be_written(progress: Progress, now: Scratch, cluster: u32) 
     <= stage.room(progress.roots)
 
   (all, done, next) = (stage.set(progress.roots), stage.set(progress.done), stage.set(cluster))
-  prove every root in 0..64 {
-    has_bit(progress.done | cluster, root)
-      == (has_bit(progress.done, root) or has_bit(cluster, root))
-  }
 
   prove every a in 0..all.size, b in 0..all.size {
     not (done[a] and next[b] and stage.shares(a, b))
@@ -243,7 +239,6 @@ proof fn cluster_can_be_written(progress: Progress, now: Scratch, cluster: u32) 
 
   rooms_add(stage, done, next, stage.set(progress.done | cluster))
   fewer_roots_reach_less(stage, progress.done | cluster, progress.roots)
-  fewer_roots_reach_less(stage, cluster, progress.roots)
   prove every id in 0..one_byte {
     not (stage.is_reached(done, id) and stage.is_reached(next, id))
   }
@@ -386,7 +381,6 @@ proof fn sharing_is_told(tangle: Tangle, stage: Stage, shared: u64, roots: u32, 
     stage.is_alone(roots, root)
   }
 
-  prove stage.is_told_by(root, tangle.reach[root], shared)
   prove every other in 0..max_roots {
     other == root
       or not (has_bit(roots, other) and stage.shares(root, other))
