@@ -8,6 +8,14 @@
   holds 0 or no link. An object that only ignored links lead to counts as garbage.
 - **May a name's bytes ever change?** SPEC.md doesn't say. Here they never do, since a caller may have
   kept some. A denser format would shrink a search's memory, but kept names would stop matching.
+- **How many interchangeable roots are "a few"?** Here any number is accepted, and rule 6 is kept for
+  about a dozen. If they're identical and share objects in a regular pattern, the slowest heaps that
+  a search found take 0.2 ms with 12 roots and 10 ms with 32, and a grid of 64 takes 5 s. Skipping
+  more of the symmetric orders would help without changing any name, but needs a large new proof.
+- **Should a `Ref` from before a restore be caught?** Here it's an index, so it may silently mean
+  another object. Catching that would add a stamp to every `Ref`, and a check to every access.
+- **Should a name say if it's damaged, or from another schema?** Here it has no checksum, so bytes
+  that can still be read restore to another position. Adding one would lengthen and change every name.
 
 ## Rules that must always hold
 1. A position is always recognized. Addresses, garbage, ignored fields and the order of
