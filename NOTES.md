@@ -1,21 +1,9 @@
 # Notes
 
 ## Open questions
-- **May a root trade places with any other that's interchangeable?** SPEC.md doesn't say whether
-  there's one such set or several. Here each interchangeable root names a group, and trades places
-  only within it, so that red pegs can be kept apart from blue ones.
-- **What does an ignored field hold after a restore?** Its contents aren't in the bytes, so here it
-  holds 0 or no link. An object that only ignored links lead to counts as garbage.
-- **May a name's bytes ever change?** SPEC.md doesn't say. Here they never do, since a caller may have
-  kept some. A denser format would shrink a search's memory, but kept names would stop matching.
-- **How many interchangeable roots are "a few"?** Here any number is accepted, and rule 6 is kept for
-  about a dozen. If they're identical and share objects in a regular pattern, the slowest heaps that
-  a search found take 0.2 ms with 12 roots and 10 ms with 32, and a grid of 64 takes 5 s. Skipping
-  more of the symmetric orders would help without changing any name, but needs a large new proof.
-- **Should a `Ref` from before a restore be caught?** Here it's an index, so it may silently mean
-  another object. Catching that would add a stamp to every `Ref`, and a check to every access.
-- **Should a name say if it's damaged, or from another schema?** Here it has no checksum, so bytes
-  that can still be read restore to another position. Adding one would lengthen and change every name.
+- **Which heap is a logged move about?** The log doesn't know what a move means, so it can't check.
+  Here it's the heap that `restore` gives for the move's origin. A search that makes its moves on
+  another heap, such as its own start, records moves that pairing can't carry over.
 
 ## Rules that must always hold
 1. A position is always recognized. Addresses, garbage, ignored fields and the order of
@@ -25,12 +13,29 @@
 4. Restoring a result gives the same position, and collecting that gives identical bytes.
 5. Bytes that can't be read are refused. They never crash the caller or change its heap, and refusing
    them takes memory only in proportion to their size, however many fields the schema's kinds have.
-6. Collecting is quick enough to run after every move, even if the interchangeable roots all look alike.
+6. Collecting is quick enough to run after every move, with up to about a dozen interchangeable
+   roots, even if they all look alike.
 7. A name's bytes don't depend on what a collector or a heap did before, or on the package's version.
+8. Two heaps get one number in a log exactly when they have one name, however large the log grows.
+9. A position keeps its number, and its first origin and move. A call that's refused changes neither
+   the log nor the heap.
+10. Partners are one to one, and agree in kinds, values and links. Every root and every reachable
+    object has one, and nothing else does. The same two heaps always get the same pairing.
+11. If moves depend only on the position, a route that's carried over by pairing can be played on the
+    caller's own starting heap, and ends in the position that was asked for.
+12. Pairing takes at most a few times what collecting both heaps takes, when neither was restored.
+13. With a log, routes included, the benchmark searches take at most 170 MB for tubes, 100 MB for
+    boxes and 150 MB for pieces, and at most a quarter longer than with a set of names. A million
+    positions of boxes on an open 20 by 20 board fit in 120 MB.
 
 ## Other rules
 - Objects of different kinds never match, even if their kinds have the same fields.
 - A root or a link may be empty, and several may lead to the same object.
+- An object that only ignored links lead to counts as garbage.
 - `restore` accepts readable bytes that `collect` wouldn't have written, such as roots in another
   order. Collecting that heap gives its canonical name.
 - The order in which a restore fills a group's roots is always the same, but has no meaning.
+- Schemas that differ in an ignored field, or in a kind that no object has, are different schemas.
+- Looking up a heap of another schema is refused, and not reported as absent.
+- A call that has both an unknown number and a heap of another schema reports the schema.
+- Entering a known position as a start doesn't make it one. It keeps its route.
