@@ -36,6 +36,9 @@ type Layout {
   groups: List<List<Size>>,  // The roots of each group. Groups are numbered as they first appear.
   sketch: SketchLayout?,
 
+  // The whole schema but its groups' labels, in one list that's quick to compare.
+  signature: List<Int>,
+
   // Each root's group, or `no_group`.
   root_groups: ProofOnly<List<Int>>,
 }
@@ -54,8 +57,7 @@ type KindLayout {
 fn Layout.new(schema: Schema) -> Layout {
   claim result.plan().follows(schema)
 
-  var groups = List<List<Size>>(), numbers = Map<Int, Size>()
-  spec var root_groups: List<Int> = []
+  var groups = List<List<Size>>(), numbers = Map<Int, Size>(), root_groups = List<Int>()
   for position, root in schema.roots {
     invariant root_groups.size == position
     invariant every i, group in root_groups { (group == no_group) == (schema.roots[i] is :fixed) }
@@ -76,9 +78,9 @@ fn Layout.new(schema: Schema) -> Layout {
     if root is :interchangeable(group) {
       number = numbers.get_or_insert(group, groups.size)
       if number == groups.size { groups.push([position]) } else { groups[number].push(position) }
-      spec root_groups = root_groups + [number]
+      root_groups.push(number)
     } else {
-      spec root_groups = root_groups + [no_group]
+      root_groups.push(no_group)
     }
   }
 
@@ -87,12 +89,35 @@ fn Layout.new(schema: Schema) -> Layout {
   spec plan = Plan { kinds, fixed_roots, groups, root_groups }
   Layout {
     sketch: SketchLayout.of(kinds, groups, schema.roots.size, proof_only(plan)),
+    signature: signature_of(kinds, root_groups),
     kinds,
     root_count: schema.roots.size,
     fixed_roots,
     groups,
     root_groups: proof_only(root_groups),
   }
+}
+
+fn signature_of(kinds: [KindLayout], root_groups: [Int]) -> List<Int> {
+  var signature: List<Int> = [root_groups.size]
+  signature.append(root_groups.map(group => 1 + group))
+  for kind in kinds {
+    signature.push(kind.fields.size)
+    signature.append(kind.fields.map(field => Int(field)))
+  }
+
+  signature
+}
+
+// A heap doesn't have the schema that a call needs. The labels of groups make no difference.
+pub data WrongSchema {}
+
+WrongSchema is Shown {
+  fn text(self) -> Text { "the heap has another schema" }
+}
+
+fn Layout.check_schema(self, heap: ObjectHeap) fails WrongSchema {
+  if heap.layout.signature != @signature { fail WrongSchema {} }
 }
 
 fn KindLayout.new(fields: [Field]) -> KindLayout {

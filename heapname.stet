@@ -22,6 +22,7 @@ pub module
 
 import leb128
 import masks
+import ./name_table { NameTable }
 
 // The general code, which handles any heap.
 part heap, buffer, copier, root_order, twins, reader
@@ -29,6 +30,9 @@ part heap, buffer, copier, root_order, twins, reader
 // A faster way to the same bytes, for a small heap that was restored and then changed. It begins in
 // quick.stet.
 part sketch, sketch_reader, changes, quick, walk, boards, apart, tangle, probes, parts, bit_sets
+
+// What a search needs besides names: a log of its positions.
+part position_log
 
 // The promises, the definitions, and the proof that those definitions keep the promises.
 part promises, meaning, naming
