@@ -34,16 +34,19 @@ const box_count = 6
 pub data Boxes {}
 
 pub Boxes is Puzzle {
-  fn start(self) -> ObjectHeap {
-    var heap = ObjectHeap(Schema {
+  fn schema(self) -> Schema {
+    Schema {
       kinds: [
         [:link, :link, :link, :link, :value, :ignored_value],
         [:link, :ignored_value],
         [:link, :ignored_value],
       ],
       roots: [Root.fixed] + List.filled(box_count, Root.interchangeable(0)),
-    })
+    }
+  }
 
+  fn start(self) -> ObjectHeap {
+    var heap = ObjectHeap(@schema())
     var cells = Map<(Int, Int), Ref>()
     for y, row in board {
       for x, square in row.bytes {

@@ -22,16 +22,19 @@ const next_field = 1
 pub data Pieces {}
 
 pub Pieces is Puzzle {
-  fn start(self) -> ObjectHeap {
-    var heap = ObjectHeap(Schema {
+  fn schema(self) -> Schema {
+    Schema {
       kinds: [
         [:value, :link, :link, :link, :ignored_value],
         [:value, :link, :ignored_value],
         [:value, :link, :ignored_value],
       ],
       roots: List.filled(colors.size, Root.interchangeable(0)),
-    })
+    }
+  }
 
+  fn start(self) -> ObjectHeap {
+    var heap = ObjectHeap(@schema())
     hubs = List.filled_by(hub_heights.size, _ => heap.add(hub_kind))
     for i, hub in hubs {
       heap.set_value(hub, value_field, hub_heights[i])

@@ -1,8 +1,9 @@
-// A puzzle checker's breadth-first search, which keeps each position only as its name.
-import heapname { Collector, ObjectHeap, Ref }
+// A puzzle checker's breadth-first search, which keeps its positions and their routes in a log.
+import heapname { ObjectHeap, PositionLog, Ref, Schema }
 import xxh
 
 pub trait Puzzle {
+  schema(self) -> Schema
   start(self) -> ObjectHeap
   list_moves(self, heap: ObjectHeap, edit moves: List<Move>)
   play(self, edit heap: ObjectHeap, move: Move, edit journal: Journal)
@@ -43,44 +44,44 @@ pub data Summary { positions: Int, moves: Int, digest: u64 }
 
 // Stops when it has seen `limit` positions, and made three times as many moves.
 pub fn explore(puzzle: any Puzzle, retreat: Retreat, limit: Int) -> Summary {
-  var collector = Collector(), heap = puzzle.start(), journal = Journal {}, moves = List<Move>()
-  var frontier: List<List<u8>> = [copy collector.collect(heap)]
-  var seen = Set.of(frontier), move_count = 0, digest = u64(0)
-  while not frontier.is_empty() {
-    for position in frontier.take() {
-      if seen.size >= limit and move_count >= 3 * limit {
-        return Summary { positions: seen.size, moves: move_count, digest }
-      }
+  var log = PositionLog(puzzle.schema())
+  fill_log(edit log, puzzle, retreat, limit) catch e { panic("the log refused a call: {e}") }
+}
 
-      restore(edit collector, position, edit heap)
-      moves.clear()
-      puzzle.list_moves(heap, edit moves)
-      move_count += moves.size
-      for move in moves {
-        puzzle.play(edit heap, move, edit journal)
-        name = collector.collect(heap)
-        if not seen.has(name) {
-          seen.add(name)
-          frontier.push(name)
-          digest = xxh.xxh64(name, digest)
-        }
+// Positions are numbered as they're found, so the log is also the search's queue. A move is logged
+// as its place in the puzzle's list.
+pub fn fill_log(
+  edit log: PositionLog,
+  puzzle: any Puzzle,
+  retreat: Retreat,
+  limit: Int,
+) -> Summary {
+  var heap = puzzle.start(), journal = Journal {}, moves = List<Move>()
+  var move_count = 0, digest = u64(0)
+  var from = log.enter_start(heap).number
+  while from < log.size() and (log.size() < limit or move_count < 3 * limit) {
+    log.restore(from, edit heap)
+    moves.clear()
+    puzzle.list_moves(heap, edit moves)
+    move_count += moves.size
+    for i, move in moves {
+      puzzle.play(edit heap, move, edit journal)
+      entry = log.enter(heap, from, i)
+      if entry.is_new { digest = xxh.xxh64(log.name(entry.number), digest) }
 
-        match retreat {
-          :undo => journal.undo(edit heap)
-          :restore => {
-            journal.changes.clear()
-            restore(edit collector, position, edit heap)
-          }
+      match retreat {
+        :undo => journal.undo(edit heap)
+        :restore => {
+          journal.changes.clear()
+          log.restore(from, edit heap)
         }
       }
     }
+
+    from += 1
   }
 
-  Summary { positions: seen.size, moves: move_count, digest }
-}
-
-fn restore(edit collector: Collector, name: [u8], edit heap: ObjectHeap) {
-  collector.restore(name, edit heap) catch e { panic("a name was damaged: {e}") }
+  Summary { positions: log.size(), moves: move_count, digest }
 }
 
 // Follows a link or a root that the puzzle never leaves empty.

@@ -15,12 +15,15 @@ const moves_field = 2
 pub data Tubes {}
 
 pub Tubes is Puzzle {
-  fn start(self) -> ObjectHeap {
-    var heap = ObjectHeap(Schema {
+  fn schema(self) -> Schema {
+    Schema {
       kinds: [[:value, :link, :ignored_value]],
       roots: List.filled(tube_count, Root.interchangeable(0)),
-    })
+    }
+  }
 
+  fn start(self) -> ObjectHeap {
+    var heap = ObjectHeap(@schema())
     for i in 0..color_count * capacity {
       ball = heap.add(ball_kind)
       heap.set_value(ball, color_field, (i + 1) / capacity % color_count)
