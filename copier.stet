@@ -15,8 +15,9 @@ type Copier {
   // never has to be cleared, and garbage is never visited.
   places: List<Size> = [],
 
-  // How many objects the fixed roots reach.
+  // How many objects the fixed roots reach, and how many bytes of the name they take.
   fixed_count: Size = 0,
+  fixed_size: Size = 0,
 
   // The places of any objects that the last section reached, but that a sibling had reached first.
   // If there are some, that section's bytes are of no use.
@@ -55,6 +56,7 @@ fn Copier.start_name(edit self, heap: ObjectHeap) {
   prove pick(heap.layout.fixed_roots, heap.roots, 0) == heap.graph().fixed_targets()
   _ = @copy_from(heap, heap.layout.fixed_roots, 0, no_limit, proof_only(pass))
   @fixed_count = @queued
+  @fixed_size = @out.size
 }
 
 // Writes an interchangeable root's section, which may refer to the first `visible` objects in the

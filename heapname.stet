@@ -78,6 +78,18 @@ pub fn Collector.collect(edit self, heap: ObjectHeap) -> edit [u8] {
   @copier.out.bytes[..@copier.out.size]
 }
 
+// A name, and how many of its bytes are for the fixed roots and what they reach.
+type Collected { name: [u8], fixed_size: Size }
+
+// Returns what `write_either_way` has just written, given its result.
+fn Collector.written(self, quick_size: Size?) -> Collected {
+  if quick_size is some(size) and @quick is some(quick) {
+    return Collected { name: quick.writer.out[..size], fixed_size: quick.fixed_size }
+  }
+
+  Collected { name: @copier.out.bytes[..@copier.out.size], fixed_size: @copier.fixed_size }
+}
+
 // Returns the name's size if the quick code wrote it. Whichever does, and whatever came before,
 // it's the name that naming.stet defines.
 inline fn Collector.write_either_way(edit self, heap: ObjectHeap) -> Size? {

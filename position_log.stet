@@ -7,6 +7,7 @@ pub type PositionLog {
   collector: Collector,
   names: NameTable,
   last_steps: List<Step>,  // The step that led to each position.
+  loaded: List<u8> = [],   // Room for the name that's being restored.
 }
 
 // A position's number, and whether the call that returned this was the first to enter it.
@@ -54,12 +55,12 @@ pub fn PositionLog.enter(edit self, heap: ObjectHeap, from: Int, move: Int) -> E
 }
 
 fn PositionLog.enter_by(edit self, heap: ObjectHeap, step: Step) -> Entry {
-  name = @collector.collect(heap)
-  if @names.find(name) is some(number) { return Entry { number, is_new: false } }
-
-  @names.add(name)
-  @last_steps.push(step)
-  Entry { number: @last_steps.size - 1, is_new: true }
+  quick_size = @collector.write_either_way(heap)
+  Collected { name, fixed_size } = @collector.written(quick_size)
+  number = @names.find_or_add(name, board_size: fixed_size)
+  is_new = number == @last_steps.size
+  if is_new { @last_steps.push(step) }
+  Entry { number, is_new }
 }
 
 // Returns the number of the heap's position, if it has been entered. This edits only the log's
@@ -71,15 +72,17 @@ pub fn PositionLog.find(edit self, heap: ObjectHeap) -> Size? fails WrongSchema 
 
 // Returns the bytes that collecting the position gives.
 pub fn PositionLog.name(self, number: Int) -> List<u8> fails UnknownPosition {
-  @names.name(@known(number))
+  var name = List<u8>()
+  @names.load(@known(number), edit name)
+  name
 }
 
 // Replaces the heap's contents with a position, just as restoring its name does.
 pub fn PositionLog.restore(edit self, number: Int, edit heap: ObjectHeap)
     fails WrongSchema | UnknownPosition {
   @layout.check_schema(heap)
-  name = @name(number)
-  @collector.restore(name, edit heap) catch e { panic("a logged name can't be read: {e}") }
+  @names.load(@known(number), edit @loaded)
+  @collector.restore(@loaded, edit heap) catch e { panic("a logged name can't be read: {e}") }
 }
 
 // Returns the steps from a position's start to it, first to last.

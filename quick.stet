@@ -11,6 +11,9 @@ type QuickNamer {
 
   // The slots of `parts` that have their root's restored section.
   reusable: RootSet = 0,
+
+  // How many bytes of the last name came before its sections.
+  fixed_size: Size = 0,
 }
   claim @sketch.signature.size == 0 or @sketch.signature == @sketch.plan.signature()
   claim @sketch.plan.is_valid() and @boards.are_valid(@sketch.plan)
@@ -81,6 +84,7 @@ simd fn QuickNamer.write_name(edit self, heap: ObjectHeap) -> Size? {
   spec graph = @sketch.graph(heap)
   proof sketch_is_the_heap(@sketch, heap, small)
   fixed = @write_fixed_part(heap, small, proof_only(graph))
+  @fixed_size = fixed.at
   if @sketch.was_apart and @write_apart(small, fixed, proof_only(graph)) is some(size) {
     return size
   }

@@ -1,9 +1,9 @@
-// A player pushes six identical boxes around a board of 60 cells.
+// A player pushes six identical boxes around a board.
 import heapname { ObjectHeap, Ref, Root, Schema }
 import ./search { Journal, Move, Puzzle, present }
 
-// A box is $, a goal is *, and the player is @.
-const board: List<Text> = [
+// A box is $, a goal is *, and the player is @. This has 60 cells.
+const walled_board: List<Text> = [
   "##########",
   "#$.*..$.*#",
   "#....#...#",
@@ -14,6 +14,20 @@ const board: List<Text> = [
   "#.#......#",
   "#*$....*$#",
   "##########",
+]
+
+// This has 20 by 20 cells, which is too many for the package's quick code.
+pub const open_board: List<Text> = open_rows + middle_rows + open_rows
+
+const open_rows: List<Text> = List.filled(7, ".".repeat(20))
+
+const middle_rows: List<Text> = [
+  ".......*....*.......",
+  "........$..$........",
+  ".......*.@$.*.......",
+  "........$..$........",
+  ".........$..........",
+  ".......*....*.......",
 ]
 
 // A cell's first four fields link to its neighbors.
@@ -31,7 +45,7 @@ const moves_field = 1
 const player_root = 0
 const box_count = 6
 
-pub data Boxes {}
+pub data Boxes { board: List<Text> = walled_board }
 
 pub Boxes is Puzzle {
   fn schema(self) -> Schema {
@@ -48,7 +62,7 @@ pub Boxes is Puzzle {
   fn start(self) -> ObjectHeap {
     var heap = ObjectHeap(@schema())
     var cells = Map<(Int, Int), Ref>()
-    for y, row in board {
+    for y, row in @board {
       for x, square in row.bytes {
         if square != '#' { cells[(x, y)] = heap.add(cell_kind) }
       }
@@ -57,7 +71,7 @@ pub Boxes is Puzzle {
     var box_root = player_root
     for (x, y), cell in cells {
       for field, (dx, dy) in directions { heap.set_link(cell, field, cells.get((x + dx, y + dy))) }
-      match board[y][x] {
+      match @board[y][x] {
         '*' => heap.set_value(cell, goal_field, 1)
         '@' => heap.set_root(player_root, add_on(edit heap, player_kind, cell))
         '$' => {

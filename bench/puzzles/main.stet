@@ -1,15 +1,16 @@
 // Times a search of about a million positions in one of three puzzles.
-import ./boxes { Boxes }
+import ./boxes { Boxes, open_board }
 import ./pieces { Pieces }
 import ./search { Retreat, Summary, explore }
 import ./tubes { Tubes }
 
-type PuzzleName = tubes | boxes | pieces
+type PuzzleName = tubes | boxes | open_boxes | pieces
 
 fn search(puzzle: PuzzleName, retreat: Retreat, limit: Int) -> Summary {
   match puzzle {
     :tubes => explore(Tubes {}, retreat, limit)
     :boxes => explore(Boxes {}, retreat, limit)
+    :open_boxes => explore(Boxes { board: open_board }, retreat, limit)
     :pieces => explore(Pieces {}, retreat, limit)
   }
 }
@@ -21,7 +22,7 @@ fn requested_search() -> (PuzzleName, Retreat)? {
 
 fn main() -> u8 {
   (puzzle, retreat) = requested_search() else {
-    Log.line("usage: puzzles tubes|boxes|pieces undo|restore")
+    Log.line("usage: puzzles tubes|boxes|open_boxes|pieces undo|restore")
     return 2
   }
 
