@@ -1,6 +1,8 @@
 // A list of bytes whose room is made in advance, so that the copying loop never has to allocate.
 part of heapname
 
+import hint
+
 // Part of a list.
 type Span { start: Size = 0, end: Size = 0 }
 
@@ -12,9 +14,13 @@ fn Span.within<T>(self, items: [T]) -> [T] {
   items[@start..@end]
 }
 
-// Only the first `size` bytes are in use.
-type Buffer { bytes: List<u8> = [], size: Size = 0 }
+// Only the first `size` bytes are in use. Marks are in order, and each is copied, moved and removed
+// with its byte. Only pairing makes any.
+type Buffer { bytes: List<u8> = [], size: Size = 0, marks: List<Mark> = [] }
   claim @size <= @bytes.size
+
+// Says that a root's section begins at a byte.
+type Mark { at: Size, root: Size }
 
 spec fn Buffer.contents(self) -> List<u8> { @bytes[..@size] }
 
@@ -28,6 +34,7 @@ fn Buffer.truncate(edit self, size: Size) {
   require size <= @size
 
   @size = size
+  if not @marks.is_empty() { @marks.truncate(marks_before(@marks, size)) }
 }
 
 // Appends a copy of some of its own bytes.
@@ -38,6 +45,7 @@ fn Buffer.repeat(edit self, span: Span) {
 
   @make_room(span.size())
   @bytes.copy_items(span.start, @size, span.size())
+  if not @marks.is_empty() { repeat_marks(edit @marks, span, @size) }
   @size += span.size()
 }
 
@@ -49,6 +57,24 @@ fn Buffer.remove(edit self, span: Span) {
 
   @bytes.copy_items(span.end, span.start, @size - span.end)
   @size -= span.size()
+  if not @marks.is_empty() { remove_marks(edit @marks, span) }
+}
+
+fn marks_before(marks: [Mark], at: Size) -> Size { marks.partition_point(mark => mark.at < at) }
+
+// Adds the marks for a copy of the span that begins at `to`.
+fn repeat_marks(edit marks: List<Mark>, span: Span, to: Size) {
+  hint.no_inline()
+  for i in marks_before(marks, span.start)..marks_before(marks, span.end) {
+    marks.push(Mark { at: marks[i].at - span.start + to, root: marks[i].root })
+  }
+}
+
+fn remove_marks(edit marks: List<Mark>, span: Span) {
+  hint.no_inline()
+  first = marks_before(marks, span.start)
+  marks.remove_range(first, marks_before(marks, span.end))
+  for edit mark in marks[first..] { mark.at -= span.size() }
 }
 
 // Stores a LEB128 number, and moves `at` past it.

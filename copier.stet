@@ -22,6 +22,9 @@ type Copier {
   // The places of any objects that the last section reached, but that a sibling had reached first.
   // If there are some, that section's bytes are of no use.
   collisions: List<Size> = [],
+
+  // Whether to mark each section in the output with its root.
+  is_marking: Bool = false,
 }
   claim @queue.size == @places.size
 
@@ -85,6 +88,7 @@ fn Copier.write_section(
   header = heap.layout.groups.size.checked_mul(visible - @fixed_count)?.checked_add(root.group)
     else too_many_groups()
   @out.make_room(most_bytes(heap))
+  if @is_marking { @out.marks.push(Mark { at: @out.size, root: root.index }) }
   store_number(edit @out.bytes, edit @out.size, u64(header))
   proof section_is_valid(stage, root.index)
   prove pass.first_draft(@copying()).with_links(stage.graph, [stage.graph.target(root.index)])

@@ -31,8 +31,9 @@ part heap, buffer, copier, root_order, twins, reader
 // quick.stet.
 part sketch, sketch_reader, changes, quick, walk, boards, apart, tangle, probes, parts, bit_sets
 
-// What a search needs besides names: a log of its positions.
-part position_log
+// What a search needs besides names: a log of its positions, and a way to carry a move from one
+// heap to another that matches it.
+part position_log, pairing
 
 // The promises, the definitions, and the proof that those definitions keep the promises.
 part promises, meaning, naming
