@@ -40,7 +40,7 @@ type Layout {
   signature: List<Int>,
 
   // Each root's group, or `no_group`.
-  root_groups: ProofOnly<List<Int>>,
+  root_groups: List<Int>,
 }
   claim @plan().is_valid() and @root_groups.size == @root_count
   claim if @sketch is some(small) { small.fits(@plan()) }
@@ -94,7 +94,7 @@ fn Layout.new(schema: Schema) -> Layout {
     root_count: schema.roots.size,
     fixed_roots,
     groups,
-    root_groups: proof_only(root_groups),
+    root_groups,
   }
 }
 

@@ -1,4 +1,5 @@
 // Times one collection of several heaps, from the usual to the most awkward for the root search.
+// It also times pairing each with a copy, which should take only a few times two collections.
 import heapname { Collector, ObjectHeap, Ref, Root, Schema }
 import extra/timing
 
@@ -65,6 +66,11 @@ fn one_chain(length: Size) -> ObjectHeap {
   heap
 }
 
+fn with_garbage(take heap: ObjectHeap, count: Size) -> ObjectHeap {
+  _ = add_chain(edit heap, count, 0)
+  heap
+}
+
 fn main() {
   cases: List<(Text, ObjectHeap)> = [
     ("8 fixed roots", pieces(8, are_alike: false, board_size: 0, role: :fixed)),
@@ -77,12 +83,21 @@ fn main() {
     ("9 alike in a grid", grid(3)),
     ("25 alike in a grid", grid(5)),
     ("a million objects", one_chain(1_000_000)),
+    (
+      "8 alike, and much garbage",
+      with_garbage(pieces(8, are_alike: true, board_size: 0), 1_000_000),
+    ),
+    ("one object", one_chain(1)),
   ]
 
   var collector = Collector()
+  copies = cases.map(((_, heap)) => heap)
   report = timing.run((edit bench) => {
     for i, (title, _) in cases {
       bench.time(title, timing.inputs([i]), which => collector.collect(cases[which].1).size)
+      bench.time("{title}, paired", timing.inputs([i]), which => {
+        collector.pair(cases[which].1, copies[which]) is not none
+      })
     }
   })
 
