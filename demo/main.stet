@@ -1,6 +1,6 @@
-// Explores every position of the Tower of Hanoi with four pegs, and finds the shortest solution.
+// Explores every position of the Tower of Hanoi with four pegs, and prints the shortest solution.
 // Only the goal peg is special, so the other three are interchangeable.
-import heapname { Collector, ObjectHeap, Schema }
+import heapname { Collector, ObjectHeap, PositionLog, Schema, Step }
 
 // There's one kind of object, with three fields.
 const disk_kind = 0
@@ -18,7 +18,14 @@ const schema = Schema {
   roots: [:fixed, :interchangeable(0), :interchangeable(0), :interchangeable(0)],
 }
 
-data Summary { positions: Int, fewest_moves: Int }
+// From one peg to another.
+data Move { from: Int, to: Int }
+
+// The log knows a move by its place in this list.
+const all_moves =
+  List.filled_by(peg_count * peg_count, i => Move { from: i / peg_count, to: i % peg_count })
+
+data Summary { positions: Int, solution: List<Move> }
 
 fn starting_position(disks: Size) -> ObjectHeap {
   var heap = ObjectHeap(schema)
@@ -54,33 +61,52 @@ fn is_solved(heap: ObjectHeap) -> Bool {
   true
 }
 
-// A breadth-first search, which stores positions only as their names.
+// A breadth-first search. Positions are numbered as they're found, so the log is also its queue.
 fn explore(disks: Size) -> Summary {
-  var collector = Collector(), heap = starting_position(disks)
-  var frontier: List<List<u8>> = [copy collector.collect(heap)]
-  var seen = Set.of(frontier), moves = 0, fewest_moves: Int? = none
-  while not frontier.is_empty() {
-    for position in frontier.take() {
-      collector.restore(position, edit heap) catch e { panic("a name was damaged: {e}") }
-      if is_solved(heap) { fewest_moves = moves }
-      for from in 0..peg_count {
-        for to in 0..peg_count {
-          if not move_disk(edit heap, from, to) { continue }
-          name = collector.collect(heap)
-          if not seen.has(name) {
-            seen.add(name)
-            frontier.push(name)
-          }
-
-          move_disk(edit heap, to, from)
-        }
-      }
+  var log = PositionLog(schema), heap = starting_position(disks), solved: Int? = none
+  var number = log.enter_start(heap).number
+  while number < log.size() {
+    log.restore(number, edit heap)
+    if is_solved(heap) { solved = number }
+    for i, move in all_moves {
+      if not move_disk(edit heap, move.from, move.to) { continue }
+      _ = log.enter(heap, from: number, move: i)
+      move_disk(edit heap, move.to, move.from)
     }
 
-    moves += 1
+    number += 1
   }
 
-  Summary { positions: seen.size, fewest_moves: fewest_moves else panic("it can always be solved") }
+  route = log.route(solved else panic("it can always be solved"))
+  Summary { positions: log.size(), solution: carry_over(edit log, route, starting_position(disks)) }
+}
+
+// A logged move is by the pegs of a restored heap, which may have traded places. This returns the
+// same moves by the pegs of our own heap, and plays them on it to keep the two in step.
+fn carry_over(edit log: PositionLog, route: [Step], take own: ObjectHeap) -> List<Move> {
+  var collector = Collector(), restored = ObjectHeap(schema), moves = List<Move>()
+  for step in route {
+    log.restore(step.from, edit restored)
+    partners = collector.pair(restored, own) else panic("our heap has left the route")
+    logged = all_moves[step.move]
+    move = Move { from: partners.root(logged.from), to: partners.root(logged.to) }
+    if not move_disk(edit own, move.from, move.to) { panic("a logged move isn't legal") }
+    moves.push(move)
+  }
+
+  moves
+}
+
+// The lines that the program prints.
+pub fn report(disks: Size) -> List<Text> {
+  Summary { positions, solution } = explore(disks)
+  var lines: List<Text> = [
+    "{positions.with_commas()} positions, and a solution in {solution.size} moves",
+    "The disks start on peg {start_peg}, and end on peg {goal_peg}.",
+  ]
+
+  for move in solution { lines.push("peg {move.from} to peg {move.to}") }
+  lines
 }
 
 fn requested_disks() -> Size? {
@@ -94,7 +120,6 @@ fn main() -> u8 {
     return 2
   }
 
-  Summary { positions, fewest_moves } = explore(disks)
-  Console.print("{positions.with_commas()} positions, and a solution in {fewest_moves} moves")
+  for line in report(disks) { Console.print(line) }
   0
 }

@@ -3,6 +3,7 @@
 test "the search meets each position exactly once" {
   for disks, fewest_moves in [0, 1, 3, 5, 9, 13, 17, 25] {
     positions = (4.pow(disks) + 3 * 2.pow(disks) + 2) / 6
-    expect explore(disks) == Summary { positions, fewest_moves }
+    summary = explore(disks)
+    expect summary.positions == positions and summary.solution.size == fewest_moves
   }
 }
