@@ -108,6 +108,19 @@ test "roots that all look alike are ordered in a few steps, by either code" {
   expect name_alike_roots(each(Pattern.all))
 }
 
+fn pair_alike_roots(pattern: Pattern) -> Bool {
+  tested claim Copier.write_section.calls.size <= 2 * pattern.most_sections
+
+  var collector = Collector()
+  heap = alike_roots(pattern)
+  partners = collector.pair(heap, heap) catch e { panic("one schema was refused: {e}") }
+  partners is not none
+}
+
+test "pairing takes no more steps to order the roots than collecting both heaps does" {
+  expect pair_alike_roots(each(Pattern.all))
+}
+
 // Eight different roots lead to a chain of 1,000 links. That's written once to find that they
 // share it, and once in the name. A probe that wasn't cut off would write it again for each root.
 fn name_roots_on_a_chain() -> Size {

@@ -1,5 +1,5 @@
 // Names a position with a million objects and a thousand interchangeable roots. It's built twice,
-// at different addresses and with its roots in different orders, and then restored.
+// at different addresses and with its roots in different orders, and then paired and restored.
 import heapname { Collector, ObjectHeap, Ref, Root, Schema }
 import random
 
@@ -34,11 +34,28 @@ fn position(seed: Int) -> ObjectHeap {
   heap
 }
 
+// Walks down each chain and its partner together.
+fn check_pairing(edit collector: Collector, first: ObjectHeap, second: ObjectHeap) {
+  partners = collector.pair(first, second) else panic("one position didn't pair up")
+  for root in 0..root_count {
+    var next = first.root(root), other = second.root(partners.root(root))
+    while next is some(object) {
+      partner = other else panic("a partner's chain is shorter")
+      if partners.object(object) != partner or first.value(object, 0) != second.value(partner, 0) {
+        panic("an object of root {root} has the wrong partner")
+      }
+
+      (next, other) = (first.link(object, 1), second.link(partner, 1))
+    }
+  }
+}
+
 fn main() {
   var collector = Collector(), heap = position(1)
   name = copy collector.collect(heap)
   if collector.collect(position(2)) != name { panic("one position has two names") }
 
+  check_pairing(edit collector, heap, position(2))
   collector.restore(name, edit heap)
   if heap.object_count() != root_count * chain_length + root_count / 2 {
     panic("the restored heap has {heap.object_count()} objects")

@@ -1,5 +1,6 @@
 import heapname { Collector, ObjectHeap, Partners, PositionLog, Ref, Root, Schema, WrongSchema }
 import random
+import sim
 import ./model { Node, Position, describe, nothing }
 import ./positions { disguise, mutate, random_position, random_roles, reachable, to_heap }
 import ./tubes { balls_in, tubes, tubes_schema }
@@ -33,6 +34,13 @@ test "heaps of different schemas are refused, but the labels of groups make no d
   // These two have one name, since only an ignored field differs.
   noted = Schema { ..tubes_schema(3), kinds: [[:value, :link, :ignored_link]] }
   expect pair(empty, ObjectHeap(noted)) fails WrongSchema {}
+}
+
+test "garbage adds nothing to what a pairing takes" {
+  var collector = Collector(), heap = tubes([[2], [], [1]])
+  for _ in 0..10_000 { _ = heap.add(0) }
+  _ = collector.collect(heap)
+  expect sim.bytes_allocated(() => _ = collector.pair(heap, heap)) <= 2000
 }
 
 // Each root leads to an object of kind 1, which links to the node that's given for it. The nodes
