@@ -65,16 +65,24 @@ fn marks_before(marks: [Mark], at: Size) -> Size { marks.partition_point(mark =>
 // Adds the marks for a copy of the span that begins at `to`.
 fn repeat_marks(edit marks: List<Mark>, span: Span, to: Size) {
   hint.no_inline()
-  for i in marks_before(marks, span.start)..marks_before(marks, span.end) {
-    marks.push(Mark { at: marks[i].at - span.start + to, root: marks[i].root })
+  for i in marks_before(marks, span.start)..marks.size {
+    Mark { at, root } = marks[i]
+    if not (span.start <= at < span.end) { break }
+    marks.push(Mark { at: at - span.start + to, root })
   }
 }
 
 fn remove_marks(edit marks: List<Mark>, span: Span) {
   hint.no_inline()
-  first = marks_before(marks, span.start)
-  marks.remove_range(first, marks_before(marks, span.end))
-  for edit mark in marks[first..] { mark.at -= span.size() }
+  var kept = marks_before(marks, span.start)
+  for i in kept..marks.size {
+    Mark { at, root } = marks[i]
+    if at < span.end { continue }
+    marks[kept] = Mark { at: at - span.size(), root }
+    kept += 1
+  }
+
+  marks.truncate(kept)
 }
 
 // Stores a LEB128 number, and moves `at` past it.

@@ -43,6 +43,7 @@ type Layout {
   root_groups: List<Int>,
 }
   claim @plan().is_valid() and @root_groups.size == @root_count
+  claim @signature == @plan().signature()
   claim if @sketch is some(small) { small.fits(@plan()) }
 
 type KindLayout {
@@ -99,6 +100,9 @@ fn Layout.new(schema: Schema) -> Layout {
 }
 
 fn signature_of(kinds: [KindLayout], root_groups: [Int]) -> List<Int> {
+  claim result
+    == [root_groups.size] + root_groups.map(group => 1 + group) + kinds.flat_map(kind_signature)
+
   var signature: List<Int> = [root_groups.size]
   signature.append(root_groups.map(group => 1 + group))
   for kind in kinds {
@@ -117,6 +121,9 @@ WrongSchema is Shown {
 }
 
 fn Layout.check_schema(self, heap: ObjectHeap) fails WrongSchema {
+  claim fails == (heap.layout.plan() != @plan())
+
+  proof if heap.layout.signature == @signature { signature_is_unique(heap.layout.plan(), @plan()) }
   if heap.layout.signature != @signature { fail WrongSchema {} }
 }
 
