@@ -9,6 +9,8 @@ pub type PositionLog {
   last_steps: List<Step>,  // The step that led to each position.
   loaded: List<u8> = [],   // Room for the name that's being restored.
 }
+  claim @last_steps.size == @names.names.size
+  claim every number, step in @last_steps { step == no_step or 0 <= step.from < number }
 
 // A position's number, and whether the call that returned this was the first to enter it.
 pub data Entry { number: Size, is_new: Bool }
@@ -27,6 +29,8 @@ UnknownPosition is Shown {
 }
 
 pub fn PositionLog.new(schema: Schema) -> PositionLog {
+  claim result.layout.plan().follows(schema) and result.size() == 0
+
   PositionLog {
     layout: Layout.new(schema),
     collector: Collector(),
@@ -40,6 +44,13 @@ pub fn PositionLog.size(self) -> Size { @last_steps.size }
 
 // Enters a position that a search begins from. One that's already known keeps its route.
 pub fn PositionLog.enter_start(edit self, heap: ObjectHeap) -> Entry fails WrongSchema {
+  claim fails == not (old self).accepts(heap)
+  claim if fails {
+    identical(self, old self)
+  } else {
+    @has_entered(old self, heap, no_step, result)
+  }
+
   @layout.check_schema(heap)
   @enter_by(heap, no_step)
 }
@@ -50,11 +61,19 @@ pub fn PositionLog.enter_start(edit self, heap: ObjectHeap) -> Entry fails Wrong
 // be paired with another later.
 pub fn PositionLog.enter(edit self, heap: ObjectHeap, from: Int, move: Int) -> Entry
     fails WrongSchema | UnknownPosition {
+  claim succeeds == ((old self).accepts(heap) and (old self).has_number(from))
+  claim if fails { identical(self, old self) }
+  claim if succeeds { @has_entered(old self, heap, Step { from, move }, result) }
+
   @layout.check_schema(heap)
   @enter_by(heap, Step { from: @known(from), move })
 }
 
 fn PositionLog.enter_by(edit self, heap: ObjectHeap, step: Step) -> Entry {
+  proved require step == no_step or @has_number(step.from)
+  claim terminates
+  claim @has_entered(old self, heap, step, result)
+
   quick_size = @collector.write_either_way(heap)
   Collected { name, fixed_size } = @collector.written(quick_size)
   number = @names.find_or_add(name, board_size: fixed_size)
@@ -66,12 +85,19 @@ fn PositionLog.enter_by(edit self, heap: ObjectHeap, step: Step) -> Entry {
 // Returns the number of the heap's position, if it has been entered. This edits only the log's
 // working memory.
 pub fn PositionLog.find(edit self, heap: ObjectHeap) -> Size? fails WrongSchema {
+  claim fails == not (old self).accepts(heap)
+  claim @has_same_positions(old self)
+  claim if succeeds { result == @names.names.find(heap.graph().name()) }
+
   @layout.check_schema(heap)
   @names.find(@collector.collect(heap))
 }
 
 // Returns the bytes that collecting the position gives.
 pub fn PositionLog.name(self, number: Int) -> List<u8> fails UnknownPosition {
+  claim succeeds == @has_number(number)
+  claim if succeeds { result == @names.names[number] }
+
   var name = List<u8>()
   @names.load(@known(number), edit name)
   name
@@ -80,15 +106,35 @@ pub fn PositionLog.name(self, number: Int) -> List<u8> fails UnknownPosition {
 // Replaces the heap's contents with a position, just as restoring its name does.
 pub fn PositionLog.restore(edit self, number: Int, edit heap: ObjectHeap)
     fails WrongSchema | UnknownPosition {
+  claim never panics except [name_is_unreadable]
+  claim terminates
+  claim succeeds == ((old self).accepts(old heap) and (old self).has_number(number))
+  claim @has_same_positions(old self)
+  claim if fails { identical(heap, old heap) }
+  claim if succeeds { heap.was_restored_from(@names.names[number], old heap) }
+
   @layout.check_schema(heap)
   @names.load(@known(number), edit @loaded)
-  @collector.restore(@loaded, edit heap) catch e { panic("a logged name can't be read: {e}") }
+  @collector.restore(@loaded, edit heap) catch e { name_is_unreadable(e) }
 }
+
+fn name_is_unreadable(reason: Damaged) -> never { panic("a logged name can't be read: {reason}") }
 
 // Returns the steps from a position's start to it, first to last.
 pub fn PositionLog.route(self, number: Int) -> List<Step> fails UnknownPosition {
+  claim never panics
+  claim terminates
+  claim succeeds == @has_number(number)
+  claim if succeeds { result == @route_to(number) }
+
   var steps = List<Step>(), step = @last_steps[@known(number)]
+  spec var at = number
   while step != no_step {
+    invariant @has_number(at) and step == @last_steps[at]
+    invariant @route_to(at) + steps.reversed() == @route_to(number)
+    decreases at
+
+    spec at = step.from
     steps.push(step)
     step = @last_steps[step.from]
   }
@@ -100,4 +146,43 @@ pub fn PositionLog.route(self, number: Int) -> List<Step> fails UnknownPosition 
 fn PositionLog.known(self, number: Int) -> Size fails UnknownPosition {
   if not (0 <= number < @size()) { fail UnknownPosition { number } }
   number
+}
+
+spec fn PositionLog.accepts(self, heap: ObjectHeap) -> Bool { heap.layout.plan() == @layout.plan() }
+spec fn PositionLog.has_number(self, number: Int) -> Bool { 0 <= number < @last_steps.size }
+
+spec fn PositionLog.has_same_positions(self, earlier: PositionLog) -> Bool {
+  @layout.plan() == earlier.layout.plan()
+    and @names.names == earlier.names.names
+    and @last_steps == earlier.last_steps
+}
+
+// The entry's number has the heap's name. If no number had it before, it's the next one and has
+// this step. Everything else is as it was.
+spec fn PositionLog.has_entered(
+  self,
+  earlier: PositionLog,
+  heap: ObjectHeap,
+  step: Step,
+  entry: Entry,
+) -> Bool {
+  name = heap.graph().name()
+  @names.names.get(entry.number) == name
+    and entry.is_new == not earlier.names.names.has(name)
+    and if entry.is_new {
+      @layout.plan() == earlier.layout.plan()
+        and entry.number == earlier.last_steps.size
+        and @names.names == earlier.names.names + [name]
+        and @last_steps == earlier.last_steps + [step]
+    } else {
+      @has_same_positions(earlier)
+    }
+}
+
+// A position's route is that of its origin, and then its own step.
+spec fn PositionLog.route_to(self, number: Int) -> List<Step> {
+  decreases number
+
+  step = @last_steps.get(number) else return []
+  if step == no_step { [] } else { @route_to(step.from) + [step] }
 }

@@ -1,5 +1,6 @@
-// The promises of SPEC.md, as claims. The first two functions just make the calls that their
-// promises are about, with any collectors, whatever those have done before. No caller needs them.
+// The promises of SPEC.md and of the log, as claims. The first four functions just make the calls
+// that their promises are about, with any collectors, whatever those have done before. No caller
+// needs them.
 part of heapname
 
 // Two heaps give the same bytes exactly when they match.
@@ -39,6 +40,44 @@ pub fn survives_a_round_trip(
   name = copy collector.collect(heap)
   other.restore(name, edit restored)
   other.collect(restored) == name
+}
+
+// Two heaps get one number exactly when they have one name, whatever the log had before and
+// whatever is entered in between.
+pub fn have_one_number(
+  edit log: PositionLog,
+  a: ObjectHeap,
+  between: [ObjectHeap],
+  b: ObjectHeap,
+) -> Bool fails WrongSchema | UnknownPosition {
+  claim if succeeds { result == (a.graph().name() == b.graph().name()) }
+
+  number = log.enter_start(a).number
+  for move, heap in between {
+    invariant log.names.names.get(number) == a.graph().name()
+
+    _ = log.enter(heap, number, move)
+  }
+
+  log.enter_start(b).number == number
+}
+
+// A position that has been entered can always be put into a heap, which then matches it.
+pub fn comes_back_from_a_log(edit log: PositionLog, heap: ObjectHeap, edit restored: ObjectHeap)
+    fails WrongSchema | UnknownPosition {
+  claim if (old log).accepts(heap) and heap.is_comparable_to(old restored) {
+    succeeds and restored.matches(heap)
+  }
+
+  claim if heap.is_comparable_to(old restored) { name_is_unreadable never called }
+
+  proof if heap.is_comparable_to(restored) {
+    modest_heap_is_writable(heap)
+    a_name_reads_back(heap.graph())
+  }
+
+  number = log.enter_start(heap).number
+  log.restore(number, edit restored)
 }
 
 // One shared object is never confused with two equal copies. Take any two roots of a heap, and any

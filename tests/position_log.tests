@@ -1,5 +1,5 @@
 import heapname { Collector, Entry, ObjectHeap, PositionLog, Schema, Step }
-import heapname { UnknownPosition, WrongSchema }
+import heapname { UnknownPosition, WrongSchema, comes_back_from_a_log, have_one_number }
 import random
 import ./model { Position, describe }
 import ./positions { disguise, from_heap, mutate, name_of, random_position, random_roles, to_heap }
@@ -73,6 +73,16 @@ test "a schema with no roots has one position, whose name is empty" {
   expect log.find(tubes([])) is none
   expect log.enter_start(tubes([])).is_new and not log.enter(tubes([]), 0, 0).is_new
   expect log.name(0) == []
+}
+
+// The claims of these two are proved. This shows that real heaps reach their answers.
+test "the functions that state the log's promises can be run" {
+  var log = log_of_two(), heap = tubes([[], [], []])
+  (a, b) = (tubes([[5], [], [6]]), tubes([[5, 6], [], []]))
+  expect have_one_number(edit log, a, [b], tubes([[6], [5], []]))
+  expect not have_one_number(edit log, a, [], b)
+  comes_back_from_a_log(edit log, b, edit heap)
+  expect log.find(heap) == 3
 }
 
 type RootCount = Int where 0 <= it <= 4
