@@ -14,16 +14,39 @@ pub type Partners {
 }
 
 // Returns the root of the second heap that's paired with this root of the first.
-pub fn Partners.root(self, root: Int) -> Size { @roots[root] }
+pub fn Partners.root(self, root: Int) -> Size {
+  claim @roots.get(root) == result
+
+  @roots[root]
+}
 
 // Returns the object of the second heap that's paired with this object of the first, or none if
 // this one is garbage.
-pub fn Partners.object(self, object: Ref) -> Ref? { to_ref(try @objects.get(object.index)) }
+pub fn Partners.object(self, object: Ref) -> Ref? {
+  claim (result?.index else no_object) == (@objects.get(object.index) else no_object)
+
+  to_ref(try @objects.get(object.index))
+}
 
 // Returns none if the heaps aren't the same position. If several pairings are right, which one it
 // gives depends only on the heaps.
 pub fn Collector.pair(edit self, first: ObjectHeap, second: ObjectHeap) -> Partners?
     fails WrongSchema {
+  spec a = first.graph()
+  spec b = second.graph()
+
+  claim fails == (a.plan != b.plan)
+  claim if succeeds { (result is not none) == (a.name() == b.name()) }
+  claim if succeeds and result is some(partners) { partners.are_right(a, b) }
+
+  // So heaps that don't match are never paired, and those that do are never turned away.
+  claim if first.is_comparable_to(second) { succeeds and (result is not none) == a.matches(b) }
+
+  proof if a.matches(b) { matching_positions_have_one_name(a, b) }
+  proof if first.is_comparable_to(second) and a.name() == b.name() {
+    heaps_with_one_name_match(first, second)
+  }
+
   first.layout.check_schema(second)
   first_order = @write_and_list_roots(first)
   name = copy @copier.out.bytes[..@copier.out.size]
@@ -45,6 +68,8 @@ pub fn Collector.pair(edit self, first: ObjectHeap, second: ObjectHeap) -> Partn
 // Leaves the heap's name in the copier's output, and returns its roots in the name's order. The
 // quick code doesn't keep track of those, so this always uses the general code.
 fn Collector.write_and_list_roots(edit self, heap: ObjectHeap) -> List<Size> {
+  claim @copier.out.contents() == heap.graph().name()
+
   @copier.is_marking = true
   @write_name(heap)
   @copier.is_marking = false
@@ -58,8 +83,13 @@ fn Collector.write_and_list_roots(edit self, heap: ObjectHeap) -> List<Size> {
 
 // Whether the roots' partners are all different, and each is the root itself or in its group.
 fn Layout.allows(self, partners: [Size]) -> Bool {
+  claim if result { @plan().allows(partners) }
+
   var is_taken = List.filled(@root_count, false)
   for root, partner in partners {
+    invariant @plan().allows(partners[..root])
+    invariant every earlier in partners[..root] { is_taken.get(earlier) == true }
+
     group = @root_groups[root]
     may_trade = partner == root or group != no_group and group == @root_groups[partner]
     if is_taken[partner] or not may_trade { return false }
@@ -81,9 +111,21 @@ fn pair_objects(
   edit objects: Map<Size, Size>,
   edit places: [Size],
 ) -> Bool {
+  spec here = first.graph()
+  spec there = second.graph()
+
+  proved require here.plan == there.plan and objects.size == 0
+  claim if result { Partners { roots, objects }.agree(here, there) }
+
   objects[no_object] = no_object
   places[no_object] = 0
   for root, partner in roots {
+    invariant are_placed(objects, places) and are_reached(objects, here)
+    invariant every earlier in 0..root {
+      objects.get(here.target(earlier)) == there.target(roots[earlier])
+    }
+
+    proof roots_are_reached(here, root)
     if not pair_up(first.roots[root], second.roots[partner], edit objects, edit places) {
       return false
     }
@@ -91,15 +133,38 @@ fn pair_objects(
 
   var next = 1
   while next < objects.size {
+    invariant 1 <= next <= objects.size
+      and are_placed(objects, places)
+      and are_reached(objects, here)
+    invariant every root, partner in roots {
+      objects.get(here.target(root)) == there.target(partner)
+    }
+
+    invariant every place in 0..next {
+      are_alike(objects, here.item(objects.key_at(place)), there.item(objects.value_at(place)))
+    }
+
+    spec earlier = objects
+    spec (item, other) = (here.item(objects.key_at(next)), there.item(objects.value_at(next)))
     (a, b) = (first.objects[objects.key_at(next)], second.objects[objects.value_at(next)])
     if a.kind != b.kind { return false }
 
     kind = first.layout.kinds[a.kind]
-    for field in kind.values {
+    prove item.is_stored(first.layout.kinds, a, first.words)
+    prove other.is_stored(first.layout.kinds, b, second.words)
+    for i, field in kind.values {
+      invariant item.values[..i] == other.values[..i]
+
       if first.words[a.start + field] != second.words[b.start + field] { return false }
     }
 
-    for field in kind.links {
+    for i, field in kind.links {
+      invariant are_placed(objects, places)
+        and are_reached(objects, here)
+        and has_grown(objects, earlier)
+      invariant every j in 0..i { objects.get(item.links[j]) == other.links[j] }
+
+      proof links_are_reached(here, earlier.key_at(next), i)
       (object, partner) = (first.words[a.start + field], second.words[b.start + field])
       if not pair_up(object, partner, edit objects, edit places) { return false }
     }
@@ -117,6 +182,15 @@ inline fn pair_up(
   edit objects: Map<Size, Size>,
   edit places: [Size],
 ) -> Bool {
+  proved require are_placed(objects, places)
+  claim if result {
+    are_placed(objects, places)
+      and has_grown(objects, old objects)
+      and objects.get(object) == partner
+  }
+
+  claim every key, _ in objects { key == object or (old objects).has(key) }
+
   place = places[partner]
   if place < objects.size and objects.value_at(place) == partner {
     return objects.key_at(place) == object
@@ -124,4 +198,48 @@ inline fn pair_up(
 
   places[partner] = objects.size
   objects.put(object, partner) is none
+}
+
+// All that a caller is promised of a pairing.
+spec fn Partners.are_right(self, a: Graph, b: Graph) -> Bool {
+  @roots.size == a.root_count() and a.plan.allows(@roots) and @agree(a, b)
+}
+
+// No two roots have one partner. A fixed root is its own, and any other has one in its group.
+spec fn Plan.allows(self, partners: [Int]) -> Bool {
+  every root, partner in partners {
+    @root_groups.get(root) is some(group)
+      and @root_groups.get(partner) == group
+      and (group != no_group or partner == root)
+      and every earlier in 0..root { partners[earlier] != partner }
+  }
+}
+
+// Paired roots lead to partners, and so do partners' links, so all that's reachable has one.
+// Nothing else does, and no two objects have the same one.
+spec fn Partners.agree(self, a: Graph, b: Graph) -> Bool {
+  @objects.get(no_object) == no_object
+    and (every root, partner in @roots { @objects.get(a.target(root)) == b.target(partner) })
+    and (every object, partner in @objects { are_alike(@objects, a.item(object), b.item(partner)) })
+    and are_reached(@objects, a)
+    and every object, partner in @objects {
+      every other, its_partner in @objects { object == other or partner != its_partner }
+    }
+}
+
+spec fn are_alike(objects: Map<Size, Size>, a: Item, b: Item) -> Bool {
+  a.is_like(b)
+    and a.links.size == b.links.size
+    and every i, link in a.links { objects.get(link) == b.links[i] }
+}
+
+spec fn are_reached(objects: Map<Size, Size>, graph: Graph) -> Bool {
+  every object, _ in objects { object == no_object or graph.can_reach(object) }
+}
+
+// A root, and which link to follow at each step from it. Ignored links aren't counted.
+spec data Way { root: Int, path: List<Int> }
+
+spec fn Graph.can_reach(self, object: Int) -> Bool {
+  any way: Way { @end_of(way.root, way.path) == object }
 }
