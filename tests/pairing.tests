@@ -153,3 +153,15 @@ test "roots that only a search can tell apart are paired" (seed: u64, vertices: 
   (first, second) = (to_heap(disguise(edit rng, graph)), to_heap(disguise(edit rng, graph)))
   check_partners(schema, first, second, partners_of(first, second))
 }
+
+type Dozen = Int where 0 <= it <= 12
+type LargerCount = Int where 0 <= it <= 40
+
+// These have too many orders for the model. Their clusters break up into smaller ones at many
+// levels.
+test "a dozen roots are paired, however they share" (seed: u64, roots: Dozen, size: LargerCount) {
+  var rng = random.new(seed)
+  position = random_position(edit rng, random_roles(edit rng, roots), size)
+  (first, second) = (to_heap(disguise(edit rng, position)), to_heap(disguise(edit rng, position)))
+  check_partners(position.schema, first, second, partners_of(first, second))
+}
