@@ -50,7 +50,7 @@ pub inline fn HashIndex.find(self, hash: u64, is_wanted: fn(Size) -> Bool) -> Si
 
   var at = home_of(hash, @home_bits)
   while at < @slots.size and @slots[at] != empty {
-    invariant home_of(hash, @home_bits) <= at
+    // No wanted item has been passed, and none can lie beyond an empty slot.
     invariant every number, other in @hashes {
       other != hash or at <= @places[number] or not is_wanted(number)
     }

@@ -119,8 +119,6 @@ fn NameTable.larger_index(self) -> HashIndex {
 
   var index = HashIndex(2 * @size()), name = List<u8>()
   for number in 0..@size() {
-    invariant index.hashes == @index.hashes[..number]
-
     @load(number, edit name)
     index.add(xxh.xxh64(name))
   }

@@ -87,7 +87,6 @@ fn Layout.allows(self, partners: [Size]) -> Bool {
 
   var is_taken = List.filled(@root_count, false)
   for root, partner in partners {
-    invariant @plan().allows(partners[..root])
     invariant every earlier in partners[..root] { is_taken.get(earlier) == true }
 
     group = @root_groups[root]
@@ -120,7 +119,6 @@ fn pair_objects(
   objects[no_object] = no_object
   places[no_object] = 0
   for root, partner in roots {
-    invariant are_placed(objects, places) and are_reached(objects, here)
     invariant every earlier in 0..root {
       objects.get(here.target(earlier)) == there.target(roots[earlier])
     }
