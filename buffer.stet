@@ -1,8 +1,6 @@
 // A list of bytes whose room is made in advance, so that the copying loop never has to allocate.
 part of heapname
 
-import hint
-
 // Part of a list.
 type Span { start: Size = 0, end: Size = 0 }
 
@@ -64,7 +62,6 @@ fn marks_before(marks: [Mark], at: Size) -> Size { marks.partition_point(mark =>
 
 // Adds the marks for a copy of the span that begins at `to`.
 fn repeat_marks(edit marks: List<Mark>, span: Span, to: Size) {
-  hint.no_inline()
   for i in marks_before(marks, span.start)..marks.size {
     Mark { at, root } = marks[i]
     if not (span.start <= at < span.end) { break }
@@ -73,7 +70,6 @@ fn repeat_marks(edit marks: List<Mark>, span: Span, to: Size) {
 }
 
 fn remove_marks(edit marks: List<Mark>, span: Span) {
-  hint.no_inline()
   var kept = marks_before(marks, span.start)
   for i in kept..marks.size {
     Mark { at, root } = marks[i]
