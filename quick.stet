@@ -135,6 +135,11 @@ inline fn QuickNamer.write_fixed_part(
     spec trail = trail.with_link(@sketch.roots[root])
   }
 
+  // A root that was left would still have its bit, and the loop wouldn't have ended.
+  prove if graph.plan.fixed_roots.get(walk.at) is some(left) {
+    left < 64 and graph.plan.fixed_roots[walk.at..].has(left)
+  }
+
   prove walk.at == targets.size and trail.draft == Draft {}.with_links(graph, targets)
   proof objects_are_short(trail.draft, graph, @sketch.nodes, none)
   proof fixed_part_is_valid(graph)
