@@ -1,9 +1,9 @@
 # Notes
 
 ## Open questions
-- **Which heap is a logged move about?** The log doesn't know what a move means, so it can't check.
-  Here it's the heap that `restore` gives for the move's origin. A search that makes its moves on
-  another heap, such as its own start, records moves that pairing can't carry over.
+- **What if a step's new origin is the position itself, or has a route through it?** The ticket
+  doesn't say. The route would go round in a circle and have no start, so it could be neither listed
+  nor played (rules 11 and 14). Here the call is refused, with an error of its own.
 
 ## Rules that must always hold
 1. A position is always recognized. Addresses, garbage, ignored fields and the order of
@@ -17,16 +17,19 @@
    roots, even if they all look alike.
 7. A name's bytes don't depend on what a collector or a heap did before, or on the package's version.
 8. Two heaps get one number in a log exactly when they have one name, however large the log grows.
-9. A position keeps its number, and its first origin and move. A call that's refused changes neither
-   the log nor the heap.
+9. A position keeps its number and its name. It keeps its origin and move too, unless the caller
+   replaces that step. A call that's refused changes neither the log nor the heap.
 10. Partners are one to one, and agree in kinds, values and links. Every root and every reachable
     object has one, and nothing else does. The same two heaps always get the same pairing.
 11. If moves depend only on the position, a route that's carried over by pairing can be played on the
-    caller's own starting heap, and ends in the position that was asked for.
+    caller's own starting heap, and ends in the position that was asked for. Each logged move, a
+    replacement too, is about the heap that restoring its origin gives. The log needn't check that.
 12. Pairing takes at most a few times what collecting both heaps takes, when neither was restored.
 13. With a log, routes included, the benchmark searches take at most 170 MB for tubes, 100 MB for
     boxes and 150 MB for pieces, and at most a quarter longer than with a set of names. A million
     positions of boxes on an open 20 by 20 board fit in 120 MB.
+14. Every position has a route from a start, which is its origin's route and then its own step. So
+    replacing a step changes just the routes that reach or pass through its position.
 
 ## Other rules
 - Objects of different kinds never match, even if their kinds have the same fields.
@@ -39,3 +42,5 @@
 - Looking up a heap of another schema is refused, and not reported as absent.
 - A call that has both an unknown number and a heap of another schema reports the schema.
 - Entering a known position as a start doesn't make it one. It keeps its route.
+- Replacing a step reports the first of these that applies: an unknown position, an unknown origin,
+  a position that's a start, and a route that would go round in a circle.
