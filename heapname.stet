@@ -46,6 +46,9 @@ part proofs/reader, proofs/copier, proofs/clusters, proofs/rarest
 // That pairing's walk finds what it should.
 part proofs/pairing
 
+// That a log's routes have starts, and what replacing a step does to them.
+part proofs/routes
+
 // That the quick code does too: first as it reads, and then as it writes.
 part proofs/sketch_layout, proofs/sketch_reader, proofs/prefixes, proofs/boards, proofs/changes
 part proofs/drawing, proofs/views, proofs/bit_sets, proofs/parts, proofs/sections, proofs/room

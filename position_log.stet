@@ -1,4 +1,4 @@
-// Keeps the positions that a search has seen, and how it first got to each.
+// Keeps the positions that a search has seen, and a way to get to each.
 part of heapname
 
 // Positions are numbered from 0, in the order that they're first entered.
@@ -8,9 +8,12 @@ pub type PositionLog {
   names: NameTable,
   last_steps: List<Step>,  // The step that led to each position.
   loaded: List<u8> = [],   // Room for the name that's being restored.
+  ranks: ProofOnly<Ranks> = proof_only(Ranks { of: [] }),
 }
   claim @last_steps.size == @names.names.size
-  claim every number, step in @last_steps { step == no_step or 0 <= step.from < number }
+
+  // No route goes round in a circle.
+  claim @ranks.rise_along(@last_steps)
 
 // A position's number, and whether the call that returned this was the first to enter it.
 pub data Entry { number: Size, is_new: Bool }
@@ -26,6 +29,22 @@ pub data UnknownPosition { number: Int }
 
 UnknownPosition is Shown {
   fn text(self) -> Text { "the log has no position {@number}" }
+}
+
+// This position is a start, so it has no step to replace.
+pub data StartHasNoStep { number: Int }
+
+StartHasNoStep is Shown {
+  fn text(self) -> Text { "position {@number} is a start, and has no step to replace" }
+}
+
+// The new origin is the position itself, or has a route that passes through it.
+pub data CircularRoute { number: Int, from: Int }
+
+CircularRoute is Shown {
+  fn text(self) -> Text {
+    "a step from {@from} would make position {@number}'s route a circle"
+  }
 }
 
 pub fn PositionLog.new(schema: Schema) -> PositionLog {
@@ -78,8 +97,39 @@ fn PositionLog.enter_by(edit self, heap: ObjectHeap, step: Step) -> Entry {
   Collected { name, fixed_size } = @collector.written(quick_size)
   number = @names.find_or_add(name, board_size: fixed_size)
   is_new = number == @last_steps.size
-  if is_new { @last_steps.push(step) }
+  if is_new {
+    @last_steps.push(step)
+    @ranks = proof_only(@ranks.with_one_more(step))
+  }
+
   Entry { number, is_new }
+}
+
+// Replaces a position's last step, and so the beginning of every route that passes through it. As
+// in `enter`, the move should be about the heap that `restore` gives for `from`.
+//
+// This takes time in proportion to the length of the new origin's route.
+pub fn PositionLog.replace_step(edit self, number: Int, from: Int, move: Int)
+    fails UnknownPosition | StartHasNoStep | CircularRoute {
+  position = @known(number)
+  origin = @known(from)
+  if @last_steps[position] == no_step { fail StartHasNoStep { number } }
+  if @passes_through(origin, position) { fail CircularRoute { number, from } }
+
+  @ranks = proof_only(@ranks_after_replacing(number, from))
+  @last_steps[position] = Step { from, move }
+}
+
+// Whether `other` is anywhere on a position's route, including its two ends.
+fn PositionLog.passes_through(self, number: Size, other: Size) -> Bool {
+  var at: Int = number
+  while at != other {
+    step = @last_steps[at]
+    if step == no_step { return false }
+    at = step.from
+  }
+
+  true
 }
 
 // Returns the number of the heap's position, if it has been entered. This edits only the log's
@@ -132,7 +182,7 @@ pub fn PositionLog.route(self, number: Int) -> List<Step> fails UnknownPosition 
   while step != no_step {
     invariant @has_number(at) and step == @last_steps[at]
     invariant @route_to(at) + steps.reversed() == @route_to(number)
-    decreases at
+    decreases @ranks.of[at]
 
     spec at = step.from
     steps.push(step)
@@ -181,8 +231,13 @@ spec fn PositionLog.has_entered(
 
 // A position's route is that of its origin, and then its own step.
 spec fn PositionLog.route_to(self, number: Int) -> List<Step> {
-  decreases number
+  decreases @ranks.of.get(number) else 0
 
   step = @last_steps.get(number) else return []
   if step == no_step { [] } else { @route_to(step.from) + [step] }
+}
+
+// Whether `other` is the position itself, or one that a step of its route is from.
+spec fn PositionLog.is_on_route(self, other: Int, number: Int) -> Bool {
+  other == number or @route_to(number).any(step => step.from == other)
 }
