@@ -1,5 +1,5 @@
-import heapname { Collector, Entry, ObjectHeap, PositionLog, Schema, Step }
-import heapname { UnknownPosition, WrongSchema, comes_back_from_a_log, have_one_number }
+import heapname { CircularRoute, Collector, Entry, ObjectHeap, PositionLog, Schema, StartHasNoStep }
+import heapname { Step, UnknownPosition, WrongSchema, comes_back_from_a_log, have_one_number }
 import random
 import ./model { Position, describe }
 import ./positions { disguise, from_heap, mutate, name_of, random_position, random_roles, to_heap }
@@ -91,6 +91,29 @@ type NodeCount = Int where 0 <= it <= 12
 // The model knows a position by its description, and keeps the whole of its route.
 data Known { description: Text, position: Position, route: List<Step> }
 
+// Replaces a step in both the log and the model, unless the model says that it has to be refused.
+fn replace_in_both(edit log: PositionLog, edit model: List<Known>, number: Int, step: Step) {
+  Step { from, move } = step
+  if [number, from].first_where(n => model.get(n) is none) is some(unknown) {
+    expect log.replace_step(number, from, move) fails UnknownPosition(e) and e.number == unknown
+  } else if model[number].route.is_empty() {
+    expect log.replace_step(number, from, move) fails StartHasNoStep { .. }
+  } else if from == number or model[from].route.any(earlier => earlier.from == number) {
+    expect log.replace_step(number, from, move) fails CircularRoute { .. }
+  } else {
+    log.replace_step(number, from, move)
+    route = model[from].route + [step]
+    model[number].route = route
+    for edit known in model {
+      if known.route.find_where(later => later.from == number) is some(at) {
+        known.route = route + known.route[at..]
+      }
+    }
+  }
+
+  for other, known in model { expect log.route(other) == known.route }
+}
+
 test "a log agrees with the model" (seed: u64, roots: RootCount, size: NodeCount, move: Int) {
   var rng = random.new(seed)
   var position = random_position(edit rng, random_roles(edit rng, roots), size)
@@ -107,6 +130,11 @@ test "a log agrees with the model" (seed: u64, roots: RootCount, size: NodeCount
     if entry.is_new {
       route = if from < 0 { [] } else { model[from].route + [Step { from, move: move ^ i }] }
       model.push(Known { description, position, route })
+    }
+
+    for _ in 0..rng.below(4) {
+      (replaced, origin) = (rng.below(model.size + 1), rng.below(model.size + 1) - 1)
+      replace_in_both(edit log, edit model, replaced, Step { from: origin, move: move ^ origin })
     }
 
     position = mutate(edit rng, model[rng.below(model.size)].position)
