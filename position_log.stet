@@ -111,19 +111,48 @@ fn PositionLog.enter_by(edit self, heap: ObjectHeap, step: Step) -> Entry {
 // This takes time in proportion to the length of the new origin's route.
 pub fn PositionLog.replace_step(edit self, number: Int, from: Int, move: Int)
     fails UnknownPosition | StartHasNoStep | CircularRoute {
+  claim never panics
+  claim terminates
+  claim if not (old self).has_number(number) {
+    fails UnknownPosition(e) and e.number == number
+  } else if not (old self).has_number(from) {
+    fails UnknownPosition(e) and e.number == from
+  } else if (old self).route_to(number).size == 0 {
+    fails StartHasNoStep(e) and e.number == number
+  } else if (old self).is_on_route(number, from) {
+    fails CircularRoute(e) and e.number == number and e.from == from
+  } else {
+    succeeds
+  }
+
+  claim if fails { identical(self, old self) }
+  claim @layout.plan() == (old @layout).plan() and @names.names == old @names.names
+  claim if succeeds { @has_replaced(old self, number, Step { from, move }) }
+  claim if succeeds { @has_rerouted(old self, number, Step { from, move }) }
+
   position = @known(number)
   origin = @known(from)
   if @last_steps[position] == no_step { fail StartHasNoStep { number } }
   if @passes_through(origin, position) { fail CircularRoute { number, from } }
 
+  proof lifted_ranks_rise(self, number, Step { from, move })
   @ranks = proof_only(@ranks_after_replacing(number, from))
   @last_steps[position] = Step { from, move }
+  prove @has_rerouted(old self, number, Step { from, move }) by {
+    routes_follow_suit(self, old self, number, Step { from, move })
+  }
 }
 
 // Whether `other` is anywhere on a position's route, including its two ends.
 fn PositionLog.passes_through(self, number: Size, other: Size) -> Bool {
+  proved require @has_number(number)
+  claim result == @is_on_route(other, number)
+
   var at: Int = number
   while at != other {
+    invariant @has_number(at) and @is_on_route(other, at) == @is_on_route(other, number)
+    decreases @ranks.of[at]
+
     step = @last_steps[at]
     if step == no_step { return false }
     at = step.from
@@ -229,8 +258,32 @@ spec fn PositionLog.has_entered(
     }
 }
 
+// The position has this step, and every other keeps its own.
+spec fn PositionLog.has_replaced(self, earlier: PositionLog, number: Int, step: Step) -> Bool {
+  @last_steps.size == earlier.last_steps.size and every other, before in earlier.last_steps {
+    @last_steps[other] == if other == number { step } else { before }
+  }
+}
+
+// A route that reached the position now gets there by the step, and goes on as it did before. Any
+// other is as it was.
+spec fn PositionLog.rerouted(self, other: Int, number: Int, step: Step) -> List<Step> {
+  route = @route_to(other)
+  if not @is_on_route(number, other) { return route }
+  @route_to(step.from) + [step] + route[min(@route_to(number).size, route.size)..]
+}
+
+spec fn PositionLog.has_rerouted(self, earlier: PositionLog, number: Int, step: Step) -> Bool {
+  every other in 0..@last_steps.size { @route_to(other) == earlier.rerouted(other, number, step) }
+}
+
 // A position's route is that of its origin, and then its own step.
 spec fn PositionLog.route_to(self, number: Int) -> List<Step> {
+  // It begins at a start.
+  claim if @has_number(number) {
+    @last_steps.get(if result.size == 0 { number } else { result[0].from }) == no_step
+  }
+
   decreases @ranks.of.get(number) else 0
 
   step = @last_steps.get(number) else return []

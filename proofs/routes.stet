@@ -25,3 +25,60 @@ spec fn PositionLog.ranks_after_replacing(self, number: Int, from: Int) -> Ranks
     }),
   }
 }
+
+proof fn one_step_back(log: PositionLog, other: Int, number: Int) {
+  require log.has_number(number)
+  claim log.is_on_route(other, number)
+    == (other == number
+      or log.last_steps[number] != no_step and log.is_on_route(other, log.last_steps[number].from))
+}
+
+proof fn lifted_ranks_rise(log: PositionLog, number: Int, step: Step) {
+  require log.has_number(number), log.has_number(step.from), not log.is_on_route(number, step.from)
+  claim log.ranks_after_replacing(number, step.from)
+    .rise_along(log.last_steps[..number] + [step] + log.last_steps[number + 1..])
+
+  prove every other, before in log.last_steps {
+    log.is_on_route(number, other)
+      == (other == number or before != no_step and log.is_on_route(number, before.from))
+  } by {
+    one_step_back(log, number, other)
+  }
+}
+
+proof fn routes_follow_suit(log: PositionLog, earlier: PositionLog, number: Int, step: Step) {
+  require earlier.has_number(number),
+    earlier.has_number(step.from),
+    not earlier.is_on_route(number, step.from)
+  require log.has_replaced(earlier, number, step)
+  claim log.has_rerouted(earlier, number, step)
+
+  prove every other in 0..log.last_steps.size {
+    log.route_to(other) == earlier.rerouted(other, number, step)
+  } by {
+    route_follows_suit(log, earlier, number, step, other)
+  }
+}
+
+proof fn route_follows_suit(
+  log: PositionLog,
+  earlier: PositionLog,
+  number: Int,
+  step: Step,
+  other: Int,
+) {
+  require earlier.has_number(number),
+    earlier.has_number(step.from),
+    not earlier.is_on_route(number, step.from)
+  require log.has_replaced(earlier, number, step), log.has_number(other)
+  claim log.route_to(other) == earlier.rerouted(other, number, step)
+  claim if earlier.is_on_route(number, other) {
+    earlier.route_to(number).size <= earlier.route_to(other).size
+  }
+
+  decreases log.ranks.of[other]
+
+  one_step_back(earlier, number, other)
+  last = log.last_steps[other]
+  if last != no_step { route_follows_suit(log, earlier, number, step, last.from) }
+}
