@@ -135,7 +135,6 @@ pub fn PositionLog.replace_step(edit self, number: Int, from: Int, move: Int)
   if @last_steps[position] == no_step { fail StartHasNoStep { number } }
   if @passes_through(origin, position) { fail CircularRoute { number, from } }
 
-  proof lifted_ranks_rise(self, number, Step { from, move })
   @ranks = proof_only(@ranks_after_replacing(number, from))
   @last_steps[position] = Step { from, move }
   prove @has_rerouted(old self, number, Step { from, move }) by {

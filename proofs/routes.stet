@@ -1,4 +1,4 @@
-// Why no route of a log goes round in a circle.
+// Why no route of a log goes round in a circle, and why routes follow a step that's replaced.
 part of heapname
 
 // Each position has a higher rank than its origin, so following origins has to end at a start. Its
@@ -26,26 +26,6 @@ spec fn PositionLog.ranks_after_replacing(self, number: Int, from: Int) -> Ranks
   }
 }
 
-proof fn one_step_back(log: PositionLog, other: Int, number: Int) {
-  require log.has_number(number)
-  claim log.is_on_route(other, number)
-    == (other == number
-      or log.last_steps[number] != no_step and log.is_on_route(other, log.last_steps[number].from))
-}
-
-proof fn lifted_ranks_rise(log: PositionLog, number: Int, step: Step) {
-  require log.has_number(number), log.has_number(step.from), not log.is_on_route(number, step.from)
-  claim log.ranks_after_replacing(number, step.from)
-    .rise_along(log.last_steps[..number] + [step] + log.last_steps[number + 1..])
-
-  prove every other, before in log.last_steps {
-    log.is_on_route(number, other)
-      == (other == number or before != no_step and log.is_on_route(number, before.from))
-  } by {
-    one_step_back(log, number, other)
-  }
-}
-
 proof fn routes_follow_suit(log: PositionLog, earlier: PositionLog, number: Int, step: Step) {
   require earlier.has_number(number),
     earlier.has_number(step.from),
@@ -60,6 +40,7 @@ proof fn routes_follow_suit(log: PositionLog, earlier: PositionLog, number: Int,
   }
 }
 
+// The induction is along the new route. It includes the new origin's, which hasn't changed.
 proof fn route_follows_suit(
   log: PositionLog,
   earlier: PositionLog,
@@ -78,7 +59,6 @@ proof fn route_follows_suit(
 
   decreases log.ranks.of[other]
 
-  one_step_back(earlier, number, other)
   last = log.last_steps[other]
   if last != no_step { route_follows_suit(log, earlier, number, step, last.from) }
 }
