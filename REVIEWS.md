@@ -83,3 +83,83 @@ All of it was through a separate project that added the package.
 - Pairing's time against two collections, from no objects to five million. It was 1.4 to 3.3 times
   as long, but 4.3 for 100,000 fixed roots and 4.9 for a chain of five million. That's over
   README.md's "one to three times", though still rule 12's "a few".
+
+## 2027-01-09, at 7c84685
+This looked where the review above didn't. It found one more input that breaks rule 6, less badly
+than that review's bug, which is still open. No wrong answer, lost data or panic was seen in the
+package.
+
+### Bug: a dozen equal stacks that share their lower parts make `collect` hundreds of times slower
+**Input.** Twelve interchangeable roots each lead to a linked stack. The stacks have the same height
+and colors, and each forks from the first at a different level, as copy-on-write lists can. There's
+no board, and only one kind.
+
+```stet
+fn forked_stacks(count: Size, height: Size) -> ObjectHeap {
+  var heap = ObjectHeap(Schema {
+    kinds: [[:value, :link]],
+    roots: List.filled(count, Root.interchangeable(0)),
+  })
+
+  var first = List<Ref>()
+  for root in 0..count {
+    shared_count = if root == 0 { 0 } else { height - root * height / count }
+    var top = first.get(shared_count - 1)
+    for level in shared_count..height {
+      ball = heap.add(0)
+      heap.set_value(ball, 0, level % 5)
+      heap.set_link(ball, 1, top)
+      top = ball
+      if root == 0 { first.push(ball) }
+    }
+
+    heap.set_root(root, top)
+  }
+
+  heap
+}
+```
+
+**The right answer** is a name in microseconds, as the last three rows get. Rule 6 of NOTES.md says
+that collecting is quick enough to run after every move with about a dozen interchangeable roots,
+"even if they all look alike", and these all do.
+
+**What it did.** One `collect` took:
+
+| 12 stacks | Height 12 | Height 120 |
+|-|-|-|
+| As above, which is 78 or 780 objects | **1.1 ms** | **6.6 ms** |
+| The same, with a fixed root for the bottom ball, which they all share | **0.4 ms** | **6.3 ms** |
+| The same forks, but every top ball has its own color | 5 µs | 24 µs |
+| All fork at the middle | 8 µs | 56 µs |
+| Nothing is shared | 2 µs | 20 µs |
+
+Restoring the heap first saves a quarter at best. Each further stack about doubles the time: with as
+many levels as stacks, 16 took 15 ms, 20 took 0.3 s and 24 took 4 s. Only single calls were timed,
+and not a whole search.
+
+### For the owner to decide
+These are besides the gaps listed above.
+- **A name that's accepted can take far more memory than its size.** Rule 5 covers only those that
+  are refused. With 1,000 ignored fields in a kind, a name of 100 KB was restored into 771 MB. That
+  matters if names come from outside.
+- **The log accepts a move that wasn't made on a restored heap,** as the last ticket settled. When
+  README.md's search moved from the puzzle itself, and not from its restored start, every call
+  succeeded, but the route's first move was illegal. Only the example's own check caught it.
+- **Pairing tiny heaps that have a huge schema is over rule 12's "a few times".** With 20,000 fields
+  it took 44 times as long as collecting both, though that's only 7 µs.
+
+### What else was tried
+Apart from the demo, all of it was through separate projects that added the package.
+- Rule 7, against the package's first version (6d5ec6f). There were 45,000 random schemas, on both
+  sides of the quick code's limits, with 60 rounds of moves and restores on each. All 2.7 million
+  names were the same.
+- Overwriting the bytes that `collect` lends, in each of those rounds, which changed no later name.
+  Using them after the collector's next call, or passing them to its own `restore`, doesn't compile.
+- README.md's best-first search, on 3,000 small puzzles with estimates that jump between 0 and the
+  true distance. It replaced 286 steps. Every route was a shortest one, and could be played.
+- Twelve identical roots in chains, rings and grids, which took under 0.2 ms. A random search for
+  slow heaps of up to 12 roots found its worst, 28 ms, in the pattern of the first review's bug.
+- Logs of up to 30 million positions, with one board or a new one each time; ten million pieces of
+  garbage; and 30,000 roots that share, collected inside a task without running out of stack.
+- The demo with 0 to 3 disks and with bad arguments, and `stet prove deps`, which passes.
