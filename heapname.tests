@@ -1,6 +1,7 @@
 // Tests of how much work a collector does, and how much it remembers. No name shows either, so
 // these look inside. They count calls and bytes, which unlike times are the same on every machine.
 import sim
+import ./bench/look_alikes { first_cells, forked_stacks, game }
 import ./bench/puzzles/boxes { Boxes }
 import ./bench/puzzles/pieces { Pieces }
 import ./bench/puzzles/search { Retreat, Summary, explore }
@@ -106,6 +107,43 @@ fn name_alike_roots(pattern: Pattern) -> Bool {
 
 test "roots that all look alike are ordered in a few steps, by either code" {
   expect name_alike_roots(each(Pattern.all))
+}
+
+// Writing n roots one at a time, and looking at the rest a few times after each, takes a small
+// multiple of n * n sections. Trying their orders takes far more. Both names count, since the
+// second is from the general code too if the heap is large.
+spec fn takes_few_steps(root_count: Int) -> Bool {
+  Copier.write_section.calls.size
+      + QuickNamer.write_section.calls.size
+      + QuickNamer.probe.calls.size
+    <= 8 * root_count * root_count
+}
+
+type PlacedCount = Int where 0 <= it <= 12
+type CellCount = Int where 12 <= it <= 400
+
+fn name_game(cells: CellCount, placed: PlacedCount) -> Bool {
+  tested claim takes_few_steps(12)
+
+  var heap = game(12, cells, first_cells(placed))
+  name_twice(edit heap)
+}
+
+test "a game is named in a few steps, however many of its 12 pieces have been placed" {
+  expect name_game(each(16, 64, 400), each(0..=12))
+}
+
+type StackHeight = Int where 12 <= it <= 120
+
+fn name_forked_stacks(height: StackHeight) -> Bool {
+  tested claim takes_few_steps(12)
+
+  var heap = forked_stacks(12, height)
+  name_twice(edit heap)
+}
+
+test "equal stacks that share their lower parts are named in a few steps" {
+  expect name_forked_stacks(each(12, 120))
 }
 
 fn pair_alike_roots(pattern: Pattern) -> Bool {
