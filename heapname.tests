@@ -1,11 +1,13 @@
 // Tests of how much work a collector does, and how much it remembers. No name shows either, so
 // these look inside. They count calls and bytes, which unlike times are the same on every machine.
+import random
 import sim
 import ./bench/look_alikes { first_cells, forked_stacks, game }
 import ./bench/puzzles/boxes { Boxes }
 import ./bench/puzzles/pieces { Pieces }
 import ./bench/puzzles/search { Retreat, Summary, explore }
 import ./bench/puzzles/tubes { Tubes }
+import ./tests/positions { random_look_alikes, to_heap }
 
 // Only a search's first heap, which wasn't restored, is left to the general code.
 spec fn stays_quick() -> Bool {
@@ -144,6 +146,19 @@ fn name_forked_stacks(height: StackHeight) -> Bool {
 
 test "equal stacks that share their lower parts are named in a few steps" {
   expect name_forked_stacks(each(12, 120))
+}
+
+fn name_look_alikes(seed: u64) -> Bool {
+  tested claim takes_few_steps(12)
+
+  var rng = random.new(seed), heap = to_heap(random_look_alikes(edit rng, 12))
+  name_twice(edit heap)
+}
+
+test "a dozen pieces or stacks that look alike are named in a few steps, whatever they share" (
+  seed: u64,
+) {
+  expect name_look_alikes(seed)
 }
 
 fn pair_alike_roots(pattern: Pattern) -> Bool {

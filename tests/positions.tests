@@ -172,3 +172,62 @@ pub fn mutate(edit rng: Rng, take position: Position) -> Position {
 
   position
 }
+
+// The roots look alike, and differ mostly in what they share. They're pieces on a board, or
+// versions of one structure that have copied some of it.
+pub fn random_look_alikes(edit rng: Rng, root_count: Size) -> Position {
+  roots = List.filled(root_count, Root.interchangeable(0))
+  schema = Schema { kinds: [[:value, :link, :link]], roots }
+  var position = Position { schema, nodes: [], roots: [] }
+  if rng.chance(0.5) {
+    add_pieces(edit rng, edit position)
+  } else {
+    add_versions(edit rng, edit position)
+  }
+
+  position
+}
+
+fn add_node(edit position: Position, value: Int, left: Int = nothing, right: Int = nothing) -> Int {
+  position.nodes.push(Node { kind: 0, fields: [value, left, right] })
+  position.nodes.size - 1
+}
+
+// Each piece is on one or two cells, or waits at the head of a list of them all. Cells and pieces
+// have up to two colors, and there may be a second list, in the opposite order.
+fn add_pieces(edit rng: Rng, edit position: Position) {
+  (cell_colors, piece_colors) = (rng.between(1, 2), rng.between(1, 2))
+  var cells =
+    List.filled_by(rng.between(8, 24), _ => add_node(edit position, rng.below(cell_colors)))
+  var heads = List<Int>()
+  for _ in 0..rng.between(1, 2) {
+    var head = nothing
+    for cell in cells { head = add_node(edit position, 2, cell, head) }
+    heads.push(head)
+    cells.reverse()
+  }
+
+  (count, are_wide) = (position.schema.roots.size, rng.chance(0.3))
+  placed = rng.between(0, count)
+  for root in 0..count {
+    place = if root < placed { cells[rng.below(cells.size)] } else { heads[root % heads.size] }
+    other = if root < placed and are_wide { cells[rng.below(cells.size)] } else { nothing }
+    position.roots.push(add_node(edit position, 3 + rng.below(piece_colors), place, other))
+  }
+}
+
+// The first is a stack. Each later one shares the bottom of an earlier one, and copies the rest.
+fn add_versions(edit rng: Rng, edit position: Position) {
+  (height, sources) = (rng.between(2, 24), rng.between(1, 12))
+  var versions = List<List<Int>>()
+  for _ in position.schema.roots {
+    earlier = rng.choice(versions.first_items(sources)) else []
+    var version = copy earlier.first_items(rng.between(1, height))
+    for level in version.size..height {
+      version.push(add_node(edit position, level % 5, version.last() else nothing))
+    }
+
+    position.roots.push(version[height - 1])
+    versions.push(version)
+  }
+}
