@@ -15,7 +15,9 @@
    them takes memory only in proportion to their size, however many fields the schema's kinds have.
 6. Collecting is quick enough to run after every move, with up to about a dozen interchangeable
    roots, even if they all look alike.
-7. A name's bytes don't depend on what a collector or a heap did before, or on the package's version.
+7. A name's bytes don't depend on what a collector or a heap did before, and don't change in later
+   versions. The older names that README.md lists under "Saved names" still restore to their
+   positions.
 8. Two heaps get one number in a log exactly when they have one name, however large the log grows.
 9. A position keeps its number and its name. It keeps its origin and move too, unless the caller
    replaces that step. A call that's refused changes neither the log nor the heap.

@@ -25,7 +25,7 @@ import masks
 import ./name_table { NameTable }
 
 // The general code, which handles any heap.
-part heap, buffer, copier, root_order, twins, reader
+part heap, buffer, copier, root_order, twins, weights, reader
 
 // A faster way to the same bytes, for a small heap that was restored and then changed. It begins in
 // quick.stet.
@@ -60,6 +60,9 @@ pub type Collector {
   copier: Copier = Copier {},
   twins: TwinFinder = TwinFinder {},
   reader: Reader = Reader {},
+
+  // Each object's weight, which counts only for the cluster that's being weighed.
+  weights: List<Int> = [],
 
   // This takes about 25 KB, so it's made when a small heap is first restored.
   quick: Box<QuickNamer>? = none,

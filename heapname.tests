@@ -118,6 +118,7 @@ spec fn takes_few_steps(root_count: Int) -> Bool {
   Copier.write_section.calls.size
       + QuickNamer.write_section.calls.size
       + QuickNamer.probe.calls.size
+      + QuickNamer.list_objects.calls.size
     <= 8 * root_count * root_count
 }
 

@@ -206,18 +206,59 @@ spec fn Stage.first_of(self, roots: [Bool], root: Int) -> Int {
 // The code has its own copies of these, so that it can't change them and still be proved.
 const first_probe_limit = 16
 const probe_growth = 8
+const small_cluster = 6
 
 // Longer and longer probes are compared, until one root stands out or they've all been written in
-// full. No real section is as long as the last limit.
+// full, and then weights are. No real section is as long as the last limit.
 spec fn Stage.candidates(self, cluster: [Bool], limit: Int) -> List<Bool> {
   decreases no_limit - limit
 
   rarest = @rarest(cluster, limit)
-  if size_of(rarest) == 1 or @are_complete(cluster, limit) or not (0 < limit < no_limit) {
-    return rarest
-  }
-
+  if size_of(rarest) == 1 or not (0 < limit < no_limit) { return rarest }
+  if @are_complete(cluster, limit) { return @heaviest(cluster, rarest) }
   @candidates(cluster, limit * probe_growth)
+}
+
+// The roots of a run that no other in it outweighs, or all of them if the cluster is small.
+spec fn Stage.heaviest(self, cluster: [Bool], run: [Bool]) -> List<Bool> {
+  if size_of(cluster) <= small_cluster { return run }
+  range_list(0, run.size).map(root => @is_heaviest(cluster, run, root))
+}
+
+spec fn Stage.is_heaviest(self, cluster: [Bool], run: [Bool], root: Int) -> Bool {
+  is_in(root, run) and every other in 0..run.size {
+    if run[other] {
+      not outweighs(@weights(cluster, other), @weights(cluster, root))
+    }
+  }
+}
+
+// The first weights that differ decide it.
+spec fn outweighs(a: [Int], b: [Int]) -> Bool {
+  decreases a.size
+
+  a.size > 0 and b.size > 0 and (a[0] > b[0] or a[0] == b[0] and outweighs(a[1..], b[1..]))
+}
+
+spec fn Stage.weights(self, cluster: [Bool], root: Int) -> List<Int> {
+  @own_objects(root).map(object => min(@weight(cluster, object), no_limit))
+}
+
+spec fn Stage.weight(self, cluster: [Bool], object: Int) -> Int {
+  range_list(0, cluster.size)
+    .sum(root => if is_in(root, cluster) { weight_in(@own_objects(root), object) } else { 0 })
+}
+
+spec fn weight_in(objects: [Int], object: Int) -> Int {
+  claim result >= 0
+
+  place = objects.find(object) else return 0
+  (objects.size - place) * (objects.size - place)
+}
+
+// The objects that a root's section writes, in order.
+spec fn Stage.own_objects(self, root: Int) -> List<Int> {
+  @section(root).numbered[min(@kept.size, @section(root).numbered.size)..]
 }
 
 spec fn Stage.are_complete(self, cluster: [Bool], limit: Int) -> Bool {

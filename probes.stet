@@ -5,8 +5,9 @@ part of heapname
 // An object's bytes, as numbers that compare in the same order.
 type ProbeStep { values: u64 = 0, links: u64 = 0 }
 
-// Returns the first of the shortest runs of roots whose sections begin alike. It finds the runs in
-// order, and stops at the first root that stands out. Often the leads are enough for that.
+// Returns the heaviest of the first of the shortest runs of roots whose sections begin alike. It
+// finds the runs in order, and stops at the first root that stands out. Often the leads are enough
+// for that.
 inline fn QuickNamer.rarest_roots(
   edit self,
   cluster: RootSet,
@@ -61,7 +62,11 @@ inline fn QuickNamer.rarest_roots(
     }
 
     proof all_are_sorted_out(stage, @sketch.nodes, limit, cluster, rarest, are_complete)
-    if are_complete { return rarest }
+    if are_complete {
+      if cluster.count_ones() <= most_unweighed { return rarest }
+      return @heaviest_roots(cluster, rarest, written, stage)
+    }
+
     limit *= limit_factor
   }
 }

@@ -9,6 +9,9 @@ type QuickNamer {
   tangle: Tangle = Tangle {},
   parts: Parts = Parts {},
 
+  // The objects in each root's section, while its cluster is being weighed.
+  reached: List<List<Size>> = [],
+
   // The slots of `parts` that have their root's restored section.
   reusable: RootSet = 0,
 

@@ -2,12 +2,14 @@
 //
 // Roots are in the same cluster if they're connected by sharing objects that haven't been written
 // yet. Clusters can't affect each other, so each is written alone and the results are sorted.
-// Within a cluster, the roots that look rarest are each tried in first place, and the least result
-// wins. Writing that root's objects often breaks the rest into smaller clusters.
+// Within a cluster, the roots that look rarest are found. The heaviest of those are each tried in
+// first place, and the least result wins. Writing that root's objects often breaks the rest into
+// smaller clusters.
 //
-// Every choice here must depend only on bytes that were written, and never on an address or on the
-// order that the roots came in. That's what makes the name canonical. naming.stet defines these
-// choices, and both this and the quick code in tangle.stet and probes.stet are proved to make them.
+// Every choice here must depend only on bytes that were written and on what the sections share, and
+// never on an address or on the order that the roots came in. That's what makes the name canonical.
+// naming.stet defines these choices, and both this and the quick code in tangle.stet and
+// probes.stet are proved to make them.
 part of heapname
 
 // Roots are first compared by about this many bytes. If none stands out, the limit is multiplied
@@ -335,9 +337,9 @@ fn keep_lesser(edit out: Buffer, start: Size, middle: Size) {
   }
 }
 
-// Sorts the pending roots from `first` on by how their sections begin, and returns the shortest run
-// that are alike, less any twins. It writes no more of each than it takes for one root to stand
-// out.
+// Sorts the pending roots from `first` on by how their sections begin, and returns the heaviest of
+// the shortest run that are alike, less any twins. It writes no more of each than it takes for one
+// root to stand out.
 fn Collector.rarest_roots(edit self, heap: ObjectHeap, first: Size) -> Span {
   spec stage = (old self).stage(heap)
   spec cluster = (old self).waiting(heap, first)
@@ -387,7 +389,12 @@ fn Collector.rarest_roots(edit self, heap: ObjectHeap, first: Size) -> Span {
     @copier.out.truncate(start)
     proof roots_stand_for_themselves(stage, cluster, rarest.of(@pending))
     if rarest.size() == 1 { return rarest }
-    if are_complete { return @without_twins(heap, first, rarest, limit) }
+    if are_complete {
+      different = @without_twins(heap, first, rarest, limit)
+      if different.size() == 1 or @pending.size - first <= most_unweighed { return different }
+      return @heaviest_roots(heap, first, different)
+    }
+
     limit *= limit_factor
   }
 }

@@ -102,7 +102,7 @@ fn clusters(context: Context, kept: [Int], roots: [Waiting]) -> List<List<Waitin
 }
 
 fn write_cluster(context: Context, kept: [Int], roots: [Waiting]) -> Bytes {
-  results = rarest(context, kept, roots).map(first => {
+  results = heaviest(context, kept, roots, rarest(context, kept, roots)).map(first => {
     written = section(context, kept, roots[first])
     written.bytes + write_roots(context, written.numbered, roots[..first] + roots[first + 1..])
   })
@@ -124,6 +124,19 @@ fn rarest(context: Context, kept: [Int], roots: [Waiting]) -> List<Int> {
 
     limit *= 8
   }
+}
+
+// Keeps the tied roots whose nodes, in order, have the greatest weights. Each section that has a
+// node adds the square of the node's distance from the section's end.
+fn heaviest(context: Context, kept: [Int], roots: [Waiting], tied: [Int]) -> List<Int> {
+  if roots.size <= 6 { return tied }
+
+  reached = roots.map(root => copy section(context, kept, root).numbered[kept.size..])
+  weights = reached.map(own => own.map(node => {
+    reached.sum(nodes => (nodes.size - (nodes.find(node) else nodes.size)).pow(2))
+  }))
+
+  tied.filter(a => tied.all(b => weights[b] <= weights[a]))
 }
 
 type Reading { schema: Schema, name: Bytes, at: Int, nodes: List<Node>, numbered: List<Int> }
