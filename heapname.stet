@@ -38,7 +38,7 @@ part position_log, pairing
 // The promises, the definitions, and the proof that those definitions keep the promises.
 part promises, meaning, naming
 part proofs/heap, proofs/numbers, proofs/walks, proofs/order, proofs/matching, proofs/twins
-part proofs/scripts, proofs/reading_back
+part proofs/weights, proofs/scripts, proofs/reading_back
 
 // That the general code follows the definitions.
 part proofs/reader, proofs/copier, proofs/clusters, proofs/rarest

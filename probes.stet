@@ -62,11 +62,7 @@ inline fn QuickNamer.rarest_roots(
     }
 
     proof all_are_sorted_out(stage, @sketch.nodes, limit, cluster, rarest, are_complete)
-    if are_complete {
-      if cluster.count_ones() <= most_unweighed { return rarest }
-      return @heaviest_roots(cluster, rarest, written, stage)
-    }
-
+    if are_complete { return @heaviest_roots(cluster, rarest, written, stage) }
     limit *= limit_factor
   }
 }

@@ -388,11 +388,17 @@ fn Collector.rarest_roots(edit self, heap: ObjectHeap, first: Size) -> Span {
     )
     @copier.out.truncate(start)
     proof roots_stand_for_themselves(stage, cluster, rarest.of(@pending))
+    prove stage.have_objects(limit, @top(first), @twins.reached)
     if rarest.size() == 1 { return rarest }
     if are_complete {
       different = @without_twins(heap, first, rarest, limit)
-      if different.size() == 1 or @pending.size - first <= most_unweighed { return different }
-      return @heaviest_roots(heap, first, different)
+      return @heaviest_roots(
+        heap,
+        first,
+        different,
+        proof_only(limit),
+        proof_only(stage.rarest(cluster, limit)),
+      )
     }
 
     limit *= limit_factor
@@ -463,6 +469,8 @@ fn Collector.without_twins(
   proved require stage.is_run_of_equals(limit, cluster, equals, @twins.reached, bytes)
   claim never panics
   claim @is_back_at(old self, heap, first)
+  claim every root in @top(first) { (old self).top(first).has(root) }
+  claim every root in result.of(@pending) { equals.has(root) }
   claim first <= result.start
     and stage.are_worth_trying(cluster, stage.graph.set_of(equals), result.of(@pending))
 
@@ -474,6 +482,7 @@ fn Collector.without_twins(
       and (i == run.start or end > run.start)
     invariant (every j in run.start..run.end { equals.has(@pending[j]) })
       and every j in i..run.end { @pending[j] == (old @pending)[j] }
+    invariant every root in @top(first) { (old self).top(first).has(root) }
     invariant every j in run.start..i {
       stage.has_stand_in(cluster, @pending[run.start..end], (old @pending)[j].index)
     }
@@ -487,7 +496,7 @@ fn Collector.without_twins(
           other.objects.of(@twins.reached),
           @twins.reached,
         ) {
-          stage.led_by(cluster, @pending[i].index) == stage.led_by(cluster, other.index)
+          stage.can_stand_in(cluster, other.index, @pending[i].index)
         }
     } by {
       recorded_twins_are_twins(stage, limit, cluster, @pending[i], other, @twins.reached, bytes)

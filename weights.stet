@@ -14,16 +14,47 @@ const most_unweighed = 6
 // opposite orders would give all their cells one weight. It takes billions of objects for a weight
 // to reach `no_limit`, and stopping there only leaves more roots to be tried.
 fn add_weights(edit weights: [Int], objects: [Size]) {
+  proved require are_distinct(objects) and are_below(objects, weights.size)
+  claim never panics
+  claim terminates
+  claim every object, weight in old weights {
+    if weight >= 0 {
+      weights[object] == min(weight + weight_in(objects, object), no_limit)
+    }
+  }
+
   for place, object in objects {
+    invariant every other, weight in old weights {
+      if not objects[..place].has(other) {
+        weights[other] == weight
+      } else if weight >= 0 {
+        weights[other] == min(weight + weight_in(objects, other), no_limit)
+      }
+    }
+
     left = objects.size - place
+    prove objects.find(object) == place and weight_in(objects, object) == left * left
     weights[object] = weights[object].saturating_add(left.saturating_mul(left))
   }
 }
 
 // How the first of two equal sections compares with the second.
 fn compare_weights(weights: [Int], a: [Size], b: [Size]) -> Order {
+  spec xs = pick(a, weights, 0)
+  spec ys = pick(b, weights, 0)
+
+  proved require a.size == b.size and are_below(a, weights.size) and are_below(b, weights.size)
+  claim never panics
+  claim terminates
+  claim result.is_order_of(xs, ys)
+
   for place in 0..a.size {
+    invariant xs[..place] == ys[..place]
+    invariant outweighs(xs, ys) == outweighs(xs[place..], ys[place..])
+    invariant outweighs(ys, xs) == outweighs(ys[place..], xs[place..])
+
     (left, right) = (weights[a[place]], weights[b[place]])
+    prove xs[place..][1..] == xs[place + 1..] and ys[place..][1..] == ys[place + 1..]
     if left != right {
       return if left < right { :less } else { :greater }
     }
@@ -34,26 +65,125 @@ fn compare_weights(weights: [Int], a: [Size], b: [Size]) -> Order {
 
 // Moves the heaviest of a run of pending roots to its front, and returns those. Every section of
 // their cluster must have been recorded in full.
-fn Collector.heaviest_roots(edit self, heap: ObjectHeap, first: Size, run: Span) -> Span {
+fn Collector.heaviest_roots(
+  edit self,
+  heap: ObjectHeap,
+  first: Size,
+  run: Span,
+  limit: ProofOnly<Int>,
+  rarest: ProofOnly<List<Bool>>,
+) -> Span {
+  spec stage = (old self).stage(heap)
+  spec cluster = (old self).waiting(heap, first)
+  spec tied = run.of(old @pending)
+
+  proved require @is_ready(heap, first) and first <= run.start < run.end <= @pending.size
+  proved require stage.are_complete(cluster, limit)
+    and stage.have_objects(limit, @top(first), @twins.reached)
+  proved require stage.are_worth_trying(cluster, rarest, tied) and every a in tied, b in tied {
+    stage.probe(a.index, limit).bytes == stage.probe(b.index, limit).bytes
+  }
+
+  claim never panics
+  claim terminates
+  claim @is_back_at(old self, heap, first)
+  claim first <= result.start
+    and stage.are_worth_trying(cluster, stage.heaviest(cluster, rarest), result.of(@pending))
+
+  proof set_has_as_many(stage.graph, @top(first))
+  proof if run.size() == 1 {
+    heaviest_are_worth_trying(stage, cluster, rarest, tied, tied)
+  }
+
+  if run.size() == 1 or @pending.size - first <= most_unweighed { return run }
+
   reached = @twins.reached[..]
-  @weights.grow_to(heap.objects.size, 0)
-  for object in reached { @weights[object] = 0 }
-  for root in @pending[first..] { add_weights(edit @weights, root.objects.within(reached)) }
+  prove every root in @top(first) { root.has_own_objects(stage, reached) } by {
+    recorded_objects_are_own(stage, limit, root, reached)
+  }
+
+  weigh_cluster(edit @weights, heap.objects.size, @pending[first..], reached, proof_only(stage))
+
+  prove every j, root in tied { root == @top(first)[run.start - first + j] }
+  prove every root in tied {
+    root.has_own_objects(stage, reached)
+      and root.objects.size() == tied[0].objects.size()
+      and pick(root.objects.of(reached), @weights, 0) == stage.weights(cluster, root.index)
+  } by {
+    complete_probe_is_section(stage, root.index, limit)
+    complete_probe_is_section(stage, tied[0].index, limit)
+    equal_sections_run_alike(stage, root.index, tied[0].index, none)
+  }
 
   var end = run.start + 1
   for i in run.start + 1..run.end {
+    invariant @is_back_at(old self, heap, first) and run.start < end <= i
+    invariant every j in i..run.end { @pending[j] == (old @pending)[j] }
+    invariant stage.are_heaviest(cluster, @pending[run.start..end], tied[..i - run.start])
+
+    spec (before, heaviest) = (@pending, @pending[run.start..end])
+    prove @pending[i] == tied[i - run.start] and tied.has(@pending[i])
+    prove @pending[run.start] == heaviest[0] and tied.has(@pending[run.start])
     (own, best) = (@pending[i].objects, @pending[run.start].objects)
     order = compare_weights(@weights, own.within(reached), best.within(reached))
+    proof one_more_is_weighed(stage, cluster, heaviest, tied[..i - run.start], @pending[i], order)
+    prove tied[..i - run.start] + [@pending[i]] == tied[..i + 1 - run.start]
     if order is :less { continue }
     if order is :greater { end = run.start }
     @pending.swap(i, end)
     end += 1
+    prove @top(first) == before[first..].swapped(i - first, end - 1 - first)
+    proof permutation_swapped(before[first..], i - first, end - 1 - first)
+    proof reordering_keeps_the_set(stage.graph, @top(first), before[first..])
+    prove @pending[run.start..end] == before[run.start..end - 1] + [before[i]]
   }
 
+  proof heaviest_are_worth_trying(stage, cluster, rarest, tied, @pending[run.start..end])
   Span { start: run.start, end }
 }
 
-// The same, for the quick code.
+// Works out the weight of each object that a cluster has reached, and visits no others.
+fn weigh_cluster(
+  edit weights: List<Int>,
+  object_count: Size,
+  roots: [PendingRoot],
+  reached: [Size],
+  stage: ProofOnly<Stage>,
+) {
+  proved require stage.graph.can_wait(roots) and object_count == stage.graph.position.items.size
+  proved require are_below(reached, object_count)
+    and every root in roots { root.has_own_objects(stage, reached) }
+  claim never panics
+  claim terminates
+  claim weights.size >= object_count
+    and stage.has_weighed(stage.graph.set_of(roots), reached, weights)
+
+  weights.grow_to(object_count, 0)
+  for done, object in reached {
+    invariant every earlier in reached[..done] { weights[earlier] == 0 }
+
+    weights[object] = 0
+  }
+
+  prove every object in reached { stage.weight(stage.graph.set_of(roots[..0]), object) == 0 } by {
+    no_roots_weigh_nothing(stage, stage.graph.set_of(roots[..0]), object)
+  }
+
+  for done, root in roots {
+    invariant weights.size >= object_count
+      and stage.has_weighed(stage.graph.set_of(roots[..done]), reached, weights)
+
+    spec (earlier, later) =
+      (stage.graph.set_of(roots[..done]), stage.graph.set_of(roots[..done + 1]))
+    spec before = weights
+    add_weights(edit weights, root.objects.within(reached))
+    proof one_less_waits(stage.graph, roots[..done + 1], done)
+    prove roots[..done + 1].without(done) == roots[..done]
+    proof one_more_is_added(stage, later, root.index, reached, weights, before)
+  }
+}
+
+// Returns the heaviest of a run of roots, for the quick code.
 fn QuickNamer.heaviest_roots(
   edit self,
   cluster: RootSet,
@@ -61,21 +191,94 @@ fn QuickNamer.heaviest_roots(
   written: Written,
   stage: ProofOnly<Stage>,
 ) -> RootSet {
+  spec all = stage.set(cluster)
+  spec ids = range_list(0, tangle_room)
+
+  proved require @can_probe(stage, written, cluster) and stage.are_tied(run, cluster)
+  claim never panics
+  claim terminates
+  claim stage.are_candidates(result, cluster) and @tangle.fits(stage.graph)
+
+  proof ones_are_members(cluster, stage.graph.root_count())
+  if cluster.count_ones() <= most_unweighed { return run }
+
   var weights = [0; tangle_room]
   @reached.grow_to(max_roots, [])
-  for root in set_bits(cluster) {
-    @list_objects(root, written, stage)
-    add_weights(edit weights, @reached[root])
+  spec var added: RootSet = 0
+  prove every id in ids { stage.weight(stage.set(0), id) == 0 } by {
+    no_roots_weigh_nothing(stage, stage.set(0), id)
   }
 
+  for root in set_bits(cluster) {
+    invariant @tangle.fits(stage.graph) and @reached.size >= max_roots
+    invariant are_among(_rest.rest, cluster) and every other in 0..64 {
+      has_bit(added, other) == (has_bit(cluster, other) and not has_bit(_rest.rest, other))
+    }
+
+    invariant stage.has_weighed(stage.set(added), ids, weights)
+    invariant every other in 0..max_roots {
+      if has_bit(added, other) { @reached[other] == stage.own_objects(other) }
+    }
+
+    spec (earlier, before) = (added, weights)
+    @list_objects(root, written, stage, proof_only(cluster))
+    proof own_objects_are_numbered(stage, root)
+    add_weights(edit weights, @reached[root])
+    spec added = added | (u32(1) << root)
+    prove every other in 0..64 {
+      has_bit(added, other) == (has_bit(earlier, other) or other == root)
+    }
+
+    prove is_in(root, stage.set(added))
+      and without_root(stage.set(added), root) == stage.set(earlier)
+    proof one_more_is_added(stage, stage.set(added), root, ids, weights, before)
+  }
+
+  prove stage.set(added) == all
+  proof lowest_bit_is_first(run)
   var best = run.trailing_zeros(), heaviest: RootSet = 0
+  prove every root in 0..max_roots {
+    if has_bit(run, root) {
+      are_below(@reached[root], tangle_room)
+        and @reached[root].size == @reached[best].size
+        and pick(@reached[root], weights, 0) == stage.weights(all, root)
+    }
+  } by {
+    own_objects_are_numbered(stage, root)
+    equal_sections_run_alike(stage, root, best, none)
+    prove every id in 0..tangle_room {
+      ids[id] == id and weights[id] == min(stage.weight(all, id), no_limit)
+    }
+  }
+
   for root in set_bits(run) {
+    invariant are_among(_rest.rest, run)
+      and stage.has_kept_heaviest(all, run, _rest.rest, heaviest, best)
+
     order = compare_weights(weights, @reached[root], @reached[best])
+    prove every other in 0..max_roots {
+      not (outweighs(stage.weights(all, root), stage.weights(all, best))
+          and outweighs(stage.weights(all, best), stage.weights(all, other)))
+        or outweighs(stage.weights(all, root), stage.weights(all, other))
+    } by {
+      outweighing_is_an_order(
+        stage.weights(all, root),
+        stage.weights(all, best),
+        stage.weights(all, other),
+      )
+    }
+
+    proof outweighing_is_an_order(stage.weights(all, root), stage.weights(all, best), [])
     if order is :less { continue }
     if order is :greater { (best, heaviest) = (root, 0) }
+    prove every other in 0..64 {
+      has_bit(heaviest | (u32(1) << root), other) == (has_bit(heaviest, other) or other == root)
+    }
+
     heaviest |= u32(1) << root
   }
 
+  proof kept_roots_are_heaviest(stage, cluster, run, heaviest, best)
   heaviest
 }
 
@@ -85,22 +288,48 @@ inline fn QuickNamer.list_objects(
   root: Slot,
   written: Written,
   stage: ProofOnly<Stage>,
+  cluster: ProofOnly<RootSet>,
 ) {
+  proved require @can_probe(stage, written, cluster)
+    and has_bit(cluster, root)
+    and root < @reached.size
+  claim never panics
+  claim terminates
+  claim @tangle.fits(stage.graph) and @reached[root] == stage.own_objects(root)
+  claim @reached == (old @reached).with_item_at(root, @reached[root])
+
   edit codes = @tangle.probe_codes
   for id in 0..tangle_room { codes[id] = @codes[id] }
 
   var walk = Walk { at: 0, next: written.end, end: written.end }
+  prove stage.set(cluster)[root]
+  proof trail_can_begin(stage, stage.set(cluster), root, codes, @writer.queue, walk)
+  proof section_is_valid(stage, root)
   _ = @writer.mention(edit codes, edit walk, @sketch.roots[root], proof_only(stage.trail(root)))
-  @reached[root].clear()
+  spec var draft = stage.opening(root)
+  edit objects = @reached[root]
+  objects.clear()
   while walk.next < walk.end {
+    spec trail = Trail { ..stage.trail(root), draft }
+
+    invariant trail.is_queued(@writer.queue, codes, walk)
+      and draft.is_valid(stage.graph)
+      and draft.with_objects(stage.graph, none) == stage.section(root)
+    invariant stage.kept.size <= draft.next
+      and objects == draft.numbered[stage.kept.size..draft.next]
+    decreases one_byte - walk.next
+
+    prove @writer.queue[walk.next] == draft.numbered[draft.next]
     id = @writer.queue[walk.next]
-    @reached[root].push(id)
+    objects.push(id)
     walk.next += 1
+    proof object_is_followed(draft, stage.graph)
     _ = @writer.mention_links(
       edit codes,
       edit walk,
       @sketch.nodes[id],
-      proof_only(stage.trail(root)),
+      proof_only(Trail { ..stage.trail(root), draft }),
     )
+    spec draft = draft.with_object(stage.graph)
   }
 }

@@ -273,6 +273,7 @@ proof fn candidates_are_alike(how: Match, a: Stage, b: Stage, cluster: [Bool], l
 
   rarest_are_alike(how, a, b, cluster, limit)
   carry_keeps_size(how.roots, a.rarest(cluster, limit))
+  heaviest_are_alike(how, a, b, cluster, a.rarest(cluster, limit))
   if 0 < limit < no_limit {
     candidates_are_alike(how, a, b, cluster, limit * probe_growth)
   }

@@ -126,6 +126,7 @@ proof fn candidates_are_members(stage: Stage, cluster: [Bool], limit: Int) {
     prove stage.rarest(cluster, limit)[root]
   }
 
+  heaviest_are_members(stage, cluster, stage.rarest(cluster, limit))
   if 0 < limit < no_limit { candidates_are_members(stage, cluster, limit * probe_growth) }
 }
 

@@ -619,6 +619,16 @@ spec fn Stage.are_candidates(self, candidates: u32, cluster: u32) -> Bool {
     })
 }
 
+// These roots' whole sections are equal, and the heaviest of them are the candidates.
+spec fn Stage.are_tied(self, run: u32, cluster: u32) -> Bool {
+  run != 0
+    and are_among(run, cluster)
+    and @heaviest(@set(cluster), @set(run)) == @candidates(@set(cluster), first_probe_limit)
+    and every a in 0..max_roots, b in 0..max_roots {
+      if has_bit(run, a) and has_bit(run, b) { @section(a).bytes == @section(b).bytes }
+    }
+}
+
 proof fn all_are_sorted_out(
   stage: Stage,
   nodes: [Node],
@@ -640,7 +650,7 @@ proof fn all_are_sorted_out(
   require stage.candidates(all, limit) == stage.candidates(all, first_probe_limit)
 
   claim if are_complete {
-    stage.are_candidates(rarest, cluster)
+    stage.are_tied(rarest, cluster)
   } else {
     limit <= max_name_size
       and stage.candidates(all, limit * probe_growth) == stage.candidates(all, first_probe_limit)

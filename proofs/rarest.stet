@@ -208,7 +208,11 @@ spec fn Stage.are_worth_trying(
 }
 
 spec fn Stage.has_stand_in(self, cluster: [Bool], tried: [PendingRoot], index: Int) -> Bool {
-  any root in tried { @led_by(cluster, root.index) == @led_by(cluster, index) }
+  any root in tried { @can_stand_in(cluster, root.index, index) }
+}
+
+spec fn Stage.can_stand_in(self, cluster: [Bool], a: Int, b: Int) -> Bool {
+  @led_by(cluster, a) == @led_by(cluster, b) and @weights(cluster, a) == @weights(cluster, b)
 }
 
 // The roots are all in this cluster, and have whole sections that are the same as this one.
@@ -250,7 +254,7 @@ proof fn recorded_twins_are_twins(
     stage.is_run_of_equals(limit, cluster, [b], reached, bytes)
   claim a.objects.end - a.objects.start == b.objects.end - b.objects.start
   claim if look_like_twins(a.objects.of(reached), b.objects.of(reached), reached) {
-    stage.led_by(cluster, a.index) == stage.led_by(cluster, b.index)
+    stage.can_stand_in(cluster, b.index, a.index)
   }
 
   prove every root in 0..cluster.size {

@@ -357,6 +357,7 @@ proof fn others_stay(stage: Stage, cluster: [Bool], a: Int, b: Int, object: Int)
 proof fn twins_lead_alike(stage: Stage, cluster: [Bool], a: Int, b: Int) {
   require stage.is_valid(), stage.has_twins(cluster, a, b)
   claim stage.led_by(cluster, a) == stage.led_by(cluster, b)
+  claim stage.weights(cluster, a) == stage.weights(cluster, b)
 
   if a != b {
     how = stage.twin_swap(cluster, a, b)
@@ -377,5 +378,6 @@ proof fn twins_lead_alike(stage: Stage, cluster: [Bool], a: Int, b: Int) {
 
     prove how.pairs_stages(stage, stage, cluster) and how.roots.carry(cluster) == cluster
     leads_are_alike(how, stage, stage, cluster, a)
+    weights_are_alike(how, stage, stage, cluster, a)
   }
 }
