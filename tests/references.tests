@@ -84,3 +84,78 @@ test "a refused restore leaves references good, and so does a restore into anoth
   expect partners.object(try heap.root(1)) == a
   expect tasks.isolated(() => partners.object(a)) fails tasks.StopReport { .. }
 }
+
+// A copy of the heap, and the references that should and shouldn't work with it.
+type Tracked { heap: ObjectHeap, good: List<Ref>, stale: List<Ref> }
+
+// Each step is on one of the copies. A heap that has grown is too large for the quick code.
+type Step =
+  | copy_it
+  | add
+  | follow_root
+  | follow_link
+  | find_partner
+  | grow
+  | restore(Restorer)
+  | refuse
+
+// Returns the reference that the step gave, if any.
+fn take_reference(step: Step, edit own: Tracked, first: ObjectHeap) -> Ref? {
+  match step {
+    :add => own.heap.add(0)
+    :follow_root => own.heap.root(1)
+    :follow_link => own.heap.link(try own.heap.root(0), 1)
+    :find_partner => {
+      var collector = Collector()
+      collector.pair(first, own.heap)?.object(try first.root(0))
+    }
+    else => none
+  }
+}
+
+fn grow(edit heap: ObjectHeap) {
+  for _ in 0..130 {
+    top = heap.add(0)
+    heap.set_link(top, 1, heap.root(0))
+    heap.set_root(0, top)
+  }
+}
+
+type StepList = List<(u8, Step)> where it.size <= 12
+
+// If one collector does every restore, even a reference that another copy gave earlier is stale.
+test "just the references from since a heap's last restore work with it" (
+  steps: StepList,
+  use: Use,
+  has_one_restorer: Bool,
+) {
+  sim.allow_panics(200)
+  (start, a) = two_objects()
+  var tools = Tools {}, copies: List<Tracked> = [Tracked { heap: start, good: [a], stale: [] }]
+  var given: List<Ref> = [a]
+  for (which, step) in steps {
+    var own = copy copies[Int(which) % copies.size]
+    match step {
+      :grow => grow(edit own.heap)
+      :refuse => expect tools.collector.restore([], edit own.heap) fails Damaged(_)
+      :restore(restorer) => {
+        tools.restore(if has_one_restorer { :collector } else { restorer }, edit own.heap)
+        own.stale = if has_one_restorer { given } else { own.stale + own.good }
+        own.good = []
+      }
+      else => if take_reference(step, edit own, copies[0].heap) is some(object) {
+        own.good.push(object)
+        given.push(object)
+      }
+    }
+
+    if step is :copy_it { copies.push(own) } else { copies[Int(which) % copies.size] = own }
+  }
+
+  for own in copies {
+    for object in own.good { expect not panics(use, own.heap, object) }
+    for object in own.stale {
+      expect panics(use, own.heap, object) and not own.good.has(object)
+    }
+  }
+}
