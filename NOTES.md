@@ -32,6 +32,8 @@
     positions of boxes on an open 20 by 20 board fit in 120 MB.
 14. Every position has a route from a start, which is its origin's route and then its own step. So
     replacing a step changes just the routes that reach or pass through its position.
+15. A reference from before a restore never reads or changes an object of the restored heap, and
+    never equals one from after it. A refused restore, or one into another copy, leaves it good.
 
 ## Other rules
 - Objects of different kinds never match, even if their kinds have the same fields.

@@ -15,10 +15,23 @@ pub type Root = fixed | interchangeable(Int)
 pub data Schema { kinds: List<List<Field>>, roots: List<Root> }
 
 // The address of an object. It means something only in the heap that it came from, and in copies of
-// that heap, until a name is restored into it.
-pub type Ref { index: Size } where index != no_object
+// that heap, until a name is restored into it. Using it with that heap is then a panic.
+pub type Ref { index: Size, era: Era } where index != no_object
 
 pub Ref is Equal
+
+// Each restore moves a heap on to a later era, and a reference works only in the one that it's
+// from.
+type Era = Int where 0 <= it
+
+// This is the only way from a caller's reference to an object.
+inline fn Ref.index_in(self, era: Era) -> Size {
+  if @era != era {
+    panic("the reference is from before a restore, or from another heap")
+  }
+
+  @index
+}
 
 // How a link or a root that leads to nothing is stored. Any other is an index in `objects`,
 // whose first item is only a placeholder. So a blank object is all zeros.
@@ -150,12 +163,13 @@ fn positions_of<T: Equal>(items: [T], wanted: T) -> List<Size> {
 // Objects, and the roots that lead to them. A copy is independent of the original.
 //
 // It's a bug in the caller, and a panic, to name a kind, field or root that the schema doesn't
-// have, or to use a value as a link or a link as a value.
+// have, to use a value as a link or a link as a value, or to use a reference from before a restore.
 pub type ObjectHeap {
   layout: Frozen<Layout>,
   objects: List<Object>,
   words: List<Int>,
   roots: List<Int>,
+  era: Era = 0,
 
   // If the heap was restored from a sketch, the index of the last object that was, or else 0. For
   // each of those objects, `differences` counts the fields that matter and aren't as they were.
@@ -172,6 +186,7 @@ pub type ObjectHeap {
   claim if @last_restored > 0 {
     every index, count in @differences { count == @true_differences(index) }
   }
+  claim every pub method { @era == old @era }
 
 // Makes a heap with no objects, and with every root empty.
 pub fn ObjectHeap.new(schema: Schema) -> ObjectHeap {
@@ -197,7 +212,7 @@ pub fn ObjectHeap.object_count(self) -> Size {
 // Adds an object whose values are 0, and whose links are empty.
 pub fn ObjectHeap.add(edit self, kind: Int) -> Ref {
   require 0 <= kind < @layout.kinds.size
-  claim @has_added(old self, kind, result)
+  claim @has_added(old self, kind, result) and @is_current(result)
 
   @objects.push(Object { kind, start: @words.size })
   @words.grow_by(@layout.kinds[kind].fields.size, 0)
@@ -205,16 +220,17 @@ pub fn ObjectHeap.add(edit self, kind: Int) -> Ref {
     prove every index in 0..one_byte { @differences[index] == @true_differences(index) }
   }
 
-  Ref { index: @objects.size - 1 }
+  Ref { index: @objects.size - 1, era: @era }
 }
 
 pub fn ObjectHeap.kind(self, object: Ref) -> Size {
-  claim result == @graph().item(object.index).kind
+  claim @is_current(object) and result == @graph().item(object.index).kind
 
-  @objects[object.index].kind
+  @objects[object.index_in(@era)].kind
 }
 
 pub fn ObjectHeap.value(self, object: Ref, field: Int) -> Int {
+  claim @is_current(object)
   claim every i, place in @kind_at(object.index).values {
     if place == field { result == @graph().item(object.index).values[i] }
   }
@@ -223,35 +239,37 @@ pub fn ObjectHeap.value(self, object: Ref, field: Int) -> Int {
 }
 
 pub fn ObjectHeap.set_value(edit self, object: Ref, field: Int, value: Int) {
-  claim @has_stored(old self, object, field, value)
+  claim @is_current(object) and @has_stored(old self, object, field, value)
 
   @store(object, field, value, is_link: false)
 }
 
 pub fn ObjectHeap.link(self, object: Ref, field: Int) -> Ref? {
+  claim @is_current(object) and @is_current(result)
   claim every i, place in @kind_at(object.index).links {
     if place == field {
       (result?.index else no_object) == @graph().item(object.index).links[i]
     }
   }
 
-  to_ref(@words[@locate(object, field, is_link: true).0])
+  to_ref(@words[@locate(object, field, is_link: true).0], @era)
 }
 
 pub fn ObjectHeap.set_link(edit self, object: Ref, field: Int, target: Ref?) {
+  claim @is_current(object) and @is_current(target)
   claim @has_stored(old self, object, field, target?.index else no_object)
 
   @store(object, field, @to_word(target), is_link: true)
 }
 
 pub fn ObjectHeap.root(self, root: Int) -> Ref? {
-  claim (result?.index else no_object) == @graph().target(root)
+  claim @is_current(result) and (result?.index else no_object) == @graph().target(root)
 
-  to_ref(@roots[root])
+  to_ref(@roots[root], @era)
 }
 
 pub fn ObjectHeap.set_root(edit self, root: Int, target: Ref?) {
-  claim @has_set_root(old self, root, target?.index else no_object)
+  claim @is_current(target) and @has_set_root(old self, root, target?.index else no_object)
 
   @roots[root] = @to_word(target)
 }
@@ -259,8 +277,8 @@ pub fn ObjectHeap.set_root(edit self, root: Int, target: Ref?) {
 inline fn ObjectHeap.store(edit self, object: Ref, field: Int, word: Int, is_link: Bool) {
   proved require not is_link or 0 <= word < @objects.size
 
-  // Keeping the record of changes never panics. Only naming a field wrongly does.
-  claim never panics except [ObjectHeap.locate]
+  // Keeping the record of changes never panics. Only naming an object or a field wrongly does.
+  claim never panics except [ObjectHeap.locate, Ref.index_in]
 
   (at, role) = @locate(object, field, is_link)
   if role is :value | :link and object.index <= @last_restored {
@@ -287,7 +305,7 @@ inline fn ObjectHeap.store(edit self, object: Ref, field: Int, word: Int, is_lin
 
 // Returns a field's index in `words`, and what sort of field it is.
 inline fn ObjectHeap.locate(self, object: Ref, field: Int, is_link: Bool) -> (Int, Field) {
-  Object { kind, start } = @objects[object.index]
+  Object { kind, start } = @objects[object.index_in(@era)]
   role = @layout.kinds[kind].fields[field]
   if role.is_link() != is_link { panic("a value was used as a link, or a link as a value") }
   (start + field, role)
@@ -295,10 +313,11 @@ inline fn ObjectHeap.locate(self, object: Ref, field: Int, is_link: Bool) -> (In
 
 fn ObjectHeap.to_word(self, target: Ref?) -> Int {
   object = target else return no_object
-  if object.index >= @objects.size { panic("the target isn't an object of this heap") }
-  object.index
+  index = object.index_in(@era)
+  if index >= @objects.size { panic("the target isn't an object of this heap") }
+  index
 }
 
-fn to_ref(word: Int) -> Ref? {
-  if word == no_object { none } else { Ref { index: word } }
+fn to_ref(word: Int, era: Era) -> Ref? {
+  if word == no_object { none } else { Ref { index: word, era } }
 }

@@ -70,6 +70,10 @@ pub type Collector {
   // Whether the last name had too many objects to sketch, so that the next isn't worth trying.
   was_large: Bool = false,
 
+  // The era that it last gave a heap. It never gives one twice, so a heap that's set back to a
+  // saved copy and restored again doesn't take the references from its other restores.
+  last_era: Era = 0,
+
   // The interchangeable roots that are still to be written. Each level of the search has its own
   // copies, on top of its caller's.
   pending: List<PendingRoot> = [],
@@ -150,15 +154,33 @@ fn Collector.write_name(edit self, heap: ObjectHeap) {
 
 // Replaces the heap's contents with the position that a name describes, using the heap's schema.
 // There's no garbage, ignored fields are blank, and each group's roots are in canonical order.
+// Using an earlier reference with the heap is then a panic.
 pub fn Collector.restore(edit self, name: [u8], edit heap: ObjectHeap) fails Damaged {
   // A name that's refused leaves the heap as it was.
   claim if fails { identical(heap, old heap) }
 
   // Any bytes at all are either read or refused, and it makes no difference which reader gets them.
-  claim never panics
+  claim never panics except [too_many_restores]
   claim terminates
   claim fails == (parse((old heap).layout.plan(), name) is none)
   claim if succeeds { heap.was_restored_from(name, old heap) }
+
+  // No reference that the heap has given out is current any more, or will be again.
+  claim if succeeds { heap.era > (old heap).era }
+
+  @read_either_way(name, edit heap)
+  @last_era = max(heap.era, @last_era).checked_add(1) else too_many_restores()
+  heap.era = @last_era
+}
+
+// This would take centuries.
+fn too_many_restores() -> never { panic("a heap's era doesn't fit in 63 bits") }
+
+inline fn Collector.read_either_way(edit self, name: [u8], edit heap: ObjectHeap) fails Damaged {
+  claim never panics
+  claim terminates
+  claim fails == (parse((old heap).layout.plan(), name) is none)
+  claim if fails { identical(heap, old heap) } else { heap.was_restored_from(name, old heap) }
 
   if not @was_large and heap.layout.sketch is not none {
     if @quick is none { @quick = Box.of(QuickNamer {}) }

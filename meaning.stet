@@ -36,6 +36,9 @@ spec fn ObjectHeap.kind_at(self, index: Int) -> KindLayout {
   @layout.kinds[@objects[index].kind]
 }
 
+// It's none, or a reference from since the heap's last restore.
+spec fn ObjectHeap.is_current(self, target: Ref?) -> Bool { (target?.era else @era) == @era }
+
 // This field has the word. Every other field of every object is as it was, and so are the roots.
 spec fn ObjectHeap.has_stored(
   self,

@@ -11,6 +11,10 @@ pub type Partners {
   // These are in the order that they were met, and `no_object` is its own partner. A list by
   // address would take time for each piece of garbage, which collecting doesn't.
   objects: Map<Size, Size>,
+
+  // The two heaps' eras when they were paired.
+  first_era: Era = 0,
+  second_era: Era = 0,
 }
 
 // Returns the root of the second heap that's paired with this root of the first.
@@ -21,11 +25,12 @@ pub fn Partners.root(self, root: Int) -> Size {
 }
 
 // Returns the object of the second heap that's paired with this object of the first, or none if
-// this one is garbage.
+// this one is garbage. It's a panic if a restore came between the reference and the pairing.
 pub fn Partners.object(self, object: Ref) -> Ref? {
+  claim object.era == @first_era and (result?.era else @second_era) == @second_era
   claim (result?.index else no_object) == (@objects.get(object.index) else no_object)
 
-  to_ref(try @objects.get(object.index))
+  to_ref(try @objects.get(object.index_in(@first_era)), @second_era)
 }
 
 // Returns none if the heaps aren't the same position. If several pairings are right, which one it
@@ -38,6 +43,9 @@ pub fn Collector.pair(edit self, first: ObjectHeap, second: ObjectHeap) -> Partn
   claim fails == (a.plan != b.plan)
   claim if succeeds { (result is not none) == (a.name() == b.name()) }
   claim if succeeds and result is some(partners) { partners.are_right(a, b) }
+  claim if succeeds and result is some(partners) {
+    partners.first_era == first.era and partners.second_era == second.era
+  }
 
   // So heaps that don't match are never paired, and those that do are never turned away.
   claim if first.is_comparable_to(second) { succeeds and (result is not none) == a.matches(b) }
@@ -62,7 +70,7 @@ pub fn Collector.pair(edit self, first: ObjectHeap, second: ObjectHeap) -> Partn
   is_right = first.layout.allows(roots)
     and pair_objects(first, second, roots, edit objects, edit @copier.places)
   if not is_right { panic("two heaps with one name didn't pair up") }
-  Partners { roots, objects }
+  Partners { roots, objects, first_era: first.era, second_era: second.era }
 }
 
 // Leaves the heap's name in the copier's output, and returns its roots in the name's order. The

@@ -184,12 +184,13 @@ pub fn PositionLog.name(self, number: Int) -> List<u8> fails UnknownPosition {
 // Replaces the heap's contents with a position, just as restoring its name does.
 pub fn PositionLog.restore(edit self, number: Int, edit heap: ObjectHeap)
     fails WrongSchema | UnknownPosition {
-  claim never panics except [name_is_unreadable]
+  claim never panics except [name_is_unreadable, too_many_restores]
   claim terminates
   claim succeeds == ((old self).accepts(old heap) and (old self).has_number(number))
   claim @has_same_positions(old self)
   claim if fails { identical(heap, old heap) }
   claim if succeeds { heap.was_restored_from(@names.names[number], old heap) }
+  claim if succeeds { heap.era > (old heap).era }
 
   @layout.check_schema(heap)
   @names.load(@known(number), edit @loaded)
