@@ -7,3 +7,9 @@ test "the search meets each position exactly once" {
     expect summary.positions == positions and summary.solution.size == fewest_moves
   }
 }
+
+test "a count of one is singular" {
+  expect report(0)[0] == "1 position, and a solution in 0 moves"
+  expect report(1)[0] == "2 positions, and a solution in 1 move"
+  expect report(2)[0] == "5 positions, and a solution in 3 moves"
+}
