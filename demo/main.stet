@@ -101,7 +101,7 @@ fn carry_over(edit log: PositionLog, route: [Step], take own: ObjectHeap) -> Lis
 pub fn report(disks: Size) -> List<Text> {
   Summary { positions, solution } = explore(disks)
   var lines: List<Text> = [
-    "{positions.with_commas()} positions, and a solution in {solution.size} moves",
+    "{positions.with_noun("position")}, and a solution in {solution.size.with_noun("move")}",
     "The disks start on peg {start_peg}, and end on peg {goal_peg}.",
   ]
 
