@@ -26,7 +26,9 @@
 11. If moves depend only on the position, a route that's carried over by pairing can be played on the
     caller's own starting heap, and ends in the position that was asked for. Each logged move, a
     replacement too, is about the heap that restoring its origin gives. The log needn't check that.
-12. Pairing takes at most a few times what collecting both heaps takes, when neither was restored.
+12. Pairing takes at most several times what collecting both heaps takes, when neither was restored:
+    up to about seven times for millions of objects. Comparing their schemas is extra, and takes
+    time in proportion to the schema's size, however small the heaps are.
 13. With a log, routes included, the benchmark searches take at most 170 MB for tubes, 100 MB for
     boxes and 150 MB for pieces, and at most a quarter longer than with a set of names. A million
     positions of boxes on an open 20 by 20 board fit in 120 MB.
