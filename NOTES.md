@@ -1,9 +1,9 @@
 # Notes
 
 ## Open questions
-- **What if a step's new origin is the position itself, or has a route through it?** The ticket
-  doesn't say. The route would go round in a circle and have no start, so it could be neither listed
-  nor played (rules 11 and 14). Here the call is refused, with an error of its own.
+- **Is a copy of a heap "unrelated" once another collector has restored into it?** Here it is. If two
+  collectors or logs each restore into one of two copies, a reference from one may go uncaught in
+  the other, since nothing connects them any more. If one collector does both restores, it's caught.
 
 ## Rules that must always hold
 1. A position is always recognized. Addresses, garbage, ignored fields and the order of

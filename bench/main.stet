@@ -2,6 +2,7 @@
 // It also times pairing each with a copy, which should take only a few times two collections.
 import heapname { Collector, ObjectHeap, Ref, Root, Schema }
 import extra/timing
+import ./look_alikes { first_cells, forked_stacks, game }
 
 // Every object has a value and two links.
 fn heap_with_roots(count: Size, role: Root = :interchangeable(0)) -> ObjectHeap {
@@ -82,6 +83,8 @@ fn main() {
     ("16 alike in a double ring", ring(8, 2)),
     ("9 alike in a grid", grid(3)),
     ("25 alike in a grid", grid(5)),
+    ("12 alike, with 6 placed", game(12, 16, first_cells(6))),
+    ("12 forked stacks", forked_stacks(12, 120)),
     ("a million objects", one_chain(1_000_000)),
     (
       "8 alike, and much garbage",
