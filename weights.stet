@@ -33,7 +33,6 @@ fn add_weights(edit weights: [Int], objects: [Size]) {
     }
 
     left = objects.size - place
-    prove objects.find(object) == place and weight_in(objects, object) == left * left
     weights[object] = weights[object].saturating_add(left.saturating_mul(left))
   }
 }
@@ -49,12 +48,7 @@ fn compare_weights(weights: [Int], a: [Size], b: [Size]) -> Order {
   claim result.is_order_of(xs, ys)
 
   for place in 0..a.size {
-    invariant xs[..place] == ys[..place]
-    invariant outweighs(xs, ys) == outweighs(xs[place..], ys[place..])
-    invariant outweighs(ys, xs) == outweighs(ys[place..], xs[place..])
-
     (left, right) = (weights[a[place]], weights[b[place]])
-    prove xs[place..][1..] == xs[place + 1..] and ys[place..][1..] == ys[place + 1..]
     if left != right {
       return if left < right { :less } else { :greater }
     }
@@ -64,7 +58,7 @@ fn compare_weights(weights: [Int], a: [Size], b: [Size]) -> Order {
 }
 
 // Moves the heaviest of a run of pending roots to its front, and returns those. Every section of
-// their cluster must have been recorded in full.
+// their cluster must have been recorded in full. The run is what's left of `rarest` without twins.
 fn Collector.heaviest_roots(
   edit self,
   heap: ObjectHeap,
@@ -178,7 +172,6 @@ fn weigh_cluster(
     spec before = weights
     add_weights(edit weights, root.objects.within(reached))
     proof one_less_waits(stage.graph, roots[..done + 1], done)
-    prove roots[..done + 1].without(done) == roots[..done]
     proof one_more_is_added(stage, later, root.index, reached, weights, before)
   }
 }
@@ -271,10 +264,6 @@ fn QuickNamer.heaviest_roots(
     proof outweighing_is_an_order(stage.weights(all, root), stage.weights(all, best), [])
     if order is :less { continue }
     if order is :greater { (best, heaviest) = (root, 0) }
-    prove every other in 0..64 {
-      has_bit(heaviest | (u32(1) << root), other) == (has_bit(heaviest, other) or other == root)
-    }
-
     heaviest |= u32(1) << root
   }
 

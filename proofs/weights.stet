@@ -7,10 +7,7 @@ proof fn outweighing_is_an_order(a: [Int], b: [Int], c: [Int]) {
   claim if outweighs(a, b) and outweighs(b, c) { outweighs(a, c) }
   decreases a.size
 
-  if a.size > 0 and b.size > 0 {
-    outweighing_is_an_order(a[1..], b[1..], c[min(1, c.size)..])
-    prove a == [a[0]] + a[1..] and b == [b[0]] + b[1..]
-  }
+  if a.size > 0 and b.size > 0 { outweighing_is_an_order(a[1..], b[1..], c[min(1, c.size)..]) }
 }
 
 spec fn Stage.heaviest_below(self, cluster: [Bool], run: [Bool], end: Int) -> Int? {
@@ -115,7 +112,6 @@ proof fn weight_is_alike(how: Match, a: Stage, b: Stage, roots: [Bool], x: Int, 
     own_objects_are_alike(how, a, b, roots, root)
     weight_in_is_alike(how.objects, a.own_objects(root), b.own_objects(partner), x, y)
   } else {
-    no_roots_weigh_nothing(a, roots, x)
     no_roots_weigh_nothing(b, partners, y)
   }
 }
@@ -156,8 +152,6 @@ proof fn heaviest_are_alike(how: Match, a: Stage, b: Stage, cluster: [Bool], run
 
   prove every root, partner in how.roots.to {
     a.is_heaviest(cluster, run, root) == b.is_heaviest(partners, carried, partner)
-  } by {
-    prove every other in 0..run.size { run[other] == carried[how.roots.to[other]] }
   }
 }
 
@@ -197,7 +191,6 @@ proof fn one_more_is_added(
     weights.get(object) == min(stage.weight(roots, object), no_limit)
   } by {
     root_adds_its_weight(stage, roots, root, object)
-    prove stage.weight(without_root(roots, root), object) >= 0
   }
 }
 
@@ -285,7 +278,6 @@ proof fn heaviest_are_worth_trying(
   }
 
   best = stage.weights(cluster, kept[0].index)
-  outweighing_is_an_order(best, best, best)
   prove is_in(kept[0].index, run)
   prove every index in 0..run.size {
     if run[index] {
