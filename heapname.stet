@@ -30,6 +30,7 @@ part heap, buffer, copier, root_order, twins, weights, reader
 // A faster way to the same bytes, for a small heap that was restored and then changed. It begins in
 // quick.stet.
 part sketch, sketch_reader, changes, quick, walk, boards, apart, tangle, probes, parts, bit_sets
+part quick_weights
 
 // What a search needs besides names: a log of its positions, and a way to carry a move from one
 // heap to another that matches it.

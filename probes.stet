@@ -142,9 +142,6 @@ inline fn QuickNamer.least_run(
   run
 }
 
-// How a probe compares with the least one so far.
-type Order = less | equal | greater
-
 // Walks the start of a root's section without writing it, and stops as soon as it's greater than
 // the least one. Otherwise it becomes the least one. Pass `less` if there isn't one yet.
 inline fn QuickNamer.probe(

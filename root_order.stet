@@ -18,6 +18,9 @@ part of heapname
 const starting_limit = 16
 const limit_factor = 8
 
+// How one root compares with another, by its bytes or by its weights.
+type Order = less | equal | greater
+
 type PendingRoot {
   index: Size,  // Its place among the heap's roots.
   group: Size,
