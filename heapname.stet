@@ -62,6 +62,9 @@ pub type Collector {
   twins: TwinFinder = TwinFinder {},
   reader: Reader = Reader {},
 
+  // The objects of each section in the cluster that was last probed, one section after another.
+  reached: List<Size> = [],
+
   // Each object's weight, which counts only for the cluster that's being weighed.
   weights: List<Int> = [],
 

@@ -28,7 +28,7 @@ type PendingRoot {
   // Where its latest bytes are in the output.
   bytes: Span = Span {},
 
-  // Where that section's objects are, in the copier's queue or in the twin finder.
+  // Where that section's objects are, in the copier's queue or in the collector's `reached`.
   objects: Span = Span {},
 
   // Indexes in `pending`. A cluster's roots have the same leader, and are linked in a ring.
@@ -386,12 +386,12 @@ fn Collector.rarest_roots(edit self, heap: ObjectHeap, first: Size) -> Span {
       limit,
       cluster,
       rarest.of(@pending),
-      @twins.reached,
+      @reached,
       probes[rarest.start - first],
     )
     @copier.out.truncate(start)
     proof roots_stand_for_themselves(stage, cluster, rarest.of(@pending))
-    prove stage.have_objects(limit, @top(first), @twins.reached)
+    prove stage.have_objects(limit, @top(first), @reached)
     if rarest.size() == 1 { return rarest }
     if are_complete {
       different = @without_twins(heap, first, rarest, limit)
@@ -408,8 +408,8 @@ fn Collector.rarest_roots(edit self, heap: ObjectHeap, first: Size) -> Span {
   }
 }
 
-// Writes the start of each pending root's section, and returns whether they were all written in
-// full.
+// Writes the start of each pending root's section, and lists its objects in `reached`. Returns
+// whether they were all written in full.
 inline fn Collector.probe_each(edit self, heap: ObjectHeap, first: Size, limit: Int) -> Bool {
   spec stage = (old self).stage(heap)
   spec cluster = (old self).waiting(heap, first)
@@ -422,7 +422,7 @@ inline fn Collector.probe_each(edit self, heap: ObjectHeap, first: Size, limit: 
 
   visible = @copier.queued
   var are_complete = true
-  @twins.clear()
+  @reached.clear()
   for i in first..@pending.size {
     invariant @is_back_at(old self, heap, first) and @has_probed(stage, limit, @pending[first..i])
     invariant are_complete
@@ -435,7 +435,9 @@ inline fn Collector.probe_each(edit self, heap: ObjectHeap, first: Size, limit: 
     if not @copier.write_section(heap, root, visible, limit) { are_complete = false }
     prove @copier.collisions.get(0) is none
     root.bytes = Span { start: section_start, end: @copier.out.size }
-    root.objects = @twins.record(@copier.queue[visible..@copier.queued])
+    objects_start = @reached.size
+    @reached.extend(@copier.queue[visible..@copier.queued])
+    root.objects = Span { start: objects_start, end: @reached.size }
     spec objects = @copier.queue[visible..@copier.queued]
     @copier.queued = visible
     proof one_more_is_recorded(
@@ -443,7 +445,7 @@ inline fn Collector.probe_each(edit self, heap: ObjectHeap, first: Size, limit: 
       limit,
       before.pending[first..i],
       @pending[i],
-      before.twins.reached,
+      before.reached,
       objects,
     )
     proof same_indexes_same_set(stage.graph, @top(first), before.top(first))
@@ -467,9 +469,8 @@ fn Collector.without_twins(
   spec bytes = stage.probe(equals.first()?.index else 0, limit).bytes
 
   proved require @is_ready(heap, first) and first <= run.start < run.end <= @pending.size
-  proved require stage.are_complete(cluster, limit)
-    and stage.is_recorded(limit, cluster, @twins.reached)
-  proved require stage.is_run_of_equals(limit, cluster, equals, @twins.reached, bytes)
+  proved require stage.are_complete(cluster, limit) and stage.is_recorded(limit, cluster, @reached)
+  proved require stage.is_run_of_equals(limit, cluster, equals, @reached, bytes)
   claim never panics
   claim @is_back_at(old self, heap, first)
   claim every root in @top(first) { (old self).top(first).has(root) }
@@ -477,7 +478,7 @@ fn Collector.without_twins(
   claim first <= result.start
     and stage.are_worth_trying(cluster, stage.graph.set_of(equals), result.of(@pending))
 
-  @twins.count_visits(heap)
+  @twins.count_visits(heap, @reached)
   var end = run.start
   for i in run.start..run.end {
     invariant @is_back_at(old self, heap, first)
@@ -494,18 +495,16 @@ fn Collector.without_twins(
     objects = @pending[i].objects
     prove every other in @pending[run.start..end] {
       other.objects.size() == objects.size()
-        and if look_like_twins(
-          objects.of(@twins.reached),
-          other.objects.of(@twins.reached),
-          @twins.reached,
-        ) {
+        and if look_like_twins(objects.of(@reached), other.objects.of(@reached), @reached) {
           stage.can_stand_in(cluster, other.index, @pending[i].index)
         }
     } by {
-      recorded_twins_are_twins(stage, limit, cluster, @pending[i], other, @twins.reached, bytes)
+      recorded_twins_are_twins(stage, limit, cluster, @pending[i], other, @reached, bytes)
     }
 
-    if not @pending[run.start..end].any(other => @twins.are_twins(objects, other.objects)) {
+    if not @pending[run.start..end].any(
+      other => @twins.are_twins(@reached, objects, other.objects)
+    ) {
       @pending.swap(i, end)
       end += 1
       prove @top(first) == before[first..].swapped(i - first, end - 1 - first)

@@ -58,7 +58,7 @@ fn compare_weights(weights: [Int], a: [Size], b: [Size]) -> Order {
 }
 
 // Moves the heaviest of a run of pending roots to its front, and returns those. Every section of
-// their cluster must have been recorded in full. The run is what's left of `rarest` without twins.
+// their cluster must be in `reached` in full. The run is what's left of `rarest` without twins.
 fn Collector.heaviest_roots(
   edit self,
   heap: ObjectHeap,
@@ -73,7 +73,7 @@ fn Collector.heaviest_roots(
 
   proved require @is_ready(heap, first) and first <= run.start < run.end <= @pending.size
   proved require stage.are_complete(cluster, limit)
-    and stage.have_objects(limit, @top(first), @twins.reached)
+    and stage.have_objects(limit, @top(first), @reached)
   proved require stage.are_worth_trying(cluster, rarest, tied) and every a in tied, b in tied {
     stage.probe(a.index, limit).bytes == stage.probe(b.index, limit).bytes
   }
@@ -91,7 +91,7 @@ fn Collector.heaviest_roots(
 
   if run.size() == 1 or @pending.size - first <= most_unweighed { return run }
 
-  reached = @twins.reached[..]
+  reached = @reached[..]
   prove every root in @top(first) { root.has_own_objects(stage, reached) } by {
     recorded_objects_are_own(stage, limit, root, reached)
   }

@@ -281,8 +281,8 @@ proof fn recorded_twins_are_twins(
   }
 }
 
-spec fn TwinFinder.has_counted(self) -> Bool {
-  every object in @reached { @visits.get(object) == @reached.count_of(object) }
+spec fn TwinFinder.has_counted(self, reached: [Int]) -> Bool {
+  every object in reached { @visits.get(object) == reached.count_of(object) }
 }
 
 spec fn Collector.has_bytes(self, first: Int) -> Bool {
@@ -290,9 +290,9 @@ spec fn Collector.has_bytes(self, first: Int) -> Bool {
 }
 
 spec fn Collector.has_probed(self, stage: Stage, limit: Int, roots: [PendingRoot]) -> Bool {
-  stage.is_recorded(limit, stage.graph.set_of(roots), @twins.reached) and every root in roots {
+  stage.is_recorded(limit, stage.graph.set_of(roots), @reached) and every root in roots {
     root.has_probe_bytes(stage, limit, @copier.out.contents())
-      and root.has_probe_objects(stage, limit, @twins.reached)
+      and root.has_probe_objects(stage, limit, @reached)
   }
 }
 
