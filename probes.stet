@@ -1,14 +1,14 @@
-// Chooses which roots of a cluster are tried in first place, as `rarest_roots` does in
+// Chooses which roots of a cluster are tried in first place, as `find_candidates` does in
 // root_order.stet. The choice is part of the format, and `Stage.candidates` defines it.
 part of heapname
 
 // An object's bytes, as numbers that compare in the same order.
 type ProbeStep { values: u64 = 0, links: u64 = 0 }
 
-// Returns the heaviest of the first of the shortest runs of roots whose sections begin alike. It
-// finds the runs in order, and stops at the first root that stands out. Often the leads are enough
-// for that.
-inline fn QuickNamer.rarest_roots(
+// Returns the roots to try in first place: the heaviest of the rarest run of roots whose sections
+// begin alike. It finds the runs in order, and stops at the first root that stands out. Often the
+// leads are enough for that.
+inline fn QuickNamer.find_candidates(
   edit self,
   cluster: RootSet,
   written: Written,

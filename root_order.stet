@@ -258,7 +258,7 @@ fn Collector.write_cluster(edit self, heap: ObjectHeap, first: Size) {
   decreases (@pending.size - first, 1)
 
   start = @copier.out.size
-  candidates = @rarest_roots(heap, first)
+  candidates = @find_candidates(heap, first)
   spec sorted = @pending
   spec var best = candidates.start
   for candidate in candidates.start..candidates.end {
@@ -340,10 +340,10 @@ fn keep_lesser(edit out: Buffer, start: Size, middle: Size) {
   }
 }
 
-// Sorts the pending roots from `first` on by how their sections begin, and returns the heaviest of
-// the shortest run that are alike, less any twins. It writes no more of each than it takes for one
-// root to stand out.
-fn Collector.rarest_roots(edit self, heap: ObjectHeap, first: Size) -> Span {
+// Reorders the pending roots from `first` on, and returns those to try in first place: the heaviest
+// of the rarest run of roots whose sections begin alike, less any twins. It writes no more of each
+// section than it takes for one root to stand out.
+fn Collector.find_candidates(edit self, heap: ObjectHeap, first: Size) -> Span {
   spec stage = (old self).stage(heap)
   spec cluster = (old self).waiting(heap, first)
 

@@ -456,7 +456,7 @@ inline fn QuickNamer.write_cluster(
 
   decreases (size_of(stage.set(cluster)), 1)
 
-  candidates = @rarest_roots(cluster, written, stage)
+  candidates = @find_candidates(cluster, written, stage)
   if not candidates.is_power_of_two() {
     return @write_least(cluster, candidates, shared, written, to, free, stage)
   }
