@@ -1,6 +1,7 @@
 // Copies reachable objects into bytes by Cheney's algorithm, without changing the heap.
 part of heapname
 
+// A limit on bytes that no section reaches.
 const no_limit = Int.max_value()
 
 type Copier {

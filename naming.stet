@@ -205,16 +205,18 @@ spec fn Stage.first_of(self, roots: [Bool], root: Int) -> Int {
 
 // The code has its own copies of these, so that it can't change them and still be proved.
 const first_probe_limit = 16
+const last_probe_limit = Int.max_value()
 const probe_growth = 8
 const small_cluster = 6
+const weight_ceiling = Int.max_value()
 
 // Longer and longer probes are compared, until one root stands out or they've all been written in
 // full, and then weights are. No real section is as long as the last limit.
 spec fn Stage.candidates(self, cluster: [Bool], limit: Int) -> List<Bool> {
-  decreases no_limit - limit
+  decreases last_probe_limit - limit
 
   rarest = @rarest(cluster, limit)
-  if size_of(rarest) == 1 or not (0 < limit < no_limit) { return rarest }
+  if size_of(rarest) == 1 or not (0 < limit < last_probe_limit) { return rarest }
   if @are_complete(cluster, limit) { return @heaviest(cluster, rarest) }
   @candidates(cluster, limit * probe_growth)
 }
@@ -241,7 +243,7 @@ spec fn outweighs(a: [Int], b: [Int]) -> Bool {
 }
 
 spec fn Stage.weights(self, cluster: [Bool], root: Int) -> List<Int> {
-  @own_objects(root).map(object => min(@weight(cluster, object), no_limit))
+  @own_objects(root).map(object => min(@weight(cluster, object), weight_ceiling))
 }
 
 spec fn Stage.weight(self, cluster: [Bool], object: Int) -> Int {

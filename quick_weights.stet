@@ -65,7 +65,7 @@ fn QuickNamer.heaviest_roots(
     own_objects_are_numbered(stage, root)
     equal_sections_run_alike(stage, root, best, none)
     prove every id in 0..tangle_room {
-      ids[id] == id and weights[id] == min(stage.weight(all, id), no_limit)
+      ids[id] == id and weights[id] == min(stage.weight(all, id), weight_ceiling)
     }
   }
 

@@ -10,16 +10,19 @@ part of heapname
 // be tuned, since names depend on it.
 const most_unweighed = 6
 
+// It takes billions of objects for a weight to reach this, and stopping there only leaves more
+// roots to be tried.
+const max_weight = Int.max_value()
+
 // Adds the square of how many objects are left in the section. Without the square, two lists in
-// opposite orders would give all their cells one weight. It takes billions of objects for a weight
-// to reach `no_limit`, and stopping there only leaves more roots to be tried.
+// opposite orders would give all their cells one weight.
 fn add_weights(edit weights: [Int], objects: [Size]) {
   proved require are_distinct(objects) and are_below(objects, weights.size)
   claim never panics
   claim terminates
   claim every object, weight in old weights {
     if weight >= 0 {
-      weights[object] == min(weight + weight_in(objects, object), no_limit)
+      weights[object] == min(weight + weight_in(objects, object), max_weight)
     }
   }
 
@@ -28,7 +31,7 @@ fn add_weights(edit weights: [Int], objects: [Size]) {
       if not objects[..place].has(other) {
         weights[other] == weight
       } else if weight >= 0 {
-        weights[other] == min(weight + weight_in(objects, other), no_limit)
+        weights[other] == min(weight + weight_in(objects, other), max_weight)
       }
     }
 

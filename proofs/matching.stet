@@ -269,12 +269,12 @@ proof fn candidates_are_alike(how: Match, a: Stage, b: Stage, cluster: [Bool], l
   require how.pairs_stages(a, b, cluster)
   claim b.candidates(how.roots.carry(cluster), limit)
     == how.roots.carry(a.candidates(cluster, limit))
-  decreases no_limit - limit
+  decreases last_probe_limit - limit
 
   rarest_are_alike(how, a, b, cluster, limit)
   carry_keeps_size(how.roots, a.rarest(cluster, limit))
   heaviest_are_alike(how, a, b, cluster, a.rarest(cluster, limit))
-  if 0 < limit < no_limit {
+  if 0 < limit < last_probe_limit {
     candidates_are_alike(how, a, b, cluster, limit * probe_growth)
   }
 }

@@ -119,7 +119,7 @@ proof fn clusters_are_a_partition(stage: Stage, roots: [Bool]) {
 proof fn candidates_are_members(stage: Stage, cluster: [Bool], limit: Int) {
   claim is_subset(stage.candidates(cluster, limit), cluster)
   claim has_none(stage.candidates(cluster, limit)) == has_none(cluster)
-  decreases no_limit - limit
+  decreases last_probe_limit - limit
 
   one_is_rarest(stage, cluster, limit, cluster.size)
   if rarest_below(stage, cluster, limit, cluster.size) is some(root) {
@@ -127,7 +127,7 @@ proof fn candidates_are_members(stage: Stage, cluster: [Bool], limit: Int) {
   }
 
   heaviest_are_members(stage, cluster, stage.rarest(cluster, limit))
-  if 0 < limit < no_limit { candidates_are_members(stage, cluster, limit * probe_growth) }
+  if 0 < limit < last_probe_limit { candidates_are_members(stage, cluster, limit * probe_growth) }
 }
 
 spec fn rarest_below(stage: Stage, cluster: [Bool], limit: Int, end: Int) -> Int? {

@@ -645,7 +645,7 @@ proof fn all_are_sorted_out(
     stage.graph.root_count() <= max_roots
   require cluster != 0,
     stage.has_sorted_out(limit, cluster, 0, rarest),
-    0 < limit < no_limit,
+    0 < limit < last_probe_limit,
     are_complete == stage.are_all(limit, cluster, true)
   require stage.candidates(all, limit) == stage.candidates(all, first_probe_limit)
 

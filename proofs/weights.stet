@@ -165,7 +165,9 @@ spec fn Order.is_order_of(self, a: [Int], b: [Int]) -> Bool {
 
 // These objects have their weights for these roots.
 spec fn Stage.has_weighed(self, roots: [Bool], objects: [Int], weights: [Int]) -> Bool {
-  every object in objects { weights.get(object) == min(@weight(roots, object), no_limit) }
+  every object in objects {
+    weights.get(object) == min(@weight(roots, object), weight_ceiling)
+  }
 }
 
 proof fn one_more_is_added(
@@ -181,14 +183,14 @@ proof fn one_more_is_added(
     weights.size == before.size
   require every object, weight in before {
     if weight >= 0 {
-      weights[object] == min(weight + weight_in(stage.own_objects(root), object), no_limit)
+      weights[object] == min(weight + weight_in(stage.own_objects(root), object), weight_ceiling)
     }
   }
 
   claim stage.has_weighed(roots, objects, weights)
 
   prove every object in objects {
-    weights.get(object) == min(stage.weight(roots, object), no_limit)
+    weights.get(object) == min(stage.weight(roots, object), weight_ceiling)
   } by {
     root_adds_its_weight(stage, roots, root, object)
   }
