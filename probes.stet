@@ -178,17 +178,12 @@ inline fn QuickNamer.probe(
 
   spec graph = stage.graph
   spec was_first = order is :less
-  prove has_bit(u32(1) << root, root) and stage.set(u32(1) << root)[root]
+  var walk = @begin_probe(root, written, stage)
   edit codes = @tangle.probe_codes
-  for id in 0..tangle_room { codes[id] = @codes[id] }
-
-  // The header and the root's link take a byte each.
-  var walk = Walk { at: 2, next: written.end, end: written.end }
-  proof trail_can_begin(stage, stage.set(u32(1) << root), root, codes, @writer.queue, walk)
+  prove has_bit(u32(1) << root, root)
   proof probe_is_short(stage, @sketch.nodes, root, limit)
   proof section_is_valid(stage, root)
   proof section_is_valid(stage, rival)
-  _ = @writer.mention(edit codes, edit walk, @sketch.roots[root], proof_only(stage.trail(root)))
   spec var draft = stage.opening(root)
   while walk.next < walk.end and walk.at < limit {
     spec trail = Trail { ..stage.trail(root), draft }
@@ -240,6 +235,33 @@ inline fn QuickNamer.probe(
 
   is_complete = walk.next == walk.end
   order
+}
+
+// Begins a walk through a root's section that writes nothing. It numbers the objects in
+// `probe_codes`, so it leaves nothing to undo.
+inline fn QuickNamer.begin_probe(
+  edit self,
+  root: Slot,
+  written: Written,
+  stage: ProofOnly<Stage>,
+) -> Walk {
+  spec trail = Trail { ..stage.trail(root), draft: stage.opening(root) }
+
+  proved require @can_probe(stage, written, u32(1) << root)
+  claim never panics
+  claim trail.is_queued(@writer.queue, @tangle.probe_codes, result) and result.at == 2
+  claim @tangle.fits(stage.graph) and @tangle.least == old @tangle.least
+
+  prove has_bit(u32(1) << root, root) and stage.set(u32(1) << root)[root]
+  edit codes = @tangle.probe_codes
+  for id in 0..tangle_room { codes[id] = @codes[id] }
+
+  // The header and the root's link take a byte each.
+  var walk = Walk { at: 2, next: written.end, end: written.end }
+  proof trail_can_begin(stage, stage.set(u32(1) << root), root, codes, @writer.queue, walk)
+  proof section_is_valid(stage, root)
+  _ = @writer.mention(edit codes, edit walk, @sketch.roots[root], proof_only(stage.trail(root)))
+  walk
 }
 
 // Returns the codes of a node's links, with the first one highest.

@@ -96,7 +96,8 @@ fn QuickNamer.heaviest_roots(
   heaviest
 }
 
-// Walks a root's section without writing it, and puts its objects in `reached`.
+// Puts the objects of a root's whole section in `reached`. It begins and follows links as `probe`
+// does, but compares nothing. Calling `probe` itself made heaps that are weighed a tenth slower.
 inline fn QuickNamer.list_objects(
   edit self,
   root: Slot,
@@ -112,14 +113,10 @@ inline fn QuickNamer.list_objects(
   claim @tangle.fits(stage.graph) and @reached[root] == stage.own_objects(root)
   claim @reached == (old @reached).with_item_at(root, @reached[root])
 
+  prove every other in 0..64 { has_bit(u32(1) << root, other) == (other == root) }
+  var walk = @begin_probe(root, written, stage)
   edit codes = @tangle.probe_codes
-  for id in 0..tangle_room { codes[id] = @codes[id] }
-
-  var walk = Walk { at: 0, next: written.end, end: written.end }
-  prove stage.set(cluster)[root]
-  proof trail_can_begin(stage, stage.set(cluster), root, codes, @writer.queue, walk)
   proof section_is_valid(stage, root)
-  _ = @writer.mention(edit codes, edit walk, @sketch.roots[root], proof_only(stage.trail(root)))
   spec var draft = stage.opening(root)
   edit objects = @reached[root]
   objects.clear()
