@@ -29,6 +29,9 @@ type Copier {
 }
   claim @queue.size == @places.size
 
+// All that has been written since `start_name`.
+inline fn Copier.name(self) -> edit [u8] { @out.bytes[..@out.size] }
+
 // Begins a new name, with the fixed roots and all that they reach.
 fn Copier.start_name(edit self, heap: ObjectHeap) {
   claim never panics

@@ -71,7 +71,11 @@ pub type Collector {
   // This takes about 25 KB, so it's made when a small heap is first restored.
   quick: Box<QuickNamer>? = none,
 
-  // Whether the last name had too many objects to sketch, so that the next isn't worth trying.
+  // Whether the quick code wrote the last name, and not the general code.
+  was_quick: Bool = false,
+
+  // Whether the last name that was restored had too many objects to sketch, so that the next isn't
+  // worth trying.
   was_large: Bool = false,
 
   // The era that it last gave a heap. It never gives one twice, so a heap that's set back to a
@@ -89,47 +93,39 @@ pub fn Collector.new() -> Collector { Collector {} }
 // Returns the heap's name, which is borrowed until the collector's next call. Names can be compared
 // only if their heaps have the same schema.
 pub fn Collector.collect(edit self, heap: ObjectHeap) -> edit [u8] {
-  if @write_either_way(heap) is some(size) and edit @quick is some(quick) {
-    return quick.writer.out[..size]
-  }
-
-  @copier.out.bytes[..@copier.out.size]
+  @write_either_way(heap)
+  @last_name()
 }
 
-// A name, and how many of its bytes are for the fixed roots and what they reach.
-type Collected { name: [u8], fixed_size: Size }
-
-// Returns what `write_either_way` has just written, given its result.
-fn Collector.written(self, quick_size: Size?) -> Collected {
-  if quick_size is some(size) and @quick is some(quick) {
-    return Collected { name: quick.writer.out[..size], fixed_size: quick.fixed_size }
-  }
-
-  Collected { name: @copier.out.bytes[..@copier.out.size], fixed_size: @copier.fixed_size }
-}
-
-// Returns the name's size if the quick code wrote it. Whichever does, and whatever came before,
-// it's the name that naming.stet defines.
-inline fn Collector.write_either_way(edit self, heap: ObjectHeap) -> Size? {
+// Whichever code writes the name, and whatever came before, it's the one that naming.stet defines.
+inline fn Collector.write_either_way(edit self, heap: ObjectHeap) {
   claim never panics except [too_many_groups, "deep recursion"]
   claim terminates
-  claim match result {
-    some(size) => @quick is some(quick)
-      and size <= scratch_end
-      and quick.writer.out[..size] == heap.graph().name()
-    none => @copier.out.contents() == heap.graph().name()
-  }
+  claim @last_name() == heap.graph().name()
 
-  if edit @quick is some(quick) and quick.write_name(heap) is some(size) { return size }
-  @write_name(heap)
-  none
+  if edit @quick is some(quick) and quick.write_name(heap) {
+    @was_quick = true
+  } else {
+    @write_name(heap)
+  }
 }
 
-// The general code, which leaves the name in the copier's output.
+// The name that was written last. A restore may overwrite it.
+inline fn Collector.last_name(self) -> edit [u8] {
+  if @was_quick and edit @quick is some(quick) { return quick.name() }
+  @copier.name()
+}
+
+// How many of that name's bytes are for the fixed roots and what they reach.
+inline fn Collector.last_fixed_size(self) -> Size {
+  if @was_quick and @quick is some(quick) { quick.fixed_size } else { @copier.fixed_size }
+}
+
+// Writes the heap's name by the general code.
 fn Collector.write_name(edit self, heap: ObjectHeap) {
   claim never panics except [too_many_groups, "deep recursion"]
   claim terminates
-  claim @copier.out.contents() == heap.graph().name()
+  claim @last_name() == heap.graph().name()
 
   @copier.start_name(heap)
   @pending.clear()
@@ -154,6 +150,7 @@ fn Collector.write_name(edit self, heap: ObjectHeap) {
   proof fixed_part_is_valid(graph)
   prove @waiting(heap, 0) == graph.loose_roots()
   @write_roots(heap, 0)
+  @was_quick = false
 }
 
 // Replaces the heap's contents with the position that a name describes, using the heap's schema.

@@ -57,9 +57,9 @@ pub fn Collector.pair(edit self, first: ObjectHeap, second: ObjectHeap) -> Partn
 
   first.layout.check_schema(second)
   first_order = @write_and_list_roots(first)
-  name = copy @copier.out.bytes[..@copier.out.size]
+  name = copy @last_name()
   second_order = @write_and_list_roots(second)
-  if @copier.out.bytes[..@copier.out.size] != name { return none }
+  if @last_name() != name { return none }
 
   var roots = List.filled(first.roots.size, Size(0))
   for i, root in first_order { roots[root] = second_order[i] }
@@ -76,7 +76,7 @@ pub fn Collector.pair(edit self, first: ObjectHeap, second: ObjectHeap) -> Partn
 // Leaves the heap's name in the copier's output, and returns its roots in the name's order. The
 // quick code doesn't keep track of those, so this always uses the general code.
 fn Collector.write_and_list_roots(edit self, heap: ObjectHeap) -> List<Size> {
-  claim @copier.out.contents() == heap.graph().name()
+  claim @last_name() == heap.graph().name()
 
   @copier.is_marking = true
   @write_name(heap)

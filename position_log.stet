@@ -93,9 +93,8 @@ fn PositionLog.enter_by(edit self, heap: ObjectHeap, step: Step) -> Entry {
   claim terminates
   claim @has_entered(old self, heap, step, result)
 
-  quick_size = @collector.write_either_way(heap)
-  Collected { name, fixed_size } = @collector.written(quick_size)
-  number = @names.find_or_add(name, board_size: fixed_size)
+  @collector.write_either_way(heap)
+  number = @names.find_or_add(@collector.last_name(), board_size: @collector.last_fixed_size())
   is_new = number == @last_steps.size
   if is_new {
     @last_steps.push(step)

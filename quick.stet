@@ -15,7 +15,8 @@ type QuickNamer {
   // The slots of `parts` that have their root's restored section.
   reusable: RootSet = 0,
 
-  // How many bytes of the last name came before its sections.
+  // How many bytes the last name has, and how many of those come before its sections.
+  name_size: Offset = 0,
   fixed_size: Size = 0,
 }
   claim @sketch.signature.size == 0 or @sketch.signature == @sketch.plan.signature()
@@ -69,31 +70,35 @@ simd fn QuickNamer.restore(edit self, name: [u8], edit heap: ObjectHeap) -> Bool
   true
 }
 
-// Writes the heap's name and returns its size, or none if it needs the general copier.
-simd fn QuickNamer.write_name(edit self, heap: ObjectHeap) -> Size? {
+// What `write_name` wrote, if it has just succeeded.
+inline fn QuickNamer.name(self) -> edit [u8] { @writer.out[..@name_size] }
+
+// Returns false if the heap needs the general copier.
+simd fn QuickNamer.write_name(edit self, heap: ObjectHeap) -> Bool {
   proved require @can_reuse()
   claim never panics except ["deep recursion"]
   claim terminates
   claim @can_reuse()
-  claim if result is some(size) {
-    size <= scratch_end and @writer.out[..size] == heap.graph().name()
-  }
+  claim if result { @name_size <= scratch_end and @name() == heap.graph().name() }
 
-  small = heap.layout.sketch else return none
-  if not @sketch.is_origin_of(heap, small) { return none }
+  small = heap.layout.sketch else return false
+  if not @sketch.is_origin_of(heap, small) { return false }
   proof signature_is_unique(@sketch.plan, heap.layout.plan())
-  if not @sketch.update(heap, small) { return none }
+  if not @sketch.update(heap, small) { return false }
 
   spec graph = @sketch.graph(heap)
   proof sketch_is_the_heap(@sketch, heap, small)
   fixed = @write_fixed_part(heap, small, proof_only(graph))
   @fixed_size = fixed.at
   if @sketch.was_apart and @write_apart(small, fixed, proof_only(graph)) is some(size) {
-    return size
+    @name_size = size
+    return true
   }
 
   @reusable = 0
-  @write_tangle(small, fixed, proof_only(graph))
+  size = @write_tangle(small, fixed, proof_only(graph)) else return false
+  @name_size = size
+  true
 }
 
 inline fn QuickNamer.write_fixed_part(
