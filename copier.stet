@@ -24,7 +24,7 @@ type Copier {
   // If there are some, that section's bytes are of no use.
   collisions: List<Size> = [],
 
-  // Whether to mark each section in the output with its root.
+  // Whether each section of this name is marked in the output with its root.
   is_marking: Bool = false,
 }
   claim @queue.size == @places.size
@@ -32,13 +32,23 @@ type Copier {
 // All that has been written since `start_name`.
 inline fn Copier.name(self) -> edit [u8] { @out.bytes[..@out.size] }
 
+// The heap's roots, in the order of the name that has just been written with marks.
+fn Copier.ordered_roots(self, heap: ObjectHeap) -> List<Size> {
+  var roots = List<Size>()
+  roots.reserve(heap.roots.size)
+  roots.extend(heap.layout.fixed_roots)
+  for mark in @out.marks { roots.push(mark.root) }
+  roots
+}
+
 // Begins a new name, with the fixed roots and all that they reach.
-fn Copier.start_name(edit self, heap: ObjectHeap) {
+fn Copier.start_name(edit self, heap: ObjectHeap, is_marking: Bool) {
   claim never panics
   claim terminates
   claim @is_ready(heap) and @stage(heap, @queued) == heap.graph().first_stage()
   claim @out.contents() == heap.graph().fixed_part().bytes
 
+  @is_marking = is_marking
   @out.truncate(0)
   @queued = 0
   if @queue.size < heap.objects.size {

@@ -121,13 +121,22 @@ inline fn Collector.last_fixed_size(self) -> Size {
   if @was_quick and @quick is some(quick) { quick.fixed_size } else { @copier.fixed_size }
 }
 
+// Writes the heap's name, and returns its roots in the name's order. The quick code doesn't keep
+// track of those, so this always uses the general code.
+fn Collector.write_and_list_roots(edit self, heap: ObjectHeap) -> List<Size> {
+  claim @last_name() == heap.graph().name()
+
+  @write_name(heap, is_marking: true)
+  @copier.ordered_roots(heap)
+}
+
 // Writes the heap's name by the general code.
-fn Collector.write_name(edit self, heap: ObjectHeap) {
+fn Collector.write_name(edit self, heap: ObjectHeap, is_marking: Bool = false) {
   claim never panics except [too_many_groups, "deep recursion"]
   claim terminates
   claim @last_name() == heap.graph().name()
 
-  @copier.start_name(heap)
+  @copier.start_name(heap, is_marking)
   @pending.clear()
   spec graph = heap.graph()
   for group, roots in heap.layout.groups {

@@ -73,22 +73,6 @@ pub fn Collector.pair(edit self, first: ObjectHeap, second: ObjectHeap) -> Partn
   Partners { roots, objects, first_era: first.era, second_era: second.era }
 }
 
-// Leaves the heap's name in the copier's output, and returns its roots in the name's order. The
-// quick code doesn't keep track of those, so this always uses the general code.
-fn Collector.write_and_list_roots(edit self, heap: ObjectHeap) -> List<Size> {
-  claim @last_name() == heap.graph().name()
-
-  @copier.is_marking = true
-  @write_name(heap)
-  @copier.is_marking = false
-
-  var roots = List<Size>()
-  roots.reserve(heap.roots.size)
-  roots.extend(heap.layout.fixed_roots)
-  for mark in @copier.out.marks { roots.push(mark.root) }
-  roots
-}
-
 // Whether the roots' partners are all different, and each is the root itself or in its group.
 fn Layout.allows(self, partners: [Size]) -> Bool {
   claim if result { @plan().allows(partners) }
