@@ -25,7 +25,7 @@ import masks
 import ./name_table { NameTable }
 
 // The general code, which handles any heap.
-part heap, buffer, copier, root_order, twins, weights, reader
+part heap, buffer, queue, copier, root_order, twins, weights, reader
 
 // A faster way to the same bytes, for a small heap that was restored and then changed. It begins in
 // quick.stet.
@@ -59,6 +59,7 @@ part proofs/apart, proofs/probes, proofs/reach, proofs/sharing, proofs/tangle
 // for a whole search. What it has collected before never affects a name.
 pub type Collector {
   copier: Copier = Copier {},
+  queue: ObjectQueue = ObjectQueue {},
   twins: TwinFinder = TwinFinder {},
   reader: Reader = Reader {},
 
@@ -67,6 +68,9 @@ pub type Collector {
 
   // Each object's weight, which counts only for the cluster that's being weighed.
   weights: List<Int> = [],
+
+  // While two heaps are being paired, the first one's name.
+  first_name: List<u8> = [],
 
   // This takes about 25 KB, so it's made when a small heap is first restored.
   quick: Box<QuickNamer>? = none,
@@ -136,7 +140,7 @@ fn Collector.write_name(edit self, heap: ObjectHeap, is_marking: Bool = false) {
   claim terminates
   claim @last_name() == heap.graph().name()
 
-  @copier.start_name(heap, is_marking)
+  @copier.start_name(edit @queue, heap, is_marking)
   @pending.clear()
   spec graph = heap.graph()
   for group, roots in heap.layout.groups {

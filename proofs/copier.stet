@@ -10,15 +10,15 @@ spec fn is_queue(graph: Graph, queue: [Int], places: [Int], queued: Int) -> Bool
     }
 }
 
-spec fn Copier.is_ready(self, heap: ObjectHeap) -> Bool {
-  is_queue(heap.graph(), @queue, @places, @queued)
+spec fn ObjectQueue.is_ready(self, heap: ObjectHeap) -> Bool {
+  is_queue(heap.graph(), @objects, @places, @size)
 }
 
-spec fn Copier.stage(self, heap: ObjectHeap, visible: Int) -> Stage {
+spec fn Copier.stage(self, queue: ObjectQueue, heap: ObjectHeap, visible: Int) -> Stage {
   Stage {
     graph: heap.graph(),
     fixed_count: @fixed_count,
-    kept: @queue[..min(max(visible, 0), @queue.size)],
+    kept: queue.objects[..min(max(visible, 0), queue.objects.size)],
   }
 }
 
@@ -26,7 +26,7 @@ spec fn Copier.stage(self, heap: ObjectHeap, visible: Int) -> Stage {
 // begin at `own`, and `region` has all that its roots lead to.
 spec data Pass { graph: Graph, start: Int, limit: Int?, visible: Int, own: Int, region: List<Int> }
 
-// The copier's state, for which `copy_from` has locals.
+// The state of the copier and its queue, for which `copy_from` has locals.
 spec data Copying {
   out: List<u8>,
   queue: List<Int>,
@@ -35,12 +35,12 @@ spec data Copying {
   collisions: List<Int>,
 }
 
-spec fn Copier.copying(self) -> Copying {
+spec fn Copier.copying(self, queue: ObjectQueue) -> Copying {
   Copying {
     out: @out.contents(),
-    queue: @queue,
-    places: @places,
-    queued: @queued,
+    queue: queue.objects,
+    places: queue.places,
+    queued: queue.size,
     collisions: @collisions,
   }
 }
@@ -158,9 +158,9 @@ spec fn Stage.pass(self, root: Int, start: Int, limit: Int?, own: Int) -> Pass {
 }
 
 // What writing a root's section has done, as far as the limit.
-spec fn Copier.has_written(
+spec fn Copying.has_written(
   self,
-  first: Copier,
+  first: Copying,
   stage: Stage,
   root: Int,
   limit: Int?,
@@ -168,16 +168,16 @@ spec fn Copier.has_written(
 ) -> Bool {
   pass = stage.pass(root, first.out.size, limit, first.queued)
   draft = stage.opening(root).with_objects(stage.graph, limit)
-  pass.is_on_course(@copying(), first.copying())
-    and pass.has_drafted(@copying(), draft)
+  pass.is_on_course(self, first)
+    and pass.has_drafted(self, draft)
     and (@collisions.size > 0 or is_complete == draft.is_complete())
     and (is_complete or limit is some(most) and @out.size >= most)
-    and (not is_complete or pass.has_followed(@copying(), [stage.graph.target(root)], @queued))
+    and (not is_complete or pass.has_followed(self, [stage.graph.target(root)], @queued))
 }
 
 spec fn PendingRoot.is_root_of(self, graph: Graph) -> Bool { @group == graph.group(@index) }
 
-// The copier's places give each link the code that a draft would.
+// The queue's places give each link the code that a draft would.
 proof fn next_link_is_coded(pass: Pass, now: Copying, first: Copying, draft: Draft, target: Int) {
   spec place = now.places[target]
   spec is_queued = 0 <= place < now.queued and now.queue[place] == target

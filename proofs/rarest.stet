@@ -11,7 +11,9 @@ spec fn Graph.set_of(self, pending: [PendingRoot]) -> List<Bool> {
   range_list(0, @root_count()).map(index => any root in pending { root.index == index })
 }
 
-spec fn Collector.stage(self, heap: ObjectHeap) -> Stage { @copier.stage(heap, @copier.queued) }
+spec fn Collector.stage(self, heap: ObjectHeap) -> Stage {
+  @copier.stage(@queue, heap, @queue.size)
+}
 
 spec fn Collector.top(self, first: Int) -> List<PendingRoot> {
   @pending[min(max(first, 0), @pending.size)..]
@@ -22,7 +24,7 @@ spec fn Collector.waiting(self, heap: ObjectHeap, first: Int) -> List<Bool> {
 }
 
 spec fn Collector.is_ready(self, heap: ObjectHeap, first: Int) -> Bool {
-  @copier.is_ready(heap)
+  @queue.is_ready(heap)
     and @stage(heap).is_valid()
     and 0 <= first <= @pending.size
     and heap.graph().can_wait(@top(first))
