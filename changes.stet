@@ -72,11 +72,11 @@ inline fn replace_items<T: Copy>(edit list: List<T>, items: [T]) {
 }
 
 // The collector may have read another name since, or the heap may come from another collector.
-inline fn Sketch.is_origin_of(self, heap: ObjectHeap, small: SketchLayout) -> Bool {
+inline fn Sketch.is_origin_of(self, heap: ObjectHeap) -> Bool {
   @last_restored > 0
     and heap.last_restored == @last_restored
     and heap.origin.name == @name[..@name_size]
-    and small.signature == @signature
+    and heap.layout.signature == @signature
 }
 
 // Makes the sketch show the heap as it is now. Returns false if that doesn't fit.

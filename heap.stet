@@ -49,8 +49,8 @@ type Layout {
   groups: List<List<Size>>,  // The roots of each group. Groups are numbered as they first appear.
   sketch: SketchLayout?,
 
-  // The whole schema but its groups' labels, in one list that's quick to compare.
-  signature: List<Int>,
+  // The whole schema but its groups' labels, in a few bytes that are quick to compare.
+  signature: List<u8>,
 
   // Each root's group, or `no_group`.
   root_groups: List<Int>,
@@ -102,7 +102,7 @@ fn Layout.new(schema: Schema) -> Layout {
   fixed_roots = positions_of(schema.roots, Root.fixed)
   spec plan = Plan { kinds, fixed_roots, groups, root_groups }
   Layout {
-    sketch: SketchLayout.of(kinds, groups, schema.roots.size, proof_only(plan)),
+    sketch: SketchLayout.of(kinds, root_groups, groups.size, proof_only(plan)),
     signature: signature_of(kinds, root_groups),
     kinds,
     root_count: schema.roots.size,
@@ -112,15 +112,31 @@ fn Layout.new(schema: Schema) -> Layout {
   }
 }
 
-fn signature_of(kinds: [KindLayout], root_groups: [Int]) -> List<Int> {
-  claim result
-    == [root_groups.size] + root_groups.map(group => 1 + group) + kinds.flat_map(kind_signature)
+// The count of roots, each root's group, and then each kind's count of fields and its fields.
+fn signature_of(kinds: [KindLayout], root_groups: [Int]) -> List<u8> {
+  spec start = [root_groups.size] + root_groups
 
-  var signature: List<Int> = [root_groups.size]
-  signature.append(root_groups.map(group => 1 + group))
-  for kind in kinds {
-    signature.push(kind.fields.size)
-    signature.append(kind.fields.map(field => Int(field)))
+  claim result == encoded(start + kinds.flat_map(kind_outline))
+
+  var signature = List<u8>()
+  leb128.put_zigzag(edit signature, root_groups.size)
+  for done, group in root_groups {
+    invariant signature == encoded([root_groups.size]) + encoded(root_groups[..done])
+
+    proof zigzag_is_the_same(group)
+    leb128.put_zigzag(edit signature, group)
+  }
+
+  for done, kind in kinds {
+    invariant signature == encoded(start + kinds[..done].flat_map(kind_outline))
+
+    spec before = signature
+    leb128.put_zigzag(edit signature, kind.fields.size)
+    for i, field in kind.fields {
+      invariant signature == before + encoded(kind_outline(kind)[..=i])
+
+      leb128.put_zigzag(edit signature, Int(field))
+    }
   }
 
   signature

@@ -44,6 +44,9 @@ part proofs/weights, proofs/scripts, proofs/reading_back
 // That the general code follows the definitions.
 part proofs/reader, proofs/copier, proofs/clusters, proofs/rarest
 
+// That two schemas are the same if their signatures are.
+part proofs/signature
+
 // That pairing's walk finds what it should.
 part proofs/pairing
 

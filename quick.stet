@@ -37,7 +37,7 @@ simd fn QuickNamer.restore(edit self, name: [u8], edit heap: ObjectHeap) -> Bool
   small = heap.layout.sketch else return false
 
   // A search may go back to a position by restoring it after each of its moves.
-  if heap.origin.name == name and @sketch.is_origin_of(heap, small) {
+  if heap.origin.name == name and @sketch.is_origin_of(heap) {
     proof signature_is_unique(@sketch.plan, heap.layout.plan())
     @sketch.rewind(edit heap)
     return true
@@ -45,8 +45,8 @@ simd fn QuickNamer.restore(edit self, name: [u8], edit heap: ObjectHeap) -> Bool
 
   if name.size > max_name_size { return false }
   @sketch.begin_reading(name)
-  if @sketch.signature != small.signature {
-    @sketch.signature = small.signature
+  if @sketch.signature != heap.layout.signature {
+    @sketch.signature = heap.layout.signature
     @sketch.plan = proof_only(heap.layout.plan())
     @boards = Boards {}
   }
@@ -82,7 +82,7 @@ simd fn QuickNamer.write_name(edit self, heap: ObjectHeap) -> Bool {
   claim if result { @name_size <= scratch_end and @name() == heap.graph().name() }
 
   small = heap.layout.sketch else return false
-  if not @sketch.is_origin_of(heap, small) { return false }
+  if not @sketch.is_origin_of(heap) { return false }
   proof signature_is_unique(@sketch.plan, heap.layout.plan())
   if not @sketch.update(heap, small) { return false }
 

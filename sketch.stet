@@ -49,7 +49,7 @@ const unmentioned: u8 = 0x80
 fn kind_of(first_code: u8) -> Int { Int(first_code & ~unmentioned) - 1 }
 
 type Sketch {
-  // The name that was read, and its schema. If there's none, `last_restored` is 0.
+  // The name that was read, and its layout's signature. If there's none, `last_restored` is 0.
   signature: List<u8> = [],
   name: [u8; max_name_size] = [0; max_name_size],
   name_size: Size = 0,
@@ -99,7 +99,6 @@ type Shape {
 
 // What a sketch needs to know about a schema.
 type SketchLayout {
-  signature: List<u8>,  // Two schemas have the same one only if they read every name alike.
   root_count: Int where 0 <= it <= max_roots,
   fixed_roots: RootSet,
   loose_roots: RootSet,  // Those that are interchangeable.
@@ -113,14 +112,15 @@ type SketchLayout {
 // Returns none if no heap of this schema can be sketched.
 fn SketchLayout.of(
   kinds: [KindLayout],
-  groups: [List<Size>],
-  root_count: Size,
+  root_groups: [Int],
+  group_count: Size,
   plan: ProofOnly<Plan>,
 ) -> SketchLayout? {
-  proved require plan.is_valid() and plan.kinds == kinds and plan.groups == groups
-  proved require plan.root_groups.size == root_count
+  proved require plan.is_valid() and plan.kinds == kinds and plan.root_groups == root_groups
+  proved require plan.groups.size == group_count
   claim if result is some(small) { small.fits(plan) }
 
+  root_count = root_groups.size
   if kinds.size >= one_byte or root_count > max_roots { return none }
 
   var shapes = List<Shape>()
@@ -130,51 +130,25 @@ fn SketchLayout.of(
     shapes.push(try Shape.of(kind))
   }
 
-  var loose_roots: RootSet = 0, root_groups = [u8(0); max_roots]
-  var signature = [u8(root_count)] + List.filled(root_count, u8(0))
-  for group, roots in groups {
-    invariant signature.size == 1 + root_count
-      and signature[0] == root_count
-      and has_only_below(loose_roots, root_count)
-    invariant every root, its_group in plan.root_groups {
-      is_done = no_group < its_group < group
-      has_bit(loose_roots, root) == is_done
-        and signature[1 + root] == (if is_done { 1 + its_group } else { 0 })
-        and (not is_done or root_groups[root] == its_group)
+  var loose_roots: RootSet = 0, groups = [u8(0); max_roots]
+  for root, group in root_groups {
+    invariant has_only_below(loose_roots, root) and every other, its_group in root_groups[..root] {
+      has_bit(loose_roots, other) == (its_group != no_group)
+        and (its_group == no_group or groups[other] == its_group)
     }
 
-    for i, root in roots {
-      invariant signature.size == 1 + root_count
-        and signature[0] == root_count
-        and has_only_below(loose_roots, root_count)
-      invariant every other, its_group in plan.root_groups {
-        is_done = no_group < its_group < group or roots[..i].has(other)
-        has_bit(loose_roots, other) == is_done
-          and signature[1 + other] == (if is_done { 1 + its_group } else { 0 })
-          and (not is_done or root_groups[other] == its_group)
-      }
-
+    if group != no_group {
       loose_roots |= u32(1) << root
-      root_groups[root] = u8(group)
-      signature[1 + root] = u8(1 + group)
+      groups[root] = u8(group)
     }
-  }
-
-  spec start = [root_count] + plan.root_groups.map(group => 1 + group)
-  for done, kind in kinds {
-    invariant signature == start + kinds[..done].flat_map(kind_signature)
-
-    signature.push(u8(kind.fields.size))
-    signature.extend(kind.fields.map(field => u8(Int(field))))
   }
 
   SketchLayout {
-    signature,
     root_count,
     fixed_roots: u32((1 << root_count) - 1) & ~loose_roots,
     loose_roots,
-    groups: root_groups,
-    group_count: u8(groups.size),
+    groups,
+    group_count: u8(group_count),
     shapes,
     room: u8(one_byte - 1 - kinds.size),
     most_fields: shapes.map(shape => shape.field_count).max() else 0,
