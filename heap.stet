@@ -41,6 +41,9 @@ const placeholder = Object { kind: 0, start: 0 }
 // An object's fields are consecutive words, beginning at `start`.
 type Object { kind: Size, start: Size }
 
+// The group of a fixed root.
+const no_group = -1
+
 // A schema, with the tables that are worked out from it.
 type Layout {
   kinds: List<KindLayout>,

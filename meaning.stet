@@ -1,18 +1,47 @@
 // What a heap and a name each mean. Only claims use this, so none of it is built.
 part of heapname
 
+// The group of a fixed root, and the target of an empty link. The code has its own copies of these,
+// so that it can't change them and still be proved.
+const ungrouped = -1
+const no_item = 0
+
+// All of a layout that affects a name.
+spec data Plan {
+  kinds: List<KindLayout>,
+  fixed_roots: List<Int>,
+  groups: List<List<Int>>,
+  root_groups: List<Int>,
+}
+
+spec fn Layout.plan(self) -> Plan {
+  Plan { kinds: @kinds, fixed_roots: @fixed_roots, groups: @groups, root_groups: @root_groups }
+}
+
+// Each root is either fixed or in just one group.
+spec fn Plan.is_valid(self) -> Bool {
+  are_positions(@fixed_roots, @root_groups, ungrouped)
+    and are_groups(@groups, @root_groups)
+    and @fixed_roots.size + @groups.sum(roots => roots.size) == @root_groups.size
+}
+
+spec fn are_groups(groups: [List<Int>], root_groups: [Int]) -> Bool {
+  (every group in root_groups { ungrouped <= group < groups.size })
+    and every group, roots in groups { roots.size > 0 and are_positions(roots, root_groups, group) }
+}
+
 // The tables have the schema's fields, and two roots have one group just if the schema says so.
 spec fn Plan.follows(self, schema: Schema) -> Bool {
   @kinds.map(kind => kind.fields) == schema.kinds
     and @root_groups.size == schema.roots.size
     and every a, group in @root_groups {
-      (group == no_group) == (schema.roots[a] is :fixed) and every b, other in @root_groups {
+      (group == ungrouped) == (schema.roots[a] is :fixed) and every b, other in @root_groups {
         (group == other) == (schema.roots[a] == schema.roots[b])
       }
     }
 }
 
-// An object, without its ignored fields. A link is an index in a position's items, or 0 for none.
+// An object, without its ignored fields. A link is an index in a position's items, or `no_item`.
 spec data Item { kind: Int = 0, values: List<Int> = [], links: List<Int> = [] }
 
 // The first item is only a placeholder, and the roots are links.
@@ -138,10 +167,10 @@ spec fn Reading.position(self, plan: Plan) -> Position {
 }
 
 spec fn Reading.target_of(self, plan: Plan, root: Int) -> Int {
-  group = plan.root_groups.get(root) else no_group
+  group = plan.root_groups.get(root) else ungrouped
   peers = plan.groups.get(group) else plan.fixed_roots
   targets = @groups.get(group) else @fixed
-  targets.get(peers.find(root) else 0) else no_object
+  targets.get(peers.find(root) else 0) else no_item
 }
 
 // A reading never goes back, and each object takes a byte to mention. So `parse` comes to an end.
@@ -232,7 +261,7 @@ spec fn Reading.after_links(self, plan: Plan, name: [u8], count: Int) -> Reading
 
 spec fn Reading.after_link(self, plan: Plan, name: [u8]) -> Reading? {
   (code, at) = try number_at(name, @at)
-  if code == 0 { return Reading { ..self, at, links: @links + [no_object] } }
+  if code == 0 { return Reading { ..self, at, links: @links + [no_item] } }
   if code > plan.kinds.size {
     target = try @numbered.get(code - 1 - plan.kinds.size)
     return Reading { ..self, at, links: @links + [target] }

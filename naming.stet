@@ -10,8 +10,8 @@ spec type Graph { plan: Plan, position: Position }
 spec fn ObjectHeap.graph(self) -> Graph { Graph { plan: @layout.plan(), position: @position() } }
 
 spec fn Graph.item(self, object: Int) -> Item { @position.items.get(object) else Item {} }
-spec fn Graph.target(self, root: Int) -> Int { @position.roots.get(root) else no_object }
-spec fn Graph.group(self, root: Int) -> Int { @plan.root_groups.get(root) else no_group }
+spec fn Graph.target(self, root: Int) -> Int { @position.roots.get(root) else no_item }
+spec fn Graph.group(self, root: Int) -> Int { @plan.root_groups.get(root) else ungrouped }
 spec fn Graph.root_count(self) -> Int { @plan.root_groups.size }
 
 spec fn Graph.name(self) -> List<u8> {
@@ -26,7 +26,7 @@ spec fn Graph.first_stage(self) -> Stage {
   Stage { graph: self, fixed_count: @fixed_part().numbered.size, kept: @fixed_part().numbered }
 }
 
-spec fn Graph.loose_roots(self) -> List<Bool> { @plan.root_groups.map(group => group != no_group) }
+spec fn Graph.loose_roots(self) -> List<Bool> { @plan.root_groups.map(group => group != ungrouped) }
 
 // A walk's bytes so far. The numbered objects from `next` on have been mentioned but not written.
 spec data Draft { bytes: List<u8> = [], numbered: List<Int> = [], next: Int = 0 }
@@ -46,7 +46,7 @@ spec fn Draft.with_objects(self, graph: Graph, limit: Int?) -> Draft {
 spec fn Draft.with_object(self, graph: Graph) -> Draft {
   claim result.grows_from(self) and result.next == @next + 1
 
-  item = graph.item(@numbered.get(@next) else no_object)
+  item = graph.item(@numbered.get(@next) else no_item)
   Draft { ..self, bytes: @bytes + encoded(item.values), next: @next + 1 }.with_links(
     graph, item.links,
   )
@@ -61,7 +61,7 @@ spec fn Draft.with_links(self, graph: Graph, targets: [Int]) -> Draft {
 }
 
 spec fn Draft.with_link(self, graph: Graph, target: Int) -> Draft {
-  is_new = target != no_object and not @numbered.has(target)
+  is_new = target != no_item and not @numbered.has(target)
   Draft {
     ..self,
     bytes: @bytes + leb128.encoding(@code(graph, target)),
@@ -72,7 +72,7 @@ spec fn Draft.with_link(self, graph: Graph, target: Int) -> Draft {
 spec fn Draft.code(self, graph: Graph, target: Int) -> Int {
   claim result >= 0
 
-  if target == no_object { return 0 }
+  if target == no_item { return 0 }
   if @numbered.find(target) is some(number) { return 1 + graph.plan.kinds.size + number }
   1 + graph.item(target).kind
 }

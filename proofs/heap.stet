@@ -1,32 +1,6 @@
 // What the proofs know about every layout and every heap.
 part of heapname
 
-// All of a layout that affects a name.
-spec data Plan {
-  kinds: List<KindLayout>,
-  fixed_roots: List<Int>,
-  groups: List<List<Int>>,
-  root_groups: List<Int>,
-}
-
-const no_group = -1
-
-spec fn Layout.plan(self) -> Plan {
-  Plan { kinds: @kinds, fixed_roots: @fixed_roots, groups: @groups, root_groups: @root_groups }
-}
-
-// Each root is either fixed or in just one group.
-spec fn Plan.is_valid(self) -> Bool {
-  are_positions(@fixed_roots, @root_groups, no_group)
-    and are_groups(@groups, @root_groups)
-    and @fixed_roots.size + @groups.sum(roots => roots.size) == @root_groups.size
-}
-
-spec fn are_groups(groups: [List<Int>], root_groups: [Int]) -> Bool {
-  (every group in root_groups { no_group <= group < groups.size })
-    and every group, roots in groups { roots.size > 0 and are_positions(roots, root_groups, group) }
-}
-
 spec fn are_below(numbers: [Int], limit: Int) -> Bool {
   every number in numbers { 0 <= number < limit }
 }
