@@ -2,7 +2,7 @@
 // these look inside. They count calls and bytes, which unlike times are the same on every machine.
 import random
 import sim
-import ./bench/look_alikes { first_cells, forked_stacks, game }
+import ./bench/look_alikes { first_cells, forked_stacks, game, one_group }
 import ./bench/puzzles/boxes { Boxes }
 import ./bench/puzzles/pieces { Pieces }
 import ./bench/puzzles/search { Retreat, Summary, explore }
@@ -75,7 +75,7 @@ fn posts_of(pattern: Pattern, root: Int) -> (Int, Int) {
 }
 
 fn alike_roots(pattern: Pattern) -> ObjectHeap {
-  roots = List.filled(alike_count, Root.interchangeable(0))
+  roots = one_group(alike_count)
   var heap = ObjectHeap(Schema { kinds: [[], [:link, :link]], roots })
   posts = List.filled_by(alike_count + 1, _ => heap.add(0))
   for root in 0..alike_count {
@@ -180,7 +180,7 @@ test "pairing takes no more steps to order the roots than collecting both heaps 
 fn name_roots_on_a_chain() -> Size {
   tested claim store_number.calls.size <= 2500
 
-  roots = List.filled(8, Root.interchangeable(0))
+  roots = one_group(8)
   var heap = ObjectHeap(Schema { kinds: [[:link], [:link, :value]], roots }), chain: Ref? = none
   for _ in 0..1000 {
     cell = heap.add(0)
@@ -295,7 +295,7 @@ test "boards that never come back take very little memory" {
 
 // Roots 1 and 3 share a post, so their orders are tried. The other two are each written alone.
 test "the general code can say which root each section came from" {
-  roots: List<Root> = List.filled(4, Root.interchangeable(0)) + [Root.fixed]
+  roots: List<Root> = one_group(4) + [Root.fixed]
   var heap = ObjectHeap(Schema { kinds: [[], [:value, :link]], roots }), collector = Collector()
   post = heap.add(0)
   for root, value in [9, 5, 1, 4] {

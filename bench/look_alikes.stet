@@ -5,6 +5,9 @@ pub const cell_kind = 0
 const node_kind = 1
 const piece_kind = 2
 
+// Roots that may all trade places.
+pub fn one_group(size: Size) -> List<Root> { List.filled(size, Root.interchangeable(0)) }
+
 pub fn game_schema(piece_count: Size) -> Schema {
   Schema { kinds: [[:value], [:link, :link], [:link]], roots: one_group(piece_count) }
 }
@@ -55,5 +58,3 @@ pub fn forked_stacks(count: Size, height: Size) -> ObjectHeap {
 
   heap
 }
-
-fn one_group(size: Size) -> List<Root> { List.filled(size, Root.interchangeable(0)) }

@@ -1,6 +1,7 @@
 import heapname { Collector, Root, Schema, have_one_name, survives_a_round_trip }
 import random
 import ./model { Node, Position, describe, nothing }
+import ./positions { NodeCount, RootCount }
 import ./positions { disguise, mutate, name_of, random_position, random_roles, to_heap }
 
 // Kind 0 is a leaf with a value, and kind 1 is a pair with an ignored field of each sort.
@@ -54,9 +55,6 @@ test "a long chain doesn't overflow the stack" {
   chain = List.filled_by(size, i => pair(if i + 1 < size { i + 1 } else { nothing }, 0))
   expect name_of(with_one_root(chain)).size == 1 + 2 * size
 }
-
-type RootCount = Int where 0 <= it <= 5
-type NodeCount = Int where 0 <= it <= 12
 
 test "names match exactly when the model says so" (seed: u64, roots: RootCount, size: NodeCount) {
   var rng = random.new(seed)

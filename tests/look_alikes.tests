@@ -1,8 +1,9 @@
 // The names of heaps whose roots have equal sections, and are told apart by their weights.
-import heapname { Collector, ObjectHeap, Root, Schema }
+import heapname { Collector, ObjectHeap, Schema }
 import random
 import xxh
-import ../bench/look_alikes { first_cells, forked_stacks, game, game_schema, stacks_schema }
+import ../bench/look_alikes { first_cells, forked_stacks, game, game_schema, one_group }
+import ../bench/look_alikes { stacks_schema }
 import ./model { Node, Position, nothing }
 import ./plain
 import ./positions { disguise, from_heap, name_of, random_look_alikes, to_heap }
@@ -28,9 +29,10 @@ test "shuffling forked stacks doesn't change their name" {
   expect name_of(disguise(edit rng, position)) == name_of(position)
 }
 
-type RootCount = Int where 5 <= it <= 12
+// These lie on both sides of the size at which a cluster is first weighed.
+type LookAlikeCount = Int where 5 <= it <= 12
 
-test "roots that look alike get the plain version's name" (seed: u64, roots: RootCount) {
+test "roots that look alike get the plain version's name" (seed: u64, roots: LookAlikeCount) {
   set_time_limit(120s)
   var rng = random.new(seed)
   position = random_look_alikes(edit rng, roots)
@@ -62,7 +64,7 @@ test "half-played games and forked stacks have the names that they always had" {
 // Each of the first few objects has a root, and every object has just a link.
 fn linked(root_count: Size, links: [Int]) -> Position {
   Position {
-    schema: Schema { kinds: [[:link]], roots: List.filled(root_count, Root.interchangeable(0)) },
+    schema: Schema { kinds: [[:link]], roots: one_group(root_count) },
     nodes: links.map(link => Node { kind: 0, fields: [link] }),
     roots: List.filled_by(root_count, root => root),
   }

@@ -1,7 +1,9 @@
 import heapname { Collector, ObjectHeap, Partners, PositionLog, Ref, Root, Schema, WrongSchema }
 import random
 import sim
+import ../bench/look_alikes { one_group }
 import ./model { Node, Position, describe, nothing }
+import ./positions { NodeCount, RootCount }
 import ./positions { disguise, mutate, random_position, random_roles, reachable, to_heap }
 import ./tubes { balls_in, tubes, tubes_schema }
 
@@ -46,7 +48,7 @@ test "garbage adds nothing to what a pairing takes" {
 // Each root leads to an object of kind 1, which links to the node that's given for it. The nodes
 // after those are hubs.
 fn linked_to(targets: [Int]) -> Position {
-  roots = List.filled(targets.size, Root.interchangeable(0))
+  roots = one_group(targets.size)
   hub = Node { kind: 0, fields: [] }
   Position {
     schema: Schema { kinds: [[], [:link]], roots },
@@ -110,9 +112,6 @@ fn check_partners(schema: Schema, first: ObjectHeap, second: ObjectHeap, partner
     }
   }
 }
-
-type RootCount = Int where 0 <= it <= 5
-type NodeCount = Int where 0 <= it <= 12
 
 test "heaps pair up exactly when the model says so" (seed: u64, roots: RootCount, size: NodeCount) {
   var rng = random.new(seed), collector = Collector()

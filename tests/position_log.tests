@@ -2,6 +2,7 @@ import heapname { CircularRoute, Collector, Entry, ObjectHeap, PositionLog, Sche
 import heapname { Step, UnknownPosition, WrongSchema, comes_back_from_a_log, have_one_number }
 import random
 import ./model { Position, describe }
+import ./positions { NodeCount, RootCount }
 import ./positions { disguise, from_heap, mutate, name_of, random_position, random_roles, to_heap }
 import ./tubes { fill, tubes, tubes_schema }
 
@@ -84,9 +85,6 @@ test "the functions that state the log's promises can be run" {
   comes_back_from_a_log(edit log, b, edit heap)
   expect log.find(heap) == 3
 }
-
-type RootCount = Int where 0 <= it <= 4
-type NodeCount = Int where 0 <= it <= 12
 
 // The model knows a position by its description, and keeps the whole of its route.
 data Known { description: Text, position: Position, route: List<Step> }

@@ -1,6 +1,7 @@
 // Makes the model's positions, and turns them into real heaps.
 import heapname { Collector, Field, ObjectHeap, Ref, Root, Schema }
 import random { Rng }
+import ../bench/look_alikes { one_group }
 import ./model { Node, Position, nothing }
 
 pub fn to_heap(position: Position) -> ObjectHeap {
@@ -91,6 +92,10 @@ const mixed_kinds: List<List<Field>> = [
   [:value, :value, :value, :value, :value, :value, :value, :value, :link],
 ]
 
+// Sizes for a random position. The model tries every order of the roots, so there can't be many.
+pub type RootCount = Int where 0 <= it <= 5
+pub type NodeCount = Int where 0 <= it <= 12
+
 pub fn random_roles(edit rng: Rng, count: Size) -> List<Root> {
   roles: List<Root> = [:interchangeable(7), :interchangeable(-1), :fixed]
   variety = rng.between(1, roles.size)
@@ -176,7 +181,7 @@ pub fn mutate(edit rng: Rng, take position: Position) -> Position {
 // The roots look alike, and differ mostly in what they share. They're pieces on a board, or
 // versions of one structure that have copied some of it.
 pub fn random_look_alikes(edit rng: Rng, root_count: Size) -> Position {
-  roots = List.filled(root_count, Root.interchangeable(0))
+  roots = one_group(root_count)
   schema = Schema { kinds: [[:value, :link, :link]], roots }
   var position = Position { schema, nodes: [], roots: [] }
   if rng.chance(0.5) {

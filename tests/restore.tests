@@ -2,10 +2,8 @@ import heapname { Collector, Damaged, Field, ObjectHeap, Schema }
 import random { Rng }
 import sim
 import ./model { describe }
+import ./positions { NodeCount, RootCount }
 import ./positions { from_heap, name_of, random_position, random_roles, to_heap }
-
-type RootCount = Int where 0 <= it <= 5
-type NodeCount = Int where 0 <= it <= 12
 
 test "a name restores to the same position and bytes" (
   seed: u64,

@@ -1,5 +1,6 @@
 import heapname { Root, Schema }
 import random
+import ../bench/look_alikes { one_group }
 import ./model { Node, Position, nothing }
 import ./positions { disguise, name_of }
 
@@ -10,7 +11,6 @@ fn position(roles: [Root], roots: [Int], nodes: [Node]) -> Position {
 
 fn leaf(value: Int) -> Node { Node { kind: 0, fields: [value] } }
 fn pair(left: Int, right: Int) -> Node { Node { kind: 1, fields: [left, right] } }
-fn one_group(size: Size) -> List<Root> { List.filled(size, Root.interchangeable(0)) }
 
 test "the format of sections, worked by hand" {
   // Each pair leads to itself and to the fixed root's leaf, and each is number 1 in its section.

@@ -1,13 +1,13 @@
 // Restored heaps at the edges of what a sketch can hold, and of what a collector remembers.
 import heapname { Collector, ObjectHeap, Root, Schema }
 import random
+import ../bench/look_alikes { one_group }
 import ./model { Node, Position, nothing }
 import ./plain
 import ./positions { build, from_heap, reachable }
 
 // Every object has a value and two links.
 fn schema_with(roots: [Root]) -> Schema { Schema { kinds: [[:value, :link, :link]], roots } }
-fn one_group(size: Size) -> List<Root> { List.filled(size, Root.interchangeable(0)) }
 
 fn node(value: Int, left: Int, right: Int = nothing) -> Node {
   Node { kind: 0, fields: [value, left, right] }
