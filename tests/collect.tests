@@ -1,21 +1,11 @@
 import heapname { Collector, Root, Schema, have_one_name, survives_a_round_trip }
 import random
+import ./graphs { leaf, pair, position_of }
 import ./model { Node, Position, describe, nothing }
 import ./positions { NodeCount, RootCount }
 import ./positions { disguise, mutate, name_of, random_position, random_roles, to_heap }
 
-// Kind 0 is a leaf with a value, and kind 1 is a pair with an ignored field of each sort.
-fn with_one_root(nodes: [Node]) -> Position {
-  schema = Schema {
-    kinds: [[:value], [:link, :ignored_value, :link, :ignored_link]],
-    roots: [:fixed],
-  }
-
-  Position { schema, nodes, roots: [0] }
-}
-
-fn leaf(value: Int) -> Node { Node { kind: 0, fields: [value] } }
-fn pair(left: Int, right: Int) -> Node { Node { kind: 1, fields: [left, 0, right, nothing] } }
+fn with_one_root(nodes: [Node]) -> Position { position_of([:fixed], [0], nodes) }
 
 test "the format, worked by hand" {
   // The root mentions a pair. That has a leaf and a second pair, which leads back to the first.

@@ -1,8 +1,9 @@
-import heapname { Collector, ObjectHeap, Partners, PositionLog, Ref, Root, Schema, WrongSchema }
+import heapname { Collector, ObjectHeap, Partners, PositionLog, Ref, Schema, WrongSchema }
 import random
 import sim
 import ../bench/look_alikes { one_group }
-import ./model { Node, Position, describe, nothing }
+import ./graphs { VertexCount, graph, random_regular_edges }
+import ./model { Node, Position, describe }
 import ./positions { NodeCount, RootCount }
 import ./positions { disguise, mutate, random_position, random_roles, reachable, to_heap }
 import ./tubes { balls_in, tubes, tubes_schema }
@@ -135,22 +136,11 @@ test "heaps pair up exactly when the model says so" (seed: u64, roots: RootCount
   }
 }
 
-type VertexCount = Int where 1 <= it <= 6
-
-// Each root is an edge of a graph whose vertices all look alike, so many orders tie.
 test "roots that only a search can tell apart are paired" (seed: u64, vertices: VertexCount) {
-  var rng = random.new(seed), nodes = List.filled(vertices, Node { kind: 0, fields: [] })
-  for _ in 0..rng.between(1, 3) {
-    var targets = List.filled_by(vertices, i => i)
-    rng.shuffle(edit targets)
-    for from, to in targets { nodes.push(Node { kind: 1, fields: [from, to] }) }
-  }
-
-  roots = List.filled_by(nodes.size - vertices, i => vertices + i) + [nothing, nothing]
-  schema = Schema { kinds: [[], [:link, :link]], roots: roots.map(_ => Root.interchangeable(0)) }
-  graph = Position { schema, nodes, roots }
-  (first, second) = (to_heap(disguise(edit rng, graph)), to_heap(disguise(edit rng, graph)))
-  check_partners(schema, first, second, partners_of(first, second))
+  var rng = random.new(seed)
+  regular = graph(vertices, random_regular_edges(edit rng, vertices), empty_roots: 2)
+  (first, second) = (to_heap(disguise(edit rng, regular)), to_heap(disguise(edit rng, regular)))
+  check_partners(regular.schema, first, second, partners_of(first, second))
 }
 
 type Dozen = Int where 0 <= it <= 12

@@ -1,24 +1,17 @@
-import heapname { Root, Schema }
+import heapname { Root }
 import random
 import ../bench/look_alikes { one_group }
-import ./model { Node, Position, nothing }
+import ./graphs { VertexCount, graph, leaf, pair, position_of, random_regular_edges }
+import ./model { Node, nothing }
 import ./positions { disguise, name_of }
-
-// Kind 0 is a leaf with a value, and kind 1 is a pair of links.
-fn position(roles: [Root], roots: [Int], nodes: [Node]) -> Position {
-  Position { schema: Schema { kinds: [[:value], [:link, :link]], roots: roles }, nodes, roots }
-}
-
-fn leaf(value: Int) -> Node { Node { kind: 0, fields: [value] } }
-fn pair(left: Int, right: Int) -> Node { Node { kind: 1, fields: [left, right] } }
 
 test "the format of sections, worked by hand" {
   // Each pair leads to itself and to the fixed root's leaf, and each is number 1 in its section.
-  apart = position([:fixed] + one_group(2), [0, 1, 2], [leaf(3), pair(1, 0), pair(0, 2)])
+  apart = position_of([:fixed] + one_group(2), [0, 1, 2], [leaf(3), pair(1, 0), pair(0, 2)])
   expect name_of(apart) == [1, 6, 0, 2, 3, 4, 0, 2, 4, 3]
 
   // The second root is the first one's leaf, so its section keeps one number.
-  sharing = position(one_group(2), [0, 1], [pair(nothing, 1), leaf(3)])
+  sharing = position_of(one_group(2), [0, 1], [pair(nothing, 1), leaf(3)])
   expect name_of(sharing) == [0, 1, 6, 1, 2, 0, 3]
 }
 
@@ -31,26 +24,20 @@ test "roots trade places only within their group" {
     :fixed,
   ]
   leaves = List.filled_by(5, i => leaf(i))
-  name = name_of(position(roles, [0, 1, 2, 3, 4], leaves))
+  name = name_of(position_of(roles, [0, 1, 2, 3, 4], leaves))
   for a in 0..5 {
     for b in a + 1..5 {
       var roots = [0, 1, 2, 3, 4]
       roots.swap(a, b)
-      expect (name_of(position(roles, roots, leaves)) == name) == (a == 0 and b == 3)
+      expect (name_of(position_of(roles, roots, leaves)) == name) == (a == 0 and b == 3)
     }
   }
 }
 
 test "roots that share an object aren't confused with roots that have equal copies" {
   nodes = [pair(2, nothing), pair(2, nothing), leaf(5), pair(4, nothing), leaf(5)]
-  names = [[0, 0], [0, 1], [0, 3]].map(roots => name_of(position(one_group(2), roots, nodes)))
+  names = [[0, 0], [0, 1], [0, 3]].map(roots => name_of(position_of(one_group(2), roots, nodes)))
   expect Set.of(names).size == 3
-}
-
-// A directed graph, with a root for each edge. Every edge looks the same until another is written.
-fn graph(vertices: Size, edges: [(Int, Int)]) -> Position {
-  nodes = List.filled(vertices, leaf(0)) + edges.map(((from, to)) => pair(from, to))
-  position(one_group(edges.size), List.filled_by(edges.size, i => vertices + i), nodes)
 }
 
 // These are the known numbers of unlabeled directed graphs with four vertices and 0 to 12 edges,
@@ -78,7 +65,7 @@ test "roots that differ only far from their start are still put in order" (seed:
     roots.push(nodes.size - 1)
   }
 
-  chains = position(one_group(3), roots, nodes)
+  chains = position_of(one_group(3), roots, nodes)
   expect name_of(disguise(edit rng, chains)) == name_of(chains)
 }
 
@@ -103,17 +90,8 @@ test "many identical roots are named quickly" {
   expect name_of(disguise(edit rng, graph(80, edges))) == name_of(graph(80, edges))
 }
 
-type VertexCount = Int where 1 <= it <= 7
-
-// Each vertex has as many edges in and out as any other, so only the search can tell them apart.
 test "edges that look alike needn't be twins" (seed: u64, vertices: VertexCount) {
-  var rng = random.new(seed), edges = List<(Int, Int)>()
-  for _ in 0..rng.between(1, 3) {
-    var targets = List.filled_by(vertices, i => i)
-    rng.shuffle(edit targets)
-    for from, to in targets { edges.push((from, to)) }
-  }
-
-  regular = graph(vertices, edges)
+  var rng = random.new(seed)
+  regular = graph(vertices, random_regular_edges(edit rng, vertices))
   expect name_of(disguise(edit rng, regular)) == name_of(regular)
 }
