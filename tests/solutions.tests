@@ -3,7 +3,6 @@ import heapname { Collector, Entry, ObjectHeap, PositionLog, Step }
 import random
 import ./tubes { balls_in, below_field, color_field, colors_in, tubes, tubes_schema }
 
-const tube_count = 6
 const capacity = 4
 
 // Moves a top ball to an empty tube or onto its own color, or returns false if it can't go there.
@@ -20,13 +19,14 @@ fn pour(edit heap: ObjectHeap, from: Int, to: Int) -> Bool {
   true
 }
 
-fn search(start: ObjectHeap) -> PositionLog {
-  var log = PositionLog(tubes_schema(tube_count)), heap = ObjectHeap(tubes_schema(tube_count))
-  var from = log.enter_start(start).number
+fn search(start: [List<Int>]) -> PositionLog {
+  count = start.size
+  var log = PositionLog(tubes_schema(count)), heap = tubes(start)
+  var from = log.enter_start(heap).number
   while from < log.size() {
-    for move in 0..tube_count * tube_count {
+    for move in 0..count * count {
       log.restore(from, edit heap)
-      if pour(edit heap, move / tube_count, move % tube_count) { _ = log.enter(heap, from, move) }
+      if pour(edit heap, move / count, move % count) { _ = log.enter(heap, from, move) }
     }
 
     from += 1
@@ -35,38 +35,41 @@ fn search(start: ObjectHeap) -> PositionLog {
   log
 }
 
-fn play(edit log: PositionLog, route: [Step], edit own: ObjectHeap, count: Size = tube_count) {
-  var collector = Collector(), restored = ObjectHeap(tubes_schema(count))
+// Sets the puzzle up, plays a route on it, and returns the heap as that leaves it.
+fn play(edit log: PositionLog, start: [List<Int>], route: [Step]) -> ObjectHeap {
+  count = start.size
+  var collector = Collector(), own = tubes(start), restored = ObjectHeap(tubes_schema(count))
   for step in route {
     log.restore(step.from, edit restored)
     partners = collector.pair(restored, own) else panic("the route has been left")
     (from, to) = (partners.root(step.move / count), partners.root(step.move % count))
     expect pour(edit own, from, to)
   }
+
+  own
 }
 
 test "a solution can be played on the puzzle as it was printed" {
   set_time_limit(120s)
-  var own = tubes([[1, 2, 3, 1], [], [3, 3, 2, 4], [4, 1, 2, 4], [], [2, 4, 1, 3]])
-  var log = search(own)
+  start: List<List<Int>> = [[1, 2, 3, 1], [], [3, 3, 2, 4], [4, 1, 2, 4], [], [2, 4, 1, 3]]
+  var log = search(start)
   expect log.size() == 898
 
   sorted: List<List<Int>> = [[], [], [1, 1, 1, 1], [2, 2, 2, 2], [3, 3, 3, 3], [4, 4, 4, 4]]
   route = log.route(log.find(tubes(sorted)) else panic("it can be solved"))
   expect route.size == 14
-  play(edit log, route, edit own)
-  expect List.filled_by(tube_count, tube => colors_in(own, tube)).sorted() == sorted
+  own = play(edit log, start, route)
+  expect List.filled_by(start.size, tube => colors_in(own, tube)).sorted() == sorted
 }
 
 test "every route can be played, and ends in its own position" {
   set_time_limit(120s)
   var rng = random.new(each(0..5)), colors = List.filled_by(8, i => i % 3)
   rng.shuffle(edit colors)
-  start = tubes([colors[..3], [], colors[3..4], [], colors[4..], []])
+  start: List<List<Int>> = [colors[..3], [], colors[3..4], [], colors[4..], []]
   var log = search(start)
   for number in 0..log.size() {
-    var own = copy start
-    play(edit log, log.route(number), edit own)
+    own = play(edit log, start, log.route(number))
     expect log.find(own) == number
   }
 }
@@ -143,9 +146,8 @@ test "a best-first search logs the shortest solution, and all its routes can be 
   expect log.route(log.find(goal) else panic("it can be solved")).size == 16
 
   for number, cost in costs {
-    var own = tubes(start)
     route = log.route(number)
-    play(edit log, route, edit own, start.size)
+    own = play(edit log, start, route)
     expect route.size == cost and log.find(own) == number
   }
 }
