@@ -3,7 +3,7 @@ import heapname { CircularRoute, Entry, ObjectHeap, PositionLog, StartHasNoStep,
 import heapname { UnknownPosition }
 import ./tubes { tubes, tubes_schema }
 
-// Each color gives a different position. Colors 0 to 5 are the ticket's A to F.
+// Each color gives a different position. In these tests' logs, its number is its color.
 fn position(color: Int) -> ObjectHeap { tubes([[color]]) }
 
 fn steps(pairs: [(Int, Int)]) -> List<Step> { pairs.map(((from, move)) => Step { from, move }) }
