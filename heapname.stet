@@ -27,10 +27,12 @@ import ./name_table { NameTable }
 // The general code, which handles any heap.
 part heap, buffer, queue, copier, root_order, twins, weights, reader
 
-// A faster way to the same bytes, for a small heap that was restored and then changed. It begins in
-// quick.stet.
-part sketch, sketch_reader, changes, quick, walk, boards, apart, tangle, probes, parts, bit_sets
-part quick_weights
+// The quick code, which is a faster way to the same bytes for a small heap that was restored and
+// then changed. It begins in quick.stet.
+part quick, sketch, sketch_reader, changes, walk, boards, apart, parts, bit_sets
+
+// The quick code for roots that share objects, which begins in tangle.stet.
+part tangle, reach, quick_clusters, quick_order, probes, quick_weights, quick_twins, quick_sections
 
 // What a search needs besides names: a log of its positions, and a way to carry a move from one
 // heap to another that matches it.

@@ -8,7 +8,7 @@
 //
 // Every choice here must depend only on bytes that were written and on what the sections share, and
 // never on an address or on the order that the roots came in. That's what makes the name canonical.
-// naming.stet defines these choices, and both this and the quick code in tangle.stet and
+// naming.stet defines these choices, and both this and the quick code in quick_order.stet and
 // probes.stet are proved to make them.
 part of heapname
 
