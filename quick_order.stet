@@ -21,7 +21,7 @@ simd fn QuickNamer.write_roots(
 
   decreases (size_of(stage.set(roots)), 2)
 
-  if free + 3 * @tangle.region_size > scratch_end { return none }
+  if free + 3 * @tangle.sections_room > scratch_end { return none }
 
   shared = @tangle.shared_by(roots, written, stage)
   var sharing = @tangle.roots_reaching(shared) & roots, slots = roots & ~sharing
@@ -44,7 +44,7 @@ simd fn QuickNamer.write_roots(
     if has_bit(roots, root) { sharing_is_told(@tangle, stage, shared, roots, root) }
   }
 
-  proof region_is_enough(@tangle, stage, roots)
+  proof sections_room_is_enough(@tangle, stage, roots)
   proof progress_begins(stage, roots, free, @scratch())
   spec start = stage.no_progress(roots, free, @scratch())
   var progress: ProofOnly<Progress> = proof_only(start)
@@ -75,7 +75,7 @@ simd fn QuickNamer.write_roots(
     }
 
     spec earlier = @scratch()
-    end = try @write_cluster(cluster, shared, written, at, free + @tangle.region_size, stage)
+    end = try @write_cluster(cluster, shared, written, at, free + @tangle.sections_room, stage)
     @parts.put(leader, at, end)
     proof part_is_added(progress, @scratch(), earlier, @sketch.nodes, leader, cluster)
     progress = proof_only(progress.with_cluster(leader, cluster, @writer.out[at..end]))
@@ -229,12 +229,12 @@ simd fn QuickNamer.write_least(
 
   // The candidates' sections are equal, so two are twins if they have the same shared objects in
   // the same places. Those of each that's tried are listed after the space for its result.
-  listed = free + @tangle.region_size
+  listed = free + @tangle.sections_room
   var listed_end = listed, best_end = to
   codes = copy @codes
   spec var tried: List<Int> = []
   spec var best = 0
-  proof region_is_enough(@tangle, stage, cluster)
+  proof sections_room_is_enough(@tangle, stage, cluster)
   for root in set_bits(candidates) {
     invariant are_among(_rest.rest, candidates)
       and @scratch().has_only_used(old @scratch(), stage, cluster, to, free)

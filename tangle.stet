@@ -19,7 +19,7 @@ type Tangle {
   fixed_end: Int = 0,
 
   // The most bytes that the roots' sections can take, with a block to spare.
-  region_size: Offset = 0,
+  sections_room: Offset = 0,
 }
 
 // What a section may refer to: every object but the unwritten ones, by the codes below `end`.
@@ -48,7 +48,7 @@ inline fn QuickNamer.write_tangle(
     small.loose_roots,
     written,
     fixed.at,
-    fixed.at + @tangle.region_size,
+    fixed.at + @tangle.sections_room,
     proof_only(stage),
   )
   size
@@ -72,7 +72,7 @@ inline fn QuickNamer.survey(
   edit tangle = @tangle
   (tangle.groups, tangle.group_count) = (small.groups, small.group_count)
   (tangle.root_count, tangle.fixed_end) = (small.root_count, fixed.end)
-  tangle.region_size =
+  tangle.sections_room =
     (Int(@sketch.last_id) + 1) * max_node_bytes + 2 * small.root_count + block_size
 
   for root in set_bits(small.loose_roots) {

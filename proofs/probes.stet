@@ -13,7 +13,7 @@ spec fn Tangle.fits(self, graph: Graph) -> Bool {
     and @root_count == graph.root_count() <= max_roots
     and @group_count == graph.plan.groups.size
     and @fixed_end == graph.first_code() + graph.fixed_part().numbered.size
-    and @region_size == max_node_bytes * graph.size() + 2 * @root_count + block_size
+    and @sections_room == max_node_bytes * graph.size() + 2 * @root_count + block_size
     and every root, group in graph.plan.root_groups {
       group == no_group
         or @groups[root] == group

@@ -53,16 +53,16 @@ spec fn QuickNamer.can_write_cluster(
 ) -> Bool {
   @can_probe(stage, written, cluster)
     and stage.has_shared(shared, cluster)
-    and to + stage.room(cluster) + block_size <= free <= scratch_end - @tangle.region_size
+    and to + stage.room(cluster) + block_size <= free <= scratch_end - @tangle.sections_room
 }
 
 spec fn QuickNamer.has_written(self, bytes: [u8], to: Int, end: Int, room: Int) -> Bool {
   0 <= to <= end <= min(to + room, buffer_size) and @writer.out[to..end] == bytes
 }
 
-proof fn region_is_enough(tangle: Tangle, stage: Stage, roots: u32) {
+proof fn sections_room_is_enough(tangle: Tangle, stage: Stage, roots: u32) {
   require stage.is_valid(), tangle.fits(stage.graph)
-  claim stage.room(roots) + block_size <= tangle.region_size
+  claim stage.room(roots) + block_size <= tangle.sections_room
 }
 
 proof fn fewer_roots_reach_less(stage: Stage, some_roots: u32, roots: u32) {
