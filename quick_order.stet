@@ -120,26 +120,7 @@ inline fn QuickNamer.write_lone_roots(
 
   var at = free
   unfinished = @tangle.roots_reaching(written.unwritten)
-  for root in set_bits(roots & ~unfinished) {
-    invariant progress.goes_on_from(old progress)
-      and progress.is_at(@scratch())
-      and at == progress.end()
-      and progress.used == progress.done
-    invariant are_among(_rest.rest, roots & ~unfinished) and every other in 0..64 {
-      has_bit(progress.done, other)
-        == (has_bit(roots & ~unfinished, other) and not has_bit(_rest.rest, other))
-    }
-
-    spec earlier = @scratch()
-    proof lone_root_can_be_written(progress, earlier, @sketch.nodes, root)
-    end = @write_bare_section(root, written, at, proof_only(stage))
-    @parts.put(root, at, end)
-    proof part_is_added(progress, @scratch(), earlier, @sketch.nodes, root, u32(1) << root)
-    progress = proof_only(progress.with_cluster(root, u32(1) << root, @writer.out[at..end]))
-    at = end
-  }
-
-  for root in set_bits(roots & unfinished) {
+  for root in set_bits(roots) {
     invariant progress.goes_on_from(old progress)
       and progress.is_at(@scratch())
       and at == progress.end()
@@ -151,7 +132,12 @@ inline fn QuickNamer.write_lone_roots(
     spec earlier = @scratch()
     proof lone_root_can_be_written(progress, earlier, @sketch.nodes, root)
     var own = written
-    end = @write_section(root, edit own, at, proof_only(stage))
+    end = if unfinished & (u32(1) << root) == 0 {
+      @write_bare_section(root, written, at, proof_only(stage))
+    } else {
+      @write_section(root, edit own, at, proof_only(stage))
+    }
+
     @parts.put(root, at, end)
     proof part_is_added(progress, @scratch(), earlier, @sketch.nodes, root, u32(1) << root)
     progress = proof_only(progress.with_cluster(root, u32(1) << root, @writer.out[at..end]))
