@@ -135,6 +135,10 @@ inline fn QuickNamer.write_apart(
 
 // Writes a root's section and returns where it ends, or none if another has taken one of its
 // objects.
+//
+// This has its own version of the loop in `Writer.write_nodes`, for speed. It takes each object as
+// it meets it, and leaves `codes` alone. With the writer's loop, that needs a second pass, which
+// made collecting 20 to 30% slower when the changed sections were long.
 inline fn QuickNamer.write_alone(
   edit self,
   edit taken: Taken,

@@ -1,6 +1,5 @@
-// A tangle is a small heap whose interchangeable roots may share objects. This surveys one, with
-// each set of roots or objects in one word, and then quick_order.stet searches for the roots'
-// order.
+// Surveys a tangle, which is a small heap whose interchangeable roots may share objects. Each set
+// of roots or objects is kept in one word. quick_order.stet then searches for the roots' order.
 part of heapname
 
 type Tangle {
