@@ -16,7 +16,7 @@ type QuickNamer {
   reusable: RootSet = 0,
 
   // How many bytes the last name has, and how many of those come before its sections.
-  name_size: Offset = 0,
+  name_size: Int where 0 <= it <= scratch_end = 0,
   fixed_size: Size = 0,
 }
   claim @sketch.signature.size == 0 or @sketch.signature == @sketch.plan.signature()
@@ -79,7 +79,7 @@ simd fn QuickNamer.write_name(edit self, heap: ObjectHeap) -> Bool {
   claim never panics except ["deep recursion"]
   claim terminates
   claim @can_reuse()
-  claim if result { @name_size <= scratch_end and @name() == heap.graph().name() }
+  claim if result { @name() == heap.graph().name() }
 
   small = heap.layout.sketch else return false
   if not @sketch.is_origin_of(heap) { return false }
