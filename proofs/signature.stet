@@ -35,6 +35,7 @@ proof fn values_are_unique(a: [Int], b: [Int]) {
   require encoded(a) == encoded(b)
   claim a == b
 
+  // Both begin with the same values, and then the longer one would have bytes left over.
   size = min(a.size, b.size)
   prove encoded(a) == encoded(a[..size]) + encoded(a[size..])
   prove encoded(b) == encoded(b[..size]) + encoded(b[size..])
