@@ -4,8 +4,18 @@ part of heapname
 // A limit on bytes that no section reaches.
 const no_limit = Int.max_value()
 
+// For each object of a heap, its place in a list that a walk is making, such as the copier's queue.
+// A place counts only if that list has the object there. So each walk can begin with whatever the
+// last one left, and garbage is never visited.
+type Places = List<Size>
+
 type Copier {
   out: Buffer = Buffer {},
+
+  // The first `queued` items are the objects that have been reached, in order. Lowering that count
+  // forgets the later ones. There's room for the whole heap.
+  queue: List<Size> = [],
+  queued: Size = 0,
 
   // How many objects the fixed roots reach, and how many bytes of the name they take.
   fixed_count: Size = 0,
@@ -32,15 +42,20 @@ fn Copier.ordered_roots(self, heap: ObjectHeap) -> List<Size> {
 }
 
 // Begins a new name, with the fixed roots and all that they reach.
-fn Copier.start_name(edit self, edit queue: ObjectQueue, heap: ObjectHeap, is_marking: Bool) {
+fn Copier.start_name(edit self, edit places: Places, heap: ObjectHeap, is_marking: Bool) {
   claim never panics
   claim terminates
-  claim queue.is_ready(heap) and @stage(queue, heap, queue.size) == heap.graph().first_stage()
+  claim @is_ready(places, heap) and @stage(heap, @queued) == heap.graph().first_stage()
   claim @out.contents() == heap.graph().fixed_part().bytes
 
   @is_marking = is_marking
   @out.truncate(0)
-  queue.begin(heap)
+  @queued = 0
+  if min(@queue.size, places.size) < heap.objects.size {
+    @queue.grow_to(heap.objects.size, 0)
+    places.grow_to(heap.objects.size, 0)
+  }
+
   @out.make_room(most_bytes(heap))
   spec pass = Pass {
     graph: heap.graph(),
@@ -56,8 +71,8 @@ fn Copier.start_name(edit self, edit queue: ObjectQueue, heap: ObjectHeap, is_ma
   }
 
   prove pick(heap.layout.fixed_roots, heap.roots, 0) == heap.graph().fixed_targets()
-  _ = @copy_from(edit queue, heap, heap.layout.fixed_roots, 0, no_limit, proof_only(pass))
-  @fixed_count = queue.size
+  _ = @copy_from(edit places, heap, heap.layout.fixed_roots, 0, no_limit, proof_only(pass))
+  @fixed_count = @queued
   @fixed_size = @out.size
 }
 
@@ -65,25 +80,26 @@ fn Copier.start_name(edit self, edit queue: ObjectQueue, heap: ObjectHeap, is_ma
 // queue. Returns false if it stopped early, at the first object to begin `limit` or more bytes in.
 fn Copier.write_section(
   edit self,
-  edit queue: ObjectQueue,
+  edit places: Places,
   heap: ObjectHeap,
   root: PendingRoot,
   visible: Size,
   limit: Int = no_limit,
 ) -> ignorable Bool {
-  spec stage = (old self).stage(old queue, heap, visible)
+  spec stage = (old self).stage(heap, visible)
   spec most = if limit == no_limit { none } else { some(limit) }
 
-  proved require queue.is_ready(heap)
-    and visible <= queue.size
+  proved require @is_ready(places, heap)
+    and visible <= @queued
     and stage.is_valid()
     and root.is_root_of(heap.graph())
     and limit > 0
   claim never panics except [too_many_groups]
   claim terminates
-  claim @copying(queue).has_written((old self).copying(old queue), stage, root.index, most, result)
+  claim @copying(places)
+    .has_written((old self).copying(old places), stage, root.index, most, result)
 
-  spec pass = stage.pass(root.index, @out.size, most, queue.size)
+  spec pass = stage.pass(root.index, @out.size, most, @queued)
   stop_at = @out.size.saturating_add(limit)
   header = heap.layout.groups.size.checked_mul(visible - @fixed_count)?.checked_add(root.group)
     else too_many_groups()
@@ -91,10 +107,10 @@ fn Copier.write_section(
   if @is_marking { @out.marks.push(Mark { at: @out.size, root: root.index }) }
   store_number(edit @out.bytes, edit @out.size, u64(header))
   proof section_is_valid(stage, root.index)
-  prove pass.first_draft(@copying(queue)).with_links(stage.graph, [stage.graph.target(root.index)])
+  prove pass.first_draft(@copying(places)).with_links(stage.graph, [stage.graph.target(root.index)])
     == stage.opening(root.index)
   prove pick([root.index], heap.roots, 0) == [stage.graph.target(root.index)]
-  @copy_from(edit queue, heap, [root.index], visible, stop_at, proof_only(pass))
+  @copy_from(edit places, heap, [root.index], visible, stop_at, proof_only(pass))
 }
 
 // This would take billions of groups, and billions of objects.
@@ -112,14 +128,14 @@ fn most_bytes(heap: ObjectHeap) -> Size {
 // next. Any places in between belong to its siblings.
 fn Copier.copy_from(
   edit self,
-  edit queue: ObjectQueue,
+  edit all_places: Places,
   heap: ObjectHeap,
   roots: [Size],
   visible: Size,
   stop_at: Int,
   pass: ProofOnly<Pass>,
 ) -> Bool {
-  spec first = (old self).copying(old queue)
+  spec first = (old self).copying(old all_places)
   spec targets = pick(roots, heap.roots, 0)
 
   proved require pass.graph == heap.graph()
@@ -129,10 +145,10 @@ fn Copier.copy_from(
     and @out.size + leb128.max_size * (roots.size + heap.words.size) <= @out.bytes.size
   claim never panics
   claim terminates
-  claim pass.has_copied(@copying(queue), first, targets, result)
+  claim pass.has_copied(@copying(all_places), first, targets, result)
 
   @collisions.clear()
-  proof numbers_fit(heap.graph(), queue.objects[..queue.size])
+  proof numbers_fit(heap.graph(), @queue[..@queued])
   spec graph = heap.graph()
   spec whole = pass.first_draft(first).with_links(graph, targets).with_objects(graph, pass.limit)
   spec var draft = pass.first_draft(first)
@@ -140,16 +156,15 @@ fn Copier.copy_from(
   spec room = @out.size + leb128.max_size * roots.size
 
   // These are locals so that they stay in registers, which saves about a quarter of the time.
-  // That's also why this doesn't call the queue's own `place_of` and `push`.
   edit out = @out.bytes[..]
-  edit objects = queue.objects[..heap.objects.size]
-  edit places = queue.places[..heap.objects.size]
+  edit queue = @queue[..heap.objects.size]
+  edit places = all_places[..heap.objects.size]
   kinds = heap.layout.kinds[..]
-  own = queue.size
+  own = @queued
   var at: Size = @out.size, queued = own, next = own
   var words = heap.roots[..], links = roots
   loop {
-    spec now = Copying { out: out[..at], queue: objects, places, queued, collisions: @collisions }
+    spec now = Copying { out: out[..at], queue, places, queued, collisions: @collisions }
 
     invariant at <= out.size
       and pass.is_on_course(now, first)
@@ -159,22 +174,16 @@ fn Copier.copy_from(
       or draft.next == visible + next - own
         and draft.with_links(graph, waiting).with_objects(graph, pass.limit) == whole
     invariant are_picked(waiting, links, words)
-      and waiting == if next == own { targets } else { graph.item(objects[next - 1]).links }
+      and waiting == if next == own { targets } else { graph.item(queue[next - 1]).links }
     invariant next == own or pass.has_followed(now, targets, next - 1)
     invariant at + leb128.max_size * links.size
-      <= room + leb128.max_size * graph.field_count(objects[own..next])
+      <= room + leb128.max_size * graph.field_count(queue[own..next])
     decreases heap.objects.size - next
 
-    proof fields_fit_in_words(heap, objects[own..next], heap.objects.size)
-    spec begun = Copying { out: out[..at], queue: objects, places, queued, collisions: @collisions }
+    proof fields_fit_in_words(heap, queue[own..next], heap.objects.size)
+    spec begun = Copying { out: out[..at], queue, places, queued, collisions: @collisions }
     for i, field in links {
-      spec inner = Copying {
-        out: out[..at],
-        queue: objects,
-        places,
-        queued,
-        collisions: @collisions,
-      }
+      spec inner = Copying { out: out[..at], queue, places, queued, collisions: @collisions }
 
       invariant at <= begun.out.size + leb128.max_size * i
         and pass.is_on_course(inner, first)
@@ -187,16 +196,16 @@ fn Copier.copy_from(
       target = words[field]
       proof next_link_is_coded(
         pass,
-        Copying { out: out[..at], queue: objects, places, queued, collisions: @collisions },
+        Copying { out: out[..at], queue, places, queued, collisions: @collisions },
         first,
         draft,
         target,
       )
       if target == no_object {
         store_number(edit out, edit at, 0)
-      } else if places[target] >= queued or objects[places[target]] != target {
+      } else if places[target] >= queued or queue[places[target]] != target {
         places[target] = queued
-        objects[queued] = target
+        queue[queued] = target
         queued += 1
         store_number(edit out, edit at, u64(1 + heap.objects[target].kind))
       } else if visible <= places[target] < own {
@@ -210,25 +219,18 @@ fn Copier.copy_from(
       spec draft = draft.with_link(graph, target)
     }
 
-    spec linked = Copying {
-      out: out[..at],
-      queue: objects,
-      places,
-      queued,
-      collisions: @collisions,
-    }
-
+    spec linked = Copying { out: out[..at], queue, places, queued, collisions: @collisions }
     proof if next > own { meeting_lasts(pass, linked, begun, targets, next - 1) }
     prove pass.has_followed(linked, targets, next)
-    proof numbers_fit(graph, objects[..queued])
+    proof numbers_fit(graph, queue[..queued])
     if next == queued or at >= stop_at { break }
 
-    Object { kind, start } = heap.objects[objects[next]]
-    spec item = graph.item(objects[next])
-    prove item.is_stored(kinds, heap.objects[objects[next]], heap.words)
-    prove graph.field_count(objects[own..=next])
-      == graph.field_count(objects[own..next]) + item.values.size + item.links.size
-    proof fields_fit_in_words(heap, objects[own..=next], heap.objects.size)
+    Object { kind, start } = heap.objects[queue[next]]
+    spec item = graph.item(queue[next])
+    prove item.is_stored(kinds, heap.objects[queue[next]], heap.words)
+    prove graph.field_count(queue[own..=next])
+      == graph.field_count(queue[own..next]) + item.values.size + item.links.size
+    proof fields_fit_in_words(heap, queue[own..=next], heap.objects.size)
     next += 1
     words = heap.words[start..]
     links = kinds[kind].links
@@ -245,6 +247,6 @@ fn Copier.copy_from(
   }
 
   @out.size = at
-  queue.size = queued
+  @queued = queued
   next == queued
 }

@@ -25,7 +25,7 @@ import masks
 import ./name_table { NameTable }
 
 // The general code, which handles any heap.
-part heap, buffer, queue, copier, root_order, twins, weights, reader
+part heap, buffer, copier, root_order, twins, weights, reader
 
 // The quick code, which is a faster way to the same bytes for a small heap that was restored and
 // then changed. It begins in quick.stet.
@@ -64,7 +64,6 @@ part proofs/apart, proofs/probes, proofs/reach, proofs/sharing, proofs/tangle
 // for a whole search. What it has collected before never affects a name.
 pub type Collector {
   copier: Copier = Copier {},
-  queue: ObjectQueue = ObjectQueue {},
   twins: TwinFinder = TwinFinder {},
   reader: Reader = Reader {},
 
@@ -74,8 +73,9 @@ pub type Collector {
   // Each object's weight, which counts only for the cluster that's being weighed.
   weights: List<Int> = [],
 
-  // While two heaps are being paired, the first one's name.
-  first_name: List<u8> = [],
+  // Naming a heap and pairing two each take a turn with this. A second one would take more memory
+  // for each piece of garbage.
+  places: Places = [],
 
   // This takes about 25 KB, so it's made when a small heap is first restored.
   quick: Box<QuickNamer>? = none,
@@ -145,7 +145,7 @@ fn Collector.write_name(edit self, heap: ObjectHeap, is_marking: Bool = false) {
   claim terminates
   claim @last_name() == heap.graph().name()
 
-  @copier.start_name(edit @queue, heap, is_marking)
+  @copier.start_name(edit @places, heap, is_marking)
   @pending.clear()
   spec graph = heap.graph()
   for group, roots in heap.layout.groups {

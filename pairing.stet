@@ -57,19 +57,19 @@ pub fn Collector.pair(edit self, first: ObjectHeap, second: ObjectHeap) -> Partn
 
   first.layout.check_schema(second)
   first_order = @write_and_list_roots(first)
-  @first_name.clear()
-  @first_name.extend(@last_name())
+  name = copy @last_name()
   second_order = @write_and_list_roots(second)
-  if @last_name() != @first_name { return none }
+  if @last_name() != name { return none }
 
   var roots = List.filled(first.roots.size, Size(0))
   for i, root in first_order { roots[root] = second_order[i] }
 
   // Each object takes at least a byte of the name.
   var objects = Map<Size, Size>()
-  objects.reserve(min(first.objects.size, 1 + @first_name.size))
+  objects.reserve(min(first.objects.size, 1 + name.size))
+  @places.grow_to(second.objects.size, 0)
   is_right =
-    first.layout.allows(roots) and pair_objects(first, second, roots, edit objects, edit @queue)
+    first.layout.allows(roots) and pair_objects(first, second, roots, edit objects, edit @places)
   if not is_right { panic("two heaps with one name didn't pair up") }
   Partners { roots, objects, first_era: first.era, second_era: second.era }
 }
@@ -93,13 +93,13 @@ fn Layout.allows(self, partners: [Size]) -> Bool {
 
 // Follows the same links in both heaps from each root and its partner, and fills `objects` with the
 // pairs that it meets. Returns false if any two differ, or if an object would have two partners.
-// Each partner has the same place in the queue as in `objects`.
+// `places` says where each partner is among those pairs.
 fn pair_objects(
   first: ObjectHeap,
   second: ObjectHeap,
   roots: [Size],
   edit objects: Map<Size, Size>,
-  edit queue: ObjectQueue,
+  edit places: [Size],
 ) -> Bool {
   spec here = first.graph()
   spec there = second.graph()
@@ -108,15 +108,14 @@ fn pair_objects(
   claim if result { Partners { roots, objects }.agree(here, there) }
 
   objects[no_object] = no_object
-  queue.begin(second)
-  queue.push(no_object)
+  places[no_object] = 0
   for root, partner in roots {
     invariant every earlier in 0..root {
       objects.get(here.target(earlier)) == there.target(roots[earlier])
     }
 
     proof roots_are_reached(here, root)
-    if not pair_up(first.roots[root], second.roots[partner], edit objects, edit queue) {
+    if not pair_up(first.roots[root], second.roots[partner], edit objects, edit places) {
       return false
     }
   }
@@ -124,7 +123,7 @@ fn pair_objects(
   var next = 1
   while next < objects.size {
     invariant 1 <= next <= objects.size
-      and are_placed(objects, queue)
+      and are_placed(objects, places)
       and are_reached(objects, here)
     invariant every root, partner in roots {
       objects.get(here.target(root)) == there.target(partner)
@@ -149,14 +148,14 @@ fn pair_objects(
     }
 
     for i, field in kind.links {
-      invariant are_placed(objects, queue)
+      invariant are_placed(objects, places)
         and are_reached(objects, here)
         and has_grown(objects, earlier)
       invariant every j in 0..i { objects.get(item.links[j]) == other.links[j] }
 
       proof links_are_reached(here, earlier.key_at(next), i)
       (object, partner) = (first.words[a.start + field], second.words[b.start + field])
-      if not pair_up(object, partner, edit objects, edit queue) { return false }
+      if not pair_up(object, partner, edit objects, edit places) { return false }
     }
 
     next += 1
@@ -170,19 +169,23 @@ inline fn pair_up(
   object: Size,
   partner: Size,
   edit objects: Map<Size, Size>,
-  edit queue: ObjectQueue,
+  edit places: [Size],
 ) -> Bool {
-  proved require are_placed(objects, queue)
+  proved require are_placed(objects, places)
   claim if result {
-    are_placed(objects, queue)
+    are_placed(objects, places)
       and has_grown(objects, old objects)
       and objects.get(object) == partner
   }
 
   claim every key, _ in objects { key == object or (old objects).has(key) }
 
-  if queue.place_of(partner) is some(place) { return objects.key_at(place) == object }
-  queue.push(partner)
+  place = places[partner]
+  if place < objects.size and objects.value_at(place) == partner {
+    return objects.key_at(place) == object
+  }
+
+  places[partner] = objects.size
   objects.put(object, partner) is none
 }
 

@@ -28,7 +28,7 @@ type PendingRoot {
   // Where its latest bytes are in the output.
   bytes: Span = Span {},
 
-  // Where that section's objects are, in the collector's `queue` or in its `reached`.
+  // Where that section's objects are, in the copier's queue or in the collector's `reached`.
   objects: Span = Span {},
 
   // Indexes in `pending`. A cluster's roots have the same leader, and are linked in a ring.
@@ -105,7 +105,7 @@ fn Collector.find_clusters(edit self, heap: ObjectHeap, first: Size) -> ProofOnl
   claim terminates
   claim @is_back_at(old self, heap, first) and result.first == first and @has_clusters(heap, result)
 
-  visible = @queue.size
+  visible = @copier.queued
   spec var search = Search {
     stage,
     rings: Rings { first, ranks: range_list(0, first), sizes: range_list(0, first) },
@@ -114,24 +114,24 @@ fn Collector.find_clusters(edit self, heap: ObjectHeap, first: Size) -> ProofOnl
 
   for i in first..@pending.size {
     invariant search.stage == stage and search.rings.first == first and search.rings.ranks.size == i
-    invariant search.has_found(@pending, @copier.copying(@queue), all, i)
+    invariant search.has_found(@pending, @copier.copying(@places), all, i)
       and @is_searching(old self, first)
 
-    spec (earlier, then) = (@pending, @copier.copying(@queue))
+    spec (earlier, then) = (@pending, @copier.copying(@places))
     prove (old self).top(first)[i - first].index == @pending[i].index
       and is_in(@pending[i].index, all)
     edit root = @pending[i]
     start = @copier.out.size
-    queue_start = @queue.size
-    @copier.write_section(edit @queue, heap, root, visible)
+    queue_start = @copier.queued
+    @copier.write_section(edit @places, heap, root, visible)
     root.bytes = Span { start, end: @copier.out.size }
-    root.objects = Span { start: queue_start, end: @queue.size }
+    root.objects = Span { start: queue_start, end: @copier.queued }
     root.leader = i
     root.next = i
 
-    spec now = @copier.copying(@queue)
+    spec now = @copier.copying(@places)
     proof root_is_added(search, @pending, earlier, now, then, all)
-    spec search = search.with_root(@queue.size)
+    spec search = search.with_root(@copier.queued)
     spec added = @pending
     for done, place in @copier.collisions {
       invariant search == Search { ..search, stage, owners: search.owners }
@@ -165,8 +165,8 @@ fn Collector.find_clusters(edit self, heap: ObjectHeap, first: Size) -> ProofOnl
   }
 
   proof same_indexes_same_set(stage.graph, @top(first), (old self).top(first))
-  proof rings_are_clusters(search, @pending, @copier.copying(@queue))
-  @queue.size = visible
+  proof rings_are_clusters(search, @pending, @copier.copying(@places))
+  @copier.queued = visible
   proof_only(search.rings)
 }
 
@@ -303,9 +303,9 @@ inline fn Collector.write_led_by(edit self, heap: ObjectHeap, first: Size, candi
   decreases (@pending.size - first, 0)
 
   end = @pending.size
-  visible = @queue.size
+  visible = @copier.queued
   prove @top(first)[candidate - first] == @pending[candidate]
-  @copier.write_section(edit @queue, heap, @pending[candidate], visible)
+  @copier.write_section(edit @places, heap, @pending[candidate], visible)
   prove @copier.collisions.get(0) is none
   proof section_is_valid(stage, index)
   prove @stage(heap) == stage.after(index)
@@ -319,8 +319,8 @@ inline fn Collector.write_led_by(edit self, heap: ObjectHeap, first: Size, candi
   prove @top(end) == others
   proof one_less_waits(stage.graph, (old self).top(first), candidate - first)
   @write_roots(heap, end)
-  prove @queue.objects[..visible] == @stage(heap).kept[..visible]
-  @queue.size = visible
+  prove @copier.queue[..visible] == @stage(heap).kept[..visible]
+  @copier.queued = visible
 }
 
 // The output ends with two results, which meet at `middle`. This removes the greater.
@@ -420,7 +420,7 @@ inline fn Collector.probe_each(edit self, heap: ObjectHeap, first: Size, limit: 
   claim @is_back_at(old self, heap, first) and @has_probed(stage, limit, @top(first))
   claim result == stage.are_complete(cluster, limit) and (result or limit <= @copier.out.size)
 
-  visible = @queue.size
+  visible = @copier.queued
   var are_complete = true
   @reached.clear()
   for i in first..@pending.size {
@@ -432,14 +432,14 @@ inline fn Collector.probe_each(edit self, heap: ObjectHeap, first: Size, limit: 
     spec before = self
     edit root = @pending[i]
     section_start = @copier.out.size
-    if not @copier.write_section(edit @queue, heap, root, visible, limit) { are_complete = false }
+    if not @copier.write_section(edit @places, heap, root, visible, limit) { are_complete = false }
     prove @copier.collisions.get(0) is none
     root.bytes = Span { start: section_start, end: @copier.out.size }
     objects_start = @reached.size
-    @reached.extend(@queue.objects[visible..@queue.size])
+    @reached.extend(@copier.queue[visible..@copier.queued])
     root.objects = Span { start: objects_start, end: @reached.size }
-    spec objects = @queue.objects[visible..@queue.size]
-    @queue.size = visible
+    spec objects = @copier.queue[visible..@copier.queued]
+    @copier.queued = visible
     proof one_more_is_recorded(
       stage,
       limit,

@@ -10,15 +10,15 @@ spec fn is_queue(graph: Graph, queue: [Int], places: [Int], queued: Int) -> Bool
     }
 }
 
-spec fn ObjectQueue.is_ready(self, heap: ObjectHeap) -> Bool {
-  is_queue(heap.graph(), @objects, @places, @size)
+spec fn Copier.is_ready(self, places: [Int], heap: ObjectHeap) -> Bool {
+  is_queue(heap.graph(), @queue, places, @queued)
 }
 
-spec fn Copier.stage(self, queue: ObjectQueue, heap: ObjectHeap, visible: Int) -> Stage {
+spec fn Copier.stage(self, heap: ObjectHeap, visible: Int) -> Stage {
   Stage {
     graph: heap.graph(),
     fixed_count: @fixed_count,
-    kept: queue.objects[..min(max(visible, 0), queue.objects.size)],
+    kept: @queue[..min(max(visible, 0), @queue.size)],
   }
 }
 
@@ -26,7 +26,7 @@ spec fn Copier.stage(self, queue: ObjectQueue, heap: ObjectHeap, visible: Int) -
 // begin at `own`, and `region` has all that its roots lead to.
 spec data Pass { graph: Graph, start: Int, limit: Int?, visible: Int, own: Int, region: List<Int> }
 
-// The state of the copier and its queue, for which `copy_from` has locals.
+// The copier's state, for which `copy_from` has locals.
 spec data Copying {
   out: List<u8>,
   queue: List<Int>,
@@ -35,14 +35,8 @@ spec data Copying {
   collisions: List<Int>,
 }
 
-spec fn Copier.copying(self, queue: ObjectQueue) -> Copying {
-  Copying {
-    out: @out.contents(),
-    queue: queue.objects,
-    places: queue.places,
-    queued: queue.size,
-    collisions: @collisions,
-  }
+spec fn Copier.copying(self, places: [Int]) -> Copying {
+  Copying { out: @out.contents(), queue: @queue, places, queued: @queued, collisions: @collisions }
 }
 
 spec fn Pass.can_begin(self, now: Copying, targets: [Int], stop_at: Int) -> Bool {
@@ -177,7 +171,7 @@ spec fn Copying.has_written(
 
 spec fn PendingRoot.is_root_of(self, graph: Graph) -> Bool { @group == graph.group(@index) }
 
-// The queue's places give each link the code that a draft would.
+// The places give each link the code that a draft would.
 proof fn next_link_is_coded(pass: Pass, now: Copying, first: Copying, draft: Draft, target: Int) {
   spec place = now.places[target]
   spec is_queued = 0 <= place < now.queued and now.queue[place] == target

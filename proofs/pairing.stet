@@ -2,14 +2,11 @@
 part of heapname
 
 // Each partner's place is known, so no two objects have the same one.
-spec fn are_placed(objects: Map<Size, Size>, queue: ObjectQueue) -> Bool {
-  objects.size == queue.size > 0
+spec fn are_placed(objects: Map<Size, Size>, places: [Int]) -> Bool {
+  objects.size > 0
     and objects.key_at(0) == no_object
     and objects.value_at(0) == no_object
-    and every place in 0..objects.size {
-      queue.objects.get(place) == objects.value_at(place)
-        and queue.places.get(objects.value_at(place)) == place
-    }
+    and every place in 0..objects.size { places.get(objects.value_at(place)) == place }
 }
 
 spec fn has_grown(objects: Map<Size, Size>, earlier: Map<Size, Size>) -> Bool {

@@ -11,9 +11,7 @@ spec fn Graph.set_of(self, pending: [PendingRoot]) -> List<Bool> {
   range_list(0, @root_count()).map(index => any root in pending { root.index == index })
 }
 
-spec fn Collector.stage(self, heap: ObjectHeap) -> Stage {
-  @copier.stage(@queue, heap, @queue.size)
-}
+spec fn Collector.stage(self, heap: ObjectHeap) -> Stage { @copier.stage(heap, @copier.queued) }
 
 spec fn Collector.top(self, first: Int) -> List<PendingRoot> {
   @pending[min(max(first, 0), @pending.size)..]
@@ -24,7 +22,7 @@ spec fn Collector.waiting(self, heap: ObjectHeap, first: Int) -> List<Bool> {
 }
 
 spec fn Collector.is_ready(self, heap: ObjectHeap, first: Int) -> Bool {
-  @queue.is_ready(heap)
+  @copier.is_ready(@places, heap)
     and @stage(heap).is_valid()
     and 0 <= first <= @pending.size
     and heap.graph().can_wait(@top(first))
