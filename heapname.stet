@@ -46,6 +46,11 @@ part proofs/weights, proofs/scripts, proofs/reading_back
 // That the general code follows the definitions.
 part proofs/reader, proofs/copier, proofs/clusters, proofs/rarest
 
+// That the quick code does too: first as it reads, and then as it writes.
+part proofs/sketch_layout, proofs/sketch_reader, proofs/prefixes, proofs/boards, proofs/changes
+part proofs/drawing, proofs/views, proofs/bit_sets, proofs/parts, proofs/sections, proofs/room
+part proofs/apart, proofs/probes, proofs/reach, proofs/sharing, proofs/tangle
+
 // That two schemas are the same if their signatures are.
 part proofs/signature
 
@@ -54,11 +59,6 @@ part proofs/pairing
 
 // That a log's routes have starts, and what replacing a step does to them.
 part proofs/routes
-
-// That the quick code does too: first as it reads, and then as it writes.
-part proofs/sketch_layout, proofs/sketch_reader, proofs/prefixes, proofs/boards, proofs/changes
-part proofs/drawing, proofs/views, proofs/bit_sets, proofs/parts, proofs/sections, proofs/room
-part proofs/apart, proofs/probes, proofs/reach, proofs/sharing, proofs/tangle
 
 // Works out the names of heaps. It keeps its working memory from one call to the next, so make one
 // for a whole search. What it has collected before never affects a name.
